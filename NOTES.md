@@ -1,0 +1,26 @@
+# Notes
+
+## Open questions for the owner
+SPEC.md is a short brief, so these were decided here.
+
+1. **Does a later deadline give fresh room to revise?** No. Each deadline allows a percentage of the
+   guarantee as it stood at that deadline, and goes on binding after the next one passes. A caterer
+   who is told 100 plates with 10% to spare never has to cook for a guarantee of 111.
+2. **What does a plate that's moved forward do?** It's a credit. It's paid for where it was first
+   guaranteed, and fills a place in a later function's guarantee, where it isn't charged again. It
+   doesn't raise that guarantee, since that could be a revision past its deadline.
+3. **Can a moved plate move again?** No: "exactly once" is read that way. Moved plates are eaten
+   first, and any that are left are forfeited.
+4. **Does a second helping use up a plate?** No. It goes on the same plate, from the same menu, so
+   it's allowed even when that menu has no plates to spare.
+5. **Are set-aside plates ever released?** Not by the clock. Only when their guest has eaten, or a
+   coordinator says that the guest isn't expected or no longer has that need.
+
+## Rules that must always hold
+1. A plate set aside for an expected guest with a dietary need never goes to a walk-in.
+2. A second helping never counts as another guest.
+3. Each guaranteed plate is eaten, forfeited or moved forward, exactly once.
+4. No revision goes further than its deadlines allow, even in several small steps.
+5. The door never hands out more plates than the caterer cooks.
+6. A settled function never changes, and no plate is paid for twice.
+7. Only a wedding's own staff see or change it, and each does only their own job.
