@@ -1,0 +1,32 @@
+// These tests break each rule in `State.rules` on purpose. The routes never do, so nothing else
+// would notice if a rule were weakened or removed.
+
+// Meera plans the wedding "w".
+fn sample() -> State {
+  var state = State {}
+  state.weddings.insert("w", Wedding { name: "Asha and Dev", planner_id: "meera" })
+  state
+}
+
+// Returns whether the rules let `user_id` make this edit to the sample.
+fn is_allowed(user_id: Str, make_edit: fn(edit State)) -> Bool {
+  before = sample()
+  var after = copy before, tx = saved_state.fake_tx(user_id, Moment.epoch())
+  make_edit(edit after)
+  saved_state.run_rules(before, after, edit tx)
+  tx.broken_rule is none
+}
+
+test "a wedding stays with the planner who made it" {
+  wedding = Wedding { name: "Another", planner_id: "bo" }
+  expect is_allowed("bo", state => state.weddings.put("x", wedding))
+  expect not is_allowed("meera", state => state.weddings.put("x", wedding))
+  expect not is_allowed("bo", state => state.weddings.put("w", wedding))
+  expect not is_allowed("bo", state => state.weddings.remove("w"))
+}
+
+test "a planner's weddings stop at the quota" {
+  var state = State {}, tx = saved_state.fake_tx("meera", Moment.epoch())
+  for _ in 0..max_weddings { _ = state.add_wedding(edit tx, "A wedding") }
+  expect state.add_wedding(edit tx, "One more") fails error.Error { status: 409, .. }
+}
