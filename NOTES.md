@@ -24,3 +24,7 @@ SPEC.md is a short brief, so these were decided here.
 5. The door never hands out more plates than the caterer cooks.
 6. A settled function never changes, and no plate is paid for twice.
 7. Only a wedding's own staff see or change it, and each does only their own job.
+
+## Other rules
+- Whoever creates a wedding is its only planner, for good. Staff are added without being asked.
+- Accounts and weddings can't be deleted.

@@ -3,6 +3,7 @@ part of state
 
 // Quotas, which are far above what a real wedding needs.
 const max_weddings = 1_000  // for each planner
+const max_staff = 500       // for each wedding, as are the rest
 
 fn check_quota(used: Int, quota: Int) {
   if used >= quota {
@@ -10,12 +11,79 @@ fn check_quota(used: Int, quota: Int) {
   }
 }
 
+// ## Roles
+
+// To `plan` is to deal with staff, caterers and money.
+pub type Action = look | plan | update_guests | serve
+
+table may(role: Role, action: Action) -> Bool {
+  :planner     | _              => true
+  _            | :look          => true
+  :coordinator | :update_guests => true
+  :door        | :serve         => true
+  _            | _              => false
+}
+
+// Someone on a wedding's staff. Only this module can make one, and it leads only to that wedding's
+// rows.
+pub check Viewer { wedding: Text, role: Role }
+
+// Someone else's wedding gets 404, as if it didn't exist.
+pub fn State.viewer(self, member_id: Str, wedding: Str, action: Action) -> Viewer {
+  claim succeeds == (@staff.row((wedding, member_id)) is some(held) and may(held.role, action))
+  claim if succeeds { result.wedding == wedding }
+
+  post = error.found(@staff.get((wedding, member_id)))
+  if not may(post.role, action) {
+    fail error.forbidden("your role in this wedding doesn't allow that", code: "not_allowed")
+  }
+
+  Viewer { wedding, role: post.role }
+}
+
 // ## Weddings
 
 // Anyone who is signed in may plan a wedding. Returns its id.
-pub fn State.add_wedding(edit self, edit tx: Tx, name: Name) -> Text {
+pub fn State.add_wedding(edit self, edit tx: Tx, name: Name, planner_name: Str) -> Text {
   check_quota(@weddings.count_by(it => it.planner, tx.user_id), max_weddings)
   id = tx.new_id()
   @weddings.insert(id, Wedding { name, planner_id: tx.user_id })
+  @staff.insert((id, tx.user_id), Post { name: planner_name, role: :planner })
   id
+}
+
+pub data Engagement is Json { id: Text, name: Text, role: Role }
+
+// A page of the weddings that a member works at.
+pub fn State.weddings_of(self, member_id: Str, from: Str, limit: Size) -> store.Page<Engagement> {
+  @staff.all_with_key(it => it.member, member_id).page(from, limit, ((id, _), post) => {
+    wedding = @weddings.get(id) else panic("a wedding is never removed")
+    Engagement { id, name: wedding.name, role: post.role }
+  })
+}
+
+// ## Staff
+
+pub fn State.posts(self, viewer: Viewer) -> List<(Text, Post)> {
+  @staff.all().under(viewer.wedding).to_list().map(((key, post)) => (copy key.1, copy post))
+}
+
+pub fn State.appoint(edit self, viewer: Viewer, member_id: Str, take post: Post) {
+  match @staff.get((viewer.wedding, member_id)) {
+    some(held) => check_not_planner(held)
+    none => check_quota(@staff.count_under(viewer.wedding), max_staff)
+  }
+
+  @staff.put((viewer.wedding, member_id), post)
+}
+
+pub fn State.dismiss(edit self, viewer: Viewer, member_id: Str) {
+  check_not_planner(error.found(@staff.get((viewer.wedding, member_id))))
+  @staff.remove((viewer.wedding, member_id))
+}
+
+fn check_not_planner(post: Post) {
+  if post.role == :planner {
+    fail error.conflict("a wedding keeps its planner", code: "planner")
+  }
 }

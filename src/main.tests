@@ -2,13 +2,29 @@
 import server/access_test { Customer }
 import server/request_search
 import server/scenarios
-import ./scenes { sign_up, with_server }
+import ./scenes { new_team, sign_up, with_server }
 
-fn set_up_customer(name: Str) -> Customer { Customer { people: [sign_up(name)] } }
+fn set_up_customer(name: Str) -> Customer {
+  team = new_team(name)
+  spare = sign_up("{name}-cousin")
+  spare_id = team.appoint("{name}-cousin", "coordinator").text_at("id")
+  Customer {
+    people: [team.planner, team.coordinator, team.door],
+    leavers: [(spare, team.planner.new_request("DELETE", "{team.path}/staff/{spare_id}", ""))],
+    refused: [
+      (team.coordinator, "POST PUT PATCH DELETE /weddings/:wedding/*"),
+      (team.door, "POST PUT PATCH DELETE /weddings/:wedding/*"),
+    ],
+  }
+}
 
 test "each route keeps one planner's weddings from another's" with scenarios {
   set_time_limit(5m)
-  access_test.run(with_server, set_up_customer)
+
+  // A planner may appoint any account, even one that also works for another planner.
+  access_test.run(with_server, set_up_customer, [
+    :shared_input("POST /weddings/:wedding/staff", "name"),
+  ])
 }
 
 // This sends thousands of generated requests, and fails if one breaks a rule in state.stet, causes

@@ -1,10 +1,28 @@
 // Steps that the routes' tests share. They run the real server on a simulated network, disk and
 // clock.
-import server/scenarios { TestClient, anonymous, as_user }
+import json
+import server/scenarios { Reply, TestClient, anonymous, as_user }
 import ./main
 
 pub fn with_server(scene: fn()) { scenarios.run(main.main, scene) }
 
 pub fn sign_up(name: Str) -> TestClient {
   as_user(name).with_login(anonymous().post("/join", "name={name}&password={name}+password", :form))
+}
+
+// A wedding and its staff. `path` is the start of its routes' paths.
+pub data Team { path: Text, planner: TestClient, coordinator: TestClient, door: TestClient }
+
+pub fn new_team(name: Str = "meera") -> Team {
+  planner = sign_up(name)
+  path = "/weddings/" + planner.post("/weddings", `{"name":"Asha and Dev"}`).text_at("id")
+  team = Team { path, planner, coordinator: sign_up("{name}-aunt"), door: sign_up("{name}-usher") }
+
+  expect team.appoint("{name}-aunt", "coordinator").status() == 200
+  expect team.appoint("{name}-usher", "door").status() == 200
+  team
+}
+
+pub fn Team.appoint(self, name: Str, role: Str) -> Reply {
+  @planner.post("{@path}/staff", json.object().put("name", name).put("role", role).finish())
 }

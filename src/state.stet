@@ -3,6 +3,7 @@
 part access
 
 import error
+import json { Json }
 import server/saved_state { Tx }
 import server/store
 import ./names { Name }
@@ -14,8 +15,21 @@ WeddingIndexes is store.Indexes<Text, Wedding> {
   fn add_keys(edit self, _id: Text, wedding: Wedding) { @planner.add(wedding.planner_id) }
 }
 
+pub type Role = planner | coordinator | door
+pub Role is Json
+
+// `name` is the name of the member's account, which never changes.
+pub data Post { name: Text, role: Role }
+data PostIndexes { member: store.Index<Text> }
+
+PostIndexes is store.Indexes<(Text, Text), Post> {
+  fn add_keys(edit self, key: (Text, Text), _post: Post) { @member.add(key.1) }
+}
+
+// Every key begins with a wedding's id.
 pub type State {
   weddings: store.Table<Text, Wedding, store.InMemory, WeddingIndexes> = store.Table(),
+  staff: store.Table<(Text, Text), Post, store.InMemory, PostIndexes> = store.Table(),  // by member
 }
 
 pub State is store.Tables
@@ -28,12 +42,19 @@ pub State is saved_state.Stored {
   // This runs after every change, whichever route made it. If a rule is broken, nothing is saved.
   fn rules(before: State, after: State, edit tx: Tx) {
     // A new table won't compile until it's listed here.
-    State { weddings } = after
+    State { weddings, staff } = after
 
     own_weddings = weddings.all_changes(before.weddings, (_, was, now) => {
       was is none and now is some(wedding) and wedding.planner_id == tx.user_id
     })
 
     tx.guard_rule("a wedding stays with the planner who made it", own_weddings)
+
+    chosen_by_planner = staff.all_changes(before.staff, ((wedding, member), _, post) => {
+      weddings.get(wedding)?.planner_id == tx.user_id
+        and (member == tx.user_id) == (post?.role == :planner)
+    })
+
+    tx.guard_rule("only the planner chooses staff, and stays the only planner", chosen_by_planner)
   }
 }

@@ -1,10 +1,14 @@
 // These tests break each rule in `State.rules` on purpose. The routes never do, so nothing else
 // would notice if a rule were weakened or removed.
 
-// Meera plans the wedding "w".
+// Meera plans the wedding "w", where "aunt" coordinates and "usher" is at the door.
 fn sample() -> State {
   var state = State {}
   state.weddings.insert("w", Wedding { name: "Asha and Dev", planner_id: "meera" })
+  for (name, role) in [("meera", Role.planner), ("aunt", :coordinator), ("usher", :door)] {
+    state.staff.insert(("w", name), Post { name, role })
+  }
+
   state
 }
 
@@ -27,6 +31,17 @@ test "a wedding stays with the planner who made it" {
 
 test "a planner's weddings stop at the quota" {
   var state = State {}, tx = saved_state.fake_tx("meera", Moment.epoch())
-  for _ in 0..max_weddings { _ = state.add_wedding(edit tx, "A wedding") }
-  expect state.add_wedding(edit tx, "One more") fails error.Error { status: 409, .. }
+  for _ in 0..max_weddings { _ = state.add_wedding(edit tx, "A wedding", "meera") }
+  expect state.add_wedding(edit tx, "One more", "meera") fails error.Error { status: 409, .. }
+}
+
+test "only the planner chooses staff, and stays the only planner" {
+  door = Post { name: "bo", role: :door }
+  expect is_allowed("meera", state => state.staff.put(("w", "bo"), door))
+  expect not is_allowed("aunt", state => state.staff.put(("w", "bo"), door))
+  expect not is_allowed("meera", state => state.staff.remove(("w", "meera")))
+  expect not is_allowed("meera", state => state.staff.put(("w", "bo"), Post {
+    ..door,
+    role: :planner,
+  }))
 }

@@ -1,5 +1,5 @@
 import server/scenarios { anonymous, kill, start, stored_rows }
-import ../scenes { sign_up, with_server }
+import ../scenes { new_team, sign_up, with_server }
 
 with scenarios
 
@@ -20,5 +20,30 @@ test "a wedding needs a name and a planner" {
   with_server(() => {
     expect sign_up("meera").post("/weddings", `{"name":" "}`).status() == 400
     expect anonymous().post("/weddings", `{"name":"Asha and Dev"}`).status() == 401
+  })
+}
+
+test "staff see the weddings that they work at, until they're dismissed" {
+  with_server(() => {
+    team = new_team()
+    expect team.door.get("/weddings").text_at("weddings.0.role") == "door"
+    expect team.planner.get("{team.path}/staff").int_at("staff.size") == 3
+    expect team.door.get("{team.path}/staff").status() == 403
+
+    id = team.appoint("meera-usher", "coordinator").text_at("id")
+    expect team.door.get("/weddings").text_at("weddings.0.role") == "coordinator"
+
+    expect team.planner.delete("{team.path}/staff/{id}").status() == 204
+    expect team.door.get("/weddings").int_at("weddings.size") == 0
+    expect team.door.get("{team.path}/staff").status() == 404
+  })
+}
+
+test "a wedding has exactly one planner, who appoints only real accounts" {
+  with_server(() => {
+    team = new_team()
+    expect team.appoint("meera-aunt", "planner").status() == 400
+    expect team.appoint("nobody", "door").status() == 400
+    expect team.appoint("meera", "door").status() == 409
   })
 }
