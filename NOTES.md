@@ -28,3 +28,5 @@ SPEC.md is a short brief, so these were decided here.
 ## Other rules
 - Whoever creates a wedding is its only planner, for good. Staff are added without being asked.
 - Accounts and weddings can't be deleted.
+- A contract never changes. Prices are part of it, so a plate that moves keeps its value. Meals at
+  different prices take different contracts, and plates don't move between those.

@@ -4,11 +4,17 @@ part of state
 // Quotas, which are far above what a real wedding needs.
 const max_weddings = 1_000  // for each planner
 const max_staff = 500       // for each wedding, as are the rest
+const max_contracts = 50
 
 fn check_quota(used: Int, quota: Int) {
   if used >= quota {
     fail error.conflict("there can be at most {quota} of these", code: "quota")
   }
+}
+
+// Drops the wedding from each row's key.
+fn with_ids<T: Copy + Owned>(rows: [((Text, Text), T)]) -> List<(Text, T)> {
+  rows.map(((key, row)) => (copy key.1, copy row))
 }
 
 // ## Roles
@@ -22,6 +28,10 @@ table may(role: Role, action: Action) -> Bool {
   :coordinator | :update_guests => true
   :door        | :serve         => true
   _            | _              => false
+}
+
+fn State.allows(self, member_id: Str, wedding: Str, action: Action) -> Bool {
+  @staff.get((wedding, member_id)) is some(post) and may(post.role, action)
 }
 
 // Someone on a wedding's staff. Only this module can make one, and it leads only to that wedding's
@@ -65,7 +75,7 @@ pub fn State.weddings_of(self, member_id: Str, from: Str, limit: Size) -> store.
 // ## Staff
 
 pub fn State.posts(self, viewer: Viewer) -> List<(Text, Post)> {
-  @staff.all().under(viewer.wedding).to_list().map(((key, post)) => (copy key.1, copy post))
+  with_ids(@staff.all().under(viewer.wedding).to_list())
 }
 
 pub fn State.appoint(edit self, viewer: Viewer, member_id: Str, take post: Post) {
@@ -86,4 +96,17 @@ fn check_not_planner(post: Post) {
   if post.role == :planner {
     fail error.conflict("a wedding keeps its planner", code: "planner")
   }
+}
+
+// ## Contracts
+
+pub fn State.add_contract(edit self, viewer: Viewer, edit tx: Tx, take contract: Contract) -> Text {
+  check_quota(@contracts.count_under(viewer.wedding), max_contracts)
+  id = tx.new_id()
+  @contracts.insert((viewer.wedding, id), contract)
+  id
+}
+
+pub fn State.all_contracts(self, viewer: Viewer) -> List<(Text, Contract)> {
+  with_ids(@contracts.all().under(viewer.wedding).to_list())
 }

@@ -11,12 +11,14 @@ import server/http
 import server/members
 import server/saved_state
 import ./routes/accounts
+import ./routes/contracts
 import ./routes/weddings
 import ./state { database }
 
 fn add_routes(edit router: http.Router<Text>) {
   accounts.add_routes(edit router)
   weddings.add_routes(edit router)
+  contracts.add_routes(edit router)
   router.health("/healthz", () => true)
 }
 

@@ -26,3 +26,13 @@ pub fn new_team(name: Str = "meera") -> Team {
 pub fn Team.appoint(self, name: Str, role: Str) -> Reply {
   @planner.post("{@path}/staff", json.object().put("name", name).put("role", role).finish())
 }
+
+// The contract that the scenes use.
+pub const terms = `{"caterer":"Kanha","margin_percent":10,"move_percent":20,`
+  + `"menus":[{"name":"veg","price":1000},{"name":"jain","price":1200.50}],`
+  + `"deadlines":[{"hours_before":72,"percent":10,"plates":2},`
+  + `{"hours_before":24,"percent":5,"plates":1}]}`
+
+pub fn Team.add_contract(self, contract: Str = terms) -> Text {
+  @planner.post("{@path}/contracts", contract).text_at("id")
+}

@@ -6,6 +6,7 @@ import error
 import json { Json }
 import server/saved_state { Tx }
 import server/store
+import ./contract { Contract }
 import ./names { Name }
 
 pub data Wedding { name: Name, planner_id: Text }
@@ -30,6 +31,7 @@ PostIndexes is store.Indexes<(Text, Text), Post> {
 pub type State {
   weddings: store.Table<Text, Wedding, store.InMemory, WeddingIndexes> = store.Table(),
   staff: store.Table<(Text, Text), Post, store.InMemory, PostIndexes> = store.Table(),  // by member
+  contracts: store.Table<(Text, Text), Contract> = store.Table(),
 }
 
 pub State is store.Tables
@@ -42,7 +44,7 @@ pub State is saved_state.Stored {
   // This runs after every change, whichever route made it. If a rule is broken, nothing is saved.
   fn rules(before: State, after: State, edit tx: Tx) {
     // A new table won't compile until it's listed here.
-    State { weddings, staff } = after
+    State { weddings, staff, contracts } = after
 
     own_weddings = weddings.all_changes(before.weddings, (_, was, now) => {
       was is none and now is some(wedding) and wedding.planner_id == tx.user_id
@@ -56,5 +58,11 @@ pub State is saved_state.Stored {
     })
 
     tx.guard_rule("only the planner chooses staff, and stays the only planner", chosen_by_planner)
+
+    fixed_terms = contracts.all_changes(before.contracts, ((wedding, _), was, _) => {
+      was is none and before.allows(tx.user_id, wedding, :plan)
+    })
+
+    tx.guard_rule("only the planner makes a contract, and it never changes", fixed_terms)
   }
 }

@@ -1,6 +1,18 @@
 // These tests break each rule in `State.rules` on purpose. The routes never do, so nothing else
 // would notice if a rule were weakened or removed.
 
+import ./contract { Menu }
+
+fn terms() -> Contract {
+  Contract {
+    caterer: "Kanha",
+    menus: [Menu { name: "veg", price: 1000 }],
+    margin_percent: 10,
+    deadlines: [],
+    move_percent: 20,
+  }
+}
+
 // Meera plans the wedding "w", where "aunt" coordinates and "usher" is at the door.
 fn sample() -> State {
   var state = State {}
@@ -9,6 +21,7 @@ fn sample() -> State {
     state.staff.insert(("w", name), Post { name, role })
   }
 
+  state.contracts.insert(("w", "c"), terms())
   state
 }
 
@@ -44,4 +57,12 @@ test "only the planner chooses staff, and stays the only planner" {
     ..door,
     role: :planner,
   }))
+}
+
+test "only the planner makes a contract, and it never changes" {
+  expect is_allowed("meera", state => state.contracts.put(("w", "d"), terms()))
+  expect not is_allowed("aunt", state => state.contracts.put(("w", "d"), terms()))
+  expect not is_allowed("meera", state => {
+    state.contracts.put(("w", "c"), Contract { ..terms(), move_percent: 100 })
+  })
 }
