@@ -30,3 +30,5 @@ SPEC.md is a short brief, so these were decided here.
 - Accounts and weddings can't be deleted.
 - A contract never changes. Prices are part of it, so a plate that moves keeps its value. Meals at
   different prices take different contracts, and plates don't move between those.
+- A wedding isn't held to five days or twelve functions.
+- A function can be added until it ends, even after its deadlines have passed.

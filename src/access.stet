@@ -5,6 +5,7 @@ part of state
 const max_weddings = 1_000  // for each planner
 const max_staff = 500       // for each wedding, as are the rest
 const max_contracts = 50
+const max_functions = 50
 
 fn check_quota(used: Int, quota: Int) {
   if used >= quota {
@@ -109,4 +110,22 @@ pub fn State.add_contract(edit self, viewer: Viewer, edit tx: Tx, take contract:
 
 pub fn State.all_contracts(self, viewer: Viewer) -> List<(Text, Contract)> {
   with_ids(@contracts.all().under(viewer.wedding).to_list())
+}
+
+pub fn State.contract(self, viewer: Viewer, id: Str) -> Contract? {
+  @contracts.get((viewer.wedding, id))
+}
+
+// ## Functions
+
+pub fn State.add_function(edit self, viewer: Viewer, edit tx: Tx, take function: Function) -> Text {
+  check_quota(@functions.count_under(viewer.wedding), max_functions)
+  id = tx.new_id()
+  @functions.insert((viewer.wedding, id), function)
+  id
+}
+
+// The wedding's functions, in the order that they start.
+pub fn State.schedule(self, viewer: Viewer) -> List<(Text, Function)> {
+  with_ids(@functions.all().under(viewer.wedding).to_list()).sorted_by(((_, it)) => it.starts)
 }

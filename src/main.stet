@@ -12,6 +12,7 @@ import server/members
 import server/saved_state
 import ./routes/accounts
 import ./routes/contracts
+import ./routes/functions
 import ./routes/weddings
 import ./state { database }
 
@@ -19,6 +20,7 @@ fn add_routes(edit router: http.Router<Text>) {
   accounts.add_routes(edit router)
   weddings.add_routes(edit router)
   contracts.add_routes(edit router)
+  functions.add_routes(edit router)
   router.health("/healthz", () => true)
 }
 

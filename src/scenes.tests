@@ -1,7 +1,7 @@
 // Steps that the routes' tests share. They run the real server on a simulated network, disk and
 // clock.
 import json
-import server/scenarios { Reply, TestClient, anonymous, as_user }
+import server/scenarios { Reply, TestClient, anonymous, as_user, checkpoint }
 import ./main
 
 pub fn with_server(scene: fn()) { scenarios.run(main.main, scene) }
@@ -35,4 +35,23 @@ pub const terms = `{"caterer":"Kanha","margin_percent":10,"move_percent":20,`
 
 pub fn Team.add_contract(self, contract: Str = terms) -> Text {
   @planner.post("{@path}/contracts", contract).text_at("id")
+}
+
+pub fn hours_from_now(hours: Int) -> Moment { Moment.from_ms(checkpoint().at) + 1h * hours }
+
+// A function that lasts three hours.
+pub fn function_body(contract: Str, in_hours: Int, veg: Int, jain: Int) -> Text {
+  json.object()
+    .put("name", "Sangeet")
+    .put("contract", contract)
+    .put("starts", "{hours_from_now(in_hours)}")
+    .put("ends", "{hours_from_now(in_hours + 3)}")
+    .object("plates", json.object().put("veg", veg).put("jain", jain))
+    .finish()
+}
+
+// Returns the function's path.
+pub fn Team.add_function(self, contract: Str, in_hours: Int, veg: Int, jain: Int) -> Text {
+  reply = @planner.post("{@path}/functions", function_body(contract, in_hours, veg, jain))
+  "{@path}/functions/{reply.text_at("id")}"
 }

@@ -7,6 +7,7 @@ import json { Json }
 import server/saved_state { Tx }
 import server/store
 import ./contract { Contract }
+import ./function { Function }
 import ./names { Name }
 
 pub data Wedding { name: Name, planner_id: Text }
@@ -32,6 +33,7 @@ pub type State {
   weddings: store.Table<Text, Wedding, store.InMemory, WeddingIndexes> = store.Table(),
   staff: store.Table<(Text, Text), Post, store.InMemory, PostIndexes> = store.Table(),  // by member
   contracts: store.Table<(Text, Text), Contract> = store.Table(),
+  functions: store.Table<(Text, Text), Function> = store.Table(),
 }
 
 pub State is store.Tables
@@ -44,7 +46,7 @@ pub State is saved_state.Stored {
   // This runs after every change, whichever route made it. If a rule is broken, nothing is saved.
   fn rules(before: State, after: State, edit tx: Tx) {
     // A new table won't compile until it's listed here.
-    State { weddings, staff, contracts } = after
+    State { weddings, staff, contracts, functions } = after
 
     own_weddings = weddings.all_changes(before.weddings, (_, was, now) => {
       was is none and now is some(wedding) and wedding.planner_id == tx.user_id
@@ -64,5 +66,15 @@ pub State is saved_state.Stored {
     })
 
     tx.guard_rule("only the planner makes a contract, and it never changes", fixed_terms)
+
+    planned = functions.all_changes(before.functions, ((wedding, _), was, now) => {
+      promised(was) == promised(now) or before.allows(tx.user_id, wedding, :plan)
+    })
+
+    tx.guard_rule("only the planner promises plates", planned)
   }
+}
+
+fn promised(function: Function?) -> List<Int>? {
+  (try function).guarantees.map(guarantee => Int(guarantee.plates))
 }

@@ -1,7 +1,8 @@
 // These tests break each rule in `State.rules` on purpose. The routes never do, so nothing else
 // would notice if a rule were weakened or removed.
 
-import ./contract { Menu }
+import ./contract { Menu, Plates }
+import ./function { guarantees_for }
 
 fn terms() -> Contract {
   Contract {
@@ -13,6 +14,13 @@ fn terms() -> Contract {
   }
 }
 
+// It starts an hour after the time of the tests' changes.
+fn dinner(plates: Plates) -> Function {
+  starts = Moment.epoch() + 1h
+  guarantees = guarantees_for(terms(), Map.of_pairs([("veg", plates)]))
+  Function { name: "Dinner", contract_id: "c", starts, ends: starts + 3h, guarantees }
+}
+
 // Meera plans the wedding "w", where "aunt" coordinates and "usher" is at the door.
 fn sample() -> State {
   var state = State {}
@@ -22,6 +30,7 @@ fn sample() -> State {
   }
 
   state.contracts.insert(("w", "c"), terms())
+  state.functions.insert(("w", "f"), dinner(100))
   state
 }
 
@@ -65,4 +74,10 @@ test "only the planner makes a contract, and it never changes" {
   expect not is_allowed("meera", state => {
     state.contracts.put(("w", "c"), Contract { ..terms(), move_percent: 100 })
   })
+}
+
+test "only the planner promises plates" {
+  expect is_allowed("meera", state => state.functions.put(("w", "f"), dinner(105)))
+  expect not is_allowed("aunt", state => state.functions.put(("w", "f"), dinner(105)))
+  expect not is_allowed("usher", state => state.functions.put(("w", "g"), dinner(100)))
 }

@@ -5,7 +5,7 @@ import server/http { Created, Reply, Request, Response, SignedIn }
 import server/verbs { Verbs }
 import ../names { Name }
 import ../state { database, Engagement, Post, Role }
-import ./paging { PageQuery }
+import ./inputs { PageQuery }
 
 pub fn add_routes(edit router: http.Router<Text>) {
   router.write("POST /weddings", create)

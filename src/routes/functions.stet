@@ -1,0 +1,79 @@
+// Functions, and the plates guaranteed for them.
+import error
+import json { Json }
+import server/http { Created, Reply, Request, Response, SignedIn }
+import server/verbs { Verbs }
+import ../function { Function, guarantees_for, Order }
+import ../names { Name }
+import ../state { database }
+import ./inputs { invalid }
+
+pub fn add_routes(edit router: http.Router<Text>) {
+  router.write("POST /weddings/:wedding/functions", create)
+  router.read("GET /weddings/:wedding/functions", list)
+}
+
+data MenuView { menu: Text, guaranteed: Int, cooked: Int }
+
+data FunctionView is Json {
+  id: Text,
+  name: Text,
+  contract: Text,
+  starts: Moment,
+  ends: Moment,
+  menus: List<MenuView>,
+}
+
+fn view(id: Str, function: Function) -> FunctionView {
+  FunctionView {
+    id,
+    name: function.name,
+    contract: function.contract_id,
+    starts: function.starts,
+    ends: function.ends,
+    menus: function.guarantees.map(guarantee => {
+      MenuView { menu: guarantee.menu, guaranteed: guarantee.plates, cooked: guarantee.cooked() }
+    }),
+  }
+}
+
+data NewFunction is Json { name: Name, contract: Text, starts: Moment, ends: Moment, plates: Order }
+
+fn create(caller: SignedIn<Text>, request: Request, wedding: Str, new: NewFunction) -> Response {
+  database.write(request, caller, (state, tx) => {
+    viewer = state.viewer(tx.user_id, wedding, :plan)
+    contract = error.check_field(
+      "contract",
+      state.contract(viewer, new.contract),
+      "isn't a contract of this wedding",
+    )
+    if new.ends <= new.starts { fail invalid("ends", "must be after the start") }
+    if new.ends <= tx.now { fail invalid("ends", "must be in the future") }
+
+    function = Function {
+      name: new.name,
+      contract_id: new.contract,
+      starts: new.starts,
+      ends: new.ends,
+      guarantees: guarantees_for(contract, new.plates),
+    }
+
+    check_menus(function, new.plates)
+    Created(view(state.add_function(viewer, edit tx, function), function)).respond()
+  })
+}
+
+fn check_menus(function: Function, order: Order) {
+  if order.any((menu, _) => function.find_menu(menu) is none) {
+    fail invalid("plates", "names a menu that isn't in the contract")
+  }
+}
+
+data FunctionList is Json { functions: List<FunctionView> }
+
+fn list(caller: SignedIn<Text>, request: Request, wedding: Str) -> FunctionList {
+  database.read(request, state => {
+    functions = state.schedule(state.viewer(caller.id, wedding, :look))
+    FunctionList { functions: functions.map(((id, function)) => view(id, function)) }
+  })
+}
