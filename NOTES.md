@@ -32,3 +32,5 @@ SPEC.md is a short brief, so these were decided here.
   different prices take different contracts, and plates don't move between those.
 - A wedding isn't held to five days or twelve functions.
 - A function can be added until it ends, even after its deadlines have passed.
+- A revision at the very moment of a deadline is held to it. Percentages round down to whole plates.
+- Deadlines follow the server's clock, so setting that back reopens them.

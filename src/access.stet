@@ -129,3 +129,15 @@ pub fn State.add_function(edit self, viewer: Viewer, edit tx: Tx, take function:
 pub fn State.schedule(self, viewer: Viewer) -> List<(Text, Function)> {
   with_ids(@functions.all().under(viewer.wedding).to_list()).sorted_by(((_, it)) => it.starts)
 }
+
+pub fn State.function(self, viewer: Viewer, id: Str) -> Function {
+  error.found(@functions.get((viewer.wedding, id)))
+}
+
+pub fn State.put_function(edit self, viewer: Viewer, id: Str, take function: Function) {
+  @functions.put((viewer.wedding, id), function)
+}
+
+pub fn State.remove_function(edit self, viewer: Viewer, id: Str) {
+  @functions.remove((viewer.wedding, id))
+}

@@ -6,17 +6,62 @@ import ./names { MenuName }
 // A number of plates that may include the caterer's margin.
 pub type Cooked = Int where 0 <= it <= 2 * max_plates
 
+// One of the contract's deadlines, as it applies to a guarantee. Until it passes `at`, `base`
+// follows the guarantee. From then on it's fixed, so small revisions can't add up to a large one.
+pub data Limit { at: Moment, percent: Percent, plates: Plates, base: Plates }
+
+// How far a guarantee may move from the base, in either direction.
+fn Limit.room(self) -> Plates { max(@base * @percent / 100, @plates) }
+
+// The same in the contract's words, with no rounding.
+spec fn Limit.allows(self, plates: Int) -> Bool {
+  (plates - @base).abs() * 100 <= @base * @percent or (plates - @base).abs() <= @plates
+}
+
 pub type Guarantee {
   pub readonly menu: MenuName,
   pub readonly price: Price,
   pub readonly margin_percent: Percent,
   pub readonly plates: Plates,
+  pub readonly limits: List<Limit>,
 }
+  // However often it's revised, a guarantee stays within every deadline's limit.
+  claim every limit in @limits {
+    (@plates - limit.base).abs() * 100 <= limit.base * limit.percent
+      or (@plates - limit.base).abs() <= limit.plates
+  }
 
 pub Guarantee is store.Row
 
-pub fn Guarantee.new(contract: Contract, menu: Menu, plates: Plates) -> Guarantee {
-  Guarantee { menu: menu.name, price: menu.price, margin_percent: contract.margin_percent, plates }
+pub fn Guarantee.new(contract: Contract, menu: Menu, starts: Moment, plates: Plates) -> Guarantee {
+  claim result.plates == plates
+  claim every deadline in contract.deadlines {
+    result.limits.has(Limit {
+      at: starts - 1h * deadline.hours_before,
+      percent: deadline.percent,
+      plates: deadline.plates,
+      base: plates,
+    })
+  }
+
+  claim result.limits.has(Limit { at: starts, percent: 0, plates: 0, base: plates })
+
+  var limits = contract.deadlines.map(deadline => Limit {
+    at: starts - 1h * deadline.hours_before,
+    percent: deadline.percent,
+    plates: deadline.plates,
+    base: plates,
+  })
+
+  // Whatever the contract says, nothing is revised once the function starts.
+  limits.push(Limit { at: starts, percent: 0, plates: 0, base: plates })
+  Guarantee {
+    menu: menu.name,
+    price: menu.price,
+    margin_percent: contract.margin_percent,
+    plates,
+    limits,
+  }
 }
 
 // What the caterer cooks for a guarantee of `plates`. A part of a plate feeds nobody, so the margin
@@ -28,3 +73,64 @@ pub fn Guarantee.cooked_for(self, plates: Plates) -> Cooked {
 }
 
 pub fn Guarantee.cooked(self) -> Cooked { @cooked_for(@plates) }
+
+// ## Revising
+
+pub spec fn Guarantee.permits(self, plates: Int, now: Moment) -> Bool {
+  every limit in @limits { now < limit.at or limit.allows(plates) }
+}
+
+pub data Range { lowest: Plates, highest: Plates }
+
+pub fn Range.has(self, plates: Int) -> Bool { @lowest <= plates <= @highest }
+
+// What the guarantee may be revised to.
+pub fn Guarantee.range(self, now: Moment) -> Range {
+  claim every wanted: Plates { result.has(wanted) == @permits(wanted, now) }
+  claim result.has(@plates)
+
+  var lowest: Plates = 0, highest: Plates = max_plates
+  for limit in @limits {
+    if now < limit.at { continue }
+    lowest = max(lowest, limit.base - limit.room())
+    highest = min(highest, limit.base + limit.room())
+  }
+
+  Range { lowest, highest }
+}
+
+// Waiting never gives the planner more room.
+pub proof fn room_only_shrinks(
+  guarantee: Guarantee,
+  plates: Plates,
+  earlier: Moment,
+  later: Moment,
+) {
+  require earlier <= later
+  claim if guarantee.range(later).has(plates) { guarantee.range(earlier).has(plates) }
+}
+
+pub data OutOfRange { menu: MenuName, range: Range }
+
+pub fn Guarantee.revise(edit self, plates: Plates, now: Moment) {
+  claim succeeds == (old self).permits(plates, now)
+  claim if fails { identical(self, old self) }
+  claim if succeeds {
+    identical(self, Guarantee { ..old self, plates, limits: @limits })
+  }
+
+  claim @limits.size == (old @limits).size
+  claim every i, limit in old @limits {
+    @limits[i] == if now < limit.at and succeeds { Limit { ..limit, base: plates } } else { limit }
+  }
+
+  // One revision never makes room for another.
+  claim every wanted: Plates { @permits(wanted, now) == (old self).permits(wanted, now) }
+
+  range = @range(now)
+  if not range.has(plates) { fail OutOfRange { menu: @menu, range } }
+  @plates = plates
+  for edit limit in @limits {
+    if now < limit.at { limit.base = plates }
+  }
+}

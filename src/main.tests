@@ -8,7 +8,9 @@ fn set_up_customer(name: Str) -> Customer {
   team = new_team(name)
   spare = sign_up("{name}-cousin")
   spare_id = team.appoint("{name}-cousin", "coordinator").text_at("id")
-  _ = team.add_function(team.add_contract(), in_hours: 100, veg: 4, jain: 1)
+  contract = team.add_contract()
+  reception = team.add_function(contract, in_hours: 100, veg: 4, jain: 1)
+  expect team.revise(reception, `{"veg":3,"jain":2}`).status() == 200
   Customer {
     people: [team.planner, team.coordinator, team.door],
     leavers: [(spare, team.planner.new_request("DELETE", "{team.path}/staff/{spare_id}", ""))],

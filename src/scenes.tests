@@ -55,3 +55,7 @@ pub fn Team.add_function(self, contract: Str, in_hours: Int, veg: Int, jain: Int
   reply = @planner.post("{@path}/functions", function_body(contract, in_hours, veg, jain))
   "{@path}/functions/{reply.text_at("id")}"
 }
+
+pub fn Team.revise(self, function: Str, plates: Str) -> Reply {
+  @planner.post("{function}/revisions", `{"plates":` + plates + "}")
+}

@@ -72,9 +72,27 @@ pub State is saved_state.Stored {
     })
 
     tx.guard_rule("only the planner promises plates", planned)
+
+    // `Guarantee.revise` is proved to keep this. The rule stops a route from swapping in a new one.
+    in_range = functions.all_changes(before.functions, (_, was, now) => match (was, now) {
+      (none, _) => true
+      (some(canceled), none) => canceled.can_cancel(tx.now)
+      (some(first), some(second)) => is_permitted_revision(first, second, tx.now)
+    })
+
+    tx.guard_rule("no revision exceeds what its deadline allows", in_range)
   }
 }
 
 fn promised(function: Function?) -> List<Int>? {
   (try function).guarantees.map(guarantee => Int(guarantee.plates))
+}
+
+fn is_permitted_revision(was: Function, revised: Function, now: Moment) -> Bool {
+  was.starts == revised.starts
+    and was.guarantees.size == revised.guarantees.size
+    and every i, guarantee in was.guarantees {
+      guarantee.range(now).has(revised.guarantees[i].plates)
+        and guarantee.range(now) == revised.guarantees[i].range(now)
+    }
 }

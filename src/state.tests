@@ -1,7 +1,7 @@
 // These tests break each rule in `State.rules` on purpose. The routes never do, so nothing else
 // would notice if a rule were weakened or removed.
 
-import ./contract { Menu, Plates }
+import ./contract { Deadline, Menu, Plates }
 import ./function { guarantees_for }
 
 fn terms() -> Contract {
@@ -9,7 +9,7 @@ fn terms() -> Contract {
     caterer: "Kanha",
     menus: [Menu { name: "veg", price: 1000 }],
     margin_percent: 10,
-    deadlines: [],
+    deadlines: [Deadline { hours_before: 24, percent: 10 }],
     move_percent: 20,
   }
 }
@@ -17,8 +17,14 @@ fn terms() -> Contract {
 // It starts an hour after the time of the tests' changes.
 fn dinner(plates: Plates) -> Function {
   starts = Moment.epoch() + 1h
-  guarantees = guarantees_for(terms(), Map.of_pairs([("veg", plates)]))
+  guarantees = guarantees_for(terms(), starts, Map.of_pairs([("veg", plates)]))
   Function { name: "Dinner", contract_id: "c", starts, ends: starts + 3h, guarantees }
+}
+
+fn revised_dinner(plates: Plates) -> Function {
+  var function = dinner(100)
+  function.revise(Map.of_pairs([("veg", plates)]), Moment.epoch()) catch _ { panic("out of range") }
+  function
 }
 
 // Meera plans the wedding "w", where "aunt" coordinates and "usher" is at the door.
@@ -77,7 +83,16 @@ test "only the planner makes a contract, and it never changes" {
 }
 
 test "only the planner promises plates" {
-  expect is_allowed("meera", state => state.functions.put(("w", "f"), dinner(105)))
-  expect not is_allowed("aunt", state => state.functions.put(("w", "f"), dinner(105)))
+  expect is_allowed("meera", state => state.functions.put(("w", "f"), revised_dinner(105)))
+  expect not is_allowed("aunt", state => state.functions.put(("w", "f"), revised_dinner(105)))
   expect not is_allowed("usher", state => state.functions.put(("w", "g"), dinner(100)))
+}
+
+test "no revision exceeds what its deadline allows" {
+  expect is_allowed("meera", state => state.functions.put(("w", "f"), revised_dinner(110)))
+  expect not is_allowed("meera", state => state.functions.put(("w", "f"), dinner(111)))
+  expect not is_allowed("meera", state => state.functions.remove(("w", "f")))
+
+  // This one is in range, but has forgotten what was promised at the deadline.
+  expect not is_allowed("meera", state => state.functions.put(("w", "f"), dinner(110)))
 }

@@ -4,6 +4,7 @@ import json { Json }
 import server/http { Created, Reply, Request, Response, SignedIn }
 import server/verbs { Verbs }
 import ../function { Function, guarantees_for, Order }
+import ../guarantee { OutOfRange }
 import ../names { Name }
 import ../state { database }
 import ./inputs { invalid }
@@ -11,6 +12,8 @@ import ./inputs { invalid }
 pub fn add_routes(edit router: http.Router<Text>) {
   router.write("POST /weddings/:wedding/functions", create)
   router.read("GET /weddings/:wedding/functions", list)
+  router.write("POST /weddings/:wedding/functions/:id/revisions", revise)
+  router.write("DELETE /weddings/:wedding/functions/:id", cancel)
 }
 
 data MenuView { menu: Text, guaranteed: Int, cooked: Int }
@@ -55,7 +58,7 @@ fn create(caller: SignedIn<Text>, request: Request, wedding: Str, new: NewFuncti
       contract_id: new.contract,
       starts: new.starts,
       ends: new.ends,
-      guarantees: guarantees_for(contract, new.plates),
+      guarantees: guarantees_for(contract, new.starts, new.plates),
     }
 
     check_menus(function, new.plates)
@@ -75,5 +78,42 @@ fn list(caller: SignedIn<Text>, request: Request, wedding: Str) -> FunctionList 
   database.read(request, state => {
     functions = state.schedule(state.viewer(caller.id, wedding, :look))
     FunctionList { functions: functions.map(((id, function)) => view(id, function)) }
+  })
+}
+
+data Revision is Json { plates: Order }
+
+// All of the menus are revised, or none.
+fn revise(
+  caller: SignedIn<Text>,
+  request: Request,
+  wedding: Str,
+  id: Str,
+  revision: Revision,
+) -> Response {
+  database.write(request, caller, (state, tx) => {
+    viewer = state.viewer(tx.user_id, wedding, :plan)
+    var function = state.function(viewer, id)
+    check_menus(function, revision.plates)
+    function.revise(revision.plates, tx.now) catch OutOfRange { menu, range } {
+      refusal =
+        error.conflict("can now be only {range.lowest} to {range.highest}", code: "out_of_range")
+      fail error.with_field(refusal, "plates.{menu}")
+    }
+
+    state.put_function(viewer, id, function)
+    http.json_of(200, view(id, function))
+  })
+}
+
+fn cancel(caller: SignedIn<Text>, request: Request, wedding: Str, id: Str) -> Response {
+  database.write(request, caller, (state, tx) => {
+    viewer = state.viewer(tx.user_id, wedding, :plan)
+    if not state.function(viewer, id).can_cancel(tx.now) {
+      fail error.conflict("its guarantees can no longer be revised to 0", code: "out_of_range")
+    }
+
+    state.remove_function(viewer, id)
+    http.empty(204)
   })
 }

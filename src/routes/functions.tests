@@ -1,4 +1,4 @@
-import server/scenarios
+import server/scenarios { move_clock }
 import ../scenes { function_body, new_team, with_server }
 
 with scenarios
@@ -34,5 +34,48 @@ test "a function needs its wedding's contract, that contract's menus, and time s
     }
 
     expect team.coordinator.post("{team.path}/functions", good).status() == 403
+  })
+}
+
+test "the room to revise shrinks at each deadline, and is gone once the function starts" {
+  with_server(() => {
+    team = new_team()
+    dinner = team.add_function(team.add_contract(), in_hours: 100, veg: 100, jain: 5)
+    expect team.revise(dinner, `{"veg":400}`).int_at("menus.0.guaranteed") == 400
+
+    move_clock(30h)
+    refused = team.revise(dinner, `{"veg":441}`)
+    expect refused.status() == 409 and refused.text_at("field") == "plates.veg"
+    expect refused.contains("360 to 440")
+    expect team.revise(dinner, `{"veg":430,"jain":7}`).status() == 200
+
+    move_clock(50h)
+    expect team.revise(dinner, `{"veg":441}`).contains("409 to 440")
+    expect team.revise(dinner, `{"veg":409}`).status() == 200
+
+    move_clock(20h)
+    expect team.revise(dinner, `{"veg":410}`).contains("409 to 409")
+  })
+}
+
+test "a revision with one menu out of range changes none" {
+  with_server(() => {
+    team = new_team()
+    dinner = team.add_function(team.add_contract(), in_hours: 50, veg: 100, jain: 5)
+    expect team.revise(dinner, `{"veg":105,"jain":8}`).status() == 409
+    expect team.revise(dinner, `{"veg":105,"vegan":1}`).status() == 400
+    expect team.planner.get("{team.path}/functions").int_at("functions.0.menus.0.guaranteed") == 100
+  })
+}
+
+test "a function can be canceled only while it could be revised to nothing" {
+  with_server(() => {
+    team = new_team()
+    contract = team.add_contract()
+    far = team.add_function(contract, in_hours: 73, veg: 100, jain: 5)
+    near = team.add_function(contract, in_hours: 71, veg: 100, jain: 5)
+    expect team.planner.delete(far).status() == 204
+    expect team.planner.delete(near).status() == 409
+    expect team.planner.get("{team.path}/functions").int_at("functions.size") == 1
   })
 }
