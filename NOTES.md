@@ -34,3 +34,5 @@ SPEC.md is a short brief, so these were decided here.
 - A function can be added until it ends, even after its deadlines have passed.
 - A revision at the very moment of a deadline is held to it. Percentages round down to whole plates.
 - Deadlines follow the server's clock, so setting that back reopens them.
+- Any coordinator may change any household. All staff can read them, so that the door can find a
+  guest who has left their card behind.

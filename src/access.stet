@@ -6,8 +6,9 @@ const max_weddings = 1_000  // for each planner
 const max_staff = 500       // for each wedding, as are the rest
 const max_contracts = 50
 const max_functions = 50
+const max_households = 3_000
 
-fn check_quota(used: Int, quota: Int) {
+pub fn check_quota(used: Int, quota: Int) {
   if used >= quota {
     fail error.conflict("there can be at most {quota} of these", code: "quota")
   }
@@ -134,10 +135,46 @@ pub fn State.function(self, viewer: Viewer, id: Str) -> Function {
   error.found(@functions.get((viewer.wedding, id)))
 }
 
+pub fn State.has_function(self, viewer: Viewer, id: Str) -> Bool {
+  @functions.has((viewer.wedding, id))
+}
+
 pub fn State.put_function(edit self, viewer: Viewer, id: Str, take function: Function) {
   @functions.put((viewer.wedding, id), function)
 }
 
 pub fn State.remove_function(edit self, viewer: Viewer, id: Str) {
   @functions.remove((viewer.wedding, id))
+}
+
+// ## Households
+
+// Returns the code for its card.
+pub fn State.add_household(
+  edit self,
+  viewer: Viewer,
+  edit tx: Tx,
+  take household: Household,
+) -> Text {
+  check_quota(@households.count_under(viewer.wedding), max_households)
+  card = tx.new_id()
+  @households.insert((viewer.wedding, card), household)
+  card
+}
+
+pub fn State.household(self, viewer: Viewer, card: Str) -> Household {
+  @households.get((viewer.wedding, card)) else fail error.not_found("no household has that card")
+}
+
+pub fn State.put_household(edit self, viewer: Viewer, card: Str, take household: Household) {
+  @households.put((viewer.wedding, card), household)
+}
+
+pub fn State.page_of_households(
+  self,
+  viewer: Viewer,
+  from: Str,
+  limit: Size,
+) -> store.Page<(Text, Household)> {
+  @households.all().under(viewer.wedding).page(from, limit, ((_, card), it) => (copy card, copy it))
 }

@@ -13,6 +13,7 @@ import server/saved_state
 import ./routes/accounts
 import ./routes/contracts
 import ./routes/functions
+import ./routes/households
 import ./routes/weddings
 import ./state { database }
 
@@ -21,6 +22,7 @@ fn add_routes(edit router: http.Router<Text>) {
   weddings.add_routes(edit router)
   contracts.add_routes(edit router)
   functions.add_routes(edit router)
+  households.add_routes(edit router)
   router.health("/healthz", () => true)
 }
 

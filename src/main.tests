@@ -1,8 +1,9 @@
 // Tests that cover every route, and find new ones by themselves.
+import json
 import server/access_test { Customer }
 import server/request_search
 import server/scenarios
-import ./scenes { new_team, sign_up, with_server }
+import ./scenes { anything, id_in, needs_jain, new_team, sign_up, with_server }
 
 fn set_up_customer(name: Str) -> Customer {
   team = new_team(name)
@@ -11,11 +12,17 @@ fn set_up_customer(name: Str) -> Customer {
   contract = team.add_contract()
   reception = team.add_function(contract, in_hours: 100, veg: 4, jain: 1)
   expect team.revise(reception, `{"veg":3,"jain":2}`).status() == 200
+  card = team.add_household([anything, needs_jain], skips: [id_in(reception)])
+  skips = json.object().put("skips", [id_in(reception)]).finish()
+  expect team.coordinator.patch("{team.path}/households/{card}", skips).status() == 200
   Customer {
     people: [team.planner, team.coordinator, team.door],
     leavers: [(spare, team.planner.new_request("DELETE", "{team.path}/staff/{spare_id}", ""))],
     refused: [
-      (team.coordinator, "POST PUT PATCH DELETE /weddings/:wedding/*"),
+      (
+        team.coordinator,
+        "POST PUT PATCH DELETE /weddings/:wedding/* except /weddings/:wedding/households/*",
+      ),
       (team.door, "POST PUT PATCH DELETE /weddings/:wedding/*"),
     ],
   }

@@ -56,6 +56,21 @@ pub fn Team.add_function(self, contract: Str, in_hours: Int, veg: Int, jain: Int
   "{@path}/functions/{reply.text_at("id")}"
 }
 
+pub fn id_in(path: Str) -> Text { path.cut_last('/').1 else panic("that isn't a path") }
+
 pub fn Team.revise(self, function: Str, plates: Str) -> Reply {
   @planner.post("{function}/revisions", `{"plates":` + plates + "}")
+}
+
+// Diets, as JSON.
+pub const anything = `"anything"`
+pub const needs_jain = `{"needs":"jain"}`
+
+// Adds a household with a guest for each diet, who are here from now on. Returns its card.
+pub fn Team.add_household(self, diets: [Str], skips: [Text] = []) -> Text {
+  guests = diets.map(diet => `{"name":"A guest","diet":` + diet + "}").join(",")
+  stay = "\"arrives\":\"{hours_from_now(0)}\",\"leaves\":\"{hours_from_now(500)}\""
+  body =
+    `{"name":"Sharma",` + stay + `,"skips":` + json.encode(skips) + `,"guests":[` + guests + "]}"
+  @coordinator.post("{@path}/households", body).text_at("card")
 }

@@ -8,6 +8,7 @@ import server/saved_state { Tx }
 import server/store
 import ./contract { Contract }
 import ./function { Function }
+import ./household { Household }
 import ./names { Name }
 
 pub data Wedding { name: Name, planner_id: Text }
@@ -34,6 +35,7 @@ pub type State {
   staff: store.Table<(Text, Text), Post, store.InMemory, PostIndexes> = store.Table(),  // by member
   contracts: store.Table<(Text, Text), Contract> = store.Table(),
   functions: store.Table<(Text, Text), Function> = store.Table(),
+  households: store.Table<(Text, Text), Household> = store.Table(),  // by card
 }
 
 pub State is store.Tables
@@ -46,7 +48,7 @@ pub State is saved_state.Stored {
   // This runs after every change, whichever route made it. If a rule is broken, nothing is saved.
   fn rules(before: State, after: State, edit tx: Tx) {
     // A new table won't compile until it's listed here.
-    State { weddings, staff, contracts, functions } = after
+    State { weddings, staff, contracts, functions, households } = after
 
     own_weddings = weddings.all_changes(before.weddings, (_, was, now) => {
       was is none and now is some(wedding) and wedding.planner_id == tx.user_id
@@ -81,6 +83,14 @@ pub State is saved_state.Stored {
     })
 
     tx.guard_rule("no revision exceeds what its deadline allows", in_range)
+
+    coordinated = households.all_changes(before.households, ((wedding, _), was, now) => {
+      before.allows(tx.user_id, wedding, :update_guests)
+        and now is some(household)
+        and household.guests.size >= (was?.guests.size else 0)
+    })
+
+    tx.guard_rule("door staff can't change a household, and nobody removes a guest", coordinated)
   }
 }
 

@@ -3,6 +3,7 @@
 
 import ./contract { Deadline, Menu, Plates }
 import ./function { guarantees_for }
+import ./household { Guest }
 
 fn terms() -> Contract {
   Contract {
@@ -27,6 +28,17 @@ fn revised_dinner(plates: Plates) -> Function {
   function
 }
 
+fn family(size: Size) -> Household {
+  guests = List.filled(size, Guest { name: "A guest", diet: :anything, is_coming: true })
+  Household {
+    name: "Sharma",
+    arrives: Moment.epoch(),
+    leaves: Moment.epoch() + 24h,
+    skips: [],
+    guests,
+  }
+}
+
 // Meera plans the wedding "w", where "aunt" coordinates and "usher" is at the door.
 fn sample() -> State {
   var state = State {}
@@ -37,6 +49,7 @@ fn sample() -> State {
 
   state.contracts.insert(("w", "c"), terms())
   state.functions.insert(("w", "f"), dinner(100))
+  state.households.insert(("w", "card"), family(2))
   state
 }
 
@@ -95,4 +108,11 @@ test "no revision exceeds what its deadline allows" {
 
   // This one is in range, but has forgotten what was promised at the deadline.
   expect not is_allowed("meera", state => state.functions.put(("w", "f"), dinner(110)))
+}
+
+test "door staff can't change a household, and nobody removes a guest" {
+  expect is_allowed("aunt", state => state.households.put(("w", "card"), family(3)))
+  expect not is_allowed("usher", state => state.households.put(("w", "card"), family(3)))
+  expect not is_allowed("meera", state => state.households.put(("w", "card"), family(1)))
+  expect not is_allowed("meera", state => state.households.remove(("w", "card")))
 }

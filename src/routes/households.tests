@@ -1,0 +1,52 @@
+import server/scenarios
+import ../scenes { anything, hours_from_now, needs_jain, new_team, with_server }
+
+with scenarios
+
+test "a coordinator updates a household's arrival and diets, and door staff only look" {
+  with_server(() => {
+    team = new_team()
+    path = "{team.path}/households/{team.add_household([anything, needs_jain])}"
+    later = "{hours_from_now(30)}"
+    delayed = json.object().put("arrives", later).finish()
+    expect team.door.patch(path, delayed).status() == 403
+    expect team.coordinator.patch(path, delayed).status() == 200
+    expect team.coordinator.patch("{path}/guests/2", `{"diet":{"prefers":"veg"}}`).status() == 200
+    expect team.coordinator.patch("{path}/guests/1", `{"is_coming":false}`).status() == 200
+    expect team.coordinator.post("{path}/guests", `{"name":"दादी"}`).status() == 201
+
+    shown = team.door.get(path)
+    expect shown.text_at("arrives") == later and shown.text_at("name") == "Sharma"
+    expect shown.json_at("guests.0.is_coming") == "false"
+    expect shown.json_at("guests.1.diet") == `{"prefers":"veg"}`
+    expect shown.json_at("guests.2")
+      == `{"number":3,"name":"दादी","diet":"anything","is_coming":true}`
+  })
+}
+
+test "plans that make no sense are refused" {
+  with_server(() => {
+    team = new_team()
+    path = "{team.path}/households/{team.add_household(List.filled(30, anything))}"
+    aunt = team.coordinator
+    expect aunt.patch(path, `{"arrives":"2030-01-01T00:00:00+05:30"}`).text_at("field") == "leaves"
+    expect aunt.patch(path, `{"skips":["nothing"]}`).text_at("field") == "skips"
+    expect aunt.patch("{path}/guests/1", `{"diet":{"needs":"Jain"}}`).status() == 400
+    for number in [0, 31] {
+      expect aunt.patch("{path}/guests/{number}", `{}`).status() == 404
+    }
+
+    expect aunt.post("{path}/guests", `{"name":"One more"}`).text_at("error") == "quota"
+  })
+}
+
+test "households are listed in pages" {
+  with_server(() => {
+    team = new_team()
+    cards = List.filled_by(3, _ => team.add_household([anything]))
+    first = team.door.get("{team.path}/households?limit=2")
+    second = team.door.get("{team.path}/households?limit=2&from={first.text_at("next")}")
+    expect first.int_at("households.size") == 2 and second.int_at("households.size") == 1
+    expect second.text_at("households.0.card") == cards[2]
+  })
+}
