@@ -178,3 +178,13 @@ pub fn State.page_of_households(
 ) -> store.Page<(Text, Household)> {
   @households.all().under(viewer.wedding).page(from, limit, ((_, card), it) => (copy card, copy it))
 }
+
+// This is counted afresh each time, so it can't fall behind a coordinator's change.
+pub fn State.headcount(self, viewer: Viewer, function_id: Str, function: Function) -> Headcount {
+  var headcount = Headcount()
+  for row in @households.all().under(viewer.wedding) {
+    headcount.add(awaited_diets(row.value(), function_id, function))
+  }
+
+  headcount
+}

@@ -1,6 +1,7 @@
 // A function is one of the wedding's meals, such as the sangeet dinner.
 import ./contract { Contract, Plates }
 import ./guarantee { Guarantee }
+import ./household { Diet }
 import ./names { MenuName, Name }
 
 // A number of plates for each of some menus.
@@ -12,7 +13,7 @@ pub data Function {
   starts: Moment,
   ends: Moment,
   guarantees: List<Guarantee>,  // one for each of the contract's menus, in the same order
-} where starts < ends
+} where starts < ends and not guarantees.is_empty()
 
 // One guarantee for each of the contract's menus. One that the order leaves out starts at 0, so
 // that it can still be revised if a guest turns out to need it.
@@ -22,6 +23,24 @@ pub fn guarantees_for(contract: Contract, starts: Moment, order: Order) -> List<
 
 pub fn Function.find_menu(self, menu: Str) -> Int? {
   @guarantees.find_where(guarantee => guarantee.menu == menu)
+}
+
+// The menu that a guest eats from unless they ask for another. It's none for a need that the
+// caterer can't meet. Any other guest falls back on the first menu that's being cooked.
+pub fn Function.menu_for(self, diet: Diet) -> Int? {
+  claim if diet is :needs(needed) and result is some(at) { @guarantees[at].menu == needed }
+
+  main = @guarantees.find_where(guarantee => guarantee.plates > 0) else 0
+  match diet {
+    :anything => main
+    :prefers(menu) => @guarantees.find_where(it => it.menu == menu and it.plates > 0) else main
+    :needs(menu) => @find_menu(menu)
+  }
+}
+
+// When the room to revise next shrinks. All of a function's menus have the same deadlines.
+pub fn Function.next_deadline(self, now: Moment) -> Moment? {
+  @guarantees[0].limits.first_where(limit => now < limit.at)?.at
 }
 
 // Revises the menus that `order` names. If one is refused, the caller has to discard the others.

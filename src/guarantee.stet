@@ -134,3 +134,15 @@ pub fn Guarantee.revise(edit self, plates: Plates, now: Moment) {
     if now < limit.at { limit.base = plates }
   }
 }
+
+// The permitted guarantee that's nearest to the number of guests. That leaves the caterer's margin
+// for walk-ins.
+pub fn Guarantee.recommend(self, guests: Int, now: Moment) -> Plates {
+  claim @permits(result, now)
+  claim every other: Plates {
+    if @permits(other, now) { (result - guests).abs() <= (other - guests).abs() }
+  }
+
+  range = @range(now)
+  guests.clamp(range.lowest, range.highest)
+}

@@ -11,6 +11,7 @@ import server/http
 import server/members
 import server/saved_state
 import ./routes/accounts
+import ./routes/advice
 import ./routes/contracts
 import ./routes/functions
 import ./routes/households
@@ -23,6 +24,7 @@ fn add_routes(edit router: http.Router<Text>) {
   contracts.add_routes(edit router)
   functions.add_routes(edit router)
   households.add_routes(edit router)
+  advice.add_routes(edit router)
   router.health("/healthz", () => true)
 }
 

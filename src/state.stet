@@ -8,6 +8,7 @@ import server/saved_state { Tx }
 import server/store
 import ./contract { Contract }
 import ./function { Function }
+import ./headcount { awaited_diets, Headcount }
 import ./household { Household }
 import ./names { Name }
 

@@ -1,0 +1,56 @@
+// What the service makes of the numbers.
+import json { Json }
+import server/http { Request, SignedIn }
+import server/verbs { Verbs }
+import ../names { MenuName }
+import ../state { database }
+
+pub fn add_routes(edit router: http.Router<Text>) {
+  router.read("GET /weddings/:wedding/functions/:id/recommendations", recommend)
+}
+
+data Recommendation {
+  menu: Text,
+  guaranteed: Int,
+  expected: Int,
+  lowest: Int,
+  highest: Int,
+  recommended: Int,
+  shortfall: Int,  // guests who would go without, even with the caterer's margin
+}
+
+data Recommendations is Json {
+  menus: List<Recommendation>,
+  next_deadline: Moment?,
+  unmet_needs: Map<MenuName, Int>,
+}
+
+fn recommend(caller: SignedIn<Text>, request: Request, wedding: Str, id: Str) -> Recommendations {
+  now = Clock.now()
+  database.read(request, state => {
+    viewer = state.viewer(caller.id, wedding, :plan)
+    function = state.function(viewer, id)
+    headcount = state.headcount(viewer, id, function)
+    var menus = List<Recommendation>()
+    for at, guarantee in function.guarantees {
+      expected = headcount.for_menu(function, at)
+      range = guarantee.range(now)
+      recommended = guarantee.recommend(expected, now)
+      menus.push(Recommendation {
+        menu: guarantee.menu,
+        guaranteed: guarantee.plates,
+        expected,
+        lowest: range.lowest,
+        highest: range.highest,
+        recommended,
+        shortfall: max(expected - guarantee.cooked_for(recommended), 0),
+      })
+    }
+
+    Recommendations {
+      menus,
+      next_deadline: function.next_deadline(now),
+      unmet_needs: headcount.unmet_needs(function),
+    }
+  })
+}

@@ -1,0 +1,65 @@
+import server/scenarios { move_clock }
+import ../scenes { anything, hours_from_now, id_in, needs_jain, new_team, with_server }
+
+with scenarios
+
+test "the recommendation is the headcount, or as near to it as the deadlines allow" {
+  with_server(() => {
+    team = new_team()
+    dinner = team.add_function(team.add_contract(), in_hours: 100, veg: 40, jain: 2)
+    _ = team.add_household(List.filled(20, anything))
+    _ = team.add_household(List.filled(7, needs_jain))
+
+    early = team.planner.get("{dinner}/recommendations")
+    expect early.int_at("menus.0.recommended") == 20 and early.int_at("menus.1.recommended") == 7
+    expect early.text_at("next_deadline")[..13] == "{hours_from_now(28)}"[..13]
+
+    move_clock(30h)
+    late = team.planner.get("{dinner}/recommendations")
+    expect late.int_at("menus.0.recommended") == 36 and late.int_at("menus.0.shortfall") == 0
+    expect late.json_at("menus.1")
+      == `{"menu":"jain","guaranteed":2,"expected":7,"lowest":0,"highest":4,"recommended":4,"shortfall":3}`
+    expect team.revise(dinner, `{"veg":36,"jain":4}`).status() == 200
+  })
+}
+
+test "only guests who will be there are expected" {
+  with_server(() => {
+    team = new_team()
+    dinner = team.add_function(team.add_contract(), in_hours: 100, veg: 40, jain: 2)
+    times = team.planner.get("{team.path}/functions")
+    (starts, ends) = (times.text_at("functions.0.starts"), times.text_at("functions.0.ends"))
+    changes = [
+      ("", json.object().put("arrives", starts).put("leaves", ends).finish(), 2),
+      ("", json.object().put("arrives", ends).finish(), 0),
+      ("", json.object().put("leaves", starts).finish(), 0),
+      ("", json.object().put("skips", [id_in(dinner)]).finish(), 0),
+      ("/guests/1", `{"is_coming":false}`, 1),
+    ]
+
+    var total = 0
+    for (part, change, expected) in changes {
+      card = team.add_household([anything, anything])
+      expect team.coordinator.patch("{team.path}/households/{card}{part}", change).status() == 200
+      total += expected
+      expect team.planner.get("{dinner}/recommendations").int_at("menus.0.expected") == total
+    }
+  })
+}
+
+test "a preference gives way to what's served, but a need doesn't" {
+  with_server(() => {
+    team = new_team()
+    dinner = team.add_function(team.add_contract(), in_hours: 100, veg: 40, jain: 0)
+    _ = team.add_household([
+      `{"prefers":"jain"}`,
+      `{"prefers":"vegan"}`,
+      needs_jain,
+      `{"needs":"vegan"}`,
+    ])
+
+    advice = team.planner.get("{dinner}/recommendations")
+    expect advice.int_at("menus.0.expected") == 2 and advice.int_at("menus.1.expected") == 1
+    expect advice.json_at("unmet_needs") == `{"vegan":1}`
+  })
+}
