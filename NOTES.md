@@ -36,3 +36,6 @@ SPEC.md is a short brief, so these were decided here.
 - Deadlines follow the server's clock, so setting that back reopens them.
 - Any coordinator may change any household. All staff can read them, so that the door can find a
   guest who has left their card behind.
+- A guest with a card who isn't expected at a function is served as a walk-in would be.
+- If a menu has fewer plates than guests who need it, they get them in the order that they come.
+- A scan can't be undone.

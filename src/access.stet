@@ -179,11 +179,32 @@ pub fn State.page_of_households(
   @households.all().under(viewer.wedding).page(from, limit, ((_, card), it) => (copy card, copy it))
 }
 
-// This is counted afresh each time, so it can't fall behind a coordinator's change.
-pub fn State.headcount(self, viewer: Viewer, function_id: Str, function: Function) -> Headcount {
+// ## Meals
+
+pub fn State.party(self, viewer: Viewer, card: Str, function_id: Str, function: Function) -> Party {
+  household = @household(viewer, card)
+  eaten = @eaten.get((viewer.wedding, function_id, card)) else Map()
+  Party { household, attends: attends(household, function_id, function), eaten }
+}
+
+pub fn State.put_eaten(edit self, viewer: Viewer, card: Str, function_id: Str, take eaten: Eaten) {
+  @eaten.put((viewer.wedding, function_id, card), eaten)
+}
+
+// The guests who are awaited, from every household but the one whose card is `except`. They're
+// counted afresh each time, so the count can't fall behind a coordinator's change.
+pub fn State.headcount(
+  self,
+  viewer: Viewer,
+  function_id: Str,
+  function: Function,
+  except: Str? = none,
+) -> Headcount {
   var headcount = Headcount()
-  for row in @households.all().under(viewer.wedding) {
-    headcount.add(awaited_diets(row.value(), function_id, function))
+  for (_, card) in @households.all().under(viewer.wedding).keys() {
+    if card != except {
+      headcount.add(awaited_diets(@party(viewer, card, function_id, function)))
+    }
   }
 
   headcount

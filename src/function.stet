@@ -21,13 +21,13 @@ pub fn guarantees_for(contract: Contract, starts: Moment, order: Order) -> List<
   contract.menus.map(menu => Guarantee(contract, menu, starts, order.get(menu.name) else 0))
 }
 
-pub fn Function.find_menu(self, menu: Str) -> Int? {
+pub fn Function.find_menu(self, menu: Str) -> Size? {
   @guarantees.find_where(guarantee => guarantee.menu == menu)
 }
 
 // The menu that a guest eats from unless they ask for another. It's none for a need that the
 // caterer can't meet. Any other guest falls back on the first menu that's being cooked.
-pub fn Function.menu_for(self, diet: Diet) -> Int? {
+pub fn Function.menu_for(self, diet: Diet) -> Size? {
   claim if diet is :needs(needed) and result is some(at) { @guarantees[at].menu == needed }
 
   main = @guarantees.find_where(guarantee => guarantee.plates > 0) else 0
@@ -56,3 +56,6 @@ pub fn Function.can_cancel(self, now: Moment) -> Bool {
 
   @guarantees.all(guarantee => guarantee.range(now).has(0))
 }
+
+// How many people have eaten.
+pub fn Function.served(self) -> Int { @guarantees.sum(guarantee => Int(guarantee.served)) }

@@ -1,4 +1,5 @@
 // The plates guaranteed for one menu at one function. Only this module can change the counts.
+import json { Json }
 import server/store
 import ./contract { Contract, max_plates, Menu, Percent, Plates, Price }
 import ./names { MenuName }
@@ -24,7 +25,12 @@ pub type Guarantee {
   pub readonly margin_percent: Percent,
   pub readonly plates: Plates,
   pub readonly limits: List<Limit>,
+  pub readonly served: Cooked = 0,  // first plates, so one for each person
+  pub readonly second_helpings: Size = 0,
 }
+  // No more plates are handed out than are cooked.
+  claim @served * 100 <= @plates * (100 + @margin_percent)
+
   // However often it's revised, a guarantee stays within every deadline's limit.
   claim every limit in @limits {
     (@plates - limit.base).abs() * 100 <= limit.base * limit.percent
@@ -76,8 +82,12 @@ pub fn Guarantee.cooked(self) -> Cooked { @cooked_for(@plates) }
 
 // ## Revising
 
+// The deadlines have all passed by now, unless the clock has been set back.
+fn Guarantee.is_final(self) -> Bool { @served > 0 }
+
 pub spec fn Guarantee.permits(self, plates: Int, now: Moment) -> Bool {
-  every limit in @limits { now < limit.at or limit.allows(plates) }
+  (plates == @plates or not @is_final())
+    and every limit in @limits { now < limit.at or limit.allows(plates) }
 }
 
 pub data Range { lowest: Plates, highest: Plates }
@@ -89,6 +99,7 @@ pub fn Guarantee.range(self, now: Moment) -> Range {
   claim every wanted: Plates { result.has(wanted) == @permits(wanted, now) }
   claim result.has(@plates)
 
+  if @is_final() { return Range { lowest: @plates, highest: @plates } }
   var lowest: Plates = 0, highest: Plates = max_plates
   for limit in @limits {
     if now < limit.at { continue }
@@ -146,3 +157,32 @@ pub fn Guarantee.recommend(self, guests: Int, now: Moment) -> Plates {
   range = @range(now)
   guests.clamp(range.lowest, range.highest)
 }
+
+// ## Serving
+
+pub fn Guarantee.left(self) -> Int { @cooked() - @served }
+
+pub type Outcome =
+  | served
+  | second_helping
+  | set_aside  // the plates that are left are all held for others
+  | sold_out
+  | no_menu  // the caterer offers nothing that meets the guest's need
+
+pub Outcome is Json
+
+// Hands out a plate, unless that would leave fewer than `held` for others.
+pub fn Guarantee.serve(edit self, held: Int) -> Outcome {
+  require held >= 0
+  claim (result == :served) == ((old self).left() > held)
+  claim result is :served | :set_aside | :sold_out
+  claim identical(self, Guarantee { ..old self, served: @served })
+  claim @served == old @served + if result == :served { 1 } else { 0 }
+
+  if @left() == 0 { return :sold_out }
+  if @left() <= held { return :set_aside }
+  @served += 1
+  :served
+}
+
+pub fn Guarantee.count_second_helping(edit self) { @second_helpings += 1 }

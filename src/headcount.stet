@@ -14,10 +14,42 @@ pub fn attends(household: Household, function_id: Str, function: Function) -> Bo
     and not household.skips.has(function_id)
 }
 
-// The diets of a household's guests who are expected at a function.
-pub fn awaited_diets(household: Household, function_id: Str, function: Function) -> List<Diet> {
-  if not attends(household, function_id, function) { return [] }
-  household.guests.filter(guest => guest.is_coming).map(guest => copy guest.diet)
+// The menu that each guest of a household has eaten from, by their place in it.
+pub type Eaten = Map<Int, MenuName>
+
+// A household at one function.
+pub data Party { household: Household, attends: Bool, eaten: Eaten }
+
+// A guest is awaited if they're expected, and haven't eaten yet.
+pub spec fn Party.awaits(self, guest: Int, diet: Diet) -> Bool {
+  @attends
+    and not @eaten.has(guest)
+    and @household.guests.get(guest) is some(it)
+    and it.is_coming
+    and it.diet == diet
+}
+
+pub spec fn Party.count_awaited(self, diet: Diet) -> Int {
+  range_list(0, @household.guests.size).count(guest => @awaits(guest, diet))
+}
+
+pub fn is_awaited(party: Party, guest: Int) -> Bool {
+  party.attends and party.household.guests[guest].is_coming and not party.eaten.has(guest)
+}
+
+pub fn awaited_diets(party: Party) -> List<Diet> {
+  claim every diet: Diet { result.count(it => it == diet) == party.count_awaited(diet) }
+
+  var diets = List<Diet>()
+  for at, guest in party.household.guests {
+    invariant every diet: Diet {
+      diets.count(it => it == diet) == range_list(0, at).count(each => party.awaits(each, diet))
+    }
+
+    if is_awaited(party, at) { diets.push(guest.diet) }
+  }
+
+  diets
 }
 
 // How many guests are awaited with each diet.

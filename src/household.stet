@@ -21,6 +21,11 @@ pub data Household {
 } where arrives < leaves and guests.size <= max_guests
 
 // Callers number a household's guests from 1. Returns that guest's place in `guests`.
-pub fn Household.find_guest(self, number: Int) -> Int? {
+pub fn Household.find_guest(self, number: Int) -> Size? {
   if 1 <= number <= @guests.size { number - 1 } else { none }
+}
+
+// The places of the guests who are coming.
+pub fn Household.coming(self) -> List<Size> {
+  List.filled_by(@guests.size, at => Size(at)).filter(at => @guests[at].is_coming)
 }

@@ -15,6 +15,7 @@ import ./routes/advice
 import ./routes/contracts
 import ./routes/functions
 import ./routes/households
+import ./routes/scans
 import ./routes/weddings
 import ./state { database }
 
@@ -25,6 +26,7 @@ fn add_routes(edit router: http.Router<Text>) {
   functions.add_routes(edit router)
   households.add_routes(edit router)
   advice.add_routes(edit router)
+  scans.add_routes(edit router)
   router.health("/healthz", () => true)
 }
 

@@ -15,6 +15,9 @@ fn set_up_customer(name: Str) -> Customer {
   card = team.add_household([anything, needs_jain], skips: [id_in(reception)])
   skips = json.object().put("skips", [id_in(reception)]).finish()
   expect team.coordinator.patch("{team.path}/households/{card}", skips).status() == 200
+
+  lunch = team.add_function(contract, in_hours: 0, veg: 2, jain: 1)
+  expect team.scan(lunch, card, [1], menu: "veg").status() == 200
   Customer {
     people: [team.planner, team.coordinator, team.door],
     leavers: [(spare, team.planner.new_request("DELETE", "{team.path}/staff/{spare_id}", ""))],
@@ -23,7 +26,10 @@ fn set_up_customer(name: Str) -> Customer {
         team.coordinator,
         "POST PUT PATCH DELETE /weddings/:wedding/* except /weddings/:wedding/households/*",
       ),
-      (team.door, "POST PUT PATCH DELETE /weddings/:wedding/*"),
+      (
+        team.door,
+        "POST PUT PATCH DELETE /weddings/:wedding/* except /weddings/:wedding/functions/:id/scans",
+      ),
     ],
   }
 }

@@ -74,3 +74,31 @@ pub fn Team.add_household(self, diets: [Str], skips: [Text] = []) -> Text {
     `{"name":"Sharma",` + stay + `,"skips":` + json.encode(skips) + `,"guests":[` + guests + "]}"
   @coordinator.post("{@path}/households", body).text_at("card")
 }
+
+// With no `guests`, this scans the whole household.
+pub fn Team.scan(self, function: Str, card: Str, guests: [Int] = [], menu: Str? = none) -> Reply {
+  var body = json.object().put("card", card)
+  if not guests.is_empty() { body = body.put("guests", guests) }
+  if menu is some(name) { body = body.put("menu", name) }
+  @door.post("{function}/scans", body.finish())
+}
+
+// What a scan did for each guest, as in "served veg, sold_out jain".
+pub fn outcomes(scan: Reply) -> Text {
+  List
+    .filled_by(scan.int_at("guests.size"), at => {
+      "{scan.text_at("guests.{at}.outcome")} {scan.text_at("guests.{at}.menu")}"
+    })
+    .join(", ")
+}
+
+// How many plates of each menu have been served.
+pub fn Team.served(self, function: Str) -> List<Int> {
+  listed = @door.get("{@path}/functions")
+  for at in 0..listed.int_at("functions.size") {
+    if listed.text_at("functions.{at}.id") != id_in(function) { continue }
+    return [0, 1].map(menu => listed.int_at("functions.{at}.menus.{menu}.served"))
+  }
+
+  panic("there's no such function")
+}

@@ -8,7 +8,7 @@ import server/saved_state { Tx }
 import server/store
 import ./contract { Contract }
 import ./function { Function }
-import ./headcount { awaited_diets, Headcount }
+import ./headcount { attends, awaited_diets, Eaten, Headcount, Party }
 import ./household { Household }
 import ./names { Name }
 
@@ -37,6 +37,7 @@ pub type State {
   contracts: store.Table<(Text, Text), Contract> = store.Table(),
   functions: store.Table<(Text, Text), Function> = store.Table(),
   households: store.Table<(Text, Text), Household> = store.Table(),  // by card
+  eaten: store.Table<(Text, Text, Text), Eaten> = store.Table(),     // by function and card
 }
 
 pub State is store.Tables
@@ -49,7 +50,7 @@ pub State is saved_state.Stored {
   // This runs after every change, whichever route made it. If a rule is broken, nothing is saved.
   fn rules(before: State, after: State, edit tx: Tx) {
     // A new table won't compile until it's listed here.
-    State { weddings, staff, contracts, functions, households } = after
+    State { weddings, staff, contracts, functions, households, eaten } = after
 
     own_weddings = weddings.all_changes(before.weddings, (_, was, now) => {
       was is none and now is some(wedding) and wedding.planner_id == tx.user_id
@@ -71,7 +72,11 @@ pub State is saved_state.Stored {
     tx.guard_rule("only the planner makes a contract, and it never changes", fixed_terms)
 
     planned = functions.all_changes(before.functions, ((wedding, _), was, now) => {
-      promised(was) == promised(now) or before.allows(tx.user_id, wedding, :plan)
+      before.allows(
+        tx.user_id,
+        wedding,
+        if promised(was) == promised(now) { :serve } else { :plan },
+      )
     })
 
     tx.guard_rule("only the planner promises plates", planned)
@@ -92,6 +97,21 @@ pub State is saved_state.Stored {
     })
 
     tx.guard_rule("door staff can't change a household, and nobody removes a guest", coordinated)
+
+    remembered = eaten.all_changes(before.eaten, ((wedding, _, _), was, now) => {
+      before.allows(tx.user_id, wedding, :serve)
+        and now is some(guests)
+        and (was else Map()).all((guest, menu) => guests.get(guest) == menu)
+    })
+
+    tx.guard_rule("meals are recorded at the door, and never forgotten", remembered)
+
+    new_diners = eaten.total_change(before.eaten, guests => guests.size)
+    new_plates = functions.total_change(before.functions, function => function.served())
+    tx.guard_rule(
+      "a plate is counted for each person who eats, and no more",
+      new_plates == new_diners,
+    )
   }
 }
 
@@ -100,10 +120,8 @@ fn promised(function: Function?) -> List<Int>? {
 }
 
 fn is_permitted_revision(was: Function, revised: Function, now: Moment) -> Bool {
-  was.starts == revised.starts
-    and was.guarantees.size == revised.guarantees.size
-    and every i, guarantee in was.guarantees {
-      guarantee.range(now).has(revised.guarantees[i].plates)
-        and guarantee.range(now) == revised.guarantees[i].range(now)
-    }
+  was.guarantees.size == revised.guarantees.size and every at, guarantee in was.guarantees {
+    guarantee.range(now).has(revised.guarantees[at].plates)
+      and guarantee.limits.all(limit => now < limit.at or revised.guarantees[at].limits.has(limit))
+  }
 }

@@ -39,6 +39,19 @@ fn family(size: Size) -> Household {
   }
 }
 
+fn count_plate(edit state: State) {
+  _ = state.functions.update(("w", "f"), function => { _ = function.guarantees[0].serve(held: 0) })
+}
+
+fn record_meal(edit state: State, card: Str, guest: Int) {
+  state.eaten.put(("w", "f", card), Map.of_pairs([(guest, "veg")]))
+}
+
+fn feed(edit state: State, card: Str) {
+  count_plate(edit state)
+  record_meal(edit state, card, guest: 0)
+}
+
 // Meera plans the wedding "w", where "aunt" coordinates and "usher" is at the door.
 fn sample() -> State {
   var state = State {}
@@ -50,6 +63,7 @@ fn sample() -> State {
   state.contracts.insert(("w", "c"), terms())
   state.functions.insert(("w", "f"), dinner(100))
   state.households.insert(("w", "card"), family(2))
+  record_meal(edit state, "card", guest: 0)
   state
 }
 
@@ -115,4 +129,15 @@ test "door staff can't change a household, and nobody removes a guest" {
   expect not is_allowed("usher", state => state.households.put(("w", "card"), family(3)))
   expect not is_allowed("meera", state => state.households.put(("w", "card"), family(1)))
   expect not is_allowed("meera", state => state.households.remove(("w", "card")))
+}
+
+test "meals are recorded at the door, and never forgotten" {
+  expect is_allowed("usher", state => feed(edit state, "another card"))
+  expect not is_allowed("aunt", state => feed(edit state, "another card"))
+  expect not is_allowed("usher", state => record_meal(edit state, "card", guest: 1))
+}
+
+test "a plate is counted for each person who eats, and no more" {
+  expect not is_allowed("usher", state => feed(edit state, "card"))
+  expect not is_allowed("usher", state => record_meal(edit state, "another card", guest: 0))
 }

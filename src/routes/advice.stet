@@ -33,7 +33,7 @@ fn recommend(caller: SignedIn<Text>, request: Request, wedding: Str, id: Str) ->
     headcount = state.headcount(viewer, id, function)
     var menus = List<Recommendation>()
     for at, guarantee in function.guarantees {
-      expected = headcount.for_menu(function, at)
+      expected = guarantee.served + headcount.for_menu(function, at)
       range = guarantee.range(now)
       recommended = guarantee.recommend(expected, now)
       menus.push(Recommendation {

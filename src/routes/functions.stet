@@ -16,7 +16,7 @@ pub fn add_routes(edit router: http.Router<Text>) {
   router.write("DELETE /weddings/:wedding/functions/:id", cancel)
 }
 
-data MenuView { menu: Text, guaranteed: Int, cooked: Int }
+data MenuView { menu: Text, guaranteed: Int, cooked: Int, served: Int }
 
 data FunctionView is Json {
   id: Text,
@@ -35,7 +35,12 @@ fn view(id: Str, function: Function) -> FunctionView {
     starts: function.starts,
     ends: function.ends,
     menus: function.guarantees.map(guarantee => {
-      MenuView { menu: guarantee.menu, guaranteed: guarantee.plates, cooked: guarantee.cooked() }
+      MenuView {
+        menu: guarantee.menu,
+        guaranteed: guarantee.plates,
+        cooked: guarantee.cooked(),
+        served: guarantee.served,
+      }
     }),
   }
 }

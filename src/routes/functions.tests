@@ -11,8 +11,10 @@ test "functions are listed in order, with what the caterer cooks for each menu" 
     _ = team.add_function(contract, in_hours: 100, veg: 100, jain: 0)
 
     listed = team.door.get("{team.path}/functions")
-    expect listed.json_at("functions.0.menus.0") == `{"menu":"veg","guaranteed":100,"cooked":110}`
-    expect listed.json_at("functions.1.menus.1") == `{"menu":"jain","guaranteed":19,"cooked":20}`
+    expect listed.json_at("functions.0.menus.0")
+      == `{"menu":"veg","guaranteed":100,"cooked":110,"served":0}`
+    expect listed.json_at("functions.1.menus.1")
+      == `{"menu":"jain","guaranteed":19,"cooked":20,"served":0}`
   })
 }
 

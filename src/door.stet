@@ -1,0 +1,74 @@
+// Decides who gets a plate.
+import ./function { Function }
+import ./guarantee { Outcome }
+import ./headcount { awaited_diets, Headcount, is_awaited, Party }
+import ./names { MenuName }
+
+pub data Serving { outcome: Outcome, menu: MenuName? }
+
+// Serves one guest of a household whose card was scanned. `others` are the guests awaited from
+// every other household, and `choice` is a menu that the guest asked for in place of their usual
+// one.
+pub fn serve_guest(
+  edit function: Function,
+  edit party: Party,
+  guest: Size,
+  choice: Size?,
+  others: Headcount,
+) -> Serving {
+  require guest < party.household.guests.size
+  require if choice is some(chosen) { chosen < function.guarantees.size }
+
+  // A guest is counted when they get their first plate, and never again.
+  claim (result.outcome == :second_helping) == (old party).eaten.has(guest)
+  claim party.eaten.has(guest) == (result.outcome is :served | :second_helping)
+  claim every other: Int {
+    if other != guest { party.eaten.get(other) == (old party).eaten.get(other) }
+  }
+
+  claim function.served() == (old function).served() + if result.outcome == :served { 1 } else { 0 }
+
+  // A menu gives up one of its set-aside plates only to an awaited guest who needs that menu.
+  claim every at, was in (old function).guarantees {
+    function.guarantees[at].left() >= min(was.left(), plates_owed(old party, others, was.menu))
+      or is_owed(old party, guest, was.menu)
+  }
+
+  // And that guest gets one, if any is left.
+  claim if choice is none
+      and (old function).menu_for((old party).household.guests[guest].diet) is some(at)
+      and is_owed(old party, guest, (old function).guarantees[at].menu)
+      and (old function).guarantees[at].left() > 0 {
+    result.outcome == :served
+  }
+
+  if party.eaten.get(guest) is some(menu) { return second_helping(edit function, menu) }
+
+  diet = party.household.guests[guest].diet
+  at = (choice else function.menu_for(diet)) else return Serving { outcome: :no_menu, menu: none }
+  menu = copy function.guarantees[at].menu
+  held = if is_awaited(party, guest) and diet == :needs(menu) {
+    0
+  } else {
+    others.of(:needs(menu)) + awaited_diets(party).count(it => it == :needs(menu))
+  }
+
+  outcome = function.guarantees[at].serve(held)
+  if outcome == :served { party.eaten[guest] = menu }
+  Serving { outcome, menu }
+}
+
+spec fn is_owed(party: Party, guest: Int, menu: MenuName) -> Bool {
+  party.awaits(guest, :needs(menu))
+}
+
+spec fn plates_owed(party: Party, others: Headcount, menu: MenuName) -> Int {
+  others.of(:needs(menu)) + party.count_awaited(:needs(menu))
+}
+
+// It's from the same menu as the first, so that nobody can use one to reach a set-aside plate.
+fn second_helping(edit function: Function, menu: MenuName) -> Serving {
+  at = function.find_menu(menu) else panic("a function's menus never change")
+  function.guarantees[at].count_second_helping()
+  Serving { outcome: :second_helping, menu }
+}

@@ -1,0 +1,73 @@
+// What door staff do.
+import error
+import json { Json }
+import server/http { Request, Response, SignedIn }
+import server/verbs { Verbs }
+import ../door { serve_guest }
+import ../function { Function }
+import ../guarantee { Outcome }
+import ../household { Household, max_guests }
+import ../names { MenuName }
+import ../state { database }
+
+pub fn add_routes(edit router: http.Router<Text>) {
+  router.write("POST /weddings/:wedding/functions/:id/scans", scan)
+}
+
+type GuestNumbers = List<Int> where 1 <= it.size <= max_guests
+
+// Without `guests`, a scan is for everyone on the card who is coming.
+data Scan is Json { card: Text, guests: GuestNumbers?, menu: MenuName? }
+
+data GuestServing { number: Int, name: Text, outcome: Outcome, menu: MenuName? }
+data Scanned is Json { guests: List<GuestServing> }
+
+// Each guest has an outcome of their own, so one who is refused doesn't hold up their family.
+fn scan(caller: SignedIn<Text>, request: Request, wedding: Str, id: Str, sent: Scan) -> Response {
+  database.write(request, caller, (state, tx) => {
+    viewer = state.viewer(tx.user_id, wedding, :serve)
+    var function = state.function(viewer, id)
+    check_serving(function, tx.now)
+    choice = chosen_menu(function, sent.menu)
+    var party = state.party(viewer, sent.card, id, function)
+    others = state.headcount(viewer, id, function, except: sent.card)
+
+    var guests = List<GuestServing>()
+    for at in at_the_door(party.household, sent.guests) {
+      serving = serve_guest(edit function, edit party, at, choice, others)
+      name = party.household.guests[at].name
+      guests.push(GuestServing {
+        number: at + 1,
+        name,
+        outcome: serving.outcome,
+        menu: serving.menu,
+      })
+    }
+
+    state.put_eaten(viewer, sent.card, id, party.eaten)
+    state.put_function(viewer, id, function)
+    http.json_of(200, Scanned { guests })
+  })
+}
+
+// Meals run late, so the door stays open after the function's planned end.
+fn check_serving(function: Function, now: Moment) {
+  if now < function.starts {
+    fail error.conflict("the function hasn't started", code: "not_started")
+  }
+}
+
+fn chosen_menu(function: Function, name: MenuName?) -> Size? {
+  error.check_field("menu", function.find_menu(try name), "isn't a menu of this function")
+}
+
+fn at_the_door(household: Household, numbers: GuestNumbers?) -> List<Size> {
+  listed = numbers else return household.coming()
+  listed.map(
+    number => error.check_field(
+      "guests",
+      household.find_guest(number),
+      "has a number that isn't on this card",
+    )
+  )
+}

@@ -1,0 +1,85 @@
+import tasks
+import server/scenarios { move_clock }
+import ../scenes { anything, id_in, needs_jain, new_team, outcomes, with_server }
+
+with scenarios
+
+test "a card that's scanned again gets second helpings, and a latecomer gets a first" {
+  with_server(() => {
+    team = new_team()
+    dinner = team.add_function(team.add_contract(), in_hours: 0, veg: 10, jain: 2)
+    card = team.add_household([anything, needs_jain, anything])
+    expect outcomes(team.scan(dinner, card, [1, 2])) == "served veg, served jain"
+    expect outcomes(team.scan(dinner, card))
+      == "second_helping veg, second_helping jain, served veg"
+
+    // Neither a new diet nor another counter makes someone a new guest.
+    guest = "{team.path}/households/{card}/guests/1"
+    expect team.coordinator.patch(guest, `{"name":"Ravi","diet":{"needs":"jain"}}`).status() == 200
+    expect outcomes(team.scan(dinner, card, [1], menu: "jain")) == "second_helping veg"
+    expect team.served(dinner) == [2, 1]
+  })
+}
+
+test "a set-aside plate waits for its guest, even against their own family" {
+  with_server(() => {
+    team = new_team()
+    dinner = team.add_function(team.add_contract(), in_hours: 0, veg: 1, jain: 2)
+    card = team.add_household([`{"prefers":"jain"}`, needs_jain, anything, anything])
+    neighbor = team.add_household([needs_jain])
+    expect outcomes(team.scan(dinner, card))
+      == "set_aside jain, served jain, served veg, sold_out veg"
+
+    // The neighbor's flight is canceled, which frees their plate.
+    path = "{team.path}/households/{neighbor}/guests/1"
+    expect team.coordinator.patch(path, `{"is_coming":false}`).status() == 200
+    expect outcomes(team.scan(dinner, card, [1])) == "served jain"
+  })
+}
+
+test "a guest who isn't expected has no plate set aside, whatever their diet" {
+  with_server(() => {
+    team = new_team()
+    dinner = team.add_function(team.add_contract(), in_hours: 0, veg: 5, jain: 1)
+    expected = team.add_household([needs_jain])
+    surprise = team.add_household([needs_jain], skips: [id_in(dinner)])
+    expect outcomes(team.scan(dinner, surprise)) == "set_aside jain"
+    expect outcomes(team.scan(dinner, expected)) == "served jain"
+  })
+}
+
+test "a guest whose need isn't on the menu is served only what they ask for" {
+  with_server(() => {
+    team = new_team()
+    dinner = team.add_function(team.add_contract(), in_hours: 0, veg: 5, jain: 1)
+    card = team.add_household([`{"needs":"nut-free"}`])
+    expect team.scan(dinner, card).text_at("guests.0.outcome") == "no_menu"
+    expect outcomes(team.scan(dinner, card, menu: "veg")) == "served veg"
+  })
+}
+
+test "a scan needs a function that has started, a real card and a guest who is on it" {
+  with_server(() => {
+    team = new_team()
+    dinner = team.add_function(team.add_contract(), in_hours: 1, veg: 5, jain: 1)
+    card = team.add_household([anything])
+    expect team.scan(dinner, card).text_at("error") == "not_started"
+
+    move_clock(1h)
+    expect team.scan(dinner, new_team("rival").add_household([anything])).status() == 404
+    expect team.scan(dinner, card, [1, 2]).status() == 400
+    expect team.scan(dinner, card, menu: "vegan").status() == 400
+    expect team.served(dinner) == [0, 0]
+  })
+}
+
+test "a card that's scanned at three doors at once is counted once" {
+  with_server(() => {
+    team = new_team()
+    dinner = team.add_function(team.add_contract(), in_hours: 0, veg: 5, jain: 1)
+    card = team.add_household([anything])
+    results = simulate(only: [], () => tasks.map_index(3, _ => outcomes(team.scan(dinner, card))))
+    expect results.sorted() == ["second_helping veg", "second_helping veg", "served veg"]
+    expect team.served(dinner) == [1, 0]
+  })
+}
