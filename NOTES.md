@@ -39,3 +39,4 @@ SPEC.md is a short brief, so these were decided here.
 - A guest with a card who isn't expected at a function is served as a walk-in would be.
 - If a menu has fewer plates than guests who need it, they get them in the order that they come.
 - A scan can't be undone.
+- A walk-in may take a plate that an expected guest with no dietary need would have had.

@@ -191,6 +191,16 @@ pub fn State.put_eaten(edit self, viewer: Viewer, card: Str, function_id: Str, t
   @eaten.put((viewer.wedding, function_id, card), eaten)
 }
 
+// The menu that a walk-in has eaten from, if they have.
+pub fn State.walk_in(self, viewer: Viewer, function_id: Str, band: Str) -> MenuName? {
+  @walk_ins.get((viewer.wedding, function_id, band))
+}
+
+// This needs no quota, since each one takes a cooked plate.
+pub fn State.add_walk_in(edit self, viewer: Viewer, function_id: Str, band: Str, menu: MenuName) {
+  @walk_ins.insert((viewer.wedding, function_id, band), menu)
+}
+
 // The guests who are awaited, from every household but the one whose card is `except`. They're
 // counted afresh each time, so the count can't fall behind a coordinator's change.
 pub fn State.headcount(

@@ -66,6 +66,36 @@ spec fn plates_owed(party: Party, others: Headcount, menu: MenuName) -> Int {
   others.of(:needs(menu)) + party.count_awaited(:needs(menu))
 }
 
+// Serves someone who has no card. `had` is the menu that they've already eaten from, if any, and
+// `awaited` covers every household.
+pub fn serve_walk_in(
+  edit function: Function,
+  had: MenuName?,
+  choice: Size?,
+  awaited: Headcount,
+) -> Serving {
+  require if choice is some(chosen) { chosen < function.guarantees.size }
+
+  claim (result.outcome == :second_helping) == (had is not none)
+  claim function.served() == (old function).served() + if result.outcome == :served { 1 } else { 0 }
+
+  // No menu is left with fewer plates for the guests who need it.
+  claim every at, was in (old function).guarantees {
+    function.guarantees[at].left() >= min(was.left(), awaited.of(:needs(was.menu)))
+  }
+
+  // Any other plate can be had.
+  claim if had is none and choice is some(at) and (old function).guarantees.get(at) is some(was) {
+    (result.outcome == :served) == (was.left() > awaited.of(:needs(was.menu)))
+  }
+
+  if had is some(menu) { return second_helping(edit function, menu) }
+
+  edit guarantee = function.guarantees[choice else function.main_menu()]
+  outcome = guarantee.serve(held: awaited.of(:needs(guarantee.menu)))
+  Serving { outcome, menu: guarantee.menu }
+}
+
 // It's from the same menu as the first, so that nobody can use one to reach a set-aside plate.
 fn second_helping(edit function: Function, menu: MenuName) -> Serving {
   at = function.find_menu(menu) else panic("a function's menus never change")

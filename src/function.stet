@@ -25,12 +25,15 @@ pub fn Function.find_menu(self, menu: Str) -> Size? {
   @guarantees.find_where(guarantee => guarantee.menu == menu)
 }
 
+// The first menu that's being cooked.
+pub fn Function.main_menu(self) -> Size { @guarantees.find_where(it => it.plates > 0) else 0 }
+
 // The menu that a guest eats from unless they ask for another. It's none for a need that the
-// caterer can't meet. Any other guest falls back on the first menu that's being cooked.
+// caterer can't meet.
 pub fn Function.menu_for(self, diet: Diet) -> Size? {
   claim if diet is :needs(needed) and result is some(at) { @guarantees[at].menu == needed }
 
-  main = @guarantees.find_where(guarantee => guarantee.plates > 0) else 0
+  main = @main_menu()
   match diet {
     :anything => main
     :prefers(menu) => @guarantees.find_where(it => it.menu == menu and it.plates > 0) else main

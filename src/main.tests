@@ -18,6 +18,7 @@ fn set_up_customer(name: Str) -> Customer {
 
   lunch = team.add_function(contract, in_hours: 0, veg: 2, jain: 1)
   expect team.scan(lunch, card, [1], menu: "veg").status() == 200
+  expect team.walk_in(lunch, "{name} 1", "veg").status() == 200
   Customer {
     people: [team.planner, team.coordinator, team.door],
     leavers: [(spare, team.planner.new_request("DELETE", "{team.path}/staff/{spare_id}", ""))],
@@ -28,7 +29,7 @@ fn set_up_customer(name: Str) -> Customer {
       ),
       (
         team.door,
-        "POST PUT PATCH DELETE /weddings/:wedding/* except /weddings/:wedding/functions/:id/scans",
+        "POST PUT PATCH DELETE /weddings/:wedding/* except /weddings/:wedding/functions/:id/scans /weddings/:wedding/functions/:id/walk-ins",
       ),
     ],
   }

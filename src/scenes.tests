@@ -102,3 +102,7 @@ pub fn Team.served(self, function: Str) -> List<Int> {
 
   panic("there's no such function")
 }
+
+pub fn Team.walk_in(self, function: Str, band: Str, menu: Str) -> Reply {
+  @door.post("{function}/walk-ins", json.object().put("band", band).put("menu", menu).finish())
+}

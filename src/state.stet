@@ -10,7 +10,7 @@ import ./contract { Contract }
 import ./function { Function }
 import ./headcount { attends, awaited_diets, Eaten, Headcount, Party }
 import ./household { Household }
-import ./names { Name }
+import ./names { MenuName, Name }
 
 pub data Wedding { name: Name, planner_id: Text }
 data WeddingIndexes { planner: store.Index<Text> }
@@ -36,8 +36,9 @@ pub type State {
   staff: store.Table<(Text, Text), Post, store.InMemory, PostIndexes> = store.Table(),  // by member
   contracts: store.Table<(Text, Text), Contract> = store.Table(),
   functions: store.Table<(Text, Text), Function> = store.Table(),
-  households: store.Table<(Text, Text), Household> = store.Table(),  // by card
-  eaten: store.Table<(Text, Text, Text), Eaten> = store.Table(),     // by function and card
+  households: store.Table<(Text, Text), Household> = store.Table(),     // by card
+  eaten: store.Table<(Text, Text, Text), Eaten> = store.Table(),        // by function and card
+  walk_ins: store.Table<(Text, Text, Text), MenuName> = store.Table(),  // by function and band
 }
 
 pub State is store.Tables
@@ -50,7 +51,7 @@ pub State is saved_state.Stored {
   // This runs after every change, whichever route made it. If a rule is broken, nothing is saved.
   fn rules(before: State, after: State, edit tx: Tx) {
     // A new table won't compile until it's listed here.
-    State { weddings, staff, contracts, functions, households, eaten } = after
+    State { weddings, staff, contracts, functions, households, eaten, walk_ins } = after
 
     own_weddings = weddings.all_changes(before.weddings, (_, was, now) => {
       was is none and now is some(wedding) and wedding.planner_id == tx.user_id
@@ -104,9 +105,17 @@ pub State is saved_state.Stored {
         and (was else Map()).all((guest, menu) => guests.get(guest) == menu)
     })
 
-    tx.guard_rule("meals are recorded at the door, and never forgotten", remembered)
+    walk_ins_remembered = walk_ins.all_changes(before.walk_ins, ((wedding, _, _), was, _) => {
+      before.allows(tx.user_id, wedding, :serve) and was is none
+    })
+
+    tx.guard_rule(
+      "meals are recorded at the door, and never forgotten",
+      remembered and walk_ins_remembered,
+    )
 
     new_diners = eaten.total_change(before.eaten, guests => guests.size)
+      + walk_ins.total_change(before.walk_ins, _ => 1)
     new_plates = functions.total_change(before.functions, function => function.served())
     tx.guard_rule(
       "a plate is counted for each person who eats, and no more",

@@ -52,6 +52,11 @@ fn feed(edit state: State, card: Str) {
   record_meal(edit state, card, guest: 0)
 }
 
+fn feed_walk_in(edit state: State) {
+  count_plate(edit state)
+  state.walk_ins.put(("w", "f", "2"), "veg")
+}
+
 // Meera plans the wedding "w", where "aunt" coordinates and "usher" is at the door.
 fn sample() -> State {
   var state = State {}
@@ -64,6 +69,7 @@ fn sample() -> State {
   state.functions.insert(("w", "f"), dinner(100))
   state.households.insert(("w", "card"), family(2))
   record_meal(edit state, "card", guest: 0)
+  state.walk_ins.insert(("w", "f", "1"), "veg")
   state
 }
 
@@ -135,9 +141,13 @@ test "meals are recorded at the door, and never forgotten" {
   expect is_allowed("usher", state => feed(edit state, "another card"))
   expect not is_allowed("aunt", state => feed(edit state, "another card"))
   expect not is_allowed("usher", state => record_meal(edit state, "card", guest: 1))
+  expect is_allowed("usher", state => feed_walk_in(edit state))
+  expect not is_allowed("aunt", state => feed_walk_in(edit state))
+  expect not is_allowed("usher", state => state.walk_ins.put(("w", "f", "1"), "jain"))
 }
 
 test "a plate is counted for each person who eats, and no more" {
   expect not is_allowed("usher", state => feed(edit state, "card"))
   expect not is_allowed("usher", state => record_meal(edit state, "another card", guest: 0))
+  expect not is_allowed("usher", state => state.walk_ins.put(("w", "f", "2"), "veg"))
 }

@@ -3,15 +3,16 @@ import error
 import json { Json }
 import server/http { Request, Response, SignedIn }
 import server/verbs { Verbs }
-import ../door { serve_guest }
+import ../door { serve_guest, serve_walk_in, Serving }
 import ../function { Function }
 import ../guarantee { Outcome }
 import ../household { Household, max_guests }
-import ../names { MenuName }
+import ../names { MenuName, Name }
 import ../state { database }
 
 pub fn add_routes(edit router: http.Router<Text>) {
   router.write("POST /weddings/:wedding/functions/:id/scans", scan)
+  router.write("POST /weddings/:wedding/functions/:id/walk-ins", walk_in)
 }
 
 type GuestNumbers = List<Int> where 1 <= it.size <= max_guests
@@ -47,6 +48,35 @@ fn scan(caller: SignedIn<Text>, request: Request, wedding: Str, id: Str, sent: S
     state.put_eaten(viewer, sent.card, id, party.eaten)
     state.put_function(viewer, id, function)
     http.json_of(200, Scanned { guests })
+  })
+}
+
+// `band` is the label on a wristband that the door gives to someone with no card. It's how their
+// second helping is told from another walk-in's first.
+data WalkIn is Json { band: Name, menu: MenuName? }
+data WalkedIn is Json { outcome: Outcome, menu: MenuName? }
+
+fn walk_in(
+  caller: SignedIn<Text>,
+  request: Request,
+  wedding: Str,
+  id: Str,
+  sent: WalkIn,
+) -> Response {
+  database.write(request, caller, (state, tx) => {
+    viewer = state.viewer(tx.user_id, wedding, :serve)
+    var function = state.function(viewer, id)
+    check_serving(function, tx.now)
+    choice = chosen_menu(function, sent.menu)
+    had = state.walk_in(viewer, id, sent.band)
+    awaited = state.headcount(viewer, id, function)
+    Serving { outcome, menu } = serve_walk_in(edit function, had, choice, awaited)
+    if outcome == :served and menu is some(eaten) {
+      state.add_walk_in(viewer, id, sent.band, eaten)
+    }
+
+    state.put_function(viewer, id, function)
+    http.json_of(200, WalkedIn { outcome, menu })
   })
 }
 

@@ -83,3 +83,57 @@ test "a card that's scanned at three doors at once is counted once" {
     expect team.served(dinner) == [1, 0]
   })
 }
+
+test "a walk-in gets a spare plate and second helpings, but never a set-aside plate" {
+  with_server(() => {
+    team = new_team()
+    dinner = team.add_function(team.add_contract(), in_hours: 0, veg: 5, jain: 2)
+    card = team.add_household([needs_jain])
+    expect team.walk_in(dinner, "1", "jain").text_at("outcome") == "served"
+    expect team.walk_in(dinner, "1", "jain").text_at("outcome") == "second_helping"
+    expect team.walk_in(dinner, "2", "jain").text_at("outcome") == "set_aside"
+    expect team.door.post("{dinner}/walk-ins", `{"band":"2"}`).text_at("menu") == "veg"
+    expect team.walk_in(dinner, "2", "jain").text_at("menu") == "veg"
+
+    // The plate is still there when the guest arrives, after the planned end.
+    move_clock(4h)
+    expect team.walk_in(dinner, "3", "jain").text_at("outcome") == "set_aside"
+    expect outcomes(team.scan(dinner, card)) == "served jain"
+    expect team.served(dinner) == [1, 2]
+  })
+}
+
+test "walk-ins at several doors share out just the one spare plate" {
+  with_server(() => {
+    team = new_team()
+    dinner = team.add_function(team.add_contract(), in_hours: 0, veg: 5, jain: 2)
+    card = team.add_household([needs_jain])
+    results = simulate(only: [], () => tasks.map_index(4, door => {
+      if door == 0 { return outcomes(team.scan(dinner, card)) }
+      team.walk_in(dinner, "{door}", "jain").text_at("outcome")
+    }))
+
+    expect results[0] == "served jain" and results.count(it => it == "served") == 1
+    expect team.served(dinner) == [0, 2]
+  })
+}
+
+// This runs many times, with a crash, a power loss or a failed disk at each write in turn.
+test "whatever fails, a plate that was handed out is remembered, and a retry counts nobody twice" {
+  with_server(() => {
+    team = new_team()
+    dinner = team.add_function(team.add_contract(), in_hours: 0, veg: 5, jain: 2)
+    card = team.add_household([anything, needs_jain])
+    (scan, walk_in) = simulate(() => {
+      tasks.all(() => team.scan(dinner, card), () => team.walk_in(dinner, "1", "veg"))
+    })
+
+    (rescan, walk_in_again) = (team.scan(dinner, card), team.walk_in(dinner, "1", "veg"))
+    if scan.end is :status(200) {
+      expect outcomes(rescan) == "second_helping veg, second_helping jain"
+    }
+
+    if walk_in.end is :status(200) { expect walk_in_again.text_at("outcome") == "second_helping" }
+    expect team.served(dinner) == [2, 1]
+  })
+}
