@@ -160,7 +160,7 @@ pub fn Guarantee.recommend(self, guests: Int, now: Moment) -> Plates {
 
 // ## Serving
 
-pub fn Guarantee.left(self) -> Int { @cooked() - @served }
+pub fn Guarantee.left(self) -> Cooked { @cooked() - @served }
 
 pub type Outcome =
   | served

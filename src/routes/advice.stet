@@ -4,9 +4,11 @@ import server/http { Request, SignedIn }
 import server/verbs { Verbs }
 import ../names { MenuName }
 import ../state { database }
+import ../stock { Stock, stocks }
 
 pub fn add_routes(edit router: http.Router<Text>) {
   router.read("GET /weddings/:wedding/functions/:id/recommendations", recommend)
+  router.read("GET /weddings/:wedding/functions/:id/stock", show_stock)
 }
 
 data Recommendation {
@@ -52,5 +54,16 @@ fn recommend(caller: SignedIn<Text>, request: Request, wedding: Str, id: Str) ->
       next_deadline: function.next_deadline(now),
       unmet_needs: headcount.unmet_needs(function),
     }
+  })
+}
+
+data StockReport is Json { menus: List<Stock>, unmet_needs: Map<MenuName, Int> }
+
+fn show_stock(caller: SignedIn<Text>, request: Request, wedding: Str, id: Str) -> StockReport {
+  database.read(request, state => {
+    viewer = state.viewer(caller.id, wedding, :look)
+    function = state.function(viewer, id)
+    headcount = state.headcount(viewer, id, function)
+    StockReport { menus: stocks(function, headcount), unmet_needs: headcount.unmet_needs(function) }
   })
 }

@@ -63,3 +63,33 @@ test "a preference gives way to what's served, but a need doesn't" {
     expect advice.json_at("unmet_needs") == `{"vegan":1}`
   })
 }
+
+test "the door is warned as a menu runs low, falls short and sells out" {
+  with_server(() => {
+    team = new_team()
+    dinner = team.add_function(team.add_contract(), in_hours: 0, veg: 10, jain: 3)
+    card = team.add_household(List.filled(10, anything))
+    _ = team.add_household([needs_jain, `{"prefers":"jain"}`])
+    expect team.scan(dinner, card, [1, 2, 3, 4, 5, 6, 7, 8, 9]).int_at("warnings.size") == 0
+    expect team.walk_in(dinner, "1", "veg").text_at("warnings.0.warning") == "low"
+    expect team.scan(dinner, card).text_at("warnings.0.warning") == "sold_out"
+
+    expect team.walk_in(dinner, "2", "jain").int_at("warnings.size") == 1
+    expect team.walk_in(dinner, "3", "jain").text_at("warnings.1.warning") == "short"
+
+    stock = team.coordinator.get("{dinner}/stock")
+    expect stock.int_at("menus.0.served") == 11 and stock.int_at("menus.0.second_helpings") == 9
+    expect stock.json_at("menus.1")
+      == `{"menu":"jain","cooked":3,"served":2,"second_helpings":0,"left":1,"awaited":2,`
+        + `"set_aside":1,"warning":"short"}`
+  })
+}
+
+test "a scan's warning counts the rest of that household" {
+  with_server(() => {
+    team = new_team()
+    dinner = team.add_function(team.add_contract(), in_hours: 0, veg: 3, jain: 0)
+    scan = team.scan(dinner, team.add_household(List.filled(4, anything)), [1])
+    expect scan.text_at("warnings.0.warning") == "short" and scan.int_at("warnings.0.awaited") == 3
+  })
+}

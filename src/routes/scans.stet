@@ -6,9 +6,11 @@ import server/verbs { Verbs }
 import ../door { serve_guest, serve_walk_in, Serving }
 import ../function { Function }
 import ../guarantee { Outcome }
+import ../headcount { awaited_diets }
 import ../household { Household, max_guests }
 import ../names { MenuName, Name }
 import ../state { database }
+import ../stock { running_out, Stock }
 
 pub fn add_routes(edit router: http.Router<Text>) {
   router.write("POST /weddings/:wedding/functions/:id/scans", scan)
@@ -21,7 +23,7 @@ type GuestNumbers = List<Int> where 1 <= it.size <= max_guests
 data Scan is Json { card: Text, guests: GuestNumbers?, menu: MenuName? }
 
 data GuestServing { number: Int, name: Text, outcome: Outcome, menu: MenuName? }
-data Scanned is Json { guests: List<GuestServing> }
+data Scanned is Json { guests: List<GuestServing>, warnings: List<Stock> }
 
 // Each guest has an outcome of their own, so one who is refused doesn't hold up their family.
 fn scan(caller: SignedIn<Text>, request: Request, wedding: Str, id: Str, sent: Scan) -> Response {
@@ -31,11 +33,11 @@ fn scan(caller: SignedIn<Text>, request: Request, wedding: Str, id: Str, sent: S
     check_serving(function, tx.now)
     choice = chosen_menu(function, sent.menu)
     var party = state.party(viewer, sent.card, id, function)
-    others = state.headcount(viewer, id, function, except: sent.card)
+    var awaited = state.headcount(viewer, id, function, except: sent.card)
 
     var guests = List<GuestServing>()
     for at in at_the_door(party.household, sent.guests) {
-      serving = serve_guest(edit function, edit party, at, choice, others)
+      serving = serve_guest(edit function, edit party, at, choice, others: awaited)
       name = party.household.guests[at].name
       guests.push(GuestServing {
         number: at + 1,
@@ -47,14 +49,15 @@ fn scan(caller: SignedIn<Text>, request: Request, wedding: Str, id: Str, sent: S
 
     state.put_eaten(viewer, sent.card, id, party.eaten)
     state.put_function(viewer, id, function)
-    http.json_of(200, Scanned { guests })
+    awaited.add(awaited_diets(party))
+    http.json_of(200, Scanned { guests, warnings: running_out(function, awaited) })
   })
 }
 
 // `band` is the label on a wristband that the door gives to someone with no card. It's how their
 // second helping is told from another walk-in's first.
 data WalkIn is Json { band: Name, menu: MenuName? }
-data WalkedIn is Json { outcome: Outcome, menu: MenuName? }
+data WalkedIn is Json { outcome: Outcome, menu: MenuName?, warnings: List<Stock> }
 
 fn walk_in(
   caller: SignedIn<Text>,
@@ -76,7 +79,7 @@ fn walk_in(
     }
 
     state.put_function(viewer, id, function)
-    http.json_of(200, WalkedIn { outcome, menu })
+    http.json_of(200, WalkedIn { outcome, menu, warnings: running_out(function, awaited) })
   })
 }
 

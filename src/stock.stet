@@ -1,0 +1,64 @@
+// How each menu is holding out.
+import json { Json }
+import ./function { Function }
+import ./guarantee { Cooked }
+import ./headcount { Headcount }
+
+pub type Warning =
+  | low    // a tenth or less of what was cooked is left
+  | short  // more guests are awaited than there are plates left
+  | sold_out
+
+pub data Stock {
+  menu: Text,
+  cooked: Int,
+  served: Int,
+  second_helpings: Int,
+  left: Int,
+  awaited: Int,
+  set_aside: Int,
+  warning: Warning?,
+}
+
+pub Stock is Json
+
+fn warning_for(cooked: Cooked, left: Cooked, awaited: Int) -> Warning? {
+  // There's always a warning before an expected guest has to be turned away.
+  claim if awaited > left { result is some(:short | :sold_out) }
+  claim if awaited <= left and left * 10 > cooked { result is none }
+
+  if cooked > 0 and left == 0 { return :sold_out }
+  if awaited > left { return :short }
+  if cooked > 0 and left * 10 <= cooked { return :low }
+  none
+}
+
+test warning_for {
+  100, 11, 11 => none
+  100, 10, 0  => :low
+  100, 50, 51 => :short
+  100, 0, 5   => :sold_out
+  0, 0, 0     => none
+  0, 0, 1     => :short
+}
+
+pub fn stocks(function: Function, headcount: Headcount) -> List<Stock> {
+  List.filled_by(function.guarantees.size, at => {
+    guarantee = function.guarantees[at]
+    awaited = headcount.for_menu(function, at)
+    Stock {
+      menu: guarantee.menu,
+      cooked: guarantee.cooked(),
+      served: guarantee.served,
+      second_helpings: guarantee.second_helpings,
+      left: guarantee.left(),
+      awaited,
+      set_aside: min(headcount.of(:needs(guarantee.menu)), guarantee.left()),
+      warning: warning_for(guarantee.cooked(), guarantee.left(), awaited),
+    }
+  })
+}
+
+pub fn running_out(function: Function, headcount: Headcount) -> List<Stock> {
+  stocks(function, headcount).filter(stock => stock.warning is not none)
+}
