@@ -1,7 +1,7 @@
 // The plates guaranteed for one menu at one function. Only this module can change the counts.
 import json { Json }
 import server/store
-import ./contract { Contract, max_plates, Menu, Percent, Plates, Price }
+import ./contract { Contract, max_plates, Menu, Percent, Plates, Price, Rupees }
 import ./names { MenuName }
 
 // A number of plates that may include the caterer's margin.
@@ -19,15 +19,33 @@ spec fn Limit.allows(self, plates: Int) -> Bool {
   (plates - @base).abs() * 100 <= @base * @percent or (plates - @base).abs() <= @plates
 }
 
+// What became of the guaranteed plates.
+pub data Settlement { eaten: Plates, forfeited: Plates, moved_out: Plates }
+
 pub type Guarantee {
   pub readonly menu: MenuName,
   pub readonly price: Price,
   pub readonly margin_percent: Percent,
+  pub readonly move_percent: Percent,
   pub readonly plates: Plates,
+  pub readonly moved_in: Plates = 0,  // how many of `plates` were paid for at an earlier function
   pub readonly limits: List<Limit>,
   pub readonly served: Cooked = 0,  // first plates, so one for each person
   pub readonly second_helpings: Size = 0,
+  pub readonly settlement: Settlement? = none,
 }
+  // A plate that was moved here can't be revised away.
+  claim @moved_in <= @plates
+
+  // Each guaranteed plate is eaten, forfeited or moved forward, exactly once. No more move than the
+  // contract allows, and none that has moved before.
+  claim if @settlement is some(settled) {
+    settled.eaten + settled.forfeited + settled.moved_out == @plates
+      and settled.eaten == min(@served, @plates)
+      and settled.moved_out * 100 <= @plates * @move_percent
+      and @moved_in <= settled.eaten + settled.forfeited
+  }
+
   // No more plates are handed out than are cooked.
   claim @served * 100 <= @plates * (100 + @margin_percent)
 
@@ -65,6 +83,7 @@ pub fn Guarantee.new(contract: Contract, menu: Menu, starts: Moment, plates: Pla
     menu: menu.name,
     price: menu.price,
     margin_percent: contract.margin_percent,
+    move_percent: contract.move_percent,
     plates,
     limits,
   }
@@ -83,10 +102,11 @@ pub fn Guarantee.cooked(self) -> Cooked { @cooked_for(@plates) }
 // ## Revising
 
 // The deadlines have all passed by now, unless the clock has been set back.
-fn Guarantee.is_final(self) -> Bool { @served > 0 }
+fn Guarantee.is_final(self) -> Bool { @served > 0 or @is_settled() }
 
 pub spec fn Guarantee.permits(self, plates: Int, now: Moment) -> Bool {
   (plates == @plates or not @is_final())
+    and plates >= @moved_in
     and every limit in @limits { now < limit.at or limit.allows(plates) }
 }
 
@@ -100,7 +120,7 @@ pub fn Guarantee.range(self, now: Moment) -> Range {
   claim result.has(@plates)
 
   if @is_final() { return Range { lowest: @plates, highest: @plates } }
-  var lowest: Plates = 0, highest: Plates = max_plates
+  var lowest: Plates = @moved_in, highest: Plates = max_plates
   for limit in @limits {
     if now < limit.at { continue }
     lowest = max(lowest, limit.base - limit.room())
@@ -173,7 +193,7 @@ pub Outcome is Json
 
 // Hands out a plate, unless that would leave fewer than `held` for others.
 pub fn Guarantee.serve(edit self, held: Int) -> Outcome {
-  require held >= 0
+  require held >= 0, not @is_settled()
   claim (result == :served) == ((old self).left() > held)
   claim result is :served | :set_aside | :sold_out
   claim identical(self, Guarantee { ..old self, served: @served })
@@ -186,3 +206,61 @@ pub fn Guarantee.serve(edit self, held: Int) -> Outcome {
 }
 
 pub fn Guarantee.count_second_helping(edit self) { @second_helpings += 1 }
+
+// ## Settling
+
+pub fn Guarantee.is_settled(self) -> Bool { @settlement is not none }
+
+// How many more plates could be moved into this guarantee.
+fn Guarantee.vacancies(self) -> Plates {
+  if @is_settled() { 0 } else { @plates - @moved_in }
+}
+
+// The uneaten plates that the contract lets move. Those that were moved here are eaten first, and
+// don't move again.
+fn Guarantee.movable(self) -> Plates {
+  min(max(@plates - max(@served, @moved_in), 0), @plates * @move_percent / 100)
+}
+
+// Settles this guarantee, and moves what it can into the `later` ones, filling the first one first.
+pub fn Guarantee.settle(edit self, edit later: List<Guarantee>) {
+  require not @is_settled()
+  claim identical(self, Guarantee { ..old self, settlement: @settlement })
+
+  // Every plate that leaves arrives, and nothing else about the later guarantees changes.
+  claim @settlement is some(settled)
+    and later.sum(it => Int(it.moved_in))
+      == (old later).sum(it => Int(it.moved_in)) + settled.moved_out
+  claim later.size == (old later).size
+  claim every at, was in old later {
+    identical(later[at], Guarantee { ..was, moved_in: later[at].moved_in })
+      and later[at].moved_in >= was.moved_in
+  }
+
+  // A plate is forfeited only if the contract won't let it move, or there's nowhere for it to go.
+  claim @settlement is some(settled)
+    and ((settled.moved_out + 1) * 100 > @plates * @move_percent
+      or settled.forfeited <= max(@moved_in - settled.eaten, 0)
+      or every next in later { next.is_settled() or next.moved_in == next.plates })
+
+  movable = @movable()
+  var moved_out: Plates = 0
+  for edit next in later {
+    moving = min(movable - moved_out, next.vacancies())
+    next.moved_in += moving
+    moved_out += moving
+  }
+
+  eaten = min(@served, @plates)
+  @settlement = Settlement { eaten, forfeited: @plates - eaten - moved_out, moved_out }
+}
+
+// The plates that were served from the caterer's margin.
+pub fn Guarantee.extra(self) -> Plates { max(@served - @plates, 0) }
+
+// A guaranteed plate is paid for where it was first promised, and an extra one where it's eaten.
+pub fn Guarantee.amount_due(self) -> Rupees {
+  claim result.units == @price.units * (max(@plates, @served) - @moved_in)
+
+  @price * (@plates - @moved_in + @extra())
+}

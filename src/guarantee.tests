@@ -41,3 +41,47 @@ test "small revisions don't add up to a large one" {
   expect guarantee.revise(111, starts - 69h) fails OutOfRange { .. }
   expect guarantee.range(starts - 20h) == Range { lowest: 105, highest: 110 }
 }
+
+fn after_serving(plates: Plates, guests: Int) -> Guarantee {
+  var guarantee = veg(plates)
+  for _ in 0..guests { expect guarantee.serve(held: 0) == :served }
+  guarantee
+}
+
+// Settles 100 plates. Returns how many were eaten and forfeited, and how many each later function
+// got.
+fn settle_hundred(guests: Int, later_plates: List<Plates>) -> (Int, Int, List<Int>) {
+  var guarantee = after_serving(100, guests), later = later_plates.map(plates => veg(plates))
+  guarantee.settle(edit later)
+  settled = guarantee.settlement else panic("it has just been settled")
+  (settled.eaten, settled.forfeited, later.map(it => Int(it.moved_in)))
+}
+
+test settle_hundred {
+  90, [50, 50]   => (90, 0, [10, 0])
+  70, [50]       => (70, 10, [20])
+  70, [5, 0, 50] => (70, 10, [5, 0, 15])
+  70, [5]        => (70, 25, [5])
+  70, []         => (70, 30, [])
+  108, [50]      => (100, 0, [0])
+}
+
+test "a moved plate is paid for once, can't be revised away and doesn't move again" {
+  var lunch = veg(100), dinners: List<Guarantee> = [veg(22)]
+  lunch.settle(edit dinners)
+  var dinner = copy dinners[0], breakfasts: List<Guarantee> = [veg(50)]
+  expect lunch.amount_due() == 100_000 and dinner.amount_due() == 2_000
+  expect dinner.range(starts - 100h).lowest == 20
+
+  dinner.settle(edit breakfasts)
+  expect dinner.settlement == Settlement { eaten: 0, forfeited: 20, moved_out: 2 }
+}
+
+test "plates from the margin are charged only if they're eaten" {
+  expect after_serving(100, guests: 100).amount_due() == 100_000
+  expect after_serving(100, guests: 108).amount_due() == 108_000
+}
+
+test "setting the clock back doesn't reopen a meal that has begun" {
+  expect after_serving(100, guests: 1).range(starts - 100h) == Range { lowest: 100, highest: 100 }
+}
