@@ -131,8 +131,14 @@ pub fn State.schedule(self, viewer: Viewer) -> List<(Text, Function)> {
   with_ids(@functions.all().under(viewer.wedding).to_list()).sorted_by(((_, it)) => it.starts)
 }
 
-pub fn State.function(self, viewer: Viewer, id: Str) -> Function {
-  error.found(@functions.get((viewer.wedding, id)))
+// All that's left to do with a settled function is to read its bill, which `schedule` allows.
+pub fn State.open_function(self, viewer: Viewer, id: Str) -> Function {
+  function = error.found(@functions.get((viewer.wedding, id)))
+  if function.is_settled() {
+    fail error.conflict("the function has been settled", code: "settled")
+  }
+
+  function
 }
 
 pub fn State.has_function(self, viewer: Viewer, id: Str) -> Bool {

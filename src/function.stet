@@ -7,12 +7,16 @@ import ./names { MenuName, Name }
 // A number of plates for each of some menus.
 pub type Order = Map<MenuName, Plates>
 
+// Plates that a settlement moved to the function whose id is `to`.
+pub data Move { menu: MenuName, to: Text, plates: Plates }
+
 pub data Function {
   name: Name,
   contract_id: Text,
   starts: Moment,
   ends: Moment,
   guarantees: List<Guarantee>,  // one for each of the contract's menus, in the same order
+  moves: List<Move> = [],
 } where starts < ends and not guarantees.is_empty()
 
 // One guarantee for each of the contract's menus. One that the order leaves out starts at 0, so
@@ -62,3 +66,5 @@ pub fn Function.can_cancel(self, now: Moment) -> Bool {
 
 // How many people have eaten.
 pub fn Function.served(self) -> Int { @guarantees.sum(guarantee => Int(guarantee.served)) }
+
+pub fn Function.is_settled(self) -> Bool { @guarantees.any(guarantee => guarantee.is_settled()) }

@@ -16,6 +16,7 @@ import ./routes/contracts
 import ./routes/functions
 import ./routes/households
 import ./routes/scans
+import ./routes/settlements
 import ./routes/weddings
 import ./state { database }
 
@@ -27,6 +28,7 @@ fn add_routes(edit router: http.Router<Text>) {
   households.add_routes(edit router)
   advice.add_routes(edit router)
   scans.add_routes(edit router)
+  settlements.add_routes(edit router)
   router.health("/healthz", () => true)
 }
 

@@ -2,7 +2,7 @@
 import json
 import server/access_test { Customer }
 import server/request_search
-import server/scenarios
+import server/scenarios { move_clock }
 import ./scenes { anything, id_in, needs_jain, new_team, sign_up, with_server }
 
 fn set_up_customer(name: Str) -> Customer {
@@ -19,6 +19,11 @@ fn set_up_customer(name: Str) -> Customer {
   lunch = team.add_function(contract, in_hours: 0, veg: 2, jain: 1)
   expect team.scan(lunch, card, [1], menu: "veg").status() == 200
   expect team.walk_in(lunch, "{name} 1", "veg").status() == 200
+
+  // This one has nearly ended, and is under its own contract so that it can be settled first.
+  breakfast = team.add_function(team.add_contract(), in_hours: -2, veg: 5, jain: 0)
+  move_clock(1h)
+  expect team.settle(breakfast).status() == 200
   Customer {
     people: [team.planner, team.coordinator, team.door],
     leavers: [(spare, team.planner.new_request("DELETE", "{team.path}/staff/{spare_id}", ""))],

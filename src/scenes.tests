@@ -106,3 +106,5 @@ pub fn Team.served(self, function: Str) -> List<Int> {
 pub fn Team.walk_in(self, function: Str, band: Str, menu: Str) -> Reply {
   @door.post("{function}/walk-ins", json.object().put("band", band).put("menu", menu).finish())
 }
+
+pub fn Team.settle(self, function: Str) -> Reply { @planner.post("{function}/settlement", "") }

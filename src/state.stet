@@ -80,7 +80,7 @@ pub State is saved_state.Stored {
       )
     })
 
-    tx.guard_rule("only the planner promises plates", planned)
+    tx.guard_rule("only the planner promises and settles plates", planned)
 
     // `Guarantee.revise` is proved to keep this. The rule stops a route from swapping in a new one.
     in_range = functions.all_changes(before.functions, (_, was, now) => match (was, now) {
@@ -121,11 +121,24 @@ pub State is saved_state.Stored {
       "a plate is counted for each person who eats, and no more",
       new_plates == new_diners,
     )
+
+    final = functions.all_old_rows(before.functions, function => not function.is_settled())
+    tx.guard_rule("a settled function never changes", final)
+
+    in_transit = functions.total_change(before.functions, net_moved_out)
+    tx.guard_rule("every plate that's moved forward arrives", in_transit == 0)
   }
 }
 
-fn promised(function: Function?) -> List<Int>? {
-  (try function).guarantees.map(guarantee => Int(guarantee.plates))
+// The part of a function that door staff can't change.
+fn promised(function: Function?) -> List<(Int, Bool)>? {
+  (try function).guarantees.map(guarantee => (Int(guarantee.plates), guarantee.is_settled()))
+}
+
+fn net_moved_out(function: Function) -> Int {
+  function.guarantees.sum(
+    guarantee => Int(guarantee.settlement?.moved_out else 0) - guarantee.moved_in
+  )
 }
 
 fn is_permitted_revision(was: Function, revised: Function, now: Moment) -> Bool {

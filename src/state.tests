@@ -3,6 +3,7 @@
 
 import ./contract { Deadline, Menu, Plates }
 import ./function { guarantees_for }
+import ./guarantee { Guarantee }
 import ./household { Guest }
 
 fn terms() -> Contract {
@@ -25,6 +26,12 @@ fn dinner(plates: Plates) -> Function {
 fn revised_dinner(plates: Plates) -> Function {
   var function = dinner(100)
   function.revise(Map.of_pairs([("veg", plates)]), Moment.epoch()) catch _ { panic("out of range") }
+  function
+}
+
+fn settled_dinner(take later: List<Guarantee>) -> Function {
+  var function = dinner(100)
+  function.guarantees[0].settle(edit later)
   function
 }
 
@@ -70,6 +77,7 @@ fn sample() -> State {
   state.households.insert(("w", "card"), family(2))
   record_meal(edit state, "card", guest: 0)
   state.walk_ins.insert(("w", "f", "1"), "veg")
+  state.functions.insert(("w", "settled"), settled_dinner(later: []))
   state
 }
 
@@ -115,10 +123,15 @@ test "only the planner makes a contract, and it never changes" {
   })
 }
 
-test "only the planner promises plates" {
+test "only the planner promises and settles plates" {
   expect is_allowed("meera", state => state.functions.put(("w", "f"), revised_dinner(105)))
   expect not is_allowed("aunt", state => state.functions.put(("w", "f"), revised_dinner(105)))
   expect not is_allowed("usher", state => state.functions.put(("w", "g"), dinner(100)))
+  expect is_allowed("meera", state => state.functions.put(("w", "f"), settled_dinner(later: [])))
+  expect not is_allowed(
+    "usher",
+    state => state.functions.put(("w", "f"), settled_dinner(later: [])),
+  )
 }
 
 test "no revision exceeds what its deadline allows" {
@@ -150,4 +163,13 @@ test "a plate is counted for each person who eats, and no more" {
   expect not is_allowed("usher", state => feed(edit state, "card"))
   expect not is_allowed("usher", state => record_meal(edit state, "another card", guest: 0))
   expect not is_allowed("usher", state => state.walk_ins.put(("w", "f", "2"), "veg"))
+}
+
+test "a settled function never changes" {
+  expect not is_allowed("meera", state => state.functions.put(("w", "settled"), dinner(100)))
+}
+
+test "every plate that's moved forward arrives" {
+  sender = settled_dinner(later: dinner(50).guarantees)
+  expect not is_allowed("meera", state => state.functions.put(("w", "f"), sender))
 }

@@ -31,7 +31,7 @@ fn recommend(caller: SignedIn<Text>, request: Request, wedding: Str, id: Str) ->
   now = Clock.now()
   database.read(request, state => {
     viewer = state.viewer(caller.id, wedding, :plan)
-    function = state.function(viewer, id)
+    function = state.open_function(viewer, id)
     headcount = state.headcount(viewer, id, function)
     var menus = List<Recommendation>()
     for at, guarantee in function.guarantees {
@@ -62,7 +62,7 @@ data StockReport is Json { menus: List<Stock>, unmet_needs: Map<MenuName, Int> }
 fn show_stock(caller: SignedIn<Text>, request: Request, wedding: Str, id: Str) -> StockReport {
   database.read(request, state => {
     viewer = state.viewer(caller.id, wedding, :look)
-    function = state.function(viewer, id)
+    function = state.open_function(viewer, id)
     headcount = state.headcount(viewer, id, function)
     StockReport { menus: stocks(function, headcount), unmet_needs: headcount.unmet_needs(function) }
   })

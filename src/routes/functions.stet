@@ -16,7 +16,7 @@ pub fn add_routes(edit router: http.Router<Text>) {
   router.write("DELETE /weddings/:wedding/functions/:id", cancel)
 }
 
-data MenuView { menu: Text, guaranteed: Int, cooked: Int, served: Int }
+data MenuView { menu: Text, guaranteed: Int, moved_in: Int, cooked: Int, served: Int }
 
 data FunctionView is Json {
   id: Text,
@@ -24,6 +24,7 @@ data FunctionView is Json {
   contract: Text,
   starts: Moment,
   ends: Moment,
+  is_settled: Bool,
   menus: List<MenuView>,
 }
 
@@ -34,10 +35,12 @@ fn view(id: Str, function: Function) -> FunctionView {
     contract: function.contract_id,
     starts: function.starts,
     ends: function.ends,
+    is_settled: function.is_settled(),
     menus: function.guarantees.map(guarantee => {
       MenuView {
         menu: guarantee.menu,
         guaranteed: guarantee.plates,
+        moved_in: guarantee.moved_in,
         cooked: guarantee.cooked(),
         served: guarantee.served,
       }
@@ -98,7 +101,7 @@ fn revise(
 ) -> Response {
   database.write(request, caller, (state, tx) => {
     viewer = state.viewer(tx.user_id, wedding, :plan)
-    var function = state.function(viewer, id)
+    var function = state.open_function(viewer, id)
     check_menus(function, revision.plates)
     function.revise(revision.plates, tx.now) catch OutOfRange { menu, range } {
       refusal =
@@ -114,7 +117,7 @@ fn revise(
 fn cancel(caller: SignedIn<Text>, request: Request, wedding: Str, id: Str) -> Response {
   database.write(request, caller, (state, tx) => {
     viewer = state.viewer(tx.user_id, wedding, :plan)
-    if not state.function(viewer, id).can_cancel(tx.now) {
+    if not state.open_function(viewer, id).can_cancel(tx.now) {
       fail error.conflict("its guarantees can no longer be revised to 0", code: "out_of_range")
     }
 

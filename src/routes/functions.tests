@@ -12,9 +12,9 @@ test "functions are listed in order, with what the caterer cooks for each menu" 
 
     listed = team.door.get("{team.path}/functions")
     expect listed.json_at("functions.0.menus.0")
-      == `{"menu":"veg","guaranteed":100,"cooked":110,"served":0}`
+      == `{"menu":"veg","guaranteed":100,"moved_in":0,"cooked":110,"served":0}`
     expect listed.json_at("functions.1.menus.1")
-      == `{"menu":"jain","guaranteed":19,"cooked":20,"served":0}`
+      == `{"menu":"jain","guaranteed":19,"moved_in":0,"cooked":20,"served":0}`
   })
 }
 

@@ -29,7 +29,7 @@ data Scanned is Json { guests: List<GuestServing>, warnings: List<Stock> }
 fn scan(caller: SignedIn<Text>, request: Request, wedding: Str, id: Str, sent: Scan) -> Response {
   database.write(request, caller, (state, tx) => {
     viewer = state.viewer(tx.user_id, wedding, :serve)
-    var function = state.function(viewer, id)
+    var function = state.open_function(viewer, id)
     check_serving(function, tx.now)
     choice = chosen_menu(function, sent.menu)
     var party = state.party(viewer, sent.card, id, function)
@@ -68,7 +68,7 @@ fn walk_in(
 ) -> Response {
   database.write(request, caller, (state, tx) => {
     viewer = state.viewer(tx.user_id, wedding, :serve)
-    var function = state.function(viewer, id)
+    var function = state.open_function(viewer, id)
     check_serving(function, tx.now)
     choice = chosen_menu(function, sent.menu)
     had = state.walk_in(viewer, id, sent.band)
@@ -83,7 +83,7 @@ fn walk_in(
   })
 }
 
-// Meals run late, so the door stays open after the function's planned end.
+// Meals run late, so the door stays open after the planned end, until it's settled.
 fn check_serving(function: Function, now: Moment) {
   if now < function.starts {
     fail error.conflict("the function hasn't started", code: "not_started")

@@ -1,0 +1,107 @@
+import tasks
+import server/scenarios { move_clock }
+import ../scenes { anything, id_in, needs_jain, new_team, with_server }
+
+with scenarios
+
+test "unused plates move to the contract's next function, and are paid for once" {
+  with_server(() => {
+    team = new_team()
+    contract = team.add_contract()
+    lunch = team.add_function(contract, in_hours: 0, veg: 30, jain: 1)
+    overlapping = team.add_function(contract, in_hours: 2, veg: 30, jain: 0)
+    elsewhere = team.add_function(team.add_contract(), in_hours: 4, veg: 30, jain: 0)
+    dinner = team.add_function(contract, in_hours: 8, veg: 20, jain: 0)
+    _ = team.scan(lunch, team.add_household(List.filled(20, anything)))
+
+    move_clock(3h)
+    first = team.settle(lunch)
+    expect first.json_at("menus.0")
+      == `{"menu":"veg","guaranteed":30,"eaten":20,"forfeited":4,"moved_out":6,"moved_in":0,`
+        + `"extra":0,"price":1000.00,"due":30000.00}`
+    expect first.json_at("due") == "31200.50"
+    expect first.int_at("moves.size") == 1 and first.text_at("moves.0.to") == id_in(dinner)
+
+    move_clock(5h)
+    expect team.settle(overlapping).int_at("moves.0.plates") == 6
+    _ = team.scan(dinner, team.add_household(List.filled(22, anything)))
+
+    move_clock(3h)
+    expect team.settle(dinner).json_at("menus.0")
+      == `{"menu":"veg","guaranteed":20,"eaten":20,"forfeited":0,"moved_out":0,"moved_in":12,`
+        + `"extra":2,"price":1000.00,"due":10000.00}`
+
+    statement = team.planner.get("{team.path}/statement")
+    expect statement.json_at("due") == "71200.50" and statement.int_at("bills.size") == 3
+    expect statement.json_at("unsettled") == json.encode([id_in(elsewhere)])
+    expect team.coordinator.get("{team.path}/statement").status() == 403
+  })
+}
+
+test "functions are settled once, in order, after they end, and that closes them" {
+  with_server(() => {
+    team = new_team()
+    contract = team.add_contract()
+    lunch = team.add_function(contract, in_hours: 0, veg: 30, jain: 0)
+    dinner = team.add_function(contract, in_hours: 8, veg: 30, jain: 0)
+    card = team.add_household([needs_jain])
+    expect team.settle(lunch).text_at("error") == "not_over"
+
+    move_clock(12h)
+    expect team.settle(dinner).text_at("error") == "earlier_unsettled"
+    expect team.settle(lunch).status() == 200
+    expect team.settle(lunch).text_at("error") == "settled"
+    expect team.scan(lunch, card).text_at("error") == "settled"
+    expect team.walk_in(lunch, "1", "veg").text_at("error") == "settled"
+    expect team.door.get("{lunch}/stock").text_at("error") == "settled"
+    expect team.revise(lunch, `{"veg":30}`).text_at("error") == "settled"
+    expect team.planner.delete(lunch).text_at("error") == "settled"
+  })
+}
+
+test "a function that holds moved plates can't be revised below them, or canceled" {
+  with_server(() => {
+    team = new_team()
+    contract = team.add_contract()
+    lunch = team.add_function(contract, in_hours: 0, veg: 30, jain: 0)
+    reception = team.add_function(contract, in_hours: 100, veg: 30, jain: 0)
+    move_clock(3h)
+    expect team.settle(lunch).status() == 200
+    expect team.planner.get("{reception}/recommendations").int_at("menus.0.recommended") == 6
+    expect team.revise(reception, `{"veg":5}`).status() == 409
+    expect team.planner.delete(reception).status() == 409
+  })
+}
+
+test "when two settlements race a walk-in, plates move once and the bill has whoever ate" {
+  with_server(() => {
+    team = new_team()
+    contract = team.add_contract()
+    lunch = team.add_function(contract, in_hours: 0, veg: 10, jain: 0)
+    _ = team.add_function(contract, in_hours: 8, veg: 30, jain: 0)
+    move_clock(3h)
+    statuses = simulate(only: [], () => tasks.map_index(3, at => {
+      if at == 0 { team.walk_in(lunch, "1", "veg").status() } else { team.settle(lunch).status() }
+    }))
+
+    expect statuses[1..].sorted() == [200, 409]
+    eaten = team.planner.get("{team.path}/statement").int_at("bills.0.menus.0.eaten")
+    expect eaten == if statuses[0] == 200 { 1 } else { 0 }
+    expect team.door.get("{team.path}/functions").int_at("functions.1.menus.0.moved_in") == 2
+  })
+}
+
+test "whatever fails during a settlement, its plates move exactly once" {
+  with_server(() => {
+    team = new_team()
+    contract = team.add_contract()
+    lunch = team.add_function(contract, in_hours: 0, veg: 10, jain: 0)
+    _ = team.add_function(contract, in_hours: 8, veg: 30, jain: 0)
+    move_clock(3h)
+    first = simulate(() => team.settle(lunch))
+    retry = team.settle(lunch)
+    if first.end is :status(200) { expect retry.text_at("error") == "settled" }
+    expect team.planner.get("{team.path}/statement").int_at("bills.0.menus.0.moved_out") == 2
+    expect team.door.get("{team.path}/functions").int_at("functions.1.menus.0.moved_in") == 2
+  })
+}
