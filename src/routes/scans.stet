@@ -11,6 +11,7 @@ import ../household { Household, max_guests }
 import ../names { MenuName, Name }
 import ../state { database }
 import ../stock { running_out, Stock }
+import ./inputs { invalid }
 
 pub fn add_routes(edit router: http.Router<Text>) {
   router.write("POST /weddings/:wedding/functions/:id/scans", scan)
@@ -27,6 +28,11 @@ data Scanned is Json { guests: List<GuestServing>, warnings: List<Stock> }
 
 // Each guest has an outcome of their own, so one who is refused doesn't hold up their family.
 fn scan(caller: SignedIn<Text>, request: Request, wedding: Str, id: Str, sent: Scan) -> Response {
+  // One menu for a whole card would override a need, and free its plate, with nobody noticing.
+  if sent.menu is not none and sent.guests is none {
+    fail invalid("guests", "must say who asked for that menu")
+  }
+
   database.write(request, caller, (state, tx) => {
     viewer = state.viewer(tx.user_id, wedding, :serve)
     var function = state.open_function(viewer, id)

@@ -54,7 +54,17 @@ test "a guest whose need isn't on the menu is served only what they ask for" {
     dinner = team.add_function(team.add_contract(), in_hours: 0, veg: 5, jain: 1)
     card = team.add_household([`{"needs":"nut-free"}`])
     expect team.scan(dinner, card).text_at("guests.0.outcome") == "no_menu"
-    expect outcomes(team.scan(dinner, card, menu: "veg")) == "served veg"
+    expect outcomes(team.scan(dinner, card, [1], menu: "veg")) == "served veg"
+  })
+}
+
+test "a menu can't be chosen for a whole card, which would override a need" {
+  with_server(() => {
+    team = new_team()
+    dinner = team.add_function(team.add_contract(), in_hours: 0, veg: 5, jain: 1)
+    card = team.add_household([anything, needs_jain])
+    expect team.scan(dinner, card, menu: "veg").text_at("field") == "guests"
+    expect team.door.get("{dinner}/stock").int_at("menus.1.set_aside") == 1
   })
 }
 
@@ -68,7 +78,7 @@ test "a scan needs a function that has started, a real card and a guest who is o
     move_clock(1h)
     expect team.scan(dinner, new_team("rival").add_household([anything])).status() == 404
     expect team.scan(dinner, card, [1, 2]).status() == 400
-    expect team.scan(dinner, card, menu: "vegan").status() == 400
+    expect team.scan(dinner, card, [1], menu: "vegan").status() == 400
     expect team.served(dinner) == [0, 0]
   })
 }
