@@ -216,12 +216,39 @@ pub fn State.headcount(
   function: Function,
   except: Str? = none,
 ) -> Headcount {
+  claim if succeeds {
+    every diet: Diet {
+      result.of(diet) == @households.keys_in(:under(viewer.wedding)).sum(key => {
+        if key.1 == except { 0 } else { @count_awaited(key, function_id, function, diet) }
+      })
+    }
+  }
+
   var headcount = Headcount()
-  for (_, card) in @households.all().under(viewer.wedding).keys() {
+  keys = @households.keys_in(:under(viewer.wedding))
+  for done, (_, card) in keys {
+    invariant every diet: Diet {
+      headcount.of(diet) == keys[..done].sum(key => {
+        if key.1 == except { 0 } else { @count_awaited(key, function_id, function, diet) }
+      })
+    }
+
     if card != except {
       headcount.add(awaited_diets(@party(viewer, card, function_id, function)))
     }
   }
 
   headcount
+}
+
+spec fn State.count_awaited(
+  self,
+  key: (Text, Text),
+  function_id: Str,
+  function: Function,
+  diet: Diet,
+) -> Int {
+  household = @households.row(key) else return 0
+  eaten = @eaten.row((key.0, function_id, key.1)) else Map()
+  Party { household, attends: attends(household, function_id, function), eaten }.count_awaited(diet)
 }

@@ -36,6 +36,7 @@ pub fn Function.main_menu(self) -> Size { @guarantees.find_where(it => it.plates
 // caterer can't meet.
 pub fn Function.menu_for(self, diet: Diet) -> Size? {
   claim if diet is :needs(needed) and result is some(at) { @guarantees[at].menu == needed }
+  claim (result is none) == (diet is :needs(needed) and @guarantees.all(it => it.menu != needed))
 
   main = @main_menu()
   match diet {

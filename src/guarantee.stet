@@ -180,7 +180,11 @@ pub fn Guarantee.recommend(self, guests: Int, now: Moment) -> Plates {
 
 // ## Serving
 
-pub fn Guarantee.left(self) -> Cooked { @cooked() - @served }
+pub fn Guarantee.left(self) -> Cooked {
+  claim (result + @served) * 100 <= @plates * (100 + @margin_percent) < (result + @served + 1) * 100
+
+  @cooked() - @served
+}
 
 pub type Outcome =
   | served

@@ -9,7 +9,7 @@ import server/store
 import ./contract { Contract }
 import ./function { Function }
 import ./headcount { attends, awaited_diets, Eaten, Headcount, Party }
-import ./household { Household }
+import ./household { Diet, Household }
 import ./names { MenuName, Name }
 
 pub data Wedding { name: Name, planner_id: Text }
