@@ -76,7 +76,14 @@ fn add_functions(api: web.Client, wedding: Str, ends: Moment) -> Text {
   var ids = List<Text>()
   for at in 0..functions {
     last = ends + 1h * at
-    function = Function { name: "A meal", contract, starts: last - 1h, ends: last, plates }
+    function = Function {
+      name: "A meal",
+      contract,
+      starts: last - 1h,
+      ends: last,
+      plates: copy plates,
+    }
+
     ids.push(api.post_json<Made>("/weddings/{wedding}/functions", json.encode(function)).id)
   }
 
@@ -128,7 +135,7 @@ fn main() {
   _ = api.get("/weddings/{wedding}/households?limit=200")
   _ = api.get("/weddings/{wedding}/functions")
 
-  while Clock.now() <= ends { _ = tasks.sleep(100ms) }
+  while Clock.now() <= ends and tasks.sleep(100ms) is :woke {}
   bill = api.post_json<Bill>("/weddings/{wedding}/functions/{meal}/settlement", "\{}")
   check(bill.moves.sum(it => it.plates) == menus * 100_000 - served, "the unused plates move")
   statement = api.get_json<Statement>("/weddings/{wedding}/statement")
