@@ -58,7 +58,7 @@ pub type Guarantee {
 pub Guarantee is store.Row
 
 pub fn Guarantee.new(contract: Contract, menu: Menu, starts: Moment, plates: Plates) -> Guarantee {
-  claim result.plates == plates
+  claim result.plates == plates and result.limits.size == contract.deadlines.size + 1
   claim every deadline in contract.deadlines {
     result.limits.has(Limit {
       at: starts - 1h * deadline.hours_before,
