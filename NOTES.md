@@ -33,7 +33,7 @@ SPEC.md is a short brief, so these were decided here.
 - A wedding isn't held to five days or twelve functions.
 - A function can be added until it ends, even after its deadlines have passed.
 - A revision at the very moment of a deadline is held to it. Percentages round down to whole plates.
-- Deadlines follow the server's clock, so setting that back reopens them.
+- Deadlines follow the server's clock, so setting that back reopens them, until a menu is served.
 - Any coordinator may change any household. All staff can read them, so that the door can find a
   guest who has left their card behind.
 - A guest with a card who isn't expected at a function is served as a walk-in would be.

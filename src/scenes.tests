@@ -1,7 +1,7 @@
 // Steps that the routes' tests share. They run the real server on a simulated network, disk and
 // clock.
 import json
-import server/scenarios { Reply, TestClient, anonymous, as_user, checkpoint }
+import server/scenarios { Reply, TestClient, anonymous, as_user, checkpoint, move_clock }
 import ./main
 
 pub fn with_server(scene: fn()) { scenarios.run(main.main, scene) }
@@ -38,6 +38,10 @@ pub fn Team.add_contract(self, contract: Str = terms) -> Text {
 }
 
 pub fn hours_from_now(hours: Int) -> Moment { Moment.from_ms(checkpoint().at) + 1h * hours }
+
+// A simulated fault may set the date back. The server is then right to say that a function hasn't
+// started or ended, so a retry has to wait until the clock is put right.
+pub fn restore_clock(at_least: Moment) { move_clock(max(at_least - hours_from_now(0), 0s)) }
 
 // A function that lasts three hours.
 pub fn function_body(contract: Str, in_hours: Int, veg: Int, jain: Int) -> Text {

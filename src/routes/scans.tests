@@ -1,6 +1,8 @@
 import tasks
 import server/scenarios { move_clock }
-import ../scenes { anything, id_in, needs_jain, new_team, outcomes, with_server }
+import ../scenes {
+  anything, hours_from_now, id_in, needs_jain, new_team, outcomes, restore_clock, with_server,
+}
 
 with scenarios
 
@@ -134,10 +136,12 @@ test "whatever fails, a plate that was handed out is remembered, and a retry cou
     team = new_team()
     dinner = team.add_function(team.add_contract(), in_hours: 0, veg: 5, jain: 2)
     card = team.add_household([anything, needs_jain])
+    started = hours_from_now(0)
     (scan, walk_in) = simulate(() => {
       tasks.all(() => team.scan(dinner, card), () => team.walk_in(dinner, "1", "veg"))
     })
 
+    restore_clock(started)
     (rescan, walk_in_again) = (team.scan(dinner, card), team.walk_in(dinner, "1", "veg"))
     if scan.end is :status(200) {
       expect outcomes(rescan) == "second_helping veg, second_helping jain"

@@ -1,6 +1,8 @@
 import tasks
 import server/scenarios { move_clock }
-import ../scenes { anything, id_in, needs_jain, new_team, with_server }
+import ../scenes {
+  anything, hours_from_now, id_in, needs_jain, new_team, restore_clock, with_server,
+}
 
 with scenarios
 
@@ -98,7 +100,9 @@ test "whatever fails during a settlement, its plates move exactly once" {
     lunch = team.add_function(contract, in_hours: 0, veg: 10, jain: 0)
     _ = team.add_function(contract, in_hours: 8, veg: 30, jain: 0)
     move_clock(3h)
+    ended = hours_from_now(0)
     first = simulate(() => team.settle(lunch))
+    restore_clock(ended)
     retry = team.settle(lunch)
     if first.end is :status(200) { expect retry.text_at("error") == "settled" }
     expect team.planner.get("{team.path}/statement").int_at("bills.0.menus.0.moved_out") == 2
