@@ -44,19 +44,24 @@ pub fn hours_from_now(hours: Int) -> Moment { Moment.from_ms(checkpoint().at) + 
 pub fn restore_clock(at_least: Moment) { move_clock(max(at_least - hours_from_now(0), 0s)) }
 
 // A function that lasts three hours.
-pub fn function_body(contract: Str, in_hours: Int, veg: Int, jain: Int) -> Text {
+pub fn function_body(contract: Str, starts: Moment, veg: Int, jain: Int) -> Text {
   json.object()
     .put("name", "Sangeet")
     .put("contract", contract)
-    .put("starts", "{hours_from_now(in_hours)}")
-    .put("ends", "{hours_from_now(in_hours + 3)}")
+    .put("starts", "{starts}")
+    .put("ends", "{starts + 3h}")
     .object("plates", json.object().put("veg", veg).put("jain", jain))
     .finish()
 }
 
 // Returns the function's path.
 pub fn Team.add_function(self, contract: Str, in_hours: Int, veg: Int, jain: Int) -> Text {
-  reply = @planner.post("{@path}/functions", function_body(contract, in_hours, veg, jain))
+  @add_function_at(contract, hours_from_now(in_hours), veg, jain)
+}
+
+// Each request takes a little time, so use this where functions have to meet exactly.
+pub fn Team.add_function_at(self, contract: Str, starts: Moment, veg: Int, jain: Int) -> Text {
+  reply = @planner.post("{@path}/functions", function_body(contract, starts, veg, jain))
   "{@path}/functions/{reply.text_at("id")}"
 }
 
@@ -97,11 +102,14 @@ pub fn outcomes(scan: Reply) -> Text {
 }
 
 // How many plates of each menu have been served.
-pub fn Team.served(self, function: Str) -> List<Int> {
+pub fn Team.served(self, function: Str) -> List<Int> { @counts(function, "served") }
+
+// One field of each of a function's menus.
+pub fn Team.counts(self, function: Str, field: Str) -> List<Int> {
   listed = @door.get("{@path}/functions")
   for at in 0..listed.int_at("functions.size") {
     if listed.text_at("functions.{at}.id") != id_in(function) { continue }
-    return [0, 1].map(menu => listed.int_at("functions.{at}.menus.{menu}.served"))
+    return [0, 1].map(menu => listed.int_at("functions.{at}.menus.{menu}.{field}"))
   }
 
   panic("there's no such function")
@@ -112,3 +120,11 @@ pub fn Team.walk_in(self, function: Str, band: Str, menu: Str) -> Reply {
 }
 
 pub fn Team.settle(self, function: Str) -> Reply { @planner.post("{function}/settlement", "") }
+
+// A bill's moves, each as in "6 veg to ID".
+pub fn moves(bill: Reply) -> List<Text> {
+  List.filled_by(bill.int_at("moves.size"), at => {
+    (plates, menu) = (bill.int_at("moves.{at}.plates"), bill.text_at("moves.{at}.menu"))
+    "{plates} {menu} to {bill.text_at("moves.{at}.to")}"
+  })
+}

@@ -1,5 +1,5 @@
 import server/scenarios { move_clock }
-import ../scenes { anything, hours_from_now, id_in, needs_jain, new_team, with_server }
+import ../scenes { anything, hours_from_now, id_in, needs_jain, new_team, outcomes, with_server }
 
 with scenarios
 
@@ -20,6 +20,21 @@ test "the recommendation is the headcount, or as near to it as the deadlines all
     expect late.json_at("menus.1")
       == `{"menu":"jain","guaranteed":2,"expected":7,"lowest":0,"highest":4,"recommended":4,"shortfall":3}`
     expect team.revise(dinner, `{"veg":36,"jain":4}`).status() == 200
+  })
+}
+
+test "those who have eaten are still expected, once each, under the menu that they had" {
+  with_server(() => {
+    team = new_team()
+    dinner = team.add_function(team.add_contract(), in_hours: 0, veg: 2, jain: 2)
+    card = team.add_household([anything, anything, anything, needs_jain])
+    expect outcomes(team.scan(dinner, card, [1, 1])) == "served veg, second_helping veg"
+    expect outcomes(team.scan(dinner, card, [2], menu: "jain")) == "served jain"
+    expect team.walk_in(dinner, "1", "veg").text_at("outcome") == "served"
+
+    advice = team.planner.get("{dinner}/recommendations")
+    expect advice.int_at("menus.0.expected") == 3 and advice.int_at("menus.0.shortfall") == 1
+    expect advice.int_at("menus.1.expected") == 2 and advice.int_at("menus.1.shortfall") == 0
   })
 }
 

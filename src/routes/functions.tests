@@ -1,5 +1,5 @@
 import server/scenarios { move_clock }
-import ../scenes { function_body, new_team, with_server }
+import ../scenes { function_body, hours_from_now, new_team, with_server }
 
 with scenarios
 
@@ -22,11 +22,11 @@ test "a function needs its wedding's contract, that contract's menus, and time s
   with_server(() => {
     team = new_team()
     contract = team.add_contract()
-    good = function_body(contract, in_hours: 100, veg: 100, jain: 5)
+    good = function_body(contract, hours_from_now(100), veg: 100, jain: 5)
     mistakes = [
       (good.replace(contract, new_team("rival").add_contract()), "contract"),
       (good.replace("jain", "vegan"), "plates"),
-      (function_body(contract, in_hours: -4, veg: 100, jain: 5), "ends"),
+      (function_body(contract, hours_from_now(-4), veg: 100, jain: 5), "ends"),
       (good.replace(`"starts":"2027`, `"starts":"2028`), "ends"),
     ]
 

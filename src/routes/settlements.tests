@@ -1,7 +1,7 @@
 import tasks
 import server/scenarios { move_clock }
 import ../scenes {
-  anything, hours_from_now, id_in, needs_jain, new_team, restore_clock, with_server,
+  anything, hours_from_now, id_in, moves, needs_jain, new_team, restore_clock, with_server,
 }
 
 with scenarios
@@ -37,6 +37,54 @@ test "unused plates move to the contract's next function, and are paid for once"
     expect statement.json_at("due") == "71200.50" and statement.int_at("bills.size") == 3
     expect statement.json_at("unsettled") == json.encode([id_in(elsewhere)])
     expect team.coordinator.get("{team.path}/statement").status() == 403
+  })
+}
+
+test "a bill names each menu's real receivers, past a function that has no room for it" {
+  with_server(() => {
+    team = new_team()
+    contract = team.add_contract()
+    lunch = team.add_function(contract, in_hours: 0, veg: 30, jain: 10)
+    dinner = team.add_function(contract, in_hours: 8, veg: 30, jain: 30)
+    tea = team.add_function(contract, in_hours: 4, veg: 4, jain: 0)
+
+    move_clock(3h)
+    expect moves(team.settle(lunch))
+      == ["4 veg to {id_in(tea)}", "2 veg to {id_in(dinner)}", "2 jain to {id_in(dinner)}"]
+    expect team.counts(tea, "moved_in") == [4, 0] and team.counts(dinner, "moved_in") == [2, 2]
+  })
+}
+
+test "a function that starts just as another ends gets its plates, and is settled after it" {
+  with_server(() => {
+    team = new_team()
+    contract = team.add_contract()
+    noon = hours_from_now(1)
+    lunch = team.add_function_at(contract, noon, veg: 30, jain: 0)
+    too_soon = team.add_function_at(contract, noon + 3h - 1ms, veg: 30, jain: 0)
+    tea = team.add_function_at(contract, noon + 3h, veg: 30, jain: 0)
+
+    move_clock(7h)
+    expect team.settle(tea).text_at("error") == "earlier_unsettled"
+    expect moves(team.settle(lunch)) == ["6 veg to {id_in(tea)}"]
+    expect team.counts(too_soon, "moved_in") == [0, 0]
+  })
+}
+
+test "a function that's added after the clock is set back moves nothing into a settled one" {
+  with_server(() => {
+    team = new_team()
+    contract = team.add_contract()
+    dinner = team.add_function(contract, in_hours: 8, veg: 30, jain: 0)
+    breakfast = team.add_function(contract, in_hours: 20, veg: 30, jain: 0)
+    move_clock(11h)
+    expect team.settle(dinner).status() == 200
+
+    move_clock(-11h)
+    lunch = team.add_function(contract, in_hours: 0, veg: 10, jain: 0)
+    move_clock(3h)
+    expect moves(team.settle(lunch)) == ["2 veg to {id_in(breakfast)}"]
+    expect team.counts(dinner, "moved_in") == [0, 0]
   })
 }
 
