@@ -1,27 +1,77 @@
 // Plays random weddings on the real server and on a slow model, and compares every answer. The
 // model is written from SPEC.md and NOTES.md, keeps whole histories, and calls none of the server's
 // code. Its numbers are those of `scenes.terms`.
-import json
+import json { Json }
 import random { Rng }
-import server/scenarios { move_clock }
-import ./scenes { anything, new_team, Team, with_server }
+import server/scenarios { move_clock, Reply }
+import ./scenes { anything, hours_from_now, id_in, new_team, Team, with_server }
 
-type Menu = veg | jain
-data Person { menu: Menu = :veg, is_need: Bool = false, is_coming: Bool = true }
+// ## The model
+
+// No caterer offers vegan food.
+type Menu = veg | jain | vegan
+type Taste = anything | prefers | needs
+data Person { taste: Taste = :anything, menu: Menu = :veg, is_coming: Bool = true }
+
+// Times are hours from the start of the test, and `skips` has places in `Model.meals`.
+data Family { card: Text, arrives: Int = 0, leaves: Int = 500, skips: List<Int> = [] }
 data Promise { hour: Int, plates: Int }
 
-// One menu at one function. A diner is a guest's number or a walk-in's band.
-data Counter { promises: List<Promise>, diners: List<Text> = [], prepaid: Int = 0 }
+// A diner is a guest's place in `Model.people`, or a higher number for a walk-in.
+data Counter {
+  menu: Menu,
+  promises: List<Promise>,
+  diners: List<Int> = [],
+  second_helpings: Int = 0,
+  prepaid: Int = 0,
+}
+
+// It lasts three hours.
 data Meal { path: Text, starts: Int, counters: List<Counter> }
 
-// There are two households, of three people each.
-data Model { hour: Int = 0, people: List<Person>, cards: List<Text>, meals: List<Meal> }
+// There are two families, of three people each.
+data Model {
+  began: Moment,
+  hour: Int = 0,
+  people: List<Person>,
+  families: List<Family>,
+  meals: List<Meal>,
+}
+
+fn Model.moment(self, hour: Int) -> Moment { @began + 1h * hour }
 
 fn Counter.plates(self) -> Int { @promises[@promises.size - 1].plates }
-fn Counter.left(self) -> Int { @plates() * 110 / 100 - @diners.size }
+fn Counter.cooked(self) -> Int { @plates() * 110 / 100 }
+fn Counter.left(self) -> Int { @cooked() - @diners.size }
+fn Meal.has_fed(self, diner: Int) -> Bool { @counters.any(it => it.diners.has(diner)) }
 
-fn Meal.menu_eaten_by(self, diner: Str) -> Menu? {
-  Menu.all.first_where(menu => @counters[Int(menu)].diners.has(diner))
+// The counter that someone goes to, unless they ask for another.
+fn Meal.counter_for(self, person: Person) -> Size? {
+  own = @counters.find_where(it => it.menu == person.menu)
+  if person.taste == :needs { return own }
+  if person.taste == :prefers and own is some(at) and @counters[at].plates() > 0 { return at }
+  @counters.find_where(it => it.plates() > 0) else 0
+}
+
+// The guests who will be at a meal, and haven't eaten yet.
+fn Model.awaited(self, at: Int) -> List<Int> {
+  meal = @meals[at]
+  List.filled_by(@people.size, number => Int(number)).filter(number => {
+    family = @families[number / 3]
+    is_in_town = [0, 1, 2].any(hour => family.arrives <= meal.starts + hour < family.leaves)
+    is_in_town
+      and not family.skips.has(at)
+      and @people[number].is_coming
+      and not meal.has_fed(number)
+  })
+}
+
+fn Model.awaited_at(self, at: Int, counter: Int) -> List<Int> {
+  @awaited(at).filter(number => @meals[at].counter_for(@people[number]) == counter)
+}
+
+fn Model.owed_at(self, at: Int, counter: Int) -> List<Int> {
+  @awaited_at(at, counter).filter(number => @people[number].taste == :needs)
 }
 
 fn Model.may_revise(self, meal: Meal, counter: Counter, plates: Int) -> Bool {
@@ -36,20 +86,70 @@ fn Model.may_revise(self, meal: Meal, counter: Counter, plates: Int) -> Bool {
   plates >= counter.prepaid
 }
 
-fn Model.serve(edit self, at: Int, diner: Str, menu: Menu) -> Text {
-  meal = copy @meals[at]
-  if meal.menu_eaten_by(diner) is not none { return "second_helping" }
-  var owed = List<Text>()
-  for number, person in @people {
-    is_owed = person.is_coming and person.is_need and person.menu == menu
-    if is_owed and meal.menu_eaten_by("{number}") is none { owed.push("{number}") }
+// Returns what the door is told, as in "served veg".
+fn Model.serve(edit self, at: Int, diner: Int, choice: Size?) -> Text {
+  for edit counter in @meals[at].counters {
+    if not counter.diners.has(diner) { continue }
+    counter.second_helpings += 1
+    return "second_helping {counter.menu.name}"
   }
 
-  left = meal.counters[Int(menu)].left()
-  if left == 0 { return "sold_out" }
-  if not owed.has(diner) and left <= owed.size { return "set_aside" }
-  @meals[at].counters[Int(menu)].diners.push(diner)
-  "served"
+  person = copy (@people.get(diner) else Person {})
+  place = (choice else @meals[at].counter_for(person)) else return "no_menu"
+  owed = @owed_at(at, place)
+  edit counter = @meals[at].counters[place]
+  if counter.left() == 0 { return "sold_out {counter.menu.name}" }
+  if not owed.has(diner) and counter.left() <= owed.size { return "set_aside {counter.menu.name}" }
+  counter.diners.push(diner)
+  "served {counter.menu.name}"
+}
+
+// Each menu's entry in a report of the stock, as JSON.
+fn Model.stocks(self, at: Int) -> List<Text> {
+  List.filled_by(2, place => {
+    counter = @meals[at].counters[place]
+    awaited = @awaited_at(at, place).size
+    var stock = json.object()
+      .put("menu", counter.menu.name)
+      .put("cooked", counter.cooked())
+      .put("served", counter.diners.size)
+      .put("second_helpings", counter.second_helpings)
+      .put("left", counter.left())
+      .put("awaited", awaited)
+      .put("set_aside", min(@owed_at(at, place).size, counter.left()))
+
+    if counter.warning(awaited) is some(warning) { stock = stock.put("warning", warning) }
+    stock.finish()
+  })
+}
+
+fn Counter.warning(self, awaited: Int) -> Text? {
+  if not @diners.is_empty() and @left() == 0 { return "sold_out" }
+  if awaited > @left() { return "short" }
+  if not @diners.is_empty() and @left() <= @cooked() / 10 { "low" } else { none }
+}
+
+// Tries every guarantee that's near enough to matter. Returns a menu's recommendation as JSON.
+fn Model.recommend(self, at: Int, place: Int) -> Text {
+  (meal, counter) = (@meals[at], @meals[at].counters[place])
+  expected = counter.diners.size + @awaited_at(at, place).size
+  tried = List.filled_by(80, plates => Int(plates)) + [100_000]
+  allowed = tried.filter(plates => @may_revise(meal, counter, plates))
+  best = allowed.min_by(plates => (plates - expected).abs()) else panic("it may stay as it is")
+  json.object()
+    .put("menu", counter.menu.name)
+    .put("guaranteed", counter.plates())
+    .put("expected", expected)
+    .put("lowest", allowed[0])
+    .put("highest", allowed[allowed.size - 1])
+    .put("recommended", best)
+    .put("shortfall", max(expected - best * 110 / 100, 0))
+    .finish()
+}
+
+fn Model.unmet_needs(self, at: Int) -> Text {
+  guests = @awaited(at).count(number => @meals[at].counter_for(@people[number]) is none)
+  if guests == 0 { `{}` } else { json.object().put("vegan", guests).finish() }
 }
 
 // Follows each guaranteed plate, the prepaid ones first. Returns how many were eaten, forfeited and
@@ -76,22 +176,29 @@ fn Model.settle(edit self, at: Int, menu: Menu) -> (Int, Int, Int) {
   (eaten, forfeited, moved)
 }
 
-fn any_menu(edit rng: Rng) -> Menu { Menu.all[rng.below(2)] }
+// ## Playing it against the server
+
+const offered: List<Menu> = [:veg, :jain]
 
 fn set_up(team: Team, edit rng: Rng) -> Model {
   contract = team.add_contract()
+  began = hours_from_now(0)
   meals = [80, 90, 170].map(starts => {
     (veg, jain) = (rng.below(25), rng.below(5))
-    counters = [veg, jain].map(plates => Counter { promises: [Promise { hour: 0, plates }] })
-    Meal { path: team.add_function(contract, in_hours: starts, veg, jain), starts, counters }
+    counters = offered.map(menu => Counter {
+      menu,
+      promises: [Promise { hour: 0, plates: if menu == :veg { veg } else { jain } }],
+    })
+
+    Meal { path: team.add_function_at(contract, began + 1h * starts, veg, jain), starts, counters }
   })
 
-  cards = List.filled_by(2, _ => team.add_household([anything, anything, anything]))
-  Model { people: List.filled(6, Person {}), cards, meals }
+  families = List.filled_by(2, _ => Family { card: team.add_household(List.filled(3, anything)) })
+  Model { began, people: List.filled(6, Person {}), families, meals }
 }
 
 fn try_revision(team: Team, edit model: Model, edit rng: Rng, at: Int) {
-  (meal, menu) = (copy model.meals[at], any_menu(edit rng))
+  (meal, menu) = (copy model.meals[at], offered[rng.below(2)])
   counter = meal.counters[Int(menu)]
   plates = max(counter.plates() + rng.below(9) - 4, 0)
   is_allowed = model.may_revise(meal, counter, plates)
@@ -105,28 +212,108 @@ fn try_revision(team: Team, edit model: Model, edit rng: Rng, at: Int) {
 fn change_guest(team: Team, edit model: Model, edit rng: Rng) {
   number = rng.below(6)
   person = Person {
-    menu: any_menu(edit rng),
-    is_need: rng.below(3) > 0,
+    taste: [Taste.anything, :prefers, :needs, :needs, :needs][rng.below(5)],
+    menu: [Menu.veg, :veg, :jain, :jain, :jain, :vegan][rng.below(6)],
     is_coming: rng.below(4) > 0,
   }
 
-  diet = json.object().put(if person.is_need { "needs" } else { "prefers" }, person.menu.name)
-  body = json.object().object("diet", diet).put("is_coming", person.is_coming).finish()
-  path = "{team.path}/households/{model.cards[number / 3]}/guests/{number % 3 + 1}"
-  expect team.coordinator.patch(path, body).status() == 200
+  var body = json.object().put("is_coming", person.is_coming)
+  body = if person.taste == :anything {
+    body.put("diet", "anything")
+  } else {
+    body.object("diet", json.object().put(person.taste.name, person.menu.name))
+  }
+
+  path = "{team.path}/households/{model.families[number / 3].card}/guests/{number % 3 + 1}"
+  expect team.coordinator.patch(path, body.finish()).status() == 200
   model.people[number] = person
 }
 
-fn come_to_the_door(team: Team, edit model: Model, edit rng: Rng, at: Int) {
-  (path, menu, number) = (copy model.meals[at].path, any_menu(edit rng), rng.below(12))
-  outcome = if number < 6 {
-    team.scan(path, model.cards[number / 3], [number % 3 + 1], menu.name)
-      .text_at("guests.0.outcome")
-  } else {
-    team.walk_in(path, "{number}", menu.name).text_at("outcome")
+// Changes a family's arrival, its departure or what it skips, often to the very edge of a meal.
+fn change_plans(team: Team, edit model: Model, edit rng: Rng, at: Int) {
+  number = rng.below(2)
+  edge = model.meals[at].starts + rng.below(4)
+  var family = copy model.families[number], body = json.object()
+  match rng.below(3) {
+    0 => {
+      family.arrives = if rng.below(2) == 0 { edge } else { 0 }
+      body = body.put("arrives", "{model.moment(family.arrives)}")
+    }
+    1 => {
+      family.leaves = if rng.below(2) == 0 { edge } else { 500 }
+      body = body.put("leaves", "{model.moment(family.leaves)}")
+    }
+    else => {
+      family.skips = List.filled_by(rng.below(3), _ => Int(rng.below(model.meals.size)))
+      body = body.put("skips", family.skips.map(skipped => id_in(model.meals[skipped].path)))
+    }
   }
 
-  expect outcome == model.serve(at, "{number}", menu)
+  reply = team.coordinator.patch("{team.path}/households/{family.card}", body.finish())
+  expect reply.status() == if family.arrives < family.leaves { 200 } else { 400 }
+  if family.arrives < family.leaves { model.families[number] = family }
+}
+
+data Serving is Json { outcome: Text, menu: Text? }
+
+fn serving_in(reply: Str) -> Text {
+  Serving { outcome, menu } = json.decode<Serving>(reply)
+  if menu is some(name) { "{outcome} {name}" } else { outcome }
+}
+
+fn scan(team: Team, edit model: Model, edit rng: Rng, at: Int) -> Reply {
+  family = rng.below(2)
+  listed = List.filled_by(rng.below(3), _ => Int(rng.below(3) + 1))
+  choice = if listed.is_empty() { none } else { any_choice(edit rng) }
+  menu = choice.map(place => model.meals[at].counters[place].menu.name)
+  reply = team.scan(model.meals[at].path, model.families[family].card, listed, menu)
+
+  coming = [1, 2, 3].filter(guest => model.people[family * 3 + guest - 1].is_coming)
+  guests = if listed.is_empty() { coming } else { listed }
+  expect reply.int_at("guests.size") == guests.size
+  for turn, guest in guests {
+    expect reply.int_at("guests.{turn}.number") == guest
+    expect serving_in(reply.json_at("guests.{turn}"))
+      == model.serve(at, family * 3 + guest - 1, choice)
+  }
+
+  reply
+}
+
+fn walk_in(team: Team, edit model: Model, edit rng: Rng, at: Int) -> Reply {
+  (diner, choice) = (6 + rng.below(6), any_choice(edit rng))
+  var body = json.object().put("band", "{diner}")
+  if choice is some(place) {
+    body = body.put("menu", model.meals[at].counters[place].menu.name)
+  }
+
+  reply = team.door.post("{model.meals[at].path}/walk-ins", body.finish())
+  expect serving_in(reply.body) == model.serve(at, diner, choice)
+  reply
+}
+
+fn any_choice(edit rng: Rng) -> Size? { Size.of(rng.below(3) - 1) }
+
+fn as_json(items: [Text]) -> Text { "[" + items.join(",") + "]" }
+
+fn come_to_the_door(team: Team, edit model: Model, edit rng: Rng, at: Int) {
+  reply = if rng.below(3) == 0 {
+    scan(team, edit model, edit rng, at)
+  } else {
+    walk_in(team, edit model, edit rng, at)
+  }
+
+  expect reply.json_at("warnings") == as_json(model.stocks(at).filter(it => it.contains("warning")))
+}
+
+fn compare_advice(team: Team, model: Model, at: Int) {
+  stock = team.door.get("{model.meals[at].path}/stock")
+  expect stock.json_at("menus") == as_json(model.stocks(at))
+  expect stock.json_at("unmet_needs") == model.unmet_needs(at)
+
+  advice = team.planner.get("{model.meals[at].path}/recommendations")
+  expect advice.json_at("menus") == as_json([0, 1].map(place => model.recommend(at, place)))
+  expect advice.json_at("unmet_needs") == model.unmet_needs(at)
 }
 
 fn advance_to(edit model: Model, hour: Int) {
@@ -148,16 +335,20 @@ test "the server agrees with a model of a whole wedding" (seed: u64) with scenar
         for _ in 0..3 {
           try_revision(team, edit model, edit rng, at: at + rng.below(3 - at))
         }
+
+        compare_advice(team, model, at)
       }
 
       for step in 0..20 {
         if step % 5 == 4 { change_guest(team, edit model, edit rng) }
+        if step % 5 == 0 { change_plans(team, edit model, edit rng, at) }
         come_to_the_door(team, edit model, edit rng, at)
+        if step % 5 == 2 { compare_advice(team, model, at) }
       }
 
       advance_to(edit model, model.hour + 3)
       bill = team.settle(model.meals[at].path)
-      for menu in Menu.all {
+      for menu in offered {
         (eaten, forfeited, moved) = model.settle(at, menu)
         counts =
           ["eaten", "forfeited", "moved_out"].map(it => bill.int_at("menus.{Int(menu)}.{it}"))
