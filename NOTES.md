@@ -40,5 +40,6 @@ SPEC.md is a short brief, so these were decided here.
 - If a menu has fewer plates than guests who need it, they get them in the order that they come.
 - A scan can't be undone.
 - A walk-in may take a plate that an expected guest with no dietary need would have had.
-- Plates move only to functions that start once theirs has ended, the nearest first.
+- Plates move only to functions that start once theirs has ended, the nearest first. Of two that
+  start together, the one that was added first is the nearer.
 - The door stays open after a function's planned end, until it's settled.

@@ -1,10 +1,10 @@
 // Plays random weddings on the real server and on a slow model, and compares every answer. The
 // model is written from SPEC.md and NOTES.md, keeps whole histories, and calls none of the server's
-// code. Its numbers are those of `scenes.terms`.
+// code.
 import json { Json }
 import random { Rng }
 import server/scenarios { move_clock, Reply }
-import ./scenes { anything, hours_from_now, id_in, new_team, Team, with_server }
+import ./scenes { anything, hours_from_now, id_in, moves, new_team, Team, with_server }
 
 // ## The model
 
@@ -17,22 +17,44 @@ data Person { taste: Taste = :anything, menu: Menu = :veg, is_coming: Bool = tru
 data Family { card: Text, arrives: Int = 0, leaves: Int = 500, skips: List<Int> = [] }
 data Promise { hour: Int, plates: Int }
 
+// A deadline is its hours before the meal, its percentage and its plates. Prices are in paise.
+data Terms { menus: List<(Menu, Int)>, margin: Int, movable: Int, deadlines: List<(Int, Int, Int)> }
+
+// They differ in every term, even in the order of their menus.
+const contracts: List<Terms> = [
+  Terms {
+    menus: [(:veg, 100_000), (:jain, 120_050)],
+    margin: 10,
+    movable: 20,
+    deadlines: [(72, 10, 2), (24, 5, 1)],
+  },
+  Terms {
+    menus: [(:jain, 70_025), (:veg, 50_000)],
+    margin: 25,
+    movable: 100,
+    deadlines: [(24, 50, 0)],
+  },
+]
+
 // A diner is a guest's place in `Model.people`, or a higher number for a walk-in.
 data Counter {
   menu: Menu,
+  margin: Int,
   promises: List<Promise>,
   diners: List<Int> = [],
   second_helpings: Int = 0,
   prepaid: Int = 0,
 }
 
-// It lasts three hours.
-data Meal { path: Text, starts: Int, counters: List<Counter> }
+// `contract` is a place in `contracts`. A meal is settled once it has a `bill`, which is its JSON.
+data Meal { path: Text, contract: Int, starts: Int, counters: List<Counter>, bill: Text? = none }
 
-// There are two families, of three people each.
+// There are two families, of three people each. The meals are in order, and ties are in the order
+// that they were added.
 data Model {
   began: Moment,
   hour: Int = 0,
+  earned: Int = 0,  // in paise, by all of the caterers
   people: List<Person>,
   families: List<Family>,
   meals: List<Meal>,
@@ -41,8 +63,9 @@ data Model {
 fn Model.moment(self, hour: Int) -> Moment { @began + 1h * hour }
 
 fn Counter.plates(self) -> Int { @promises[@promises.size - 1].plates }
-fn Counter.cooked(self) -> Int { @plates() * 110 / 100 }
+fn Counter.cooked(self) -> Int { @plates() * (100 + @margin) / 100 }
 fn Counter.left(self) -> Int { @cooked() - @diners.size }
+fn Meal.ends(self) -> Int { @starts + 3 }
 fn Meal.has_fed(self, diner: Int) -> Bool { @counters.any(it => it.diners.has(diner)) }
 
 // The counter that someone goes to, unless they ask for another.
@@ -75,7 +98,7 @@ fn Model.owed_at(self, at: Int, counter: Int) -> List<Int> {
 }
 
 fn Model.may_revise(self, meal: Meal, counter: Counter, plates: Int) -> Bool {
-  for (hours_before, percent, at_least) in [(72, 10, 2), (24, 5, 1), (0, 0, 0)] {
+  for (hours_before, percent, at_least) in contracts[meal.contract].deadlines + [(0, 0, 0)] {
     deadline = meal.starts - hours_before
     if @hour < deadline { continue }
     then = counter.promises.last_where(it => it.hour < deadline) else panic("it was promised at 0")
@@ -133,7 +156,7 @@ fn Counter.warning(self, awaited: Int) -> Text? {
 fn Model.recommend(self, at: Int, place: Int) -> Text {
   (meal, counter) = (@meals[at], @meals[at].counters[place])
   expected = counter.diners.size + @awaited_at(at, place).size
-  tried = List.filled_by(80, plates => Int(plates)) + [100_000]
+  tried = List.filled_by(200, plates => Int(plates)) + [100_000]
   allowed = tried.filter(plates => @may_revise(meal, counter, plates))
   best = allowed.min_by(plates => (plates - expected).abs()) else panic("it may stay as it is")
   json.object()
@@ -143,7 +166,7 @@ fn Model.recommend(self, at: Int, place: Int) -> Text {
     .put("lowest", allowed[0])
     .put("highest", allowed[allowed.size - 1])
     .put("recommended", best)
-    .put("shortfall", max(expected - best * 110 / 100, 0))
+    .put("shortfall", max(expected - best * (100 + counter.margin) / 100, 0))
     .finish()
 }
 
@@ -152,60 +175,114 @@ fn Model.unmet_needs(self, at: Int) -> Text {
   if guests == 0 { `{}` } else { json.object().put("vegan", guests).finish() }
 }
 
-// Follows each guaranteed plate, the prepaid ones first. Returns how many were eaten, forfeited and
-// moved.
-fn Model.settle(edit self, at: Int, menu: Menu) -> (Int, Int, Int) {
-  counter = copy @meals[at].counters[Int(menu)]
-  var eaten = 0, forfeited = 0, moved = 0
+fn Meal.passes_plates_to(self, other: Meal) -> Bool {
+  other.contract == @contract and other.starts - @starts >= 3
+}
+
+fn Model.refusal_to_settle(self, meal: Meal) -> Text? {
+  if meal.bill is not none { return "settled" }
+  if @hour < meal.ends() { return "not_over" }
+  if @meals.any(it => it.bill is none and it.passes_plates_to(meal)) { return "earlier_unsettled" }
+  none
+}
+
+type Rupees = Decimal(2)
+
+fn rupees(paise: Int) -> Rupees { Rupees.units(paise) }
+
+// One menu's part of a bill. `line` is its JSON, and `moves` are in the words of `scenes.moves`.
+data Charge { line: Text, moves: List<Text>, paise: Int }
+
+// Follows each guaranteed plate, the prepaid ones first.
+fn Model.settle(edit self, at: Int, place: Int) -> Charge {
+  meal = copy @meals[at]
+  (counter, terms) = (meal.counters[place], contracts[meal.contract])
+  var eaten = 0, forfeited = 0, moved = 0, receivers = Map<Text, Int>()
   for plate in 0..counter.plates() {
-    may_move = plate >= counter.prepaid and (moved + 1) * 100 <= counter.plates() * 20
-    next = @meals[at + 1..].find_where(meal => {
-      meal.counters[Int(menu)].prepaid < meal.counters[Int(menu)].plates()
+    may_move = plate >= counter.prepaid and (moved + 1) * 100 <= counter.plates() * terms.movable
+    next = @meals.find_where(other => {
+      meal.passes_plates_to(other)
+        and other.counters[place].prepaid < other.counters[place].plates()
     })
 
     if plate < counter.diners.size {
       eaten += 1
-    } else if may_move and next is some(offset) {
-      @meals[at + 1 + offset].counters[Int(menu)].prepaid += 1
+    } else if may_move and next is some(receiver) {
+      @meals[receiver].counters[place].prepaid += 1
+      receivers.increment(id_in(@meals[receiver].path))
       moved += 1
     } else {
       forfeited += 1
     }
   }
 
-  (eaten, forfeited, moved)
+  // In the end, a caterer is paid once for each person fed and each plate forfeited.
+  price = terms.menus[place].1
+  @earned += (counter.diners.size + forfeited) * price
+
+  paise = (counter.diners.size + forfeited + moved - counter.prepaid) * price
+  line = json.object()
+    .put("menu", counter.menu.name)
+    .put("guaranteed", counter.plates())
+    .put("eaten", eaten)
+    .put("forfeited", forfeited)
+    .put("moved_out", moved)
+    .put("moved_in", counter.prepaid)
+    .put("extra", counter.diners.size - eaten)
+    .put("price", rupees(price))
+    .put("due", rupees(paise))
+    .finish()
+  moves = receivers.map((id, plates) => "{plates} {counter.menu.name} to {id}")
+  Charge { line, moves, paise }
 }
 
 // ## Playing it against the server
 
-const offered: List<Menu> = [:veg, :jain]
+fn Terms.as_json(self) -> Text {
+  menus = @menus.map(
+    ((menu, paise)) => json.object().put("name", menu.name).put("price", rupees(paise)).finish()
+  )
+  deadlines = @deadlines.map(((hours, percent, plates)) => {
+    json.object().put("hours_before", hours).put("percent", percent).put("plates", plates).finish()
+  })
 
+  "\{\"caterer\":\"Kanha\",\"margin_percent\":{@margin},\"move_percent\":{@movable},"
+    + "\"menus\":{as_json(menus)},\"deadlines\":{as_json(deadlines)}}"
+}
+
+// The meals are added out of order. They may start together, overlap, meet exactly or be days
+// apart.
 fn set_up(team: Team, edit rng: Rng) -> Model {
-  contract = team.add_contract()
+  ids = contracts.map(terms => team.add_contract(terms.as_json()))
   began = hours_from_now(0)
-  meals = [80, 90, 170].map(starts => {
+  var meals = List<Meal>()
+  for _ in 0..6 {
+    (contract, starts) = (rng.below(3) / 2, [80, 82, 83, 86, 90, 170][rng.below(6)])
     (veg, jain) = (rng.below(25), rng.below(5))
-    counters = offered.map(menu => Counter {
+    counters = contracts[contract].menus.map(((menu, _)) => Counter {
       menu,
+      margin: contracts[contract].margin,
       promises: [Promise { hour: 0, plates: if menu == :veg { veg } else { jain } }],
     })
 
-    Meal { path: team.add_function_at(contract, began + 1h * starts, veg, jain), starts, counters }
-  })
+    path = team.add_function_at(ids[contract], began + 1h * starts, veg, jain)
+    meals.push(Meal { path, contract, starts, counters })
+  }
 
+  meals.sort_by(meal => meal.starts)
   families = List.filled_by(2, _ => Family { card: team.add_household(List.filled(3, anything)) })
   Model { began, people: List.filled(6, Person {}), families, meals }
 }
 
 fn try_revision(team: Team, edit model: Model, edit rng: Rng, at: Int) {
-  (meal, menu) = (copy model.meals[at], offered[rng.below(2)])
-  counter = meal.counters[Int(menu)]
+  (meal, place) = (copy model.meals[at], rng.below(2))
+  counter = meal.counters[place]
   plates = max(counter.plates() + rng.below(9) - 4, 0)
-  is_allowed = model.may_revise(meal, counter, plates)
-  reply = team.revise(meal.path, json.object().put(menu.name, plates).finish())
+  is_allowed = meal.bill is none and model.may_revise(meal, counter, plates)
+  reply = team.revise(meal.path, json.object().put(counter.menu.name, plates).finish())
   expect reply.status() == if is_allowed { 200 } else { 409 }
   if is_allowed {
-    model.meals[at].counters[Int(menu)].promises.push(Promise { hour: model.hour, plates })
+    model.meals[at].counters[place].promises.push(Promise { hour: model.hour, plates })
   }
 }
 
@@ -316,9 +393,49 @@ fn compare_advice(team: Team, model: Model, at: Int) {
   expect advice.json_at("unmet_needs") == model.unmet_needs(at)
 }
 
-fn advance_to(edit model: Model, hour: Int) {
-  move_clock(1h * (hour - model.hour))
-  model.hour = hour
+fn try_settling(team: Team, edit model: Model, at: Int) {
+  bill = team.settle(model.meals[at].path)
+  if model.refusal_to_settle(model.meals[at]) is some(refusal) {
+    expect bill.text_at("error") == refusal
+    return
+  }
+
+  charges = [0, 1].map(place => model.settle(at, place))
+  expect bill.json_at("menus") == as_json(charges.map(it => copy it.line))
+  expect moves(bill) == charges.flat_map(it => copy it.moves)
+  expect bill.json_at("due") == "{rupees(charges.sum(it => it.paise))}"
+  model.meals[at].bill = bill.body
+}
+
+fn serve_for_a_while(team: Team, edit model: Model, edit rng: Rng, at: Int, turns: Int) {
+  for turn in 0..turns {
+    if turn % 5 == 4 { change_guest(team, edit model, edit rng) }
+    if turn % 5 == 0 { change_plans(team, edit model, edit rng, at) }
+    come_to_the_door(team, edit model, edit rng, at)
+    if turn % 5 == 2 { compare_advice(team, model, at) }
+  }
+}
+
+// Takes the steps that concern one meal at this hour.
+fn attend_to(team: Team, edit model: Model, edit rng: Rng, at: Int) {
+  hours_before = model.meals[at].starts - model.hour
+
+  // These fall on both sides of the meal's deadlines.
+  if hours_before is 73 | 72 | 25 | 24 | 1 | 0 {
+    change_guest(team, edit model, edit rng)
+    try_revision(team, edit model, edit rng, at)
+    for _ in 0..2 {
+      try_revision(team, edit model, edit rng, at: rng.below(model.meals.size))
+    }
+
+    compare_advice(team, model, at)
+  }
+
+  if hours_before == 0 { serve_for_a_while(team, edit model, edit rng, at, turns: 20) }
+  if hours_before == -3 { serve_for_a_while(team, edit model, edit rng, at, turns: 3) }
+
+  // Some are tried too early, some twice, and some are left until later meals have been served.
+  if hours_before is -2 | -3 | -6 and rng.below(2) == 0 { try_settling(team, edit model, at) }
 }
 
 test "the server agrees with a model of a whole wedding" (seed: u64) with scenarios {
@@ -326,41 +443,17 @@ test "the server agrees with a model of a whole wedding" (seed: u64) with scenar
   with_server(() => {
     team = new_team()
     var rng = random.new(seed)
-    var model = set_up(team, edit rng), paise = 0
-    for at in 0..model.meals.size {
-      // These fall on both sides of the meal's deadlines.
-      for hours_before in [73, 72, 25, 24, 1, 0] {
-        advance_to(edit model, max(model.hour, model.meals[at].starts - hours_before))
-        change_guest(team, edit model, edit rng)
-        for _ in 0..3 {
-          try_revision(team, edit model, edit rng, at: at + rng.below(3 - at))
-        }
-
-        compare_advice(team, model, at)
-      }
-
-      for step in 0..20 {
-        if step % 5 == 4 { change_guest(team, edit model, edit rng) }
-        if step % 5 == 0 { change_plans(team, edit model, edit rng, at) }
-        come_to_the_door(team, edit model, edit rng, at)
-        if step % 5 == 2 { compare_advice(team, model, at) }
-      }
-
-      advance_to(edit model, model.hour + 3)
-      bill = team.settle(model.meals[at].path)
-      for menu in offered {
-        (eaten, forfeited, moved) = model.settle(at, menu)
-        counts =
-          ["eaten", "forfeited", "moved_out"].map(it => bill.int_at("menus.{Int(menu)}.{it}"))
-        expect counts == [eaten, forfeited, moved]
-
-        // In the end, a caterer is paid once for each person fed and each plate forfeited.
-        fed = model.meals[at].counters[Int(menu)].diners.size
-        paise += (fed + forfeited) * if menu == :veg { 100_000 } else { 120_050 }
-      }
+    var model = set_up(team, edit rng)
+    while model.hour < 176 {
+      move_clock(1h)
+      model.hour += 1
+      for at in 0..model.meals.size { attend_to(team, edit model, edit rng, at) }
     }
 
-    due = team.planner.get("{team.path}/statement").json_at("due")
-    expect due == "{paise / 100}.{(paise % 100).zero_pad(2)}"
+    for at in 0..model.meals.size { try_settling(team, edit model, at) }
+    statement = team.planner.get("{team.path}/statement")
+    expect statement.json_at("bills") == as_json(model.meals.filter_map(meal => copy meal.bill))
+    expect statement.json_at("due") == "{rupees(model.earned)}"
+    expect statement.int_at("unsettled.size") == 0
   })
 }
