@@ -6,6 +6,15 @@ import ./names { MenuName }
 
 pub data Serving { outcome: Outcome, menu: MenuName? }
 
+// How many of a menu's plates this says were handed out.
+pub spec fn Serving.plates_of(self, menu: MenuName) -> Int {
+  if @outcome == :served and @menu == menu { 1 } else { 0 }
+}
+
+spec fn menu_at(function: Function, at: Size?) -> MenuName? {
+  function.guarantees.get(try at)?.menu
+}
+
 // Serves one guest of a household whose card was scanned. `others` are the guests awaited from
 // every other household, and `choice` is a menu that the guest asked for in place of their usual
 // one.
@@ -27,6 +36,21 @@ pub fn serve_guest(
   }
 
   claim function.served() == (old function).served() + if result.outcome == :served { 1 } else { 0 }
+
+  // The reply, the guest's record and the count that goes up are all of the same menu.
+  claim if result.outcome is :served | :second_helping { result.menu == party.eaten.get(guest) }
+  claim every menu: MenuName {
+    function.served_from(menu) == (old function).served_from(menu) + result.plates_of(menu)
+  }
+
+  // That's the menu that they had before, or else the one that they ask for, or else their own.
+  claim result.menu == match (old party).eaten.get(guest) {
+    some(had) => had
+    none => menu_at(
+      old function,
+      choice else (old function).menu_for((old party).household.guests[guest].diet),
+    )
+  }
 
   // A menu gives up one of its set-aside plates only to an awaited guest who needs that menu.
   claim every at, was in (old function).guarantees {
@@ -78,6 +102,14 @@ pub fn serve_walk_in(
 
   claim (result.outcome == :second_helping) == (had is not none)
   claim function.served() == (old function).served() + if result.outcome == :served { 1 } else { 0 }
+
+  // The reply names the menu whose count goes up. That's the one that they had before, or else the
+  // one that they ask for, or else the main one.
+  claim every menu: MenuName {
+    function.served_from(menu) == (old function).served_from(menu) + result.plates_of(menu)
+  }
+
+  claim result.menu == (had else menu_at(old function, choice else (old function).main_menu()))
 
   // No menu is left with fewer plates for the guests who need it.
   claim every at, was in (old function).guarantees {

@@ -68,4 +68,9 @@ pub fn Function.can_cancel(self, now: Moment) -> Bool {
 // How many people have eaten.
 pub fn Function.served(self) -> Int { @guarantees.sum(guarantee => Int(guarantee.served)) }
 
+// How many have eaten from one menu.
+pub fn Function.served_from(self, menu: MenuName) -> Int {
+  @guarantees.sum(guarantee => if guarantee.menu == menu { Int(guarantee.served) } else { 0 })
+}
+
 pub fn Function.is_settled(self) -> Bool { @guarantees.any(guarantee => guarantee.is_settled()) }
