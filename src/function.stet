@@ -30,13 +30,27 @@ pub fn Function.find_menu(self, menu: Str) -> Size? {
 }
 
 // The first menu that's being cooked.
-pub fn Function.main_menu(self) -> Size { @guarantees.find_where(it => it.plates > 0) else 0 }
+pub fn Function.main_menu(self) -> Size {
+  claim result < @guarantees.size
+  claim @guarantees[result].plates > 0 or (result == 0 and @guarantees.all(it => it.plates == 0))
+  claim every at in 0..result { @guarantees[at].plates == 0 }
+
+  @guarantees.find_where(it => it.plates > 0) else 0
+}
 
 // The menu that a guest eats from unless they ask for another. It's none for a need that the
 // caterer can't meet.
 pub fn Function.menu_for(self, diet: Diet) -> Size? {
   claim if diet is :needs(needed) and result is some(at) { @guarantees[at].menu == needed }
   claim (result is none) == (diet is :needs(needed) and @guarantees.all(it => it.menu != needed))
+  claim if diet is :anything { result == @main_menu() }
+  claim if diet is :prefers(liked) and result is some(at) {
+    if @guarantees.any(it => it.menu == liked and it.plates > 0) {
+      @guarantees[at].menu == liked and @guarantees[at].plates > 0
+    } else {
+      at == @main_menu()
+    }
+  }
 
   main = @main_menu()
   match diet {
@@ -53,6 +67,23 @@ pub fn Function.next_deadline(self, now: Moment) -> Moment? {
 
 // Revises the menus that `order` names. If one is refused, the caller has to discard the others.
 pub fn Function.revise(edit self, order: Order, now: Moment) {
+  // It's accepted just when each of its menus could be revised alone.
+  claim succeeds == every was in old @guarantees {
+    if order.get(was.menu) is some(plates) { was.permits(plates, now) }
+  }
+
+  // Each menu gets its own number, and nothing else changes.
+  claim identical(self, Function { ..old self, guarantees: @guarantees })
+  claim @guarantees.size == (old @guarantees).size
+  claim if succeeds {
+    every at, was in old @guarantees {
+      match order.get(was.menu) {
+        some(plates) => @guarantees[at].is_revision_of(was, plates, now)
+        none => identical(@guarantees[at], was)
+      }
+    }
+  }
+
   for edit guarantee in @guarantees {
     if order.get(guarantee.menu) is some(plates) { guarantee.revise(plates, now) }
   }

@@ -141,6 +141,16 @@ pub proof fn room_only_shrinks(
   claim if guarantee.range(later).has(plates) { guarantee.range(earlier).has(plates) }
 }
 
+// Whether this is `was` revised to `plates`. The deadlines that have passed keep their bases.
+pub spec fn Guarantee.is_revision_of(self, was: Guarantee, plates: Plates, now: Moment) -> Bool {
+  @plates == plates
+    and identical(self, Guarantee { ..was, plates: @plates, limits: @limits })
+    and @limits.size == was.limits.size
+    and every i, limit in was.limits {
+      @limits[i] == if now < limit.at { Limit { ..limit, base: plates } } else { limit }
+    }
+}
+
 pub data OutOfRange { menu: MenuName, range: Range }
 
 pub fn Guarantee.revise(edit self, plates: Plates, now: Moment) {

@@ -67,8 +67,19 @@ pub fn Headcount.add(edit self, diets: [Diet]) {
   for diet in diets { @by_diet[diet] = @of(diet) + 1 }
 }
 
+pub spec fn Headcount.eating(self, function: Function, menu: Int) -> Int {
+  @by_diet.entry_list().sum(it => if function.menu_for(it.key) == menu { it.value } else { 0 })
+}
+
 // How many of them would eat from one of the function's menus.
 pub fn Headcount.for_menu(self, function: Function, menu: Int) -> Int {
+  claim result == @eating(function, menu)
+
+  // Whatever the other diets do, it has everyone who needs that menu.
+  claim if function.guarantees.get(menu) is some(it) and function.find_menu(it.menu) == menu {
+    result >= @of(:needs(it.menu))
+  }
+
   var total = 0
   for diet, guests in @by_diet {
     if function.menu_for(diet) == menu { total += guests }
@@ -79,8 +90,22 @@ pub fn Headcount.for_menu(self, function: Function, menu: Int) -> Int {
 
 // How many need each menu that the function's caterer doesn't offer.
 pub fn Headcount.unmet_needs(self, function: Function) -> Map<MenuName, Int> {
+  claim every menu: MenuName {
+    (result.get(menu) else 0)
+      == if function.guarantees.any(it => it.menu == menu) { 0 } else { @of(:needs(menu)) }
+  }
+
   var unmet = Map<MenuName, Int>()
   for diet, guests in @by_diet {
+    invariant every menu: MenuName {
+      (unmet.get(menu) else 0)
+        == if _rest.has(:needs(menu)) or function.guarantees.any(it => it.menu == menu) {
+          0
+        } else {
+          @of(:needs(menu))
+        }
+    }
+
     if diet is :needs(menu) and function.find_menu(menu) is none { unmet[menu] = guests }
   }
 

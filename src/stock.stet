@@ -43,6 +43,24 @@ test warning_for {
 }
 
 pub fn stocks(function: Function, headcount: Headcount) -> List<Stock> {
+  claim result.size == function.guarantees.size
+  claim every at, stock in result {
+    function.guarantees.get(at) is some(it)
+      and stock.menu == it.menu
+      and stock.cooked == it.cooked()
+      and stock.served == it.served
+      and stock.second_helpings == it.second_helpings
+      and stock.left == stock.cooked - stock.served
+      and stock.awaited == headcount.eating(function, at)
+      and stock.set_aside == min(headcount.of(:needs(it.menu)), stock.left)
+  }
+
+  // A menu that can't feed everyone who is awaited never looks fine, and one with plenty does.
+  claim every stock in result {
+    (stock.warning is none)
+      == (stock.awaited <= stock.left and (stock.left * 10 > stock.cooked or stock.cooked == 0))
+  }
+
   List.filled_by(function.guarantees.size, at => {
     guarantee = function.guarantees[at]
     awaited = headcount.for_menu(function, at)
@@ -60,5 +78,9 @@ pub fn stocks(function: Function, headcount: Headcount) -> List<Stock> {
 }
 
 pub fn running_out(function: Function, headcount: Headcount) -> List<Stock> {
+  claim every stock in stocks(function, headcount) {
+    result.has(stock) == (stock.warning is not none)
+  }
+
   stocks(function, headcount).filter(stock => stock.warning is not none)
 }

@@ -3,22 +3,13 @@ import json { Json }
 import server/http { Request, SignedIn }
 import server/verbs { Verbs }
 import ../names { MenuName }
+import ../recommendation { Recommendation, recommendations }
 import ../state { database }
 import ../stock { Stock, stocks }
 
 pub fn add_routes(edit router: http.Router<Text>) {
   router.read("GET /weddings/:wedding/functions/:id/recommendations", recommend)
   router.read("GET /weddings/:wedding/functions/:id/stock", show_stock)
-}
-
-data Recommendation {
-  menu: Text,
-  guaranteed: Int,
-  expected: Int,
-  lowest: Int,
-  highest: Int,
-  recommended: Int,
-  shortfall: Int,  // guests who would go without, even with the caterer's margin
 }
 
 data Recommendations is Json {
@@ -33,24 +24,8 @@ fn recommend(caller: SignedIn<Text>, request: Request, wedding: Str, id: Str) ->
     viewer = state.viewer(caller.id, wedding, :plan)
     function = state.open_function(viewer, id)
     headcount = state.headcount(viewer, id, function)
-    var menus = List<Recommendation>()
-    for at, guarantee in function.guarantees {
-      expected = guarantee.served + headcount.for_menu(function, at)
-      range = guarantee.range(now)
-      recommended = guarantee.recommend(expected, now)
-      menus.push(Recommendation {
-        menu: guarantee.menu,
-        guaranteed: guarantee.plates,
-        expected,
-        lowest: range.lowest,
-        highest: range.highest,
-        recommended,
-        shortfall: max(expected - guarantee.cooked_for(recommended), 0),
-      })
-    }
-
     Recommendations {
-      menus,
+      menus: recommendations(function, headcount, now),
       next_deadline: function.next_deadline(now),
       unmet_needs: headcount.unmet_needs(function),
     }

@@ -1,0 +1,61 @@
+// What each menu's guarantee should be revised to.
+import json { Json }
+import ./function { Function }
+import ./contract { Plates }
+import ./headcount { Headcount }
+
+pub data Recommendation {
+  menu: Text,
+  guaranteed: Int,
+  expected: Int,
+  lowest: Int,
+  highest: Int,
+  recommended: Plates,
+  shortfall: Int,  // guests who would go without, even with the caterer's margin
+}
+
+pub Recommendation is Json
+
+// `awaited` leaves out those who have eaten.
+pub fn recommendations(
+  function: Function,
+  awaited: Headcount,
+  now: Moment,
+) -> List<Recommendation> {
+  claim result.size == function.guarantees.size
+
+  // Those who have eaten count, as well as those who are still to come.
+  claim every at, guarantee in function.guarantees {
+    result[at].menu == guarantee.menu
+      and result[at].guaranteed == guarantee.plates
+      and result[at].expected == guarantee.served + awaited.eating(function, at)
+      and result[at].shortfall
+        == max(result[at].expected - guarantee.cooked_for(result[at].recommended), 0)
+  }
+
+  // The range is just what's permitted, and nothing in it is nearer to the guests than the advice.
+  claim every at, advice in result {
+    advice.lowest <= advice.recommended <= advice.highest and every plates: Plates {
+      function.guarantees[at].permits(plates, now) == (advice.lowest <= plates <= advice.highest)
+        and if advice.lowest <= plates <= advice.highest {
+          (advice.recommended - advice.expected).abs() <= (plates - advice.expected).abs()
+        }
+    }
+  }
+
+  List.filled_by(function.guarantees.size, at => {
+    guarantee = function.guarantees[at]
+    expected = guarantee.served + awaited.for_menu(function, at)
+    range = guarantee.range(now)
+    recommended = guarantee.recommend(expected, now)
+    Recommendation {
+      menu: guarantee.menu,
+      guaranteed: guarantee.plates,
+      expected,
+      lowest: range.lowest,
+      highest: range.highest,
+      recommended,
+      shortfall: max(expected - guarantee.cooked_for(recommended), 0),
+    }
+  })
+}
