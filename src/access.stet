@@ -128,6 +128,18 @@ pub fn State.add_function(edit self, viewer: Viewer, edit tx: Tx, take function:
 
 // The wedding's functions, in the order that they start.
 pub fn State.schedule(self, viewer: Viewer) -> List<(Text, Function)> {
+  // It has each of them once, and no other wedding's.
+  claim result.all_distinct(entry => entry.0)
+  claim every (id, function) in result {
+    identical(@functions.row((viewer.wedding, id)), some(function))
+  }
+
+  claim every id: Text {
+    (@functions.row((viewer.wedding, id)) is not none) == result.any(entry => entry.0 == id)
+  }
+
+  claim every at in 1..result.size { result[at - 1].1.starts <= result[at].1.starts }
+
   with_ids(@functions.all().under(viewer.wedding).to_list()).sorted_by(((_, it)) => it.starts)
 }
 

@@ -10,6 +10,16 @@ pub type Order = Map<MenuName, Plates>
 // Plates that a settlement moved to the function whose id is `to`.
 pub data Move { menu: MenuName, to: Text, plates: Plates }
 
+// How many plates of a menu some moves add up to.
+pub spec fn plates_moved(moves: [Move], menu: MenuName) -> Int {
+  moves.sum(move => if move.menu == menu { Int(move.plates) } else { 0 })
+}
+
+// The same, of just those that went to one function.
+pub spec fn plates_moved_to(moves: [Move], menu: MenuName, to: Str) -> Int {
+  moves.sum(move => if move.menu == menu and move.to == to { Int(move.plates) } else { 0 })
+}
+
 pub data Function {
   name: Name,
   contract_id: Text,

@@ -236,6 +236,26 @@ fn Guarantee.movable(self) -> Plates {
   min(max(@plates - max(@served, @moved_in), 0), @plates * @move_percent / 100)
 }
 
+pub spec fn Guarantee.is_settlement_of(self, was: Guarantee) -> Bool {
+  @settlement is not none and identical(self, Guarantee { ..was, settlement: @settlement })
+}
+
+// Whether this is `was`, with no change but that some plates may have moved in.
+pub spec fn Guarantee.is_credit_to(self, was: Guarantee) -> Bool {
+  @moved_in >= was.moved_in and identical(self, Guarantee { ..was, moved_in: @moved_in })
+}
+
+pub spec fn Guarantee.is_full(self) -> Bool { @is_settled() or @moved_in == @plates }
+
+// Whether it forfeited only plates that the contract wouldn't let move.
+pub spec fn Guarantee.moved_all_it_may(self) -> Bool {
+  @settlement is some(settled)
+    and ((settled.moved_out + 1) * 100 > @plates * @move_percent
+      or settled.forfeited <= max(@moved_in - settled.eaten, 0))
+}
+
+pub fn Guarantee.moved_out(self) -> Plates { @settlement?.moved_out else 0 }
+
 // Settles this guarantee, and moves what it can into the `later` ones, filling the first one first.
 pub fn Guarantee.settle(edit self, edit later: List<Guarantee>) {
   require not @is_settled()
@@ -252,10 +272,14 @@ pub fn Guarantee.settle(edit self, edit later: List<Guarantee>) {
   }
 
   // A plate is forfeited only if the contract won't let it move, or there's nowhere for it to go.
-  claim @settlement is some(settled)
-    and ((settled.moved_out + 1) * 100 > @plates * @move_percent
-      or settled.forfeited <= max(@moved_in - settled.eaten, 0)
-      or every next in later { next.is_settled() or next.moved_in == next.plates })
+  claim @moved_all_it_may() or every next in later { next.is_full() }
+
+  // No plate passes a guarantee that has room for it.
+  claim every at, was in old later {
+    if later[at].moved_in > was.moved_in {
+      every nearer in 0..at { later[nearer].is_full() }
+    }
+  }
 
   movable = @movable()
   var moved_out: Plates = 0
