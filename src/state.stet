@@ -1,6 +1,6 @@
 // The stored data, and the rules that every change to it has to follow. The tables are private, so
 // routes reach them only through access.stet.
-part access
+part access, changes
 
 import error
 import json { Json }
@@ -8,6 +8,7 @@ import server/saved_state { Tx }
 import server/store
 import ./contract { Contract }
 import ./function { Function }
+import ./guarantee { Guarantee, Limit }
 import ./headcount { attends, awaited_diets, Eaten, Headcount, Party }
 import ./household { Diet, Household }
 import ./names { MenuName, Name }
@@ -73,14 +74,20 @@ pub State is saved_state.Stored {
     tx.guard_rule("only the planner makes a contract, and it never changes", fixed_terms)
 
     planned = functions.all_changes(before.functions, ((wedding, _), was, now) => {
-      before.allows(
-        tx.user_id,
-        wedding,
-        if promised(was) == promised(now) { :serve } else { :plan },
-      )
+      is_meal = was is some(first) and now is some(second) and only_serves(first, second)
+      before.allows(tx.user_id, wedding, if is_meal { :serve } else { :plan })
     })
 
     tx.guard_rule("only the planner promises and settles plates", planned)
+
+    agreed = functions.all_changes(before.functions, ((wedding, _), was, now) => match (was, now) {
+      (_, none) => true
+      (none, some(added)) => contracts.get((wedding, added.contract_id)) is some(contract)
+        and is_made_from(contract, added)
+      (some(first), some(second)) => has_same_terms(first, second)
+    })
+
+    tx.guard_rule("a function has its contract's terms, and keeps those and its times", agreed)
 
     // `Guarantee.revise` is proved to keep this. The rule stops a route from swapping in a new one.
     in_range = functions.all_changes(before.functions, (_, was, now) => match (was, now) {
@@ -127,23 +134,5 @@ pub State is saved_state.Stored {
 
     in_transit = functions.total_change(before.functions, net_moved_out)
     tx.guard_rule("every plate that's moved forward arrives", in_transit == 0)
-  }
-}
-
-// The part of a function that door staff can't change.
-fn promised(function: Function?) -> List<(Int, Bool)>? {
-  (try function).guarantees.map(guarantee => (Int(guarantee.plates), guarantee.is_settled()))
-}
-
-fn net_moved_out(function: Function) -> Int {
-  function.guarantees.sum(
-    guarantee => Int(guarantee.settlement?.moved_out else 0) - guarantee.moved_in
-  )
-}
-
-fn is_permitted_revision(was: Function, revised: Function, now: Moment) -> Bool {
-  was.guarantees.size == revised.guarantees.size and every at, guarantee in was.guarantees {
-    guarantee.range(now).has(revised.guarantees[at].plates)
-      and guarantee.limits.all(limit => now < limit.at or revised.guarantees[at].limits.has(limit))
   }
 }

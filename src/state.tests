@@ -2,8 +2,7 @@
 // would notice if a rule were weakened or removed.
 
 import ./contract { Deadline, Menu, Plates }
-import ./function { guarantees_for }
-import ./guarantee { Guarantee }
+import ./function { guarantees_for, Move }
 import ./household { Guest }
 
 fn terms() -> Contract {
@@ -17,9 +16,9 @@ fn terms() -> Contract {
 }
 
 // It starts an hour after the time of the tests' changes.
-fn dinner(plates: Plates) -> Function {
+fn dinner(plates: Plates, contract: Contract = terms()) -> Function {
   starts = Moment.epoch() + 1h
-  guarantees = guarantees_for(terms(), starts, Map.of_pairs([("veg", plates)]))
+  guarantees = guarantees_for(contract, starts, Map.of_pairs([("veg", plates)]))
   Function { name: "Dinner", contract_id: "c", starts, ends: starts + 3h, guarantees }
 }
 
@@ -81,13 +80,17 @@ fn sample() -> State {
   state
 }
 
-// Returns whether the rules let `user_id` make this edit to the sample.
-fn is_allowed(user_id: Str, make_edit: fn(edit State)) -> Bool {
+// The first rule that `user_id` breaks by making this edit to the sample.
+fn broken_rule(user_id: Str, make_edit: fn(edit State)) -> Text? {
   before = sample()
   var after = copy before, tx = saved_state.fake_tx(user_id, Moment.epoch())
   make_edit(edit after)
   saved_state.run_rules(before, after, edit tx)
-  tx.broken_rule is none
+  tx.broken_rule.map(name => "{name}")
+}
+
+fn is_allowed(user_id: Str, make_edit: fn(edit State)) -> Bool {
+  broken_rule(user_id, make_edit) is none
 }
 
 test "a wedding stays with the planner who made it" {
@@ -132,6 +135,47 @@ test "only the planner promises and settles plates" {
     "usher",
     state => state.functions.put(("w", "f"), settled_dinner(later: [])),
   )
+}
+
+// The sample's dinner, with one of its terms or times changed.
+fn altered_dinners() -> List<Function> {
+  (usual, deadline) = (dinner(100), terms().deadlines[0])
+  [
+    dinner(100, Contract { ..terms(), menus: [Menu { name: "veg", price: 1 }] }),
+    dinner(100, Contract { ..terms(), menus: terms().menus + [Menu { name: "fish", price: 1 }] }),
+    dinner(100, Contract { ..terms(), margin_percent: 50 }),
+    dinner(100, Contract { ..terms(), move_percent: 50 }),
+    dinner(100, Contract { ..terms(), deadlines: [] }),
+    dinner(100, Contract { ..terms(), deadlines: [Deadline { ..deadline, hours_before: 23 }] }),
+    dinner(100, Contract { ..terms(), deadlines: [Deadline { ..deadline, percent: 50 }] }),
+    dinner(100, Contract { ..terms(), deadlines: [Deadline { ..deadline, plates: 50 }] }),
+    Function { ..usual, contract_id: "d" },
+    Function { ..usual, starts: usual.starts + 1h },
+  ]
+}
+
+fn prolonged_dinner() -> Function { Function { ..dinner(100), ends: dinner(100).ends + 1h } }
+
+test "door staff change nothing about a function but its counts of meals" {
+  renamed = Function { ..dinner(100), name: "Supper" }
+  billed = Function { ..dinner(100), moves: [Move { menu: "veg", to: "g", plates: 1 }] }
+  var credited = dinner(100), lunch = dinner(100)
+  lunch.guarantees[0].settle(edit credited.guarantees)
+  for altered in altered_dinners() + [prolonged_dinner(), renamed, billed, credited] {
+    expect broken_rule("usher", state => state.functions.put(("w", "f"), altered))
+      == "only the planner promises and settles plates"
+  }
+
+  expect is_allowed("meera", state => state.functions.put(("w", "f"), renamed))
+}
+
+test "a function has its contract's terms, and keeps those and its times" {
+  rule = "a function has its contract's terms, and keeps those and its times"
+  expect is_allowed("meera", state => state.functions.put(("w", "g"), dinner(100)))
+  expect broken_rule("meera", state => state.functions.put(("w", "f"), prolonged_dinner())) == rule
+
+  (altered, id) = (copy altered_dinners()[each(0..altered_dinners().size)], each("f", "g"))
+  expect broken_rule("meera", state => state.functions.put(("w", id), altered)) == rule
 }
 
 test "no revision exceeds what its deadline allows" {

@@ -1,0 +1,91 @@
+// What `State.rules` asks about a change. These don't call the code that makes the changes, so a
+// slip in that isn't repeated here.
+part of state
+
+// Door staff can raise the counts of meals, and change nothing else.
+fn only_serves(was: Function, now: Function) -> Bool {
+  // A new field won't compile until it's listed here, or below.
+  Function { name, contract_id, starts, ends, guarantees, moves } = now
+  name == was.name
+    and contract_id == was.contract_id
+    and starts == was.starts
+    and ends == was.ends
+    and moves == was.moves
+    and guarantees.size == was.guarantees.size
+    and every at, guarantee in guarantees { only_counts_meals(was.guarantees[at], guarantee) }
+}
+
+fn only_counts_meals(was: Guarantee, now: Guarantee) -> Bool {
+  Guarantee {
+    menu,
+    price,
+    margin_percent,
+    move_percent,
+    plates,
+    moved_in,
+    limits,
+    served,
+    second_helpings,
+    settlement,
+  } = now
+
+  menu == was.menu
+    and price == was.price
+    and margin_percent == was.margin_percent
+    and move_percent == was.move_percent
+    and plates == was.plates
+    and moved_in == was.moved_in
+    and limits == was.limits
+    and settlement == was.settlement
+    and served >= was.served
+    and second_helpings >= was.second_helpings
+}
+
+fn is_made_from(contract: Contract, function: Function) -> Bool {
+  function.guarantees.size == contract.menus.size and every at, guarantee in function.guarantees {
+    guarantee.menu == contract.menus[at].name
+      and guarantee.price == contract.menus[at].price
+      and guarantee.margin_percent == contract.margin_percent
+      and guarantee.move_percent == contract.move_percent
+      and guarantee.limits.any(
+        it => it.at == function.starts and it.percent == 0 and it.plates == 0
+      )
+      and contract.deadlines.all(deadline => {
+        guarantee.limits.any(it => {
+          it.at == function.starts - 1h * deadline.hours_before
+            and it.percent == deadline.percent
+            and it.plates == deadline.plates
+        })
+      })
+  }
+}
+
+fn has_same_terms(was: Function, now: Function) -> Bool {
+  now.contract_id == was.contract_id
+    and now.starts == was.starts
+    and now.ends == was.ends
+    and now.guarantees.size == was.guarantees.size
+    and every at, guarantee in now.guarantees { keeps_terms(was.guarantees[at], guarantee) }
+}
+
+fn keeps_terms(was: Guarantee, now: Guarantee) -> Bool {
+  now.menu == was.menu
+    and now.price == was.price
+    and now.margin_percent == was.margin_percent
+    and now.move_percent == was.move_percent
+    and now.limits.size == was.limits.size
+    and every i, limit in now.limits { limit == Limit { ..was.limits[i], base: limit.base } }
+}
+
+fn net_moved_out(function: Function) -> Int {
+  function.guarantees.sum(
+    guarantee => Int(guarantee.settlement?.moved_out else 0) - guarantee.moved_in
+  )
+}
+
+fn is_permitted_revision(was: Function, revised: Function, now: Moment) -> Bool {
+  was.guarantees.size == revised.guarantees.size and every at, guarantee in was.guarantees {
+    guarantee.range(now).has(revised.guarantees[at].plates)
+      and guarantee.limits.all(limit => now < limit.at or revised.guarantees[at].limits.has(limit))
+  }
+}
