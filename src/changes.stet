@@ -77,6 +77,48 @@ fn keeps_terms(was: Guarantee, now: Guarantee) -> Bool {
     and every i, limit in now.limits { limit == Limit { ..was.limits[i], base: limit.base } }
 }
 
+fn counts_only_rise(was: Function, now: Function) -> Bool {
+  now.guarantees.size == was.guarantees.size and every at, guarantee in now.guarantees {
+    guarantee.served >= was.guarantees[at].served
+      and guarantee.moved_in >= was.guarantees[at].moved_in
+  }
+}
+
+// Whether each menu that a household has eaten from has counted just its new diners.
+fn counts_guests(was: Function, now: Function, had_eaten: Eaten, eaten: Eaten) -> Bool {
+  every _, menu in eaten {
+    now.served_from(menu) - was.served_from(menu) == diners(eaten, menu) - diners(had_eaten, menu)
+  }
+}
+
+fn diners(eaten: Eaten, menu: MenuName) -> Int { eaten.count((_, had) => had == menu) }
+
+fn billed(function: Function, menu: MenuName) -> Int {
+  function.moves.sum(move => if move.menu == menu { Int(move.plates) } else { 0 })
+}
+
+fn billed_to(function: Function, menu: MenuName, id: Str) -> Int {
+  function.moves.sum(move => if move.menu == menu and move.to == id { Int(move.plates) } else { 0 })
+}
+
+// Every menu is settled, and the moves that are listed for it add up to the plates that left it.
+fn is_bill_whole(function: Function) -> Bool {
+  function.guarantees.all(guarantee => {
+    guarantee.settlement is some(settled) and billed(function, guarantee.menu) == settled.moved_out
+  })
+}
+
+// Whether the function `id` may have the sender's plates of a menu, and gains as many as are
+// billed.
+fn receives(was: Function, now: Function, sender: Function, menu: MenuName, id: Str) -> Bool {
+  now.contract_id == sender.contract_id
+    and now.starts >= sender.ends
+    and any at, guarantee in now.guarantees {
+      guarantee.menu == menu
+        and was.guarantees.get(at)?.moved_in == guarantee.moved_in - billed_to(sender, menu, id)
+    }
+}
+
 fn net_moved_out(function: Function) -> Int {
   function.guarantees.sum(
     guarantee => Int(guarantee.settlement?.moved_out else 0) - guarantee.moved_in

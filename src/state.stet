@@ -129,10 +129,50 @@ pub State is saved_state.Stored {
       new_plates == new_diners,
     )
 
+    counts_rise = functions.all_changes(before.functions, (_, was, now) => match (was, now) {
+      (some(first), some(second)) => counts_only_rise(first, second)
+      else => true
+    })
+
+    tx.guard_rule("a plate that was served or moved in is never taken back", counts_rise)
+
+    guests_match = eaten.all_changes(before.eaten, ((wedding, id, _), was, now) => {
+      before.functions.get((wedding, id)) is some(first)
+        and functions.get((wedding, id)) is some(second)
+        and counts_guests(first, second, was else Map(), now else Map())
+    })
+
+    walk_ins_match = walk_ins.all_changes(before.walk_ins, ((wedding, id, _), _, now) => {
+      before.functions.get((wedding, id)) is some(first)
+        and functions.get((wedding, id)) is some(second)
+        and now is some(menu)
+        and second.served_from(menu) == first.served_from(menu) + 1
+    })
+
+    tx.guard_rule(
+      "a meal is counted at the function and menu that it's recorded for",
+      guests_match and walk_ins_match,
+    )
+
     final = functions.all_old_rows(before.functions, function => not function.is_settled())
     tx.guard_rule("a settled function never changes", final)
 
     in_transit = functions.total_change(before.functions, net_moved_out)
     tx.guard_rule("every plate that's moved forward arrives", in_transit == 0)
+
+    as_billed = functions.all_changes(before.functions, ((wedding, _), was, now) => match now {
+      none => true
+      some(sender) if sender.is_settled() => is_bill_whole(sender) and sender.moves.all(move => {
+        before.functions.get((wedding, move.to)) is some(first)
+          and functions.get((wedding, move.to)) is some(second)
+          and receives(first, second, sender, move.menu, move.to)
+      })
+      some(open) => open.moves == (was?.moves else [])
+    })
+
+    tx.guard_rule(
+      "plates move where the bill says, to their own menu under their own contract",
+      as_billed,
+    )
   }
 }

@@ -2,13 +2,13 @@
 // would notice if a rule were weakened or removed.
 
 import ./contract { Deadline, Menu, Plates }
-import ./function { guarantees_for, Move }
+import ./function { guarantees_for, Move, Order }
 import ./household { Guest }
 
 fn terms() -> Contract {
   Contract {
     caterer: "Kanha",
-    menus: [Menu { name: "veg", price: 1000 }],
+    menus: [Menu { name: "veg", price: 1000 }, Menu { name: "jain", price: 1200 }],
     margin_percent: 10,
     deadlines: [Deadline { hours_before: 24, percent: 10 }],
     move_percent: 20,
@@ -17,8 +17,13 @@ fn terms() -> Contract {
 
 // It starts an hour after the time of the tests' changes.
 fn dinner(plates: Plates, contract: Contract = terms()) -> Function {
-  starts = Moment.epoch() + 1h
-  guarantees = guarantees_for(contract, starts, Map.of_pairs([("veg", plates)]))
+  meal(Moment.epoch() + 1h, plates, contract)
+}
+
+// `plates` are for veg. It also has 10 for the second menu.
+fn meal(starts: Moment, plates: Plates, contract: Contract = terms()) -> Function {
+  order: Order = Map.of_pairs([("veg", plates), ("jain", 10), ("fish", 10)])
+  guarantees = guarantees_for(contract, starts, order)
   Function { name: "Dinner", contract_id: "c", starts, ends: starts + 3h, guarantees }
 }
 
@@ -30,7 +35,9 @@ fn revised_dinner(plates: Plates) -> Function {
 
 fn settled_dinner(take later: List<Guarantee>) -> Function {
   var function = dinner(100)
+  var nowhere = List<Guarantee>()
   function.guarantees[0].settle(edit later)
+  function.guarantees[1].settle(edit nowhere)
   function
 }
 
@@ -45,8 +52,10 @@ fn family(size: Size) -> Household {
   }
 }
 
-fn count_plate(edit state: State) {
-  _ = state.functions.update(("w", "f"), function => { _ = function.guarantees[0].serve(held: 0) })
+fn count_plate(edit state: State, id: Str = "f", menu: Size = 0) {
+  _ = state.functions.update(("w", id), function => {
+    _ = function.guarantees[menu].serve(held: 0)
+  })
 }
 
 fn record_meal(edit state: State, card: Str, guest: Int) {
@@ -77,12 +86,19 @@ fn sample() -> State {
   record_meal(edit state, "card", guest: 0)
   state.walk_ins.insert(("w", "f", "1"), "veg")
   state.functions.insert(("w", "settled"), settled_dinner(later: []))
+
+  // These have room for the dinner's plates, but only the first two may have them.
+  (ends, later) = (dinner(100).ends, meal(dinner(100).ends + 8h, 50))
+  state.functions.insert(("w", "supper"), meal(ends, 50))
+  state.functions.insert(("w", "breakfast"), later)
+  state.functions.insert(("w", "overlapping"), meal(ends - 1ms, 50))
+  state.functions.insert(("w", "elsewhere"), Function { ..later, contract_id: "d" })
+  count_plate(edit state, "supper")
   state
 }
 
 // The first rule that `user_id` breaks by making this edit to the sample.
-fn broken_rule(user_id: Str, make_edit: fn(edit State)) -> Text? {
-  before = sample()
+fn broken_rule(user_id: Str, make_edit: fn(edit State), before: State = sample()) -> Text? {
   var after = copy before, tx = saved_state.fake_tx(user_id, Moment.epoch())
   make_edit(edit after)
   saved_state.run_rules(before, after, edit tx)
@@ -141,7 +157,11 @@ test "only the planner promises and settles plates" {
 fn altered_dinners() -> List<Function> {
   (usual, deadline) = (dinner(100), terms().deadlines[0])
   [
-    dinner(100, Contract { ..terms(), menus: [Menu { name: "veg", price: 1 }] }),
+    dinner(100, Contract { ..terms(), menus: [Menu { name: "veg", price: 1 }, terms().menus[1]] }),
+    dinner(100, Contract {
+      ..terms(),
+      menus: [terms().menus[0], Menu { name: "fish", price: 1200 }],
+    }),
     dinner(100, Contract { ..terms(), menus: terms().menus + [Menu { name: "fish", price: 1 }] }),
     dinner(100, Contract { ..terms(), margin_percent: 50 }),
     dinner(100, Contract { ..terms(), move_percent: 50 }),
@@ -158,10 +178,10 @@ fn prolonged_dinner() -> Function { Function { ..dinner(100), ends: dinner(100).
 
 test "door staff change nothing about a function but its counts of meals" {
   renamed = Function { ..dinner(100), name: "Supper" }
-  billed = Function { ..dinner(100), moves: [Move { menu: "veg", to: "g", plates: 1 }] }
+  with_moves = Function { ..dinner(100), moves: [Move { menu: "veg", to: "g", plates: 1 }] }
   var credited = dinner(100), lunch = dinner(100)
   lunch.guarantees[0].settle(edit credited.guarantees)
-  for altered in altered_dinners() + [prolonged_dinner(), renamed, billed, credited] {
+  for altered in altered_dinners() + [prolonged_dinner(), renamed, with_moves, credited] {
     expect broken_rule("usher", state => state.functions.put(("w", "f"), altered))
       == "only the planner promises and settles plates"
   }
@@ -195,25 +215,107 @@ test "door staff can't change a household, and nobody removes a guest" {
 }
 
 test "meals are recorded at the door, and never forgotten" {
+  rule = "meals are recorded at the door, and never forgotten"
   expect is_allowed("usher", state => feed(edit state, "another card"))
   expect not is_allowed("aunt", state => feed(edit state, "another card"))
-  expect not is_allowed("usher", state => record_meal(edit state, "card", guest: 1))
+  expect broken_rule("aunt", state => record_meal(edit state, "another card", guest: 0)) == rule
+  expect broken_rule("usher", state => record_meal(edit state, "card", guest: 1)) == rule
   expect is_allowed("usher", state => feed_walk_in(edit state))
   expect not is_allowed("aunt", state => feed_walk_in(edit state))
-  expect not is_allowed("usher", state => state.walk_ins.put(("w", "f", "1"), "jain"))
+  expect broken_rule("aunt", state => state.walk_ins.put(("w", "f", "2"), "veg")) == rule
+  expect broken_rule("usher", state => state.walk_ins.put(("w", "f", "1"), "jain")) == rule
 }
 
 test "a plate is counted for each person who eats, and no more" {
-  expect not is_allowed("usher", state => feed(edit state, "card"))
-  expect not is_allowed("usher", state => record_meal(edit state, "another card", guest: 0))
-  expect not is_allowed("usher", state => state.walk_ins.put(("w", "f", "2"), "veg"))
+  rule = "a plate is counted for each person who eats, and no more"
+  expect broken_rule("usher", state => feed(edit state, "card")) == rule
+  expect broken_rule("usher", state => record_meal(edit state, "another card", guest: 0)) == rule
+  expect broken_rule("usher", state => state.walk_ins.put(("w", "f", "2"), "veg")) == rule
+}
+
+test "a meal is counted at the function and menu that it's recorded for" {
+  (id, menu) = each(("f", Size(1)), ("supper", 0))
+  is_walk_in = each(false, true)
+  broken = broken_rule("usher", state => {
+    count_plate(edit state, id, menu)
+    if is_walk_in {
+      state.walk_ins.put(("w", "f", "2"), "veg")
+    } else {
+      record_meal(edit state, "another card", guest: 0)
+    }
+  })
+
+  expect broken == "a meal is counted at the function and menu that it's recorded for"
+}
+
+test "a plate that was served or moved in is never taken back, even to count it elsewhere" {
+  rule = "a plate that was served or moved in is never taken back"
+  broken = broken_rule("meera", state => {
+    state.functions.put(("w", "supper"), meal(dinner(100).ends, 50))
+    count_plate(edit state)
+  })
+
+  expect broken == rule
+
+  var before = sample()
+  settle_into(edit before, "breakfast", 0, [("veg", "breakfast", 20)])
+  uncredited = meal(dinner(100).ends + 8h, 50)
+  expect broken_rule("meera", state => state.functions.put(("w", "breakfast"), uncredited), before)
+    == rule
 }
 
 test "a settled function never changes" {
-  expect not is_allowed("meera", state => state.functions.put(("w", "settled"), dinner(100)))
+  expect broken_rule("meera", state => state.functions.put(("w", "settled"), dinner(100)))
+    == "a settled function never changes"
 }
 
 test "every plate that's moved forward arrives" {
   sender = settled_dinner(later: dinner(50).guarantees)
-  expect not is_allowed("meera", state => state.functions.put(("w", "f"), sender))
+  expect broken_rule("meera", state => state.functions.put(("w", "f"), sender))
+    == "every plate that's moved forward arrives"
+}
+
+// Settles the dinner, moves 20 of its veg plates to a function's menu, and bills those as `moves`.
+fn settle_into(edit state: State, id: Str, menu: Size, moves: [(MenuName, Text, Plates)]) {
+  var sender = dinner(100), nowhere = List<Guarantee>()
+  _ = state.functions.update(("w", id), receiver => {
+    var later: List<Guarantee> = [receiver.guarantees[menu]]
+    sender.guarantees[0].settle(edit later)
+    receiver.guarantees[menu] = later[0]
+  })
+
+  sender.guarantees[1].settle(edit nowhere)
+  sender.moves = moves.map(((name, to, plates)) => Move { menu: name, to, plates })
+  state.functions.put(("w", "f"), sender)
+}
+
+fn may_settle_into(id: Str, menu: Size, moves: List<(MenuName, Text, Plates)>) -> Bool {
+  broken = broken_rule("meera", state => settle_into(edit state, id, menu, moves))
+  expect broken is none
+    or broken == "plates move where the bill says, to their own menu under their own contract"
+  broken is none
+}
+
+test may_settle_into {
+  "supper", 0, [("veg", "supper", 20)]           => true
+  "breakfast", 0, [("veg", "breakfast", 20)]     => true
+  "breakfast", 0, [("veg", "supper", 20)]        => false
+  "supper", 0, [("veg", "supper", 19)]           => false
+  "supper", 0, [("veg", "supper", 15), ("veg", "breakfast", 5)] => false
+  "supper", 0, [("veg", "nowhere", 20)]          => false
+  "supper", 0, []                                => false
+  "supper", 1, [("veg", "supper", 10)]           => false
+  "supper", 1, [("jain", "supper", 10)]          => false
+  "overlapping", 0, [("veg", "overlapping", 20)] => false
+  "elsewhere", 0, [("veg", "elsewhere", 20)]     => false
+}
+
+test "a function is settled as a whole, and has no moves until then" {
+  var half_settled = dinner(100), nowhere = List<Guarantee>()
+  half_settled.guarantees[0].settle(edit nowhere)
+  with_moves = Function { ..dinner(100), moves: [Move { menu: "veg", to: "supper", plates: 1 }] }
+  for function in [half_settled, with_moves] {
+    expect broken_rule("meera", state => state.functions.put(("w", "f"), function))
+      == "plates move where the bill says, to their own menu under their own contract"
+  }
 }
