@@ -32,6 +32,14 @@ table may(role: Role, action: Action) -> Bool {
   _            | _              => false
 }
 
+// The same as README.md gives it. Staff only look, but for their own job.
+claim every role: Role {
+  may(role, :look)
+    and may(role, :plan) == (role == :planner)
+    and may(role, :update_guests) == (role != :door)
+    and may(role, :serve) == (role != :coordinator)
+}
+
 fn State.allows(self, member_id: Str, wedding: Str, action: Action) -> Bool {
   @staff.get((wedding, member_id)) is some(post) and may(post.role, action)
 }

@@ -58,7 +58,8 @@ pub State is saved_state.Stored {
       was is none and now is some(wedding) and wedding.planner_id == tx.user_id
     })
 
-    tx.guard_rule("a wedding stays with the planner who made it", own_weddings)
+    kept_own_weddings = tx.keeps_rule("a wedding stays with the planner who made it", own_weddings)
+    proved require kept_own_weddings
 
     chosen_by_planner = staff.all_changes(before.staff, ((wedding, member), _, post) => {
       weddings.get(wedding)?.planner_id == tx.user_id
@@ -66,12 +67,18 @@ pub State is saved_state.Stored {
     })
 
     tx.guard_rule("only the planner chooses staff, and stays the only planner", chosen_by_planner)
+    if not tx.skips_proof {
+      proved require if before.has_true_planners() { chosen_by_planner }
+      proved require if before.has_true_planners() { after.has_true_planners() }
+    }
 
     fixed_terms = contracts.all_changes(before.contracts, ((wedding, _), was, _) => {
       was is none and before.allows(tx.user_id, wedding, :plan)
     })
 
-    tx.guard_rule("only the planner makes a contract, and it never changes", fixed_terms)
+    kept_fixed_terms =
+      tx.keeps_rule("only the planner makes a contract, and it never changes", fixed_terms)
+    proved require kept_fixed_terms
 
     planned = functions.all_changes(before.functions, ((wedding, _), was, now) => {
       is_meal = was is some(first) and now is some(second) and only_serves(first, second)
@@ -104,7 +111,9 @@ pub State is saved_state.Stored {
         and household.guests.size >= (was?.guests.size else 0)
     })
 
-    tx.guard_rule("door staff can't change a household, and nobody removes a guest", coordinated)
+    kept_coordinated =
+      tx.keeps_rule("door staff can't change a household, and nobody removes a guest", coordinated)
+    proved require kept_coordinated
 
     remembered = eaten.all_changes(before.eaten, ((wedding, _, _), was, now) => {
       before.allows(tx.user_id, wedding, :serve)
@@ -116,10 +125,11 @@ pub State is saved_state.Stored {
       before.allows(tx.user_id, wedding, :serve) and was is none
     })
 
-    tx.guard_rule(
+    kept_remembered = tx.keeps_rule(
       "meals are recorded at the door, and never forgotten",
       remembered and walk_ins_remembered,
     )
+    proved require kept_remembered
 
     new_diners = eaten.total_change(before.eaten, guests => guests.size)
       + walk_ins.total_change(before.walk_ins, _ => 1)
@@ -176,3 +186,16 @@ pub State is saved_state.Stored {
     )
   }
 }
+
+// A wedding's staff have the planner's role just if they made it. A new server starts out that way,
+// and every change is proved to keep it so.
+spec fn State.has_true_planners(self) -> Bool {
+  every key: (Text, Text) {
+    if @staff.row(key) is some(post) {
+      @weddings.row(key.0) is some(wedding)
+        and (post.role == :planner) == (wedding.planner_id == key.1)
+    }
+  }
+}
+
+pub proof fn new_state_has_true_planners() { claim State {}.has_true_planners() }
