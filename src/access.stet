@@ -169,6 +169,27 @@ pub fn State.put_function(edit self, viewer: Viewer, id: Str, take function: Fun
   @functions.put((viewer.wedding, id), function)
 }
 
+pub fn State.put_functions(edit self, viewer: Viewer, entries: [(Text, Function)]) {
+  proved require entries.all_distinct(entry => entry.0)
+  claim identical(self, State { ..old self, functions: @functions })
+  claim @has_put(old self, viewer.wedding, entries)
+
+  for done, (id, function) in entries {
+    invariant identical(self, State { ..old self, functions: @functions })
+    invariant @has_put(old self, viewer.wedding, entries[..done])
+
+    @functions.put((viewer.wedding, id), function)
+  }
+}
+
+spec fn State.has_put(self, before: State, wedding: Str, entries: [(Text, Function)]) -> Bool {
+  every (id, function) in entries { identical(@functions.row((wedding, id)), some(function)) }
+    and every key: (Text, Text) {
+      identical(@functions.row(key), before.functions.row(key))
+        or (key.0 == wedding and entries.any(entry => entry.0 == key.1))
+    }
+}
+
 pub fn State.remove_function(edit self, viewer: Viewer, id: Str) {
   @functions.remove((viewer.wedding, id))
 }
@@ -207,24 +228,10 @@ pub fn State.page_of_households(
 
 // ## Meals
 
-pub fn State.party(self, viewer: Viewer, card: Str, function_id: Str, function: Function) -> Party {
+fn State.party(self, viewer: Viewer, card: Str, function_id: Str, function: Function) -> Party {
   household = @household(viewer, card)
   eaten = @eaten.get((viewer.wedding, function_id, card)) else Map()
   Party { household, attends: attends(household, function_id, function), eaten }
-}
-
-pub fn State.put_eaten(edit self, viewer: Viewer, card: Str, function_id: Str, take eaten: Eaten) {
-  @eaten.put((viewer.wedding, function_id, card), eaten)
-}
-
-// The menu that a walk-in has eaten from, if they have.
-pub fn State.walk_in(self, viewer: Viewer, function_id: Str, band: Str) -> MenuName? {
-  @walk_ins.get((viewer.wedding, function_id, band))
-}
-
-// This needs no quota, since each one takes a cooked plate.
-pub fn State.add_walk_in(edit self, viewer: Viewer, function_id: Str, band: Str, menu: MenuName) {
-  @walk_ins.insert((viewer.wedding, function_id, band), menu)
 }
 
 // The guests who are awaited, from every household but the one whose card is `except`. They're
@@ -238,14 +245,13 @@ pub fn State.headcount(
 ) -> Headcount {
   claim if succeeds {
     every diet: Diet {
-      result.of(diet) == @households.keys_in(:under(viewer.wedding)).sum(key => {
-        if key.1 == except { 0 } else { @count_awaited(key, function_id, function, diet) }
-      })
+      result.of(diet) == @all_awaited(viewer.wedding, function_id, function, diet, except)
     }
   }
 
   var headcount = Headcount()
   keys = @households.keys_in(:under(viewer.wedding))
+  proof same_members_sorted(keys, @household_keys(viewer.wedding), (a, b) => a < b)
   for done, (_, card) in keys {
     invariant every diet: Diet {
       headcount.of(diet) == keys[..done].sum(key => {
@@ -259,6 +265,32 @@ pub fn State.headcount(
   }
 
   headcount
+}
+
+// Each of a wedding's households, once.
+spec fn State.household_keys(self, wedding: Str) -> [(Text, Text)] {
+  opaque
+
+  claim result.strictly_sorted((a, b) => a < b)
+  claim every key in result { key.0 == wedding and @households.row(key) is not none }
+  claim every key: (Text, Text) {
+    if key.0 == wedding and @households.row(key) is not none { result.has(key) }
+  }
+
+  @households.entries().map(entry => entry.0).filter(key => key.0 == wedding)
+}
+
+spec fn State.all_awaited(
+  self,
+  wedding: Str,
+  function_id: Str,
+  function: Function,
+  diet: Diet,
+  except: Str?,
+) -> Int {
+  @household_keys(wedding).sum(key => {
+    if key.1 == except { 0 } else { @count_awaited(key, function_id, function, diet) }
+  })
 }
 
 spec fn State.count_awaited(

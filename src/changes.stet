@@ -84,10 +84,27 @@ fn counts_only_rise(was: Function, now: Function) -> Bool {
   }
 }
 
+fn all_plates_served(function: Function) -> Int {
+  claim result == function.served()
+
+  function.guarantees.sum(guarantee => Int(guarantee.served))
+}
+
+fn plates_served(function: Function, menu: MenuName) -> Int {
+  claim result == function.served_from(menu)
+
+  function.guarantees.sum(guarantee => if guarantee.menu == menu {
+    Int(guarantee.served)
+  } else {
+    0
+  })
+}
+
 // Whether each menu that a household has eaten from has counted just its new diners.
 fn counts_guests(was: Function, now: Function, had_eaten: Eaten, eaten: Eaten) -> Bool {
   every _, menu in eaten {
-    now.served_from(menu) - was.served_from(menu) == diners(eaten, menu) - diners(had_eaten, menu)
+    plates_served(now, menu) - plates_served(was, menu)
+      == diners(eaten, menu) - diners(had_eaten, menu)
   }
 }
 

@@ -1,7 +1,7 @@
 // Decides who gets a plate.
 import ./function { Function }
 import ./guarantee { Outcome }
-import ./headcount { awaited_diets, Headcount, is_awaited, Party }
+import ./headcount { awaited_diets, feeding_one, Headcount, is_awaited, Party }
 import ./names { MenuName }
 
 pub data Serving { outcome: Outcome, menu: MenuName? }
@@ -15,10 +15,59 @@ spec fn menu_at(function: Function, at: Size?) -> MenuName? {
   function.guarantees.get(try at)?.menu
 }
 
+// Serves some of a household's guests in turn, as `serve_guest` does.
+pub fn serve_party(
+  edit function: Function,
+  edit party: Party,
+  guests: [Size],
+  choice: Size?,
+  others: Headcount,
+) -> List<Serving> {
+  claim result.size == guests.size
+  claim function.is_serving_of(old function) and party.is_serving_of(old party)
+  claim counts_new_diners(function, party, old function, old party)
+  claim keeps_set_aside(function, party, old function, old party, others)
+
+  var servings = List<Serving>()
+  for turn, guest in guests {
+    invariant servings.size == turn
+    invariant function.is_serving_of(old function) and party.is_serving_of(old party)
+    invariant counts_new_diners(function, party, old function, old party)
+    invariant keeps_set_aside(function, party, old function, old party, others)
+
+    servings.push(serve_guest(edit function, edit party, guest, choice, others))
+  }
+
+  servings
+}
+
+// Whether the function, and each of its menus, has counted just the party's new diners.
+spec fn counts_new_diners(function: Function, party: Party, was: Function, waiting: Party) -> Bool {
+  function.served() - party.eaten.size == was.served() - waiting.eaten.size
+    and every menu: MenuName {
+      function.served_from(menu) - party.count_fed(menu)
+        == was.served_from(menu) - waiting.count_fed(menu)
+    }
+}
+
+// Whether each menu has no more guests than before who need it, and for whom it has no plate.
+pub spec fn keeps_set_aside(
+  function: Function,
+  party: Party,
+  was: Function,
+  waiting: Party,
+  others: Headcount,
+) -> Bool {
+  function.guarantees.size == was.guarantees.size and every at, guarantee in function.guarantees {
+    guarantee.short_of(plates_owed(party, others, guarantee.menu))
+      <= was.guarantees[at].short_of(plates_owed(waiting, others, guarantee.menu))
+  }
+}
+
 // Serves one guest of a household whose card was scanned. `others` are the guests awaited from
 // every other household, and `choice` is a menu that the guest asked for in place of their usual
 // one.
-pub fn serve_guest(
+fn serve_guest(
   edit function: Function,
   edit party: Party,
   guest: Size,
@@ -27,6 +76,10 @@ pub fn serve_guest(
 ) -> Serving {
   require guest < party.household.guests.size
   require if choice is some(chosen) { chosen < function.guarantees.size }
+
+  claim function.is_serving_of(old function) and party.is_serving_of(old party)
+  claim counts_new_diners(function, party, old function, old party)
+  claim keeps_set_aside(function, party, old function, old party, others)
 
   // A guest is counted when they get their first plate, and never again.
   claim (result.outcome == :second_helping) == (old party).eaten.has(guest)
@@ -78,7 +131,11 @@ pub fn serve_guest(
   }
 
   outcome = function.guarantees[at].serve(held)
-  if outcome == :served { party.eaten[guest] = menu }
+  if outcome == :served {
+    party.eaten[guest] = menu
+    proof feeding_one(party, old party, guest)
+  }
+
   Serving { outcome, menu }
 }
 
@@ -100,6 +157,7 @@ pub fn serve_walk_in(
 ) -> Serving {
   require if choice is some(chosen) { chosen < function.guarantees.size }
 
+  claim function.is_serving_of(old function)
   claim (result.outcome == :second_helping) == (had is not none)
   claim function.served() == (old function).served() + if result.outcome == :served { 1 } else { 0 }
 

@@ -107,11 +107,18 @@ pub fn Function.can_cancel(self, now: Moment) -> Bool {
 }
 
 // How many people have eaten.
-pub fn Function.served(self) -> Int { @guarantees.sum(guarantee => Int(guarantee.served)) }
+pub spec fn Function.served(self) -> Int { @guarantees.sum(guarantee => Int(guarantee.served)) }
 
 // How many have eaten from one menu.
-pub fn Function.served_from(self, menu: MenuName) -> Int {
+pub spec fn Function.served_from(self, menu: MenuName) -> Int {
   @guarantees.sum(guarantee => if guarantee.menu == menu { Int(guarantee.served) } else { 0 })
 }
 
 pub fn Function.is_settled(self) -> Bool { @guarantees.any(guarantee => guarantee.is_settled()) }
+
+// Whether this is `was`, with no change but that more meals may have been counted.
+pub spec fn Function.is_serving_of(self, was: Function) -> Bool {
+  identical(self, Function { ..was, guarantees: @guarantees })
+    and @guarantees.size == was.guarantees.size
+    and every at, guarantee in @guarantees { guarantee.is_serving_of(was.guarantees[at]) }
+}

@@ -196,6 +196,9 @@ pub fn Guarantee.left(self) -> Cooked {
   @cooked() - @served
 }
 
+// How many of these guests it has no plate left for.
+pub spec fn Guarantee.short_of(self, guests: Int) -> Int { max(guests - @left(), 0) }
+
 pub type Outcome =
   | served
   | second_helping
@@ -204,6 +207,13 @@ pub type Outcome =
   | no_menu  // the caterer offers nothing that meets the guest's need
 
 pub Outcome is Json
+
+// Whether this is `was`, with no change but that more meals may have been counted.
+pub spec fn Guarantee.is_serving_of(self, was: Guarantee) -> Bool {
+  @served >= was.served
+    and @second_helpings >= was.second_helpings
+    and identical(self, Guarantee { ..was, served: @served, second_helpings: @second_helpings })
+}
 
 // Hands out a plate, unless that would leave fewer than `held` for others.
 pub fn Guarantee.serve(edit self, held: Int) -> Outcome {

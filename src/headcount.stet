@@ -33,6 +33,38 @@ pub spec fn Party.count_awaited(self, diet: Diet) -> Int {
   range_list(0, @household.guests.size).count(guest => @awaits(guest, diet))
 }
 
+pub spec fn Party.count_fed(self, menu: MenuName) -> Int {
+  @eaten.values().count(had => had == menu)
+}
+
+// Whether this is `was`, with no change but that more guests may have eaten.
+pub spec fn Party.is_serving_of(self, was: Party) -> Bool {
+  identical(self, Party { ..was, eaten: @eaten })
+    and every guest, menu in was.eaten { @eaten.get(guest) == menu }
+}
+
+// Once a guest has eaten, they're the only one who is no longer awaited.
+pub proof fn feeding_one(party: Party, was: Party, guest: Int) {
+  require identical(party, Party { ..was, eaten: party.eaten }), party.eaten.has(guest)
+  require every other: Int {
+    other == guest or party.eaten.has(other) == was.eaten.has(other)
+  }
+
+  claim every diet: Diet {
+    party.count_awaited(diet)
+      == was.count_awaited(diet) - if was.awaits(guest, diet) { 1 } else { 0 }
+  } by {
+    if 0 <= guest < was.household.guests.size {
+      count_differs_at(
+        range_list(0, was.household.guests.size),
+        guest,
+        it => party.awaits(it, diet),
+        it => was.awaits(it, diet),
+      )
+    }
+  }
+}
+
 pub fn is_awaited(party: Party, guest: Int) -> Bool {
   party.attends and party.household.guests[guest].is_coming and not party.eaten.has(guest)
 }

@@ -63,6 +63,8 @@ pub fn settle(edit function: Function, schedule: [Entry], now: Moment) -> List<E
 
   claim if succeeds { names_only(function.moves, (old function).guarantees, open) }
 
+  claim if succeeds { result.all_distinct(entry => entry.0) }
+
   // Every menu is settled, and its plates go where the bill says.
   claim if succeeds {
     every menu, settled in function.guarantees {

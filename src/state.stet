@@ -1,17 +1,19 @@
 // The stored data, and the rules that every change to it has to follow. The tables are private, so
 // routes reach them only through access.stet.
-part access, changes
+part access, changes, meals, proofs/state
 
 import error
 import json { Json }
 import server/saved_state { Tx }
 import server/store
 import ./contract { Contract }
+import ./door { Serving }
 import ./function { Function }
 import ./guarantee { Guarantee, Limit }
 import ./headcount { attends, awaited_diets, Eaten, Headcount, Party }
 import ./household { Diet, Household }
 import ./names { MenuName, Name }
+import ./stock { running_out, Stock }
 
 pub data Wedding { name: Name, planner_id: Text }
 data WeddingIndexes { planner: store.Index<Text> }
@@ -133,7 +135,7 @@ pub State is saved_state.Stored {
 
     new_diners = eaten.total_change(before.eaten, guests => guests.size)
       + walk_ins.total_change(before.walk_ins, _ => 1)
-    new_plates = functions.total_change(before.functions, function => function.served())
+    new_plates = functions.total_change(before.functions, all_plates_served)
     tx.guard_rule(
       "a plate is counted for each person who eats, and no more",
       new_plates == new_diners,
@@ -156,13 +158,18 @@ pub State is saved_state.Stored {
       before.functions.get((wedding, id)) is some(first)
         and functions.get((wedding, id)) is some(second)
         and now is some(menu)
-        and second.served_from(menu) == first.served_from(menu) + 1
+        and plates_served(second, menu) == plates_served(first, menu) + 1
     })
 
     tx.guard_rule(
       "a meal is counted at the function and menu that it's recorded for",
       guests_match and walk_ins_match,
     )
+
+    // To check this would take a second count of the guests, so it's only proved.
+    if not tx.skips_proof {
+      proved require after.keeps_set_aside(before)
+    }
 
     final = functions.all_old_rows(before.functions, function => not function.is_settled())
     tx.guard_rule("a settled function never changes", final)
@@ -184,6 +191,21 @@ pub State is saved_state.Stored {
       "plates move where the bill says, to their own menu under their own contract",
       as_billed,
     )
+  }
+}
+
+// Wherever a plate has been handed out, no more guests than before are awaited who need that menu
+// and have no plate left. So it wasn't a set-aside plate, or it went to one of those guests.
+spec fn State.keeps_set_aside(self, before: State) -> Bool {
+  every key: (Text, Text) {
+    if before.functions.row(key) is some(was) and @functions.row(key) is some(now) {
+      every at, guarantee in now.guarantees {
+        if was.guarantees.get(at) is some(had) and guarantee.served > had.served {
+          guarantee.short_of(@all_awaited(key.0, key.1, now, :needs(guarantee.menu), none))
+            <= had.short_of(before.all_awaited(key.0, key.1, was, :needs(had.menu), none))
+        }
+      }
+    }
   }
 }
 

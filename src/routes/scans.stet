@@ -3,13 +3,12 @@ import error
 import json { Json }
 import server/http { Request, Response, SignedIn }
 import server/verbs { Verbs }
-import ../door { serve_guest, serve_walk_in, Serving }
 import ../function { Function }
 import ../guarantee { Outcome }
 import ../headcount { awaited_diets }
 import ../household { Household, max_guests }
 import ../names { MenuName, Name }
-import ../state { database }
+import ../state { database, Served }
 import ../stock { running_out, Stock }
 import ./inputs { invalid }
 
@@ -35,28 +34,20 @@ fn scan(caller: SignedIn<Text>, request: Request, wedding: Str, id: Str, sent: S
 
   database.write(request, caller, (state, tx) => {
     viewer = state.viewer(tx.user_id, wedding, :serve)
-    var function = state.open_function(viewer, id)
+    function = state.open_function(viewer, id)
     check_serving(function, tx.now)
     choice = chosen_menu(function, sent.menu)
-    var party = state.party(viewer, sent.card, id, function)
-    var awaited = state.headcount(viewer, id, function, except: sent.card)
+    household = state.household(viewer, sent.card)
+    places = at_the_door(household, sent.guests)
+    Served { servings, warnings } = state.serve_household(viewer, id, sent.card, places, choice)
+    guests = List.filled_by(places.size, turn => GuestServing {
+      number: places[turn] + 1,
+      name: household.guests[places[turn]].name,
+      outcome: servings[turn].outcome,
+      menu: servings[turn].menu,
+    })
 
-    var guests = List<GuestServing>()
-    for at in at_the_door(party.household, sent.guests) {
-      serving = serve_guest(edit function, edit party, at, choice, others: awaited)
-      name = party.household.guests[at].name
-      guests.push(GuestServing {
-        number: at + 1,
-        name,
-        outcome: serving.outcome,
-        menu: serving.menu,
-      })
-    }
-
-    state.put_eaten(viewer, sent.card, id, party.eaten)
-    state.put_function(viewer, id, function)
-    awaited.add(awaited_diets(party))
-    http.json_of(200, Scanned { guests, warnings: running_out(function, awaited) })
+    http.json_of(200, Scanned { guests, warnings })
   })
 }
 
@@ -74,18 +65,11 @@ fn walk_in(
 ) -> Response {
   database.write(request, caller, (state, tx) => {
     viewer = state.viewer(tx.user_id, wedding, :serve)
-    var function = state.open_function(viewer, id)
+    function = state.open_function(viewer, id)
     check_serving(function, tx.now)
     choice = chosen_menu(function, sent.menu)
-    had = state.walk_in(viewer, id, sent.band)
-    awaited = state.headcount(viewer, id, function)
-    Serving { outcome, menu } = serve_walk_in(edit function, had, choice, awaited)
-    if outcome == :served and menu is some(eaten) {
-      state.add_walk_in(viewer, id, sent.band, eaten)
-    }
-
-    state.put_function(viewer, id, function)
-    http.json_of(200, WalkedIn { outcome, menu, warnings: running_out(function, awaited) })
+    Served { servings, warnings } = state.serve_walk_in(viewer, id, sent.band, choice)
+    http.json_of(200, WalkedIn { outcome: servings[0].outcome, menu: servings[0].menu, warnings })
   })
 }
 

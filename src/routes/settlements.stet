@@ -70,7 +70,7 @@ fn settle(caller: SignedIn<Text>, request: Request, wedding: Str, id: Str) -> Re
       fail explain(reason)
     }
 
-    for (later_id, receiver) in later { state.put_function(viewer, later_id, receiver) }
+    state.put_functions(viewer, later)
     state.put_function(viewer, id, function)
     http.json_of(200, bill(id, function))
   })

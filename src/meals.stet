@@ -1,0 +1,48 @@
+// The two changes that the door makes. Each counts the awaited guests, decides and saves.
+part of state
+
+// What the door is told. `warnings` are the menus that are running out afterward.
+pub data Served { servings: List<Serving>, warnings: List<Stock> }
+
+// `guests` are places in the household, and `choice` is a place in the function's menus.
+pub fn State.serve_household(
+  edit self,
+  viewer: Viewer,
+  id: Str,
+  card: Str,
+  guests: [Size],
+  choice: Size?,
+) -> Served {
+  claim @keeps_set_aside(old self)
+
+  var function = @open_function(viewer, id)
+  var party = @party(viewer, card, id, function)
+  var awaited = @headcount(viewer, id, function, except: card)
+  spec was = function
+  spec waiting = party
+  servings = door.serve_party(edit function, edit party, guests, choice, others: awaited)
+  @eaten.put((viewer.wedding, id, card), party.eaten)
+  @functions.put((viewer.wedding, id), function)
+  proof @scan_keeps_set_aside(old self, viewer, id, card, function, party, was, waiting, awaited)
+
+  awaited.add(awaited_diets(party))
+  Served { servings, warnings: running_out(function, awaited) }
+}
+
+// Walk-ins need no quota, since each one takes a cooked plate.
+pub fn State.serve_walk_in(edit self, viewer: Viewer, id: Str, band: Str, choice: Size?) -> Served {
+  claim @keeps_set_aside(old self)
+
+  var function = @open_function(viewer, id)
+  awaited = @headcount(viewer, id, function)
+  spec was = function
+  serving =
+    door.serve_walk_in(edit function, @walk_ins.get((viewer.wedding, id, band)), choice, awaited)
+  if serving.outcome == :served and serving.menu is some(menu) {
+    @walk_ins.insert((viewer.wedding, id, band), menu)
+  }
+
+  @functions.put((viewer.wedding, id), function)
+  proof @keeps_headcount(old self, viewer, id, function, was, none)
+  Served { servings: [serving], warnings: running_out(function, awaited) }
+}
