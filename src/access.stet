@@ -169,27 +169,6 @@ pub fn State.put_function(edit self, viewer: Viewer, id: Str, take function: Fun
   @functions.put((viewer.wedding, id), function)
 }
 
-pub fn State.put_functions(edit self, viewer: Viewer, entries: [(Text, Function)]) {
-  proved require entries.all_distinct(entry => entry.0)
-  claim identical(self, State { ..old self, functions: @functions })
-  claim @has_put(old self, viewer.wedding, entries)
-
-  for done, (id, function) in entries {
-    invariant identical(self, State { ..old self, functions: @functions })
-    invariant @has_put(old self, viewer.wedding, entries[..done])
-
-    @functions.put((viewer.wedding, id), function)
-  }
-}
-
-spec fn State.has_put(self, before: State, wedding: Str, entries: [(Text, Function)]) -> Bool {
-  every (id, function) in entries { identical(@functions.row((wedding, id)), some(function)) }
-    and every key: (Text, Text) {
-      identical(@functions.row(key), before.functions.row(key))
-        or (key.0 == wedding and entries.any(entry => entry.0 == key.1))
-    }
-}
-
 pub fn State.remove_function(edit self, viewer: Viewer, id: Str) {
   @functions.remove((viewer.wedding, id))
 }

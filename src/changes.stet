@@ -85,8 +85,6 @@ fn counts_only_rise(was: Function, now: Function) -> Bool {
 }
 
 fn all_plates_served(function: Function) -> Int {
-  claim result == function.served()
-
   function.guarantees.sum(guarantee => Int(guarantee.served))
 }
 
@@ -108,13 +106,21 @@ fn counts_guests(was: Function, now: Function, had_eaten: Eaten, eaten: Eaten) -
   }
 }
 
-fn diners(eaten: Eaten, menu: MenuName) -> Int { eaten.count((_, had) => had == menu) }
+fn diners(eaten: Eaten, menu: MenuName) -> Int {
+  claim result == eaten.values().count(had => had == menu)
+
+  eaten.count((_, had) => had == menu)
+}
 
 fn billed(function: Function, menu: MenuName) -> Int {
+  claim result == plates_moved(function.moves, menu)
+
   function.moves.sum(move => if move.menu == menu { Int(move.plates) } else { 0 })
 }
 
 fn billed_to(function: Function, menu: MenuName, id: Str) -> Int {
+  claim result == plates_moved_to(function.moves, menu, id)
+
   function.moves.sum(move => if move.menu == menu and move.to == id { Int(move.plates) } else { 0 })
 }
 
@@ -125,9 +131,23 @@ fn is_bill_whole(function: Function) -> Bool {
   })
 }
 
+fn State.follows_bill(self, before: State, wedding: Text, sender: Function) -> Bool {
+  claim if @has_delivered(before, wedding, sender) { result }
+
+  sender.moves.all(move => {
+    before.functions.get((wedding, move.to)) is some(was)
+      and @functions.get((wedding, move.to)) is some(now)
+      and receives(was, now, sender, move.menu, move.to)
+  })
+}
+
 // Whether the function `id` may have the sender's plates of a menu, and gains as many as are
 // billed.
-fn receives(was: Function, now: Function, sender: Function, menu: MenuName, id: Str) -> Bool {
+fn receives(was: Function, now: Function, sender: Function, menu: MenuName, id: Text) -> Bool {
+  claim if now.has_received(was, id, sender) and sender.guarantees.any(it => it.menu == menu) {
+    result
+  }
+
   now.contract_id == sender.contract_id
     and now.starts >= sender.ends
     and any at, guarantee in now.guarantees {

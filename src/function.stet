@@ -122,3 +122,36 @@ pub spec fn Function.is_serving_of(self, was: Function) -> Bool {
     and @guarantees.size == was.guarantees.size
     and every at, guarantee in @guarantees { guarantee.is_serving_of(was.guarantees[at]) }
 }
+
+// Whether this is `was`, with no change but that some plates may have moved in.
+pub spec fn Function.is_credit_to(self, was: Function) -> Bool {
+  identical(self, Function { ..was, guarantees: @guarantees })
+    and @guarantees.size == was.guarantees.size
+    and every at, guarantee in @guarantees { guarantee.is_credit_to(was.guarantees[at]) }
+}
+
+// Whether this is `was` with every menu settled, and with moves that add up to what left each.
+pub spec fn Function.is_settlement_of(self, was: Function) -> Bool {
+  identical(self, Function { ..was, guarantees: @guarantees, moves: @moves })
+    and @guarantees.size == was.guarantees.size
+    and every at, guarantee in @guarantees {
+      guarantee.is_settlement_of(was.guarantees[at])
+        and plates_moved(@moves, guarantee.menu) == guarantee.moved_out()
+    }
+}
+
+// Whether this function, whose id is `id`, may have the sender's plates, and has gained just those
+// that the sender's bill says.
+pub spec fn Function.has_received(self, was: Function, id: Text, sender: Function) -> Bool {
+  not was.is_settled()
+    and not @is_settled()
+    and @is_credit_to(was)
+    and @contract_id == sender.contract_id
+    and @starts >= sender.ends
+    and @guarantees.size == sender.guarantees.size
+    and every at, guarantee in @guarantees {
+      guarantee.menu == sender.guarantees[at].menu
+        and guarantee.moved_in
+          == was.guarantees[at].moved_in + plates_moved_to(sender.moves, guarantee.menu, id)
+    }
+}

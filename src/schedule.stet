@@ -73,6 +73,12 @@ pub fn settle(edit function: Function, schedule: [Entry], now: Moment) -> List<E
     }
   }
 
+  // So in all:
+  claim if succeeds { function.is_settlement_of(old function) }
+  claim if succeeds {
+    every at, (id, receiver) in result { receiver.has_received(open[at].1, id, function) }
+  }
+
   if refusal(function, schedule, now) is some(reason) { fail reason }
 
   var later = schedule.filter(((_, other)) => leads_to(function, other) and not other.is_settled())

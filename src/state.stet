@@ -1,6 +1,6 @@
 // The stored data, and the rules that every change to it has to follow. The tables are private, so
 // routes reach them only through access.stet.
-part access, changes, meals, proofs/state
+part access, changes, meals, settling, proofs/state
 
 import error
 import json { Json }
@@ -8,11 +8,12 @@ import server/saved_state { Tx }
 import server/store
 import ./contract { Contract }
 import ./door { Serving }
-import ./function { Function }
+import ./function { Function, plates_moved, plates_moved_to }
 import ./guarantee { Guarantee, Limit }
 import ./headcount { attends, awaited_diets, Eaten, Headcount, Party }
 import ./household { Diet, Household }
 import ./names { MenuName, Name }
+import ./schedule
 import ./stock { running_out, Stock }
 
 pub data Wedding { name: Name, planner_id: Text }
@@ -87,7 +88,8 @@ pub State is saved_state.Stored {
       before.allows(tx.user_id, wedding, if is_meal { :serve } else { :plan })
     })
 
-    tx.guard_rule("only the planner promises and settles plates", planned)
+    kept_planned = tx.keeps_rule("only the planner promises and settles plates", planned)
+    proved require kept_planned
 
     agreed = functions.all_changes(before.functions, ((wedding, _), was, now) => match (was, now) {
       (_, none) => true
@@ -96,7 +98,9 @@ pub State is saved_state.Stored {
       (some(first), some(second)) => has_same_terms(first, second)
     })
 
-    tx.guard_rule("a function has its contract's terms, and keeps those and its times", agreed)
+    kept_agreed =
+      tx.keeps_rule("a function has its contract's terms, and keeps those and its times", agreed)
+    proved require kept_agreed
 
     // `Guarantee.revise` is proved to keep this. The rule stops a route from swapping in a new one.
     in_range = functions.all_changes(before.functions, (_, was, now) => match (was, now) {
@@ -105,7 +109,8 @@ pub State is saved_state.Stored {
       (some(first), some(second)) => is_permitted_revision(first, second, tx.now)
     })
 
-    tx.guard_rule("no revision exceeds what its deadline allows", in_range)
+    kept_in_range = tx.keeps_rule("no revision exceeds what its deadline allows", in_range)
+    proved require kept_in_range
 
     coordinated = households.all_changes(before.households, ((wedding, _), was, now) => {
       before.allows(tx.user_id, wedding, :update_guests)
@@ -146,7 +151,9 @@ pub State is saved_state.Stored {
       else => true
     })
 
-    tx.guard_rule("a plate that was served or moved in is never taken back", counts_rise)
+    kept_counts_rise =
+      tx.keeps_rule("a plate that was served or moved in is never taken back", counts_rise)
+    proved require kept_counts_rise
 
     guests_match = eaten.all_changes(before.eaten, ((wedding, id, _), was, now) => {
       before.functions.get((wedding, id)) is some(first)
@@ -161,10 +168,11 @@ pub State is saved_state.Stored {
         and plates_served(second, menu) == plates_served(first, menu) + 1
     })
 
-    tx.guard_rule(
+    kept_meals_match = tx.keeps_rule(
       "a meal is counted at the function and menu that it's recorded for",
       guests_match and walk_ins_match,
     )
+    proved require kept_meals_match
 
     // To check this would take a second count of the guests, so it's only proved.
     if not tx.skips_proof {
@@ -172,25 +180,24 @@ pub State is saved_state.Stored {
     }
 
     final = functions.all_old_rows(before.functions, function => not function.is_settled())
-    tx.guard_rule("a settled function never changes", final)
+    kept_final = tx.keeps_rule("a settled function never changes", final)
+    proved require kept_final
 
     in_transit = functions.total_change(before.functions, net_moved_out)
     tx.guard_rule("every plate that's moved forward arrives", in_transit == 0)
 
     as_billed = functions.all_changes(before.functions, ((wedding, _), was, now) => match now {
       none => true
-      some(sender) if sender.is_settled() => is_bill_whole(sender) and sender.moves.all(move => {
-        before.functions.get((wedding, move.to)) is some(first)
-          and functions.get((wedding, move.to)) is some(second)
-          and receives(first, second, sender, move.menu, move.to)
-      })
+      some(sender) if sender.is_settled() =>
+        is_bill_whole(sender) and after.follows_bill(before, wedding, sender)
       some(open) => open.moves == (was?.moves else [])
     })
 
-    tx.guard_rule(
+    kept_as_billed = tx.keeps_rule(
       "plates move where the bill says, to their own menu under their own contract",
       as_billed,
     )
+    proved require kept_as_billed
   }
 }
 

@@ -65,13 +65,7 @@ fn bill(id: Str, function: Function) -> Bill {
 fn settle(caller: SignedIn<Text>, request: Request, wedding: Str, id: Str) -> Response {
   database.write(request, caller, (state, tx) => {
     viewer = state.viewer(tx.user_id, wedding, :plan)
-    var function = state.open_function(viewer, id)
-    later = schedule.settle(edit function, state.schedule(viewer), tx.now) catch reason {
-      fail explain(reason)
-    }
-
-    state.put_functions(viewer, later)
-    state.put_function(viewer, id, function)
+    function = state.settle(viewer, id, tx.now) catch NotReady(reason) { fail explain(reason) }
     http.json_of(200, bill(id, function))
   })
 }
