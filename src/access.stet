@@ -61,6 +61,30 @@ pub fn State.viewer(self, member_id: Str, wedding: Str, action: Action) -> Viewe
   Viewer { wedding, role: post.role }
 }
 
+// Whatever else the two states hold, someone who isn't on a wedding's staff gets the same refusal.
+pub fn hides_wedding(
+  one: State,
+  other: State,
+  member_id: Str,
+  wedding: Str,
+  action: Action,
+) -> ProofOnly<Bool> fails nothing {
+  claim result
+
+  if one.staff.has((wedding, member_id)) or other.staff.has((wedding, member_id)) {
+    return proof_only(true)
+  }
+
+  (first, second) =
+    (one.refusal(member_id, wedding, action), other.refusal(member_id, wedding, action))
+  proof_only(first is not none and identical(first, second))
+}
+
+fn State.refusal(self, member_id: Str, wedding: Str, action: Action) -> error.Error? {
+  _ = @viewer(member_id, wedding, action) catch refusal { return refusal }
+  none
+}
+
 // ## Weddings
 
 // Anyone who is signed in may plan a wedding. Returns its id.

@@ -3,7 +3,11 @@ import json
 import server/access_test { Customer }
 import server/request_search
 import server/scenarios { move_clock }
-import ./scenes { anything, id_in, needs_jain, new_team, sign_up, with_server }
+import server/two_worlds
+import ./scenes { anything, id_in, needs_jain, new_team, sign_up, terms, with_server }
+
+const for_all_staff = "/weddings/:wedding/functions /weddings/:wedding/functions/:id/stock"
+  + " /weddings/:wedding/households/*"
 
 fn set_up_customer(name: Str) -> Customer {
   team = new_team(name)
@@ -28,6 +32,8 @@ fn set_up_customer(name: Str) -> Customer {
     people: [team.planner, team.coordinator, team.door],
     leavers: [(spare, team.planner.new_request("DELETE", "{team.path}/staff/{spare_id}", ""))],
     refused: [
+      (team.coordinator, "GET /weddings/:wedding/* except {for_all_staff}"),
+      (team.door, "GET /weddings/:wedding/* except {for_all_staff}"),
       (
         team.coordinator,
         "POST PUT PATCH DELETE /weddings/:wedding/* except /weddings/:wedding/households/*",
@@ -49,8 +55,48 @@ test "each route keeps one planner's weddings from another's" with scenarios {
   ])
 }
 
+// Each of these two plays a scene with and without a secret, and compares all that outsiders get.
+test "another wedding's planner can't tell who is invited, or what they eat" with scenarios {
+  set_time_limit(10m)
+  two_worlds.run(with_server, worlds => {
+    (team, rival) = (new_team(), sign_up("rival"))
+    expect rival.post("/weddings", `{"name":"Another"}`).status() == 201
+    lunch = team.add_function(team.add_contract(), in_hours: 0, veg: 2, jain: 1)
+    _ = worlds.secretly(
+      owner: team.planner,
+      outsiders: [rival],
+      () => team.scan(lunch, team.add_household([needs_jain, needs_jain]), [1]),
+    )
+
+    expect rival.post("{lunch}/settlement", "").status() == 404
+    expect rival.delete(lunch).status() == 404
+  })
+}
+
+test "a wedding's coordinators and door staff can't tell its prices" with scenarios {
+  set_time_limit(10m)
+  two_worlds.run(with_server, worlds => {
+    team = new_team()
+    contract = worlds.secretly_either(
+      owner: team.planner,
+      outsiders: [team.coordinator, team.door],
+      () => team.planner.post("{team.path}/contracts", terms),
+      () => team.planner.post("{team.path}/contracts", terms.replace("1000", "7777")),
+    )
+
+    breakfast = team.add_function(contract.text_at("id"), in_hours: -2, veg: 10, jain: 0)
+    lunch = team.add_function(contract.text_at("id"), in_hours: 1, veg: 2, jain: 1)
+    move_clock(2h)
+    expect team.settle(breakfast).status() == 200
+    expect team.scan(lunch, team.add_household([anything, needs_jain])).status() == 200
+    expect team.walk_in(lunch, "1", "veg").status() == 200
+    for outsider in [team.coordinator, team.door] { expect outsider.delete(lunch).status() == 403 }
+  })
+}
+
 // This sends thousands of generated requests, and fails if one breaks a rule in state.stet, causes
 // a panic or gets a 500.
 test "no sequence of requests breaks a rule" (seed: request_search.Seed) with scenarios {
+  set_time_limit(120s)
   request_search.run(with_server, seed, set_up_customer)
 }

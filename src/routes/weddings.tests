@@ -1,5 +1,5 @@
 import server/scenarios { anonymous, kill, start, stored_rows }
-import ../scenes { new_team, sign_up, with_server }
+import ../scenes { anything, new_team, sign_up, with_server }
 
 with scenarios
 
@@ -36,6 +36,24 @@ test "staff see the weddings that they work at, until they're dismissed" {
     expect team.planner.delete("{team.path}/staff/{id}").status() == 204
     expect team.door.get("/weddings").int_at("weddings.size") == 0
     expect team.door.get("{team.path}/staff").status() == 404
+  })
+}
+
+test "someone who has lost their role can't get an old reply again by repeating its key" {
+  with_server(() => {
+    team = new_team()
+    id = team.appoint("meera-aunt", "coordinator").text_at("id")
+    path = "{team.path}/households/{team.add_household([anything])}"
+    aunt = team.coordinator.with_header("idempotency-key", "k")
+    for _ in 0..2 { expect aunt.patch(path, `{}`).contains("Sharma") }
+
+    if each(true, false) {
+      expect team.planner.delete("{team.path}/staff/{id}").status() == 204
+    } else {
+      expect team.appoint("meera-aunt", "door").status() == 200
+    }
+
+    expect not aunt.patch(path, `{}`).contains("Sharma")
   })
 }
 
