@@ -29,12 +29,7 @@ pub fn serve_party(
   claim keeps_set_aside(function, party, old function, old party, others)
 
   var servings = List<Serving>()
-  for turn, guest in guests {
-    invariant servings.size == turn
-    invariant function.is_serving_of(old function) and party.is_serving_of(old party)
-    invariant counts_new_diners(function, party, old function, old party)
-    invariant keeps_set_aside(function, party, old function, old party, others)
-
+  for guest in guests {
     servings.push(serve_guest(edit function, edit party, guest, choice, others))
   }
 

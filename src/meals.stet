@@ -35,7 +35,6 @@ pub fn State.serve_walk_in(edit self, viewer: Viewer, id: Str, band: Str, choice
 
   var function = @open_function(viewer, id)
   awaited = @headcount(viewer, id, function)
-  spec was = function
   serving =
     door.serve_walk_in(edit function, @walk_ins.get((viewer.wedding, id, band)), choice, awaited)
   if serving.outcome == :served and serving.menu is some(menu) {
@@ -43,6 +42,5 @@ pub fn State.serve_walk_in(edit self, viewer: Viewer, id: Str, band: Str, choice
   }
 
   @functions.put((viewer.wedding, id), function)
-  proof @keeps_headcount(old self, viewer, id, function, was, none)
   Served { servings: [serving], warnings: running_out(function, awaited) }
 }

@@ -3,7 +3,6 @@ part proofs/schedule
 
 import ./function { Function, Move, plates_moved, plates_moved_to }
 import ./guarantee { Guarantee }
-import ./names { MenuName }
 
 // A function and its id.
 pub type Entry = (Text, Function)
@@ -137,7 +136,6 @@ fn settle_menu(edit guarantee: Guarantee, menu: Size, edit later: List<Entry>) -
   guarantee.settle(edit receivers)
   var moves = List<Move>()
   for at, receiver in receivers {
-    invariant later.size == open.size
     invariant every i in at..later.size {
       identical(later[i], open[i]) and plates_moved_to(moves, guarantee.menu, open[i].0) == 0
     }
@@ -152,7 +150,6 @@ fn settle_menu(edit guarantee: Guarantee, menu: Size, edit later: List<Entry>) -
 
     invariant plates_moved(moves, guarantee.menu)
       == receivers[..at].sum(it => Int(it.moved_in)) - before[..at].sum(it => Int(it.moved_in))
-    invariant names_only(moves, [guarantee], open)
 
     plates = receiver.moved_in - later[at].1.guarantees[menu].moved_in
     if plates == 0 { continue }

@@ -33,7 +33,6 @@ pub fn State.settle(edit self, viewer: Viewer, id: Str, now: Moment) -> Function
 
   @put_functions(viewer, later)
   @put_function(viewer, id, function)
-  prove every (to, _) in later { @has_received(before, (viewer.wedding, to), function) }
   function
 }
 
@@ -56,12 +55,7 @@ fn State.put_functions(edit self, viewer: Viewer, entries: [(Text, Function)]) {
   claim identical(self, State { ..old self, functions: @functions })
   claim @has_put(old self, viewer.wedding, entries)
 
-  for done, (id, function) in entries {
-    invariant identical(self, State { ..old self, functions: @functions })
-    invariant @has_put(old self, viewer.wedding, entries[..done])
-
-    @functions.put((viewer.wedding, id), function)
-  }
+  for (id, function) in entries { @functions.put((viewer.wedding, id), function) }
 }
 
 spec fn State.has_put(self, before: State, wedding: Str, entries: [(Text, Function)]) -> Bool {

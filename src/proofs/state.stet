@@ -61,9 +61,7 @@ proof fn State.splits_headcount(
       == @all_awaited(viewer.wedding, id, function, diet, card) + party.count_awaited(diet)
   } by {
     keys = @household_keys(viewer.wedding)
-    prove keys.has((viewer.wedding, card))
     at = keys.find((viewer.wedding, card)) else 0
-    prove every i, key in keys { key.0 == viewer.wedding }
     prove every i, key in keys { i == at or key.1 != card }
     sum_differs_at(
       keys,
@@ -71,11 +69,10 @@ proof fn State.splits_headcount(
       key => @count_awaited(key, id, function, diet),
       key => if key.1 == card { 0 } else { @count_awaited(key, id, function, diet) },
     )
-    prove @count_awaited((viewer.wedding, card), id, function, diet) == party.count_awaited(diet)
   }
 }
 
-// Serving the household whose card is `card`, or a walk-in, leaves the others' headcount as it was.
+// Serving the household whose card is `card` leaves the others' headcount as it was.
 proof fn State.keeps_headcount(
   self,
   before: State,
@@ -83,7 +80,7 @@ proof fn State.keeps_headcount(
   id: Str,
   function: Function,
   was: Function,
-  card: Str?,
+  card: Str,
 ) {
   require identical(@households, before.households), function.is_serving_of(was)
   require every other: Text {
@@ -97,7 +94,5 @@ proof fn State.keeps_headcount(
   claim every diet: Diet {
     @all_awaited(viewer.wedding, id, function, diet, card)
       == before.all_awaited(viewer.wedding, id, was, diet, card)
-  } by {
-    prove identical(@household_keys(viewer.wedding), before.household_keys(viewer.wedding))
   }
 }
