@@ -28,8 +28,27 @@ pub fn serve_party(
   claim counts_new_diners(function, party, old function, old party)
   claim keeps_set_aside(function, party, old function, old party, others)
 
+  // The replies agree with what's recorded for each guest, and add up to what each menu has
+  // counted.
+  claim every turn, serving in result {
+    if serving.outcome is :served | :second_helping {
+      serving.menu is some(menu) and party.eaten.get(guests[turn]) == menu
+    }
+  }
+
+  claim every menu: MenuName {
+    function.served_from(menu)
+      == (old function).served_from(menu) + result.sum(it => it.plates_of(menu))
+  }
+
   var servings = List<Serving>()
-  for guest in guests {
+  for done, guest in guests {
+    invariant servings.size == done and every turn, serving in servings {
+      if serving.outcome is :served | :second_helping {
+        serving.menu is some(menu) and party.eaten.get(guests[turn]) == menu
+      }
+    }
+
     servings.push(serve_guest(edit function, edit party, guest, choice, others))
   }
 

@@ -15,6 +15,16 @@ pub fn State.serve_household(
 ) -> Served {
   claim @keeps_set_aside(old self)
 
+  // Each guest who is told that they may eat is saved as having had that menu.
+  claim if succeeds {
+    result.servings.size == guests.size and every turn, serving in result.servings {
+      if serving.outcome is :served | :second_helping {
+        @eaten.row((viewer.wedding, id, card)) is some(eaten)
+          and eaten.get(guests[turn]) == serving.menu
+      }
+    }
+  }
+
   var function = @open_function(viewer, id)
   var party = @party(viewer, card, id, function)
   var awaited = @headcount(viewer, id, function, except: card)
@@ -32,6 +42,13 @@ pub fn State.serve_household(
 // Walk-ins need no quota, since each one takes a cooked plate.
 pub fn State.serve_walk_in(edit self, viewer: Viewer, id: Str, band: Str, choice: Size?) -> Served {
   claim @keeps_set_aside(old self)
+
+  // Their band is saved with the menu that they're given, and not at all if they're refused.
+  claim if succeeds {
+    result.servings is [serving]
+      and @walk_ins.row((viewer.wedding, id, band))
+        == if serving.outcome is :served | :second_helping { serving.menu } else { none }
+  }
 
   var function = @open_function(viewer, id)
   awaited = @headcount(viewer, id, function)
