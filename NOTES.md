@@ -19,17 +19,20 @@ SPEC.md is a short brief, so these were decided here.
 ## Rules that must always hold
 1. A plate set aside for an expected guest with a dietary need never goes to a walk-in.
 2. A second helping never counts as another guest.
-3. Each guaranteed plate is eaten, forfeited or moved forward, exactly once.
+3. Each guaranteed plate is eaten, forfeited or moved forward, exactly once. One that moves stays
+   with its menu and contract, and goes where the bill says.
 4. No revision goes further than its deadlines allow, even in several small steps.
 5. The door never hands out more plates than the caterer cooks.
 6. A settled function never changes, and no plate is paid for twice.
-7. Only a wedding's own staff see or change it, and each does only their own job.
+7. Only a wedding's own staff see or change it, and each does only their own job. Only its
+   planner sees prices.
 
 ## Other rules
 - Whoever creates a wedding is its only planner, for good. Staff are added without being asked.
 - Accounts and weddings can't be deleted.
 - A contract never changes. Prices are part of it, so a plate that moves keeps its value. Meals at
   different prices take different contracts, and plates don't move between those.
+- A function keeps its contract and its times. To move one, cancel it and add it again.
 - A wedding isn't held to five days or twelve functions.
 - A function can be added until it ends, even after its deadlines have passed.
 - A revision at the very moment of a deadline is held to it. Percentages round down to whole plates.

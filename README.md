@@ -89,19 +89,47 @@ households of 30 guests. A contract may have 12 menus and 12 deadlines, and a gu
 100,000 plates. A scan recounts the guests, which took about 2 ms for 2,000 and 15 ms for 90,000.
 
 ## How sure each rule is
-The proofs are about the functions that decide these things. That the routes give them the right rows
-and time, and report their answers, is tested, partly by playing random weddings against a model.
+The proofs trust Stet's store, and are about calls that don't panic. They stop short of HTTP: that a
+route acts on the request that was sent, and reports the answer that it got, is only tested.
 
-| Rule | Proved | Checked on every write |
-|-|-|-|
-| Set-aside plates | Only an expected guest who needs a menu can take one of its set-aside plates, and a scan that names no menu gets them one if any is left. The count of those guests covers each household once | |
-| Second helpings | Someone who has eaten gets a second helping, and isn't counted again | The plates counted equal the people recorded, and no record is lost |
-| Plates add up | A settled guarantee is exactly its eaten, forfeited and moved plates. No more move than the contract allows, none moves twice, and later guarantees receive as many as leave | As many are saved arriving as leaving |
-| Revisions | A revision is accepted just when every passed deadline allows it, it covers the plates moved in, and the meal hasn't begun. One revision never makes room for another, and nor does waiting. The recommendation is the permitted number nearest to the headcount | A revision is in range |
-| Cooked plates | No more are served than the guarantee and its margin | |
-| Bills | A menu's charge is its price for each plate guaranteed or served, less those moved in | A settled function never changes |
-| Access | Looking up a caller in a wedding succeeds only for its staff, in a role that's listed for the action | The caller's role may change those rows |
+### Proved for every route
+These hold for any write, including one that's added later. All but the first are also checked as
+each write is saved. They say what's never saved, so a server that refused everything would keep them.
 
-These are only tested: which role may do what, and that each route asks; which later functions
-receive plates, and the order of settling; each menu's headcount for recommendations and warnings;
-the statement's total; and that races, crashes and retries lose nothing and count nobody twice.
+| Rule | What's proved |
+|-|-|
+| Set-aside plates | Handing out a plate never adds to the expected guests who need that menu and have no plate left. A revision or a change of diet still can |
+| Meals | Each meal that's recorded is counted once, at its own function and menu. No record is changed or lost, and no count goes down |
+| Moved plates | A bill's moves add up to each menu's `moved_out`. Each names a function of the same wedding and contract that starts once this one has ended, and that menu's `moved_in` there rises by just that many |
+| Revisions | No revision or cancellation goes past a deadline's limit, or resets a deadline that has passed |
+| Terms | A function has its contract's menus, prices, margin, share that may move and deadlines. Those and its times never change, and nor does a contract or a settled function |
+| Roles | Only the planner makes contracts or changes a function, except that door staff raise its counts of meals. Only the planner and coordinators change households, and only the planner and door staff record meals. On a server that began empty, only the planner chooses staff, and stays the only planner |
+
+### Proved of the code that decides
+
+| Rule | What's proved |
+|-|-|
+| Plates add up | A settled guarantee is exactly its eaten, forfeited and moved plates. No more move than the contract allows, and none moves twice. No more are served than the guarantee and its margin |
+| The door | An expected guest who needs a menu, and asks for no other, gets a plate if any is left. A walk-in who names a menu gets any plate of it that isn't set aside. Someone who has eaten gets a second helping from the same menu, and isn't counted again. The menu in the answer, in their record and whose count rises are the same |
+| Settling | A function is settled just when it has ended and its contract's earlier ones are settled. Plates go to the nearest open function with room, and one that may move is forfeited only if none has room |
+| Revisions | A revision is accepted just when, for every menu in it, every passed deadline allows it, it covers the plates moved in, and the meal hasn't begun. Each menu then gets its own number. One revision never makes room for another, and nor does waiting |
+| Headcount | It covers each of the wedding's households once, and puts each awaited guest under their usual menu or in `unmet_needs` |
+| Advice | Given that headcount, the recommendation is the permitted number nearest to those who have eaten plus those who are awaited. The stock has each menu's own counts, and a warning just when it's low, short or sold out |
+| Bills | A menu's charge is its price for each plate guaranteed or served, less those moved in |
+| Access | Looking up a caller in a wedding succeeds just for its staff, in a role that may take the action. Anyone else gets the same refusal from that lookup, whatever is stored |
+
+### Only checked at run time
+- On every write, the plates that are counted equal the people who are recorded, and as many moved
+  plates arrive as leave. These stop a count that has no record or bill behind it.
+- At each settlement, the contract's functions have the same menus in the same order.
+
+### Only tested
+- Replies, including a bill's lines and totals, the statement, and the headcount and time that the
+  advice is given. Random weddings are played against a model, with two contracts, meals that overlap
+  or meet, whole-card scans, arrivals, departures and skips.
+- That each read asks for the right role. That no reply tells another planner about a wedding's
+  guests, or tells its coordinators and door staff a price. Timing isn't compared.
+- That someone who loses their role can't get an old reply by repeating an idempotency key.
+- That nobody is served before a function starts, and which of two functions that start together
+  gets plates first.
+- That races, crashes and retries lose nothing and count nobody twice.
