@@ -99,7 +99,7 @@ each write is saved. They say what's never saved, so a server that refused every
 | Rule | What's proved |
 |-|-|
 | Set-aside plates | Handing out a plate never adds to the expected guests who need that menu and have no plate left. A revision or a change of diet still can |
-| Meals | Each meal that's recorded is counted once, at its own function and menu. No record is changed or lost, and no count goes down |
+| Meals | Each meal that's recorded is counted once, at its own function and menu. No record is changed or lost, and no count of plates served goes down |
 | Moved plates | A bill's moves add up to each menu's `moved_out`. Each names a function of the same wedding and contract that starts once this one has ended, and that menu's `moved_in` there rises by just that many |
 | Revisions | No revision or cancellation goes past a deadline's limit, or resets a deadline that has passed |
 | Terms | A function has its contract's menus, prices, margin, share that may move and deadlines. Those and its times never change, and nor does a contract or a settled function |
