@@ -79,6 +79,20 @@ test "a preference gives way to what's served, but a need doesn't" {
   })
 }
 
+test "the advice doesn't cut plates that would feed guests whose preferred menu can't grow" {
+  with_server(() => {
+    team = new_team()
+    dinner = team.add_function(team.add_contract(), in_hours: 50, veg: 40, jain: 2)
+    _ = team.add_household(List.filled(30, anything))
+    _ = team.add_household(List.filled(14, `{"prefers":"jain"}`))
+
+    // Ten of those who prefer jain will have to eat veg.
+    advice = team.planner.get("{dinner}/recommendations")
+    expect advice.int_at("menus.1.recommended") == 4 and advice.int_at("menus.1.shortfall") == 10
+    expect advice.int_at("menus.0.recommended") == 40
+  })
+}
+
 test "the door is warned as a menu runs low, falls short and sells out" {
   with_server(() => {
     team = new_team()
