@@ -11,10 +11,17 @@ pub data Recommendation {
   lowest: Int,
   highest: Int,
   recommended: Plates,
-  shortfall: Int,  // guests who would go without, even with the caterer's margin
+  shortfall: Int,     // guests whom this menu couldn't feed, even with the caterer's margin
+  flexible: Int = 0,  // those of its awaited guests who could eat from another
 }
 
-pub Recommendation is Json
+pub Recommendation is Json { skip flexible }
+
+// How many guests could eat from any menu but don't fit their own, beyond the plates that the other
+// menus have to spare.
+spec fn going_without(menus: [Recommendation]) -> Int {
+  menus.sum(it => min(it.shortfall, it.flexible) - max(it.recommended - it.expected, 0))
+}
 
 // `awaited` leaves out those who have eaten.
 pub fn recommendations(
@@ -29,6 +36,8 @@ pub fn recommendations(
     result[at].menu == guarantee.menu
       and result[at].guaranteed == guarantee.plates
       and result[at].expected == guarantee.served + awaited.eating(function, at)
+      and result[at].flexible
+        == result[at].expected - guarantee.served - awaited.of(:needs(guarantee.menu))
       and result[at].shortfall
         == max(result[at].expected - guarantee.cooked_for(result[at].recommended), 0)
   }
@@ -41,6 +50,11 @@ pub fn recommendations(
           (advice.recommended - advice.expected).abs() <= (plates - advice.expected).abs()
         }
     }
+  }
+
+  // Nobody who could eat from any menu goes without, while one that's being cooked could grow.
+  claim going_without(result) <= 0 or every advice in result {
+    advice.recommended == advice.highest or advice.recommended == advice.guaranteed == 0
   }
 
   List.filled_by(function.guarantees.size, at => {
@@ -56,6 +70,7 @@ pub fn recommendations(
       highest: range.highest,
       recommended,
       shortfall: max(expected - guarantee.cooked_for(recommended), 0),
+      flexible: expected - guarantee.served - awaited.of(:needs(guarantee.menu)),
     }
   })
 }
