@@ -152,22 +152,54 @@ fn Counter.warning(self, awaited: Int) -> Text? {
   if not @diners.is_empty() and @left() <= @cooked() / 10 { "low" } else { none }
 }
 
-// Tries every guarantee that's near enough to matter. Returns a menu's recommendation as JSON.
-fn Model.recommend(self, at: Int, place: Int) -> Text {
-  (meal, counter) = (@meals[at], @meals[at].counters[place])
-  expected = counter.diners.size + @awaited_at(at, place).size
+// The guarantees that a counter may be revised to, of those that are near enough to matter.
+fn Model.allowed(self, at: Int, place: Int) -> List<Int> {
   tried = List.filled_by(200, plates => Int(plates)) + [100_000]
-  allowed = tried.filter(plates => @may_revise(meal, counter, plates))
-  best = allowed.min_by(plates => (plates - expected).abs()) else panic("it may stay as it is")
-  json.object()
-    .put("menu", counter.menu.name)
-    .put("guaranteed", counter.plates())
-    .put("expected", expected)
-    .put("lowest", allowed[0])
-    .put("highest", allowed[allowed.size - 1])
-    .put("recommended", best)
-    .put("shortfall", max(expected - best * (100 + counter.margin) / 100, 0))
-    .finish()
+  tried.filter(plates => @may_revise(@meals[at], @meals[at].counters[place], plates))
+}
+
+fn Model.expected_at(self, at: Int, place: Int) -> Int {
+  @meals[at].counters[place].diners.size + @awaited_at(at, place).size
+}
+
+// Each counter's best guarantee. A guest with no need who doesn't fit their own goes to the other.
+fn Model.best_plates(self, at: Int) -> List<Int> {
+  var best = List.filled_by(2, place => {
+    @allowed(at, place).min_by(plates => (plates - @expected_at(at, place)).abs())
+      else panic("it may stay as it is")
+  })
+
+  for (own, other) in [(0, 1), (1, 0)] {
+    counter = @meals[at].counters[own]
+    if best[other] == 0 and @meals[at].counters[other].plates() == 0 { continue }
+    var diners = counter.diners.size + @owed_at(at, own).size, others = @expected_at(at, other)
+    for _ in @owed_at(at, own).size..@awaited_at(at, own).size {
+      diners += 1
+      if diners * 100 <= best[own] * (100 + counter.margin) { continue }
+      others += 1
+      if others > best[other] and @allowed(at, other).has(others) { best[other] = others }
+    }
+  }
+
+  best
+}
+
+// Each menu's recommendation, as JSON.
+fn Model.recommend(self, at: Int) -> List<Text> {
+  best = @best_plates(at)
+  List.filled_by(2, place => {
+    counter = @meals[at].counters[place]
+    (expected, allowed) = (@expected_at(at, place), @allowed(at, place))
+    json.object()
+      .put("menu", counter.menu.name)
+      .put("guaranteed", counter.plates())
+      .put("expected", expected)
+      .put("lowest", allowed[0])
+      .put("highest", allowed[allowed.size - 1])
+      .put("recommended", best[place])
+      .put("shortfall", max(expected - best[place] * (100 + counter.margin) / 100, 0))
+      .finish()
+  })
 }
 
 fn Model.unmet_needs(self, at: Int) -> Text {
@@ -389,7 +421,7 @@ fn compare_advice(team: Team, model: Model, at: Int) {
   expect stock.json_at("unmet_needs") == model.unmet_needs(at)
 
   advice = team.planner.get("{model.meals[at].path}/recommendations")
-  expect advice.json_at("menus") == as_json([0, 1].map(place => model.recommend(at, place)))
+  expect advice.json_at("menus") == as_json(model.recommend(at))
   expect advice.json_at("unmet_needs") == model.unmet_needs(at)
 }
 

@@ -17,6 +17,11 @@ pub data Recommendation {
 
 pub Recommendation is Json { skip flexible }
 
+// Whether it's advised as high as it may go, or isn't being cooked at all.
+spec fn Recommendation.is_full(self) -> Bool {
+  @recommended == @highest or @recommended == @guaranteed == 0
+}
+
 // How many guests could eat from any menu but don't fit their own, beyond the plates that the other
 // menus have to spare.
 spec fn going_without(menus: [Recommendation]) -> Int {
@@ -42,22 +47,24 @@ pub fn recommendations(
         == max(result[at].expected - guarantee.cooked_for(result[at].recommended), 0)
   }
 
-  // The range is just what's permitted, and nothing in it is nearer to the guests than the advice.
+  // The range is just what's permitted, and the advice covers as many of a menu's own guests as
+  // anything in it would.
   claim every at, advice in result {
-    advice.lowest <= advice.recommended <= advice.highest and every plates: Plates {
-      function.guarantees[at].permits(plates, now) == (advice.lowest <= plates <= advice.highest)
-        and if advice.lowest <= plates <= advice.highest {
-          (advice.recommended - advice.expected).abs() <= (plates - advice.expected).abs()
-        }
-    }
+    advice.lowest <= advice.recommended <= advice.highest
+      and advice.recommended >= min(advice.expected, advice.highest)
+      and every plates: Plates {
+        function.guarantees[at].permits(plates, now) == (advice.lowest <= plates <= advice.highest)
+      }
   }
 
   // Nobody who could eat from any menu goes without, while one that's being cooked could grow.
-  claim going_without(result) <= 0 or every advice in result {
-    advice.recommended == advice.highest or advice.recommended == advice.guaranteed == 0
-  }
+  claim going_without(result) <= 0 or every advice in result { advice.is_full() }
 
-  List.filled_by(function.guarantees.size, at => {
+  // No plate is advised that nobody would eat, unless the range demands it.
+  claim going_without(result) >= 0
+    or every advice in result { advice.recommended <= max(advice.expected, advice.lowest) }
+
+  var menus = List.filled_by(function.guarantees.size, at => {
     guarantee = function.guarantees[at]
     expected = guarantee.served + awaited.for_menu(function, at)
     range = guarantee.range(now)
@@ -73,4 +80,35 @@ pub fn recommendations(
       flexible: expected - guarantee.served - awaited.of(:needs(guarantee.menu)),
     }
   })
+
+  prove every it in menus { it.recommended == it.highest or it.shortfall == 0 }
+  place_overflow(edit menus)
+  menus
+}
+
+// Finds plates for the flexible guests who don't fit their own menu, in the first menus that are
+// being cooked and have room.
+fn place_overflow(edit menus: List<Recommendation>) {
+  proved require every it in menus { it.recommended >= min(it.expected, it.highest) }
+  proved require every it in menus { it.recommended <= it.highest }
+  claim going_without(menus) <= 0 or every it in menus { it.is_full() }
+  claim going_without(menus) >= 0 or identical(menus, old menus)
+  claim menus.size == (old menus).size and every at, was in old menus {
+    identical(menus[at], Recommendation { ..was, recommended: menus[at].recommended })
+      and was.recommended <= menus[at].recommended <= was.highest
+      and (was.guaranteed != 0 or was.recommended != 0 or menus[at].recommended == 0)
+  }
+
+  overflow = menus.sum(it => min(it.shortfall, it.flexible))
+  var unplaced = overflow - menus.sum(it => max(it.recommended - it.expected, 0))
+  for at, edit menu in menus {
+    invariant unplaced == going_without(menus)
+    invariant unplaced <= 0 or every it in menus[..at] { it.is_full() }
+    invariant unplaced >= 0 or identical(menus, old menus)
+
+    if unplaced <= 0 or (menu.guaranteed == 0 and menu.recommended == 0) { continue }
+    more = min(unplaced, menu.highest - menu.recommended)
+    menu.recommended += more
+    unplaced -= more
+  }
 }
