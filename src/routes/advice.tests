@@ -93,6 +93,26 @@ test "the advice doesn't cut plates that would feed guests whose preferred menu 
   })
 }
 
+test "advice that opens a menu for one guest's need counts the others who will then eat from it" {
+  // Jain draws those who prefer it. Veg is the contract's first menu, so it draws everyone else.
+  (veg, jain, usual, need) =
+    each((40, 0, `{"prefers":"jain"}`, needs_jain), (0, 40, anything, `{"needs":"veg"}`))
+
+  with_server(() => {
+    team = new_team()
+    dinner = team.add_function(team.add_contract(), in_hours: 100, veg, jain)
+    card = team.add_household(List.filled(20, usual) + [need])
+    advice = team.planner.get("{dinner}/recommendations")
+    plates = json.object()
+      .put("veg", advice.int_at("menus.0.recommended"))
+      .put("jain", advice.int_at("menus.1.recommended"))
+    expect team.revise(dinner, plates.finish()).status() == 200
+
+    move_clock(100h)
+    expect outcomes(team.scan(dinner, card)).count("served") == 21
+  })
+}
+
 test "the door is warned as a menu runs low, falls short and sells out" {
   with_server(() => {
     team = new_team()
