@@ -39,6 +39,11 @@ pub fn Function.find_menu(self, menu: Str) -> Size? {
   @guarantees.find_where(guarantee => guarantee.menu == menu)
 }
 
+pub spec fn Function.has_menus_of(self, other: Function) -> Bool {
+  @guarantees.size == other.guarantees.size
+    and every at, guarantee in @guarantees { guarantee.menu == other.guarantees[at].menu }
+}
+
 // The first menu that's being cooked.
 pub fn Function.main_menu(self) -> Size {
   claim result < @guarantees.size

@@ -28,6 +28,12 @@ spec fn going_without(menus: [Recommendation]) -> Int {
   menus.sum(it => min(it.shortfall, it.flexible) - max(it.recommended - it.expected, 0))
 }
 
+// Whether `revised` has the function's menus, each with the guarantee that's recommended.
+spec fn follows(revised: Function, function: Function, menus: [Recommendation]) -> Bool {
+  revised.has_menus_of(function)
+    and every at, guarantee in revised.guarantees { menus.get(at)?.recommended == guarantee.plates }
+}
+
 // `awaited` leaves out those who have eaten.
 pub fn recommendations(
   function: Function,
@@ -45,6 +51,15 @@ pub fn recommendations(
         == result[at].expected - guarantee.served - awaited.of(:needs(guarantee.menu))
       and result[at].shortfall
         == max(result[at].expected - guarantee.cooked_for(result[at].recommended), 0)
+  }
+
+  // Once the advice is followed, each menu has just the guests that it was advised for.
+  claim every revised: Function {
+    if follows(revised, function, result) {
+      every at, guarantee in function.guarantees {
+        result[at].expected == guarantee.served + awaited.eating(revised, at)
+      }
+    }
   }
 
   // The range is just what's permitted, and the advice covers as many of a menu's own guests as
