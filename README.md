@@ -74,9 +74,10 @@ A `?` marks a field that may be left out. Weddings and households are listed in 
 - **Diets** are `"anything"`, `{"prefers":"veg"}` or `{"needs":"jain"}`. Only a need has a plate set
   aside. Other guests get the contract's first menu that's being cooked, if theirs isn't. A need that
   the contract has no menu for is reported in `unmet_needs`.
-- **The recommendation** for a menu is the permitted number nearest to its `expected` guests. Its
-  `shortfall` is those whom it still couldn't feed. Any of them who have no need are given plates in
-  the first menus that are being cooked and may grow.
+- **The recommendation** for a menu is the permitted number nearest to its `expected` guests, who
+  are those that will eat from it once the advice is followed. Its `shortfall` is those whom it still
+  couldn't feed. Any of them who have no need are given plates in the first menus that are being
+  cooked and may grow.
 - **A guest is expected** if they're coming, their stay overlaps the function, and its id isn't in
   their household's `skips`.
 - **At the door,** a scan without `guests` is for everyone on the card who is coming. Each person's
@@ -117,7 +118,7 @@ each write is saved. They say what's never saved, so a server that refused every
 | Settling | A function is settled just when it has ended and its contract's earlier ones are settled. Plates go to the nearest open function with room, and one that may move is forfeited only if none has room |
 | Revisions | A revision is accepted just when, for every menu in it, every passed deadline allows it, it covers the plates moved in, and the meal hasn't begun. Each menu then gets its own number. One revision never makes room for another, and nor does waiting |
 | Headcount | It covers each of the wedding's households once, and puts each awaited guest under their usual menu or in `unmet_needs` |
-| Advice | Given that headcount, the recommendation is permitted, and covers those who have eaten plus those who are awaited as far as it may. It leaves no guest without a plate who could eat from any menu, while one that's being cooked could grow, and adds no plate that nobody would eat. The stock has each menu's own counts, and a warning just when it's low, short or sold out |
+| Advice | Given that headcount, the recommendation is permitted, and as far as it may, covers those who have eaten plus those who will be awaited at that menu once it's followed. It leaves no guest without a plate who could eat from any menu, while one that's being cooked could grow, and adds no plate that nobody would eat. The stock has each menu's own counts, and a warning just when it's low, short or sold out |
 | Bills | A menu's charge is its price for each plate guaranteed or served, less those moved in |
 | Access | Looking up a caller in a wedding succeeds just for its staff, in a role that may take the action. Anyone else gets the same refusal from that lookup, whatever is stored |
 

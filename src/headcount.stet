@@ -1,4 +1,6 @@
 // Counts the guests who are expected at a function.
+part proofs/headcount
+
 import ./function { Function }
 import ./household { Diet, Household }
 import ./names { MenuName }

@@ -44,6 +44,7 @@ data Counter {
   diners: List<Int> = [],
   second_helpings: Int = 0,
   prepaid: Int = 0,
+  is_opening: Bool = false,  // set only while working out advice
 }
 
 // `contract` is a place in `contracts`. A meal is settled once it has a `bill`, which is its JSON.
@@ -63,6 +64,7 @@ data Model {
 fn Model.moment(self, hour: Int) -> Moment { @began + 1h * hour }
 
 fn Counter.plates(self) -> Int { @promises[@promises.size - 1].plates }
+fn Counter.is_open(self) -> Bool { @plates() > 0 or @is_opening }
 fn Counter.cooked(self) -> Int { @plates() * (100 + @margin) / 100 }
 fn Counter.left(self) -> Int { @cooked() - @diners.size }
 fn Meal.ends(self) -> Int { @starts + 3 }
@@ -72,8 +74,8 @@ fn Meal.has_fed(self, diner: Int) -> Bool { @counters.any(it => it.diners.has(di
 fn Meal.counter_for(self, person: Person) -> Size? {
   own = @counters.find_where(it => it.menu == person.menu)
   if person.taste == :needs { return own }
-  if person.taste == :prefers and own is some(at) and @counters[at].plates() > 0 { return at }
-  @counters.find_where(it => it.plates() > 0) else 0
+  if person.taste == :prefers and own is some(at) and @counters[at].is_open() { return at }
+  @counters.find_where(it => it.is_open()) else 0
 }
 
 // The guests who will be at a meal, and haven't eaten yet.
@@ -160,6 +162,16 @@ fn Model.allowed(self, at: Int, place: Int) -> List<Int> {
 
 fn Model.expected_at(self, at: Int, place: Int) -> Int {
   @meals[at].counters[place].diners.size + @awaited_at(at, place).size
+}
+
+// The wedding as it will be once each counter that has guests is open, if it may be.
+fn Model.with_counters_opened(self, at: Int) -> Model {
+  var model = copy self
+  for place, edit counter in model.meals[at].counters {
+    counter.is_opening = @expected_at(at, place) > 0 and @allowed(at, place).has(1)
+  }
+
+  model
 }
 
 // Each counter's best guarantee. A guest with no need who doesn't fit their own goes to the other.
@@ -421,7 +433,7 @@ fn compare_advice(team: Team, model: Model, at: Int) {
   expect stock.json_at("unmet_needs") == model.unmet_needs(at)
 
   advice = team.planner.get("{model.meals[at].path}/recommendations")
-  expect advice.json_at("menus") == as_json(model.recommend(at))
+  expect advice.json_at("menus") == as_json(model.with_counters_opened(at).recommend(at))
   expect advice.json_at("unmet_needs") == model.unmet_needs(at)
 }
 

@@ -41,19 +41,17 @@ pub fn recommendations(
   now: Moment,
 ) -> List<Recommendation> {
   claim result.size == function.guarantees.size
-
-  // Those who have eaten count, as well as those who are still to come.
   claim every at, guarantee in function.guarantees {
     result[at].menu == guarantee.menu
       and result[at].guaranteed == guarantee.plates
-      and result[at].expected == guarantee.served + awaited.eating(function, at)
       and result[at].flexible
         == result[at].expected - guarantee.served - awaited.of(:needs(guarantee.menu))
       and result[at].shortfall
         == max(result[at].expected - guarantee.cooked_for(result[at].recommended), 0)
   }
 
-  // Once the advice is followed, each menu has just the guests that it was advised for.
+  // Once the advice is followed, each menu has just the guests that it was advised for. Those
+  // who have eaten count, as well as those who are still to come.
   claim every revised: Function {
     if follows(revised, function, result) {
       every at, guarantee in function.guarantees {
@@ -79,9 +77,11 @@ pub fn recommendations(
   claim going_without(result) >= 0
     or every advice in result { advice.recommended <= max(advice.expected, advice.lowest) }
 
+  opened = open_menus(function, awaited, now)
+  proof awaited.opening_menus(function, opened)
   var menus = List.filled_by(function.guarantees.size, at => {
     guarantee = function.guarantees[at]
-    expected = guarantee.served + awaited.for_menu(function, at)
+    expected = guarantee.served + awaited.for_menu(opened, at)
     range = guarantee.range(now)
     recommended = guarantee.recommend(expected, now)
     Recommendation {
@@ -98,7 +98,42 @@ pub fn recommendations(
 
   prove every it in menus { it.recommended == it.highest or it.shortfall == 0 }
   place_overflow(edit menus)
+  prove every at, it in menus {
+    opened.guarantees[at].plates == 0 or it.expected == 0 or it.recommended > 0
+  }
+
+  prove every at, it in menus { it.recommended == 0 or opened.guarantees[at].plates > 0 }
+  prove every revised: Function {
+    if follows(revised, function, menus) {
+      every at in 0..menus.size { awaited.eating(revised, at) == awaited.eating(opened, at) }
+    }
+  } by {
+    awaited.closing_idle_menus(opened, revised)
+  }
+
   menus
+}
+
+// The function with some plates for each menu that has guests but isn't being cooked, where that's
+// permitted. Opening a menu draws other guests to it, so they're counted only after this.
+fn open_menus(function: Function, awaited: Headcount, now: Moment) -> Function {
+  claim result.has_menus_of(function)
+  claim every at, was in function.guarantees {
+    (result.guarantees[at].plates > 0)
+      == (was.plates > 0 or (awaited.eating(function, at) > 0 and was.range(now).highest > 0))
+  }
+
+  guarantees = List.filled_by(function.guarantees.size, at => {
+    var guarantee = copy function.guarantees[at]
+    if guarantee.plates == 0 {
+      plates = guarantee.recommend(awaited.for_menu(function, at), now)
+      guarantee.revise(plates, now) catch _ { panic("a recommendation is permitted") }
+    }
+
+    guarantee
+  })
+
+  Function { ..function, guarantees }
 }
 
 // Finds plates for the flexible guests who don't fit their own menu, in the first menus that are

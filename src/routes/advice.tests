@@ -73,8 +73,12 @@ test "a preference gives way to what's served, but a need doesn't" {
       `{"needs":"vegan"}`,
     ])
 
+    stock = team.door.get("{dinner}/stock")
+    expect stock.int_at("menus.0.awaited") == 2 and stock.int_at("menus.1.awaited") == 1
+
+    // The advice is to cook jain, so whoever prefers it will have it.
     advice = team.planner.get("{dinner}/recommendations")
-    expect advice.int_at("menus.0.expected") == 2 and advice.int_at("menus.1.expected") == 1
+    expect advice.int_at("menus.0.expected") == 1 and advice.int_at("menus.1.expected") == 2
     expect advice.json_at("unmet_needs") == `{"vegan":1}`
   })
 }
