@@ -1,5 +1,5 @@
 import server/scenarios { anonymous, kill, start, stored_rows }
-import ../scenes { anything, new_team, sign_up, with_server }
+import ../scenes { anything, new_team, outcomes, sign_up, Team, with_server }
 
 with scenarios
 
@@ -54,6 +54,20 @@ test "someone who has lost their role can't get an old reply again by repeating 
     }
 
     expect not aunt.patch(path, `{}`).contains("Sharma")
+  })
+}
+
+test "a stranger who appoints an usher elsewhere doesn't cost them the reply to a retried scan" {
+  with_server(() => {
+    (team, rival) = (new_team(), new_team("rival"))
+    dinner = team.add_function(team.add_contract(), in_hours: 0, veg: 5, jain: 0)
+    card = team.add_household([anything])
+    retrying = Team { ..team, door: team.door.with_header("idempotency-key", "k") }
+    expect outcomes(retrying.scan(dinner, card)) == "served veg"
+
+    expect rival.appoint("meera-usher", "door").status() == 200
+    retry = retrying.scan(dinner, card)
+    expect retry.status() == 200 and outcomes(retry) == "served veg"
   })
 }
 
