@@ -1,4 +1,4 @@
-import server/scenarios { anonymous, kill, start, stored_rows }
+import server/scenarios { anonymous, kill, start, stored_rows, TestClient }
 import ../scenes { anything, new_team, outcomes, sign_up, Team, with_server }
 
 with scenarios
@@ -68,6 +68,68 @@ test "a stranger who appoints an usher elsewhere doesn't cost them the reply to 
     expect rival.appoint("meera-usher", "door").status() == 200
     retry = retrying.scan(dinner, card)
     expect retry.status() == 200 and outcomes(retry) == "served veg"
+  })
+}
+
+// A planner gives the helper a role or dismisses them, at this wedding or at another.
+type Job = coordinator | door
+data Staffing { is_elsewhere: Bool, job: Job? }
+type Staffings = List<Staffing> where it.size <= 5
+
+data Write { job: Job, method: Text, path: Text, body: Text }
+
+// Every write that staff other than the planner can make.
+fn helpers_writes(team: Team) -> List<Write> {
+  dinner = team.add_function(team.add_contract(), in_hours: 0, veg: 5, jain: 0)
+  card = team.add_household([anything])
+  (households, household) = ("{team.path}/households", "{team.path}/households/{card}")
+  family = `{"name":"Rao","arrives":"2027-03-01T00:00:00Z","leaves":"2027-03-06T00:00:00Z",`
+    + `"guests":[{"name":"Uma"}]}`
+  [
+    Write { job: :door, method: "POST", path: "{dinner}/scans", body: "\{\"card\":\"{card}\"}" },
+    Write { job: :door, method: "POST", path: "{dinner}/walk-ins", body: `{"band":"1"}` },
+    Write { job: :coordinator, method: "POST", path: households, body: family },
+    Write { job: :coordinator, method: "PATCH", path: household, body: `{}` },
+    Write { job: :coordinator, method: "POST", path: "{household}/guests", body: `{"name":"Om"}` },
+    Write { job: :coordinator, method: "PATCH", path: "{household}/guests/1", body: `{}` },
+  ]
+}
+
+fn Write.send(self, client: TestClient, key: Int) -> scenarios.Reply {
+  client.with_header("idempotency-key", "{key}").call(@method, @path, @body)
+}
+
+test "a repeat gets the first reply just when its sender may still make that write" (
+  staffings: Staffings,
+) {
+  with_server(() => {
+    (team, rival, helper) = (new_team(), new_team("rival"), sign_up("helper"))
+    writes = helpers_writes(team)
+    replies = List.filled_by(writes.size, at => {
+      expect team.appoint("helper", writes[at].job.name).status() == 200
+      writes[at].send(helper, key: at)
+    })
+
+    expect replies.all(reply => reply.status() is 200 | 201)
+    id = team.appoint("helper", "door").text_at("id")
+    var job: Job? = :door
+    for staffing in staffings {
+      employer = if staffing.is_elsewhere { rival } else { team }
+      _ = match staffing.job {
+        some(given) => employer.appoint("helper", given.name)
+        none => employer.planner.delete("{employer.path}/staff/{id}")
+      }
+
+      if not staffing.is_elsewhere { job = staffing.job }
+      for at, write in writes {
+        repeat = write.send(helper, key: at)
+        if job == write.job {
+          expect repeat.status() == replies[at].status() and repeat.body == replies[at].body
+        } else {
+          expect repeat.status() == if job is none { 404 } else { 403 }
+        }
+      }
+    }
   })
 }
 
