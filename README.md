@@ -37,8 +37,9 @@ sleep 5; api $lunch/settlement '{}'                # 9 veg plates are forfeited,
 ## The API
 Bodies are JSON, times are RFC 3339 with any offset, and prices are rupees for a plate. `POST /join`
 and `POST /login` take a `name` and `password`, and return a `token` to send as a bearer token until
-`POST /logout`. A write that repeats an `idempotency-key` header gets the first reply. A refusal has
-an `error` code, a `message` and often a `field`. `GET /healthz` says that the service is up.
+`POST /logout`. A write that repeats an `idempotency-key` header within a day gets the first reply, if
+your role still allows it. A refusal has an `error` code, a `message` and often a `field`.
+`GET /healthz` says that the service is up.
 
 `POST /weddings` takes a `name`, and makes you its planner. `GET /weddings` lists those that you work
 at. The other paths begin with `/weddings/:wedding`. The planner may use them all.
@@ -133,7 +134,7 @@ each write is saved. They say what's never saved, so a server that refused every
   or meet, whole-card scans, arrivals, departures and skips.
 - That each read asks for the right role. That no reply tells another planner about a wedding's
   guests, or tells its coordinators and door staff a price. Timing isn't compared.
-- That someone who loses their role can't get an old reply by repeating an idempotency key.
+- That repeating an idempotency key gets the first reply just when its sender still has the role.
 - That nobody is served before a function starts, and which of two functions that start together
   gets plates first.
 - That races, crashes and retries lose nothing and count nobody twice.

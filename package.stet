@@ -8,3 +8,5 @@ limits src/main.stet
   may edit ($DATA or data) including $MORE_DATA
   // The rules in src/state.stet are proved for every change, and none may opt out.
   nobody may use saved_state.Tx.skip_proof
+  // A write to a wedding checks the caller's role even on a repeat. Only making one needs no role.
+  only src/routes/writes, src/routes/weddings may use saved_state.Database.write

@@ -5,6 +5,7 @@ import server/http { Created, Reply, Request, Response, SignedIn }
 import server/verbs { Verbs }
 import ../contract { Contract }
 import ../state { database }
+import ./writes { as_planner }
 
 pub fn add_routes(edit router: http.Router<Text>) {
   // allow(mass-assignment): the planner sets every term of a contract.
@@ -15,8 +16,8 @@ pub fn add_routes(edit router: http.Router<Text>) {
 data ContractView is Json { id: Text, terms: format.Flat<Contract> }
 
 fn create(caller: SignedIn<Text>, request: Request, wedding: Str, terms: Contract) -> Response {
-  database.write(request, caller, (state, tx) => {
-    id = state.add_contract(state.viewer(tx.user_id, wedding, :plan), edit tx, terms)
+  as_planner(request, caller, wedding, (state, tx, viewer) => {
+    id = state.add_contract(viewer, edit tx, terms)
     Created(ContractView { id, terms: format.Flat(terms) }).respond()
   })
 }

@@ -8,6 +8,7 @@ import ../guarantee { OutOfRange }
 import ../names { Name }
 import ../state { database }
 import ./inputs { invalid }
+import ./writes { as_planner }
 
 pub fn add_routes(edit router: http.Router<Text>) {
   router.write("POST /weddings/:wedding/functions", create)
@@ -51,8 +52,7 @@ fn view(id: Str, function: Function) -> FunctionView {
 data NewFunction is Json { name: Name, contract: Text, starts: Moment, ends: Moment, plates: Order }
 
 fn create(caller: SignedIn<Text>, request: Request, wedding: Str, new: NewFunction) -> Response {
-  database.write(request, caller, (state, tx) => {
-    viewer = state.viewer(tx.user_id, wedding, :plan)
+  as_planner(request, caller, wedding, (state, tx, viewer) => {
     contract = error.check_field(
       "contract",
       state.contract(viewer, new.contract),
@@ -99,8 +99,7 @@ fn revise(
   id: Str,
   revision: Revision,
 ) -> Response {
-  database.write(request, caller, (state, tx) => {
-    viewer = state.viewer(tx.user_id, wedding, :plan)
+  as_planner(request, caller, wedding, (state, tx, viewer) => {
     var function = state.open_function(viewer, id)
     check_menus(function, revision.plates)
     function.revise(revision.plates, tx.now) catch OutOfRange { menu, range } {
@@ -115,8 +114,7 @@ fn revise(
 }
 
 fn cancel(caller: SignedIn<Text>, request: Request, wedding: Str, id: Str) -> Response {
-  database.write(request, caller, (state, tx) => {
-    viewer = state.viewer(tx.user_id, wedding, :plan)
+  as_planner(request, caller, wedding, (state, tx, viewer) => {
     if not state.open_function(viewer, id).can_cancel(tx.now) {
       fail error.conflict("its guarantees can no longer be revised to 0", code: "out_of_range")
     }

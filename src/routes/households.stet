@@ -7,6 +7,7 @@ import ../household { Diet, Guest, Household, max_guests }
 import ../names { Name }
 import ../state { check_quota, database, State, Viewer }
 import ./inputs { invalid, PageQuery }
+import ./writes { as_coordinator }
 
 pub fn add_routes(edit router: http.Router<Text>) {
   router.write("POST /weddings/:wedding/households", create)
@@ -59,8 +60,7 @@ data NewHousehold is Json {
 }
 
 fn create(caller: SignedIn<Text>, request: Request, wedding: Str, new: NewHousehold) -> Response {
-  database.write(request, caller, (state, tx) => {
-    viewer = state.viewer(tx.user_id, wedding, :update_guests)
+  as_coordinator(request, caller, wedding, (state, tx, viewer) => {
     NewHousehold { name, arrives, leaves, skips, guests } = new
     check_stay(arrives, leaves)
     check_skips(state, viewer, skips)
@@ -106,8 +106,7 @@ fn change_plans(
   card: Str,
   changes: PlanChanges,
 ) -> Response {
-  database.write(request, caller, (state, tx) => {
-    viewer = state.viewer(tx.user_id, wedding, :update_guests)
+  as_coordinator(request, caller, wedding, (state, _, viewer) => {
     was = state.household(viewer, card)
     (arrives, leaves) = (changes.arrives else was.arrives, changes.leaves else was.leaves)
     check_stay(arrives, leaves)
@@ -132,8 +131,7 @@ fn add_guest(
   card: Str,
   new: NewGuest,
 ) -> Response {
-  database.write(request, caller, (state, tx) => {
-    viewer = state.viewer(tx.user_id, wedding, :update_guests)
+  as_coordinator(request, caller, wedding, (state, _, viewer) => {
     var household = state.household(viewer, card)
     check_quota(household.guests.size, max_guests)
     household.guests.push(new.to_guest())
@@ -153,8 +151,7 @@ fn change_guest(
   number: Int,
   changes: GuestChanges,
 ) -> Response {
-  database.write(request, caller, (state, tx) => {
-    viewer = state.viewer(tx.user_id, wedding, :update_guests)
+  as_coordinator(request, caller, wedding, (state, _, viewer) => {
     var household = state.household(viewer, card)
     at = error.found(household.find_guest(number))
     was = household.guests[at]

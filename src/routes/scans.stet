@@ -11,6 +11,7 @@ import ../names { MenuName, Name }
 import ../state { database, Served }
 import ../stock { running_out, Stock }
 import ./inputs { invalid }
+import ./writes { as_door_staff }
 
 pub fn add_routes(edit router: http.Router<Text>) {
   router.write("POST /weddings/:wedding/functions/:id/scans", scan)
@@ -32,8 +33,7 @@ fn scan(caller: SignedIn<Text>, request: Request, wedding: Str, id: Str, sent: S
     fail invalid("guests", "must say who asked for that menu")
   }
 
-  database.write(request, caller, (state, tx) => {
-    viewer = state.viewer(tx.user_id, wedding, :serve)
+  as_door_staff(request, caller, wedding, (state, tx, viewer) => {
     function = state.open_function(viewer, id)
     check_serving(function, tx.now)
     choice = chosen_menu(function, sent.menu)
@@ -63,8 +63,7 @@ fn walk_in(
   id: Str,
   sent: WalkIn,
 ) -> Response {
-  database.write(request, caller, (state, tx) => {
-    viewer = state.viewer(tx.user_id, wedding, :serve)
+  as_door_staff(request, caller, wedding, (state, tx, viewer) => {
     function = state.open_function(viewer, id)
     check_serving(function, tx.now)
     choice = chosen_menu(function, sent.menu)

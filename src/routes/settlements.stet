@@ -8,6 +8,7 @@ import ../function { Function, Move }
 import ../guarantee { Guarantee }
 import ../schedule { NotReady }
 import ../state { database }
+import ./writes { as_planner }
 
 pub fn add_routes(edit router: http.Router<Text>) {
   router.write("POST /weddings/:wedding/functions/:id/settlement", settle)
@@ -63,8 +64,7 @@ fn bill(id: Str, function: Function) -> Bill {
 }
 
 fn settle(caller: SignedIn<Text>, request: Request, wedding: Str, id: Str) -> Response {
-  database.write(request, caller, (state, tx) => {
-    viewer = state.viewer(tx.user_id, wedding, :plan)
+  as_planner(request, caller, wedding, (state, tx, viewer) => {
     function = state.settle(viewer, id, tx.now) catch NotReady(reason) { fail explain(reason) }
     http.json_of(200, bill(id, function))
   })

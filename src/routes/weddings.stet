@@ -6,6 +6,7 @@ import server/verbs { Verbs }
 import ../names { Name }
 import ../state { database, Engagement, Post, Role }
 import ./inputs { PageQuery }
+import ./writes { as_planner }
 
 pub fn add_routes(edit router: http.Router<Text>) {
   router.write("POST /weddings", create)
@@ -40,11 +41,9 @@ data PostView is Json { id: Text, name: Text, role: Role }
 
 // Adds a member to the staff by the name of their account, or changes their role.
 fn appoint(caller: SignedIn<Text>, request: Request, wedding: Str, new: Appointment) -> Response {
-  database.write(request, caller, (state, tx) => {
-    viewer = state.viewer(tx.user_id, wedding, :plan)
+  as_planner(request, caller, wedding, (state, tx, viewer) => {
     member = error.check_field("name", tx.members.by_name(new.name), "isn't an account's name")
     state.appoint(viewer, member.id, Post { name: member.name, role: new.role })
-    tx.withhold_stored_responses(member.id)
     http.json_of(200, PostView { id: member.id, name: member.name, role: new.role })
   })
 }
@@ -61,9 +60,8 @@ fn list_staff(caller: SignedIn<Text>, request: Request, wedding: Str) -> StaffLi
 }
 
 fn dismiss(caller: SignedIn<Text>, request: Request, wedding: Str, member: Str) -> Response {
-  database.write(request, caller, (state, tx) => {
-    state.dismiss(state.viewer(tx.user_id, wedding, :plan), member)
-    tx.withhold_stored_responses(member)
+  as_planner(request, caller, wedding, (state, _, viewer) => {
+    state.dismiss(viewer, member)
     http.empty(204)
   })
 }
