@@ -1,5 +1,5 @@
 import server/scenarios
-import ../scenes { anything, hours_from_now, needs_jain, new_team, with_server }
+import ../scenes { anything, hours_from_now, id_in, needs_jain, new_team, with_server }
 
 with scenarios
 
@@ -37,6 +37,22 @@ test "plans that make no sense are refused" {
     }
 
     expect aunt.post("{path}/guests", `{"name":"One more"}`).text_at("error") == "quota"
+  })
+}
+
+test "a household that skipped a canceled function can still skip another" {
+  with_server(() => {
+    team = new_team()
+    contract = team.add_contract()
+    haldi = team.add_function(contract, in_hours: 100, veg: 10, jain: 0)
+    sangeet = team.add_function(contract, in_hours: 110, veg: 10, jain: 0)
+    path = "{team.path}/households/{team.add_household([anything], skips: [id_in(haldi)])}"
+    expect team.planner.delete(haldi).status() == 204
+
+    shown = json.decode<List<Text>>(team.coordinator.get(path).json_at("skips"))
+    changes = json.object().put("skips", shown + [id_in(sangeet)]).finish()
+    expect team.coordinator.patch(path, changes).status() == 200
+    expect team.door.get("{sangeet}/stock").int_at("menus.0.awaited") == 0
   })
 }
 
