@@ -56,6 +56,47 @@ test "a household that skipped a canceled function can still skip another" {
   })
 }
 
+// One of three functions.
+type Which = Int where 0 <= it < 3
+type Step = skip(Which) | cancel(Which) | settle(Which) | add_guest(Diet) | drop_out
+type Steps = List<Step> where it.size <= 8
+
+// Some of the fields of a reply's record, as a request's body.
+fn fields_of(reply: scenarios.Reply, record: Str, fields: [Str]) -> Text {
+  "\{" + fields.map(field => "\"{field}\":" + reply.json_at(record + field)).join(",") + "}"
+}
+
+test "whatever has happened, a household can be sent back just as it's shown" (steps: Steps) {
+  with_server(() => {
+    team = new_team()
+    contract = team.add_contract()
+    functions = [100, 110, 120].map(in_hours => team.add_function(contract, in_hours, 0, 0))
+    path = "{team.path}/households/{team.add_household([anything], skips: [id_in(functions[0])])}"
+    for step in steps {
+      _ = match step {
+        :skip(at) =>
+          team.coordinator.patch(path, json.object().put("skips", [id_in(functions[at])]).finish())
+        :cancel(at) => team.planner.delete(functions[at])
+        :settle(at) => {
+          scenarios.move_clock(80h)
+          team.settle(functions[at])
+        }
+        :add_guest(diet) =>
+          team.coordinator.post("{path}/guests", `{"name":"Om","diet":` + json.encode(diet) + "}")
+        :drop_out => team.coordinator.patch("{path}/guests/1", `{"is_coming":false}`)
+      }
+
+      shown = team.coordinator.get(path)
+      plans = fields_of(shown, "", ["name", "arrives", "leaves", "skips"])
+      expect team.coordinator.patch(path, plans).body == shown.body
+      for at in 0..shown.int_at("guests.size") {
+        guest = fields_of(shown, "guests.{at}.", ["name", "diet", "is_coming"])
+        expect team.coordinator.patch("{path}/guests/{at + 1}", guest).body == shown.body
+      }
+    }
+  })
+}
+
 test "households are listed in pages" {
   with_server(() => {
     team = new_team()
