@@ -32,7 +32,8 @@ SPEC.md is a short brief, so these were decided here.
 - Accounts and weddings can't be deleted.
 - A contract never changes. Prices are part of it, so a plate that moves keeps its value. Meals at
   different prices take different contracts, and plates don't move between those.
-- A function keeps its contract and its times. To move one, cancel it and add it again.
+- A function keeps its contract and its times. To move one, cancel it and add it again. It then has
+  a new id, so households that skipped it have to say so again. The old id stays in their `skips`.
 - A wedding isn't held to five days or twelve functions.
 - A function can be added until it ends, even after its deadlines have passed.
 - A revision at the very moment of a deadline is held to it. Percentages round down to whole plates.

@@ -110,7 +110,12 @@ fn change_plans(
     was = state.household(viewer, card)
     (arrives, leaves) = (changes.arrives else was.arrives, changes.leaves else was.leaves)
     check_stay(arrives, leaves)
-    if changes.skips is some(skips) { check_skips(state, viewer, skips) }
+
+    // One that they already skip may have been canceled since.
+    if changes.skips is some(skips) {
+      check_skips(state, viewer, skips.filter(id => not was.skips.has(id)))
+    }
+
     household = Household {
       ..was,
       name: changes.name else was.name,
