@@ -22,12 +22,15 @@ test "a function needs its wedding's contract, that contract's menus, and time s
   with_server(() => {
     team = new_team()
     contract = team.add_contract()
-    good = function_body(contract, hours_from_now(100), veg: 100, jain: 5)
+    starts = hours_from_now(100)
+    good = function_body(contract, starts, veg: 100, jain: 5)
     mistakes = [
       (good.replace(contract, new_team("rival").add_contract()), "contract"),
       (good.replace("jain", "vegan"), "plates"),
       (function_body(contract, hours_from_now(-4), veg: 100, jain: 5), "ends"),
       (good.replace(`"starts":"2027`, `"starts":"2028`), "ends"),
+      (good.replace("{starts}", "0000-01-01T00:00:00+05:30"), "starts"),
+      (good.replace("{starts + 3h}", "9999-12-31T23:59:59-05:00"), "ends"),
     ]
 
     for (body, field) in mistakes {

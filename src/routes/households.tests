@@ -97,6 +97,21 @@ test "whatever has happened, a household can be sent back just as it's shown" (s
   })
 }
 
+test "a time that couldn't be written back as RFC 3339 is refused" {
+  (field, last, beyond) = each(
+    ("arrives", "0000-01-01T00:00:00Z", "0000-01-01T00:00:00+05:30"),
+    ("leaves", "9999-12-31T23:59:59.999999Z", "9999-12-31T23:59:59-05:00"),
+  )
+
+  with_server(() => {
+    team = new_team()
+    path = "{team.path}/households/{team.add_household([anything])}"
+    expect team.coordinator.patch(path, json.object().put(field, last).finish()).status() == 200
+    refused = team.coordinator.patch(path, json.object().put(field, beyond).finish())
+    expect refused.status() == 400 and refused.text_at("field") == field
+  })
+}
+
 test "households are listed in pages" {
   with_server(() => {
     team = new_team()
