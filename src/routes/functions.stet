@@ -7,7 +7,7 @@ import ../function { Function, guarantees_for, Order }
 import ../guarantee { OutOfRange }
 import ../names { Name }
 import ../state { database }
-import ./inputs { invalid }
+import ./inputs { invalid, Time }
 import ./writes { as_planner }
 
 pub fn add_routes(edit router: http.Router<Text>) {
@@ -49,7 +49,7 @@ fn view(id: Str, function: Function) -> FunctionView {
   }
 }
 
-data NewFunction is Json { name: Name, contract: Text, starts: Moment, ends: Moment, plates: Order }
+data NewFunction is Json { name: Name, contract: Text, starts: Time, ends: Time, plates: Order }
 
 fn create(caller: SignedIn<Text>, request: Request, wedding: Str, new: NewFunction) -> Response {
   as_planner(request, caller, wedding, (state, tx, viewer) => {

@@ -6,7 +6,7 @@ import server/verbs { Verbs }
 import ../household { Diet, Guest, Household, max_guests }
 import ../names { Name }
 import ../state { check_quota, database, State, Viewer }
-import ./inputs { invalid, PageQuery }
+import ./inputs { invalid, PageQuery, Time }
 import ./writes { as_coordinator }
 
 pub fn add_routes(edit router: http.Router<Text>) {
@@ -53,8 +53,8 @@ type Skips = List<Text> where it.size <= 50
 
 data NewHousehold is Json {
   name: Name,
-  arrives: Moment,
-  leaves: Moment,
+  arrives: Time,
+  leaves: Time,
   skips: Skips = [],
   guests: NewGuests,
 }
@@ -96,7 +96,7 @@ fn show(caller: SignedIn<Text>, request: Request, wedding: Str, card: Str) -> Ho
 }
 
 // In a PATCH, a field that's left out stays as it was.
-data PlanChanges { name: Name?, arrives: Moment?, leaves: Moment?, skips: Skips? }
+data PlanChanges { name: Name?, arrives: Time?, leaves: Time?, skips: Skips? }
 PlanChanges is Json { null_is_none = false }
 
 fn change_plans(
