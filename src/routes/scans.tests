@@ -1,5 +1,5 @@
 import tasks
-import server/scenarios { move_clock }
+import server/scenarios { move_clock, stored_rows }
 import ../scenes {
   anything, hours_from_now, id_in, needs_jain, new_team, outcomes, restore_clock, with_server,
 }
@@ -82,6 +82,16 @@ test "a scan needs a function that has started, a real card and a guest who is o
     expect team.scan(dinner, card, [1, 2]).status() == 400
     expect team.scan(dinner, card, [1], menu: "vegan").status() == 400
     expect team.served(dinner) == [0, 0]
+  })
+}
+
+test "scans that feed nobody leave nothing behind when their function is canceled" {
+  with_server(() => {
+    team = new_team()
+    dinner = team.add_function(team.add_contract(), in_hours: 0, veg: 0, jain: 0)
+    expect outcomes(team.scan(dinner, team.add_household([anything]))) == "sold_out veg"
+    expect team.planner.delete(dinner).status() == 204
+    expect stored_rows("eaten").is_empty()
   })
 }
 
