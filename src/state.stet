@@ -122,9 +122,11 @@ pub State is saved_state.Stored {
       tx.keeps_rule("door staff can't change a household, and nobody removes a guest", coordinated)
     proved require kept_coordinated
 
+    // A record has someone in it, so its function has served a plate and can't be canceled.
     remembered = eaten.all_changes(before.eaten, ((wedding, _, _), was, now) => {
       before.allows(tx.user_id, wedding, :serve)
         and now is some(guests)
+        and not guests.is_empty()
         and (was else Map()).all((guest, menu) => guests.get(guest) == menu)
     })
 

@@ -220,6 +220,7 @@ test "meals are recorded at the door, and never forgotten" {
   expect not is_allowed("aunt", state => feed(edit state, "another card"))
   expect broken_rule("aunt", state => record_meal(edit state, "another card", guest: 0)) == rule
   expect broken_rule("usher", state => record_meal(edit state, "card", guest: 1)) == rule
+  expect broken_rule("usher", state => state.eaten.put(("w", "f", "another card"), Map())) == rule
   expect is_allowed("usher", state => feed_walk_in(edit state))
   expect not is_allowed("aunt", state => feed_walk_in(edit state))
   expect broken_rule("aunt", state => state.walk_ins.put(("w", "f", "2"), "veg")) == rule
