@@ -31,7 +31,7 @@ pub fn State.serve_household(
   spec was = function
   spec waiting = party
   servings = door.serve_party(edit function, edit party, guests, choice, others: awaited)
-  @eaten.put((viewer.wedding, id, card), party.eaten)
+  if not party.eaten.is_empty() { @eaten.put((viewer.wedding, id, card), party.eaten) }
   @functions.put((viewer.wedding, id), function)
   proof @scan_keeps_set_aside(old self, viewer, id, card, function, party, was, waiting, awaited)
 

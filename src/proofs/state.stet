@@ -43,7 +43,9 @@ spec fn State.holds_party(
 ) -> Bool {
   identical(@households.row((viewer.wedding, card)), some(party.household))
     and party.attends == attends(party.household, id, function)
-    and identical(party.eaten, @eaten.row((viewer.wedding, id, card)) else Map())
+    and every guest: Int {
+      party.eaten.has(guest) == (@eaten.row((viewer.wedding, id, card)) else Map()).has(guest)
+    }
 }
 
 // The whole headcount is one party's and all the others'.
