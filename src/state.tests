@@ -249,6 +249,25 @@ test "a meal is counted at the function and menu that it's recorded for" {
   expect broken == "a meal is counted at the function and menu that it's recorded for"
 }
 
+test "two meals can't share one count, even if the total is made up elsewhere" {
+  expect not is_allowed("usher", state => {
+    feed(edit state, "another card")
+    if each(false, true) {
+      state.walk_ins.put(("w", "f", "2"), "veg")
+    } else {
+      record_meal(edit state, "a third card", guest: 0)
+    }
+
+    count_plate(edit state, "supper")
+  })
+
+  expect not is_allowed("usher", state => {
+    feed_walk_in(edit state)
+    state.walk_ins.put(("w", "f", "3"), "veg")
+    count_plate(edit state, "f", menu: 1)
+  })
+}
+
 test "a plate that was served or moved in is never taken back, even to count it elsewhere" {
   rule = "a plate that was served or moved in is never taken back"
   broken = broken_rule("meera", state => {
