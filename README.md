@@ -104,7 +104,7 @@ each write is saved. They say what's never saved, so a server that refused every
 | Rule | What's proved |
 |-|-|
 | Set-aside plates | Handing out a plate never adds to the expected guests who need that menu and have no plate left. A revision or a change of diet still can |
-| Meals | Each meal that's recorded is counted once, at its own function and menu. No record is changed or lost, and no count of plates served goes down |
+| Meals | Each meal that's recorded is counted once, at its own function and menu, and no plate is counted without a record. No record is changed or lost, and no count of plates served goes down |
 | Moved plates | A bill's moves add up to each menu's `moved_out`. Each names a function of the same wedding and contract that starts once this one has ended, and that menu's `moved_in` there rises by just that many |
 | Revisions | No revision or cancellation goes past a deadline's limit, or resets a deadline that has passed |
 | Terms | A function has its contract's menus, prices, margin, share that may move and deadlines. Those and its times never change, and nor does a contract or a settled function |
@@ -124,8 +124,7 @@ each write is saved. They say what's never saved, so a server that refused every
 | Access | Looking up a caller in a wedding succeeds just for its staff, in a role that may take the action. Anyone else gets the same refusal from that lookup, whatever is stored |
 
 ### Only checked at run time
-- On every write, the plates that are counted equal the people who are recorded, and as many moved
-  plates arrive as leave. These stop a count that has no record or bill behind it.
+- On every write, as many moved plates arrive as leave. This stops a count with no bill behind it.
 - At each settlement, the contract's functions have the same menus in the same order.
 
 ### Only tested

@@ -98,12 +98,56 @@ fn plates_served(function: Function, menu: MenuName) -> Int {
   })
 }
 
-// Whether each menu that a household has eaten from has counted just its new diners.
+// Whether every menu has counted just a household's new diners.
 fn counts_guests(was: Function, now: Function, had_eaten: Eaten, eaten: Eaten) -> Bool {
-  every _, menu in eaten {
-    plates_served(now, menu) - plates_served(was, menu)
-      == diners(eaten, menu) - diners(had_eaten, menu)
-  }
+  every _, menu in eaten { counts_diners(was, now, had_eaten, eaten, menu) }
+    and now.guarantees.all(guarantee => {
+      counts_diners(was, now, had_eaten, eaten, guarantee.menu)
+    })
+}
+
+fn counts_diners(
+  was: Function,
+  now: Function,
+  had_eaten: Eaten,
+  eaten: Eaten,
+  menu: MenuName,
+) -> Bool {
+  plates_served(now, menu) - plates_served(was, menu)
+    == diners(eaten, menu) - diners(had_eaten, menu)
+}
+
+// Whether this menu has counted one more plate, and the others none.
+fn counts_walk_in(was: Function, now: Function, menu: MenuName) -> Bool {
+  plates_served(now, menu) == plates_served(was, menu) + 1 and now.guarantees.all(other => {
+    other.menu == menu or plates_served(now, other.menu) == plates_served(was, other.menu)
+  })
+}
+
+// Whether no count of plates served has moved. A new function's start at 0.
+fn serves_nobody(was: Function?, now: Function) -> Bool {
+  first = was else return now.guarantees.all(guarantee => guarantee.served == 0)
+  every at, guarantee in now.guarantees { first.guarantees.get(at)?.served == guarantee.served }
+}
+
+// Whether at most one household's or walk-in's record has changed.
+fn State.records_one_party(self, before: State) -> Bool {
+  @eaten.all_changes(before.eaten, (key, _, _) => {
+    @eaten.all_changes(before.eaten, (other, _, _) => other == key)
+      and @walk_ins.all_changes(before.walk_ins, (_, _, _) => false)
+  })
+    and @walk_ins.all_changes(before.walk_ins, (key, _, _) => {
+      @walk_ins.all_changes(before.walk_ins, (other, _, _) => other == key)
+    })
+}
+
+// Whether any record of meals at this function has changed.
+fn State.records_meal_at(self, before: State, function: (Text, Text)) -> Bool {
+  not (@eaten.all_changes(before.eaten, (key, _, _) => key.0 != function.0 or key.1 != function.1)
+    and @walk_ins.all_changes(
+      before.walk_ins,
+      (key, _, _) => key.0 != function.0 or key.1 != function.1,
+    ))
 }
 
 fn diners(eaten: Eaten, menu: MenuName) -> Int {

@@ -58,6 +58,10 @@ pub fn serve_party(
 // Whether the function, and each of its menus, has counted just the party's new diners.
 spec fn counts_new_diners(function: Function, party: Party, was: Function, waiting: Party) -> Bool {
   function.served() - party.eaten.size == was.served() - waiting.eaten.size
+    and party.eaten.size >= waiting.eaten.size
+    and (party.eaten.size > waiting.eaten.size or every at, guarantee in function.guarantees {
+      was.guarantees.get(at)?.served == guarantee.served
+    })
     and every menu: MenuName {
       function.served_from(menu) - party.count_fed(menu)
         == was.served_from(menu) - waiting.count_fed(menu)

@@ -167,7 +167,7 @@ pub State is saved_state.Stored {
       before.functions.get((wedding, id)) is some(first)
         and functions.get((wedding, id)) is some(second)
         and now is some(menu)
-        and plates_served(second, menu) == plates_served(first, menu) + 1
+        and counts_walk_in(first, second, menu)
     })
 
     kept_meals_match = tx.keeps_rule(
@@ -175,6 +175,19 @@ pub State is saved_state.Stored {
       guests_match and walk_ins_match,
     )
     proved require kept_meals_match
+
+    // The rule above looks at each record alone, so two in one write could share a count.
+    one_record = after.records_one_party(before)
+    all_recorded = functions.all_changes(before.functions, (key, was, now) => match now {
+      none => true
+      some(function) => serves_nobody(was, function) or after.records_meal_at(before, key)
+    })
+
+    kept_recorded = tx.keeps_rule(
+      "a write records one card or band, and counts plates only at its function",
+      one_record and all_recorded,
+    )
+    proved require kept_recorded
 
     // To check this would take a second count of the guests, so it's only proved.
     if not tx.skips_proof {

@@ -268,6 +268,22 @@ test "two meals can't share one count, even if the total is made up elsewhere" {
   })
 }
 
+// The check of the totals would refuse these first, but it's these parts that are proved.
+test "a count with no record behind it is noticed, at any function or menu" {
+  before = sample()
+  var after = copy before
+  if each(false, true) { feed_walk_in(edit after) } else { feed(edit after, "another card") }
+  expect after.records_meal_at(before, ("w", "f"))
+  expect not after.records_meal_at(before, ("w", "supper"))
+
+  var fed = dinner(100)
+  expect serves_nobody(none, fed) and serves_nobody(dinner(100), fed)
+  for edit guarantee in fed.guarantees { _ = guarantee.serve(held: 0) }
+  expect not serves_nobody(none, fed) and not serves_nobody(dinner(100), fed)
+  expect not counts_walk_in(dinner(100), fed, "veg")
+  expect not counts_guests(dinner(100), fed, Map(), Map.of_pairs([(0, "veg")]))
+}
+
 test "a plate that was served or moved in is never taken back, even to count it elsewhere" {
   rule = "a plate that was served or moved in is never taken back"
   broken = broken_rule("meera", state => {
