@@ -346,6 +346,18 @@ test may_settle_into {
   "elsewhere", 0, [("veg", "elsewhere", 20)]     => false
 }
 
+test "two bills can't share one delivery, even if the total is made up elsewhere" {
+  var before = sample()
+  before.functions.insert(("w", "twin"), dinner(100))
+  broken = broken_rule("meera", before: before, make_edit: state => {
+    settle_into(edit state, "elsewhere", 0, [("veg", "supper", 20)])
+    state.functions.put(("w", "twin"), state.functions.get(("w", "f")) else panic("it's there"))
+    settle_into(edit state, "supper", 0, [("veg", "supper", 20)])
+  })
+
+  expect broken is not none
+}
+
 test "a function is settled as a whole, and has no moves until then" {
   var half_settled = dinner(100), nowhere = List<Guarantee>()
   half_settled.guarantees[0].settle(edit nowhere)
