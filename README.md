@@ -105,7 +105,7 @@ each write is saved. They say what's never saved, so a server that refused every
 |-|-|
 | Set-aside plates | Handing out a plate never adds to the expected guests who need that menu and have no plate left. A revision or a change of diet still can |
 | Meals | Each meal that's recorded is counted once, at its own function and menu, and no plate is counted without a record. No record is changed or lost, and no count of plates served goes down |
-| Moved plates | A bill's moves add up to each menu's `moved_out`. Each names a function of the same wedding and contract that starts once this one has ended, and that menu's `moved_in` there rises by just that many |
+| Moved plates | A bill's moves add up to each menu's `moved_out`. Each names a function of the same wedding and contract that starts once this one has ended, and that menu's `moved_in` there rises by just that many. It changes in no other way |
 | Revisions | No revision or cancellation goes past a deadline's limit, or resets a deadline that has passed |
 | Terms | A function has its contract's menus, prices, margin, share that may move and deadlines. Those and its times never change, and nor does a contract or a settled function |
 | Roles | Only the planner makes contracts or changes a function, except that door staff raise its counts of meals. Only the planner and coordinators change households, and only the planner and door staff record meals. On a server that began empty, only the planner chooses staff, and stays the only planner |
@@ -124,7 +124,6 @@ each write is saved. They say what's never saved, so a server that refused every
 | Access | Looking up a caller in a wedding succeeds just for its staff, in a role that may take the action. Anyone else gets the same refusal from that lookup, whatever is stored |
 
 ### Only checked at run time
-- On every write, as many moved plates arrive as leave. This stops a count with no bill behind it.
 - At each settlement, the contract's functions have the same menus in the same order.
 
 ### Only tested

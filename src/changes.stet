@@ -200,6 +200,16 @@ fn receives(was: Function, now: Function, sender: Function, menu: MenuName, id: 
     }
 }
 
+fn State.settles_one_function(self, before: State) -> Bool {
+  @functions.all_changes(before.functions, (key, _, now) => {
+    now?.is_settled() != true
+      or @functions.all_changes(
+        before.functions,
+        (other, _, it) => other == key or it?.is_settled() != true,
+      )
+  })
+}
+
 fn net_moved_out(function: Function) -> Int {
   function.guarantees.sum(
     guarantee => Int(guarantee.settlement?.moved_out else 0) - guarantee.moved_in

@@ -135,6 +135,16 @@ pub spec fn Function.is_credit_to(self, was: Function) -> Bool {
     and every at, guarantee in @guarantees { guarantee.is_credit_to(was.guarantees[at]) }
 }
 
+// Whether no plates have moved in since `was`, which is none if the function is new.
+pub spec fn Function.gains_nothing(self, was: Function?) -> Bool {
+  every at, guarantee in @guarantees {
+    match was {
+      some(first) => first.guarantees.get(at)?.moved_in == guarantee.moved_in
+      none => guarantee.moved_in == 0
+    }
+  }
+}
+
 // Whether this is `was` with every menu settled, and with moves that add up to what left each.
 pub spec fn Function.is_settlement_of(self, was: Function) -> Bool {
   identical(self, Function { ..was, guarantees: @guarantees, moves: @moves })

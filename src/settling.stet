@@ -21,6 +21,7 @@ pub fn State.settle(edit self, viewer: Viewer, id: Str, now: Moment) -> Function
   }
 
   claim if succeeds { @has_delivered(old self, viewer.wedding, result) }
+  claim if succeeds { @gains_only_by_bills(old self) }
 
   var function = @open_function(viewer, id)
   later = schedule.settle(edit function, @schedule(viewer), now)
@@ -33,6 +34,12 @@ pub fn State.settle(edit self, viewer: Viewer, id: Str, now: Moment) -> Function
 
   @put_functions(viewer, later)
   @put_function(viewer, id, function)
+  prove every key: (Text, Text) {
+    if @functions.row(key) is some(it) {
+      it.gains_nothing(before.functions.row(key)) or @has_billed(before, (key.0, id), key)
+    }
+  }
+
   function
 }
 

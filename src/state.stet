@@ -213,6 +213,16 @@ pub State is saved_state.Stored {
       as_billed,
     )
     proved require kept_as_billed
+
+    // As with meals, two bills in one write could share a delivery.
+    kept_one_bill =
+      tx.keeps_rule("a write settles one function", after.settles_one_function(before))
+    proved require kept_one_bill
+
+    // At run time, this follows from the last three rules.
+    if not tx.skips_proof {
+      proved require after.gains_only_by_bills(before)
+    }
   }
 }
 
@@ -229,6 +239,25 @@ spec fn State.keeps_set_aside(self, before: State) -> Bool {
       }
     }
   }
+}
+
+// A function's plates that have moved in stay as they were, or 0 if it's new, unless it has gained
+// just those that a new bill of its wedding lists for it.
+spec fn State.gains_only_by_bills(self, before: State) -> Bool {
+  every key: (Text, Text) {
+    if @functions.row(key) is some(now) {
+      now.gains_nothing(before.functions.row(key))
+        or any id: Text { @has_billed(before, (key.0, id), key) }
+    }
+  }
+}
+
+spec fn State.has_billed(self, before: State, from: (Text, Text), to: (Text, Text)) -> Bool {
+  before.functions.row(from) is some(open)
+    and not open.is_settled()
+    and @functions.row(from) is some(sender)
+    and sender.is_settled()
+    and @has_received(before, to, sender)
 }
 
 // A wedding's staff have the planner's role just if they made it. A new server starts out that way,

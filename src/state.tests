@@ -355,7 +355,7 @@ test "two bills can't share one delivery, even if the total is made up elsewhere
     settle_into(edit state, "supper", 0, [("veg", "supper", 20)])
   })
 
-  expect broken is not none
+  expect broken == "a write settles one function"
 }
 
 test "a function is settled as a whole, and has no moves until then" {
