@@ -115,11 +115,11 @@ each write is saved. They say what's never saved, so a server that refused every
 | Rule | What's proved |
 |-|-|
 | Plates add up | A settled guarantee is exactly its eaten, forfeited and moved plates. No more move than the contract allows, and none moves twice. No more are served than the guarantee and its margin |
-| The door | An expected guest who needs a menu, and asks for no other, gets a plate if any is left. A walk-in who names a menu gets any plate of it that isn't set aside. Someone who has eaten gets a second helping from the same menu, and isn't counted again. The menu in the answer, in their record and whose count rises are the same |
+| The door | An expected guest who needs a menu, and asks for no other, gets a plate if any is left. Any other guest, or a walk-in who names a menu, gets any plate of it that isn't set aside. Someone who has eaten gets a second helping from the same menu, and isn't counted again. The menu in the answer, in their record and whose count rises are the same |
 | Settling | A function is settled just when it has ended and its contract's earlier ones are settled. Plates go to the nearest open function with room, and one that may move is forfeited only if none has room |
 | Revisions | A revision is accepted just when, for every menu in it, every passed deadline allows it, it covers the plates moved in, and the meal hasn't begun. Each menu then gets its own number. One revision never makes room for another, and nor does waiting |
 | Headcount | It covers each of the wedding's households once, and puts each awaited guest under their usual menu or in `unmet_needs` |
-| Advice | Given that headcount, the recommendation is permitted, and as far as it may, covers those who have eaten plus those who will be awaited at that menu once it's followed. It leaves no guest without a plate who could eat from any menu, while one that's being cooked could grow, and adds no plate that nobody would eat. The stock has each menu's own counts, and a warning just when it's low, short or sold out |
+| Advice | Given that headcount, the recommendation is permitted, and as far as it may, covers those who have eaten plus those who will be awaited at that menu once it's followed. It leaves no guest without a plate who could eat from any menu, while one that's being cooked could grow, and adds no plate that nobody would eat. The stock has each menu's own counts, and the right warning just when it's low, short or sold out |
 | Bills | A menu's charge is its price for each plate guaranteed or served, less those moved in |
 | Access | Looking up a caller in a wedding succeeds just for its staff, in a role that may take the action. Anyone else gets the same refusal from that lookup, whatever is stored |
 

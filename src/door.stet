@@ -41,8 +41,17 @@ pub fn serve_party(
       == (old function).served_from(menu) + result.sum(it => it.plates_of(menu))
   }
 
+  // Nobody who needs the menu that they came for is turned away while it has a plate.
+  claim every guest in guests {
+    owes_no_plate(function, party, guest, menu_wanted(old function, old party, guest, choice))
+  }
+
   var servings = List<Serving>()
   for done, guest in guests {
+    invariant every earlier in guests[..done] {
+      owes_no_plate(function, party, earlier, menu_wanted(old function, old party, earlier, choice))
+    }
+
     invariant servings.size == done and every turn, serving in servings {
       if serving.outcome is :served | :second_helping {
         serving.menu is some(menu) and party.eaten.get(guests[turn]) == menu
@@ -53,6 +62,13 @@ pub fn serve_party(
   }
 
   servings
+}
+
+// Whether the menu at `wanted` has no plate left, if it still owes this guest one.
+spec fn owes_no_plate(function: Function, party: Party, guest: Int, wanted: Size?) -> Bool {
+  if wanted is some(at) and function.guarantees.get(at) is some(it) {
+    it.left() == 0 or not is_owed(party, guest, it.menu)
+  }
 }
 
 // Whether the function, and each of its menus, has counted just the party's new diners.
@@ -117,10 +133,7 @@ fn serve_guest(
   // That's the menu that they had before, or else the one that they ask for, or else their own.
   claim result.menu == match (old party).eaten.get(guest) {
     some(had) => had
-    none => menu_at(
-      old function,
-      choice else (old function).menu_for((old party).household.guests[guest].diet),
-    )
+    none => menu_at(old function, menu_wanted(old function, old party, guest, choice))
   }
 
   // A menu gives up one of its set-aside plates only to an awaited guest who needs that menu.
@@ -129,12 +142,11 @@ fn serve_guest(
       or is_owed(old party, guest, was.menu)
   }
 
-  // And that guest gets one, if any is left.
-  claim if choice is none
-      and (old function).menu_for((old party).household.guests[guest].diet) is some(at)
-      and is_owed(old party, guest, (old function).guarantees[at].menu)
-      and (old function).guarantees[at].left() > 0 {
-    result.outcome == :served
+  // That guest gets one if any is left, and anyone else gets any plate that isn't set aside.
+  claim if not (old party).eaten.has(guest)
+      and menu_wanted(old function, old party, guest, choice) is some(at)
+      and (old function).guarantees.get(at) is some(was) {
+    (result.outcome == :served) == (was.left() > plates_held(old party, others, guest, was.menu))
   }
 
   if party.eaten.get(guest) is some(menu) { return second_helping(edit function, menu) }
@@ -163,6 +175,15 @@ spec fn is_owed(party: Party, guest: Int, menu: MenuName) -> Bool {
 
 spec fn plates_owed(party: Party, others: Headcount, menu: MenuName) -> Int {
   others.of(:needs(menu)) + party.count_awaited(:needs(menu))
+}
+
+// How many of a menu's plates this guest may not have.
+spec fn plates_held(party: Party, others: Headcount, guest: Int, menu: MenuName) -> Int {
+  if is_owed(party, guest, menu) { 0 } else { plates_owed(party, others, menu) }
+}
+
+spec fn menu_wanted(function: Function, party: Party, guest: Int, choice: Size?) -> Size? {
+  choice else function.menu_for((try party.household.guests.get(guest)).diet)
 }
 
 // Serves someone who has no card. `had` is the menu that they've already eaten from, if any, and

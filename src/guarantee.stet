@@ -105,7 +105,7 @@ pub fn Guarantee.cooked(self) -> Cooked { @cooked_for(@plates) }
 fn Guarantee.is_final(self) -> Bool { @served > 0 or @is_settled() }
 
 pub spec fn Guarantee.permits(self, plates: Int, now: Moment) -> Bool {
-  (plates == @plates or not @is_final())
+  (plates == @plates or (@served == 0 and @settlement is none))
     and plates >= @moved_in
     and every limit in @limits { now < limit.at or limit.allows(plates) }
 }

@@ -61,6 +61,16 @@ pub fn stocks(function: Function, headcount: Headcount) -> List<Stock> {
       == (stock.awaited <= stock.left and (stock.left * 10 > stock.cooked or stock.cooked == 0))
   }
 
+  // Each warning means what it says, and the gravest one is given.
+  claim every stock in result {
+    match stock.warning {
+      some(:sold_out) => stock.left == 0 and stock.served > 0
+      some(:short) => stock.awaited > stock.left and (stock.left > 0 or stock.served == 0)
+      some(:low) => stock.left > 0 and stock.awaited <= stock.left
+      none => true
+    }
+  }
+
   List.filled_by(function.guarantees.size, at => {
     guarantee = function.guarantees[at]
     awaited = headcount.for_menu(function, at)
@@ -81,6 +91,8 @@ pub fn running_out(function: Function, headcount: Headcount) -> List<Stock> {
   claim every stock in stocks(function, headcount) {
     result.has(stock) == (stock.warning is not none)
   }
+
+  claim every stock in result { stocks(function, headcount).has(stock) }
 
   stocks(function, headcount).filter(stock => stock.warning is not none)
 }
