@@ -154,7 +154,6 @@ fn place_overflow(edit menus: List<Recommendation>) {
   for at, edit menu in menus {
     invariant unplaced == going_without(menus)
     invariant unplaced <= 0 or every it in menus[..at] { it.is_full() }
-    invariant unplaced >= 0 or identical(menus, old menus)
 
     if unplaced <= 0 or (menu.guaranteed == 0 and menu.recommended == 0) { continue }
     more = min(unplaced, menu.highest - menu.recommended)

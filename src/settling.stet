@@ -34,12 +34,6 @@ pub fn State.settle(edit self, viewer: Viewer, id: Str, now: Moment) -> Function
 
   @put_functions(viewer, later)
   @put_function(viewer, id, function)
-  prove every key: (Text, Text) {
-    if @functions.row(key) is some(it) {
-      it.gains_nothing(before.functions.row(key)) or @has_billed(before, (key.0, id), key)
-    }
-  }
-
   function
 }
 

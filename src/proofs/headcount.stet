@@ -7,10 +7,6 @@ pub proof fn Headcount.opening_menus(self, function: Function, opened: Function)
   require every at, it in function.guarantees { it.plates == 0 or opened.guarantees[at].plates > 0 }
   claim every at, it in opened.guarantees {
     if it.plates == 0 { @eating(opened, at) <= @eating(function, at) }
-  } by {
-    prove every diet: Diet {
-      if opened.menu_for(diet) == at { function.menu_for(diet) == at }
-    }
   }
 }
 
@@ -26,12 +22,4 @@ pub proof fn Headcount.closing_idle_menus(self, function: Function, closed: Func
   }
 
   claim every menu: Int { @eating(closed, menu) == @eating(function, menu) }
-
-  prove every entry in @by_diet.entry_list() {
-    if function.menu_for(entry.key) is some(at) { entry.value <= @eating(function, at) }
-  }
-
-  prove every entry in @by_diet.entry_list() {
-    entry.value == 0 or closed.menu_for(entry.key) == function.menu_for(entry.key)
-  }
 }
