@@ -138,6 +138,18 @@ test "the door is warned as a menu runs low, falls short and sells out" {
   })
 }
 
+test "a menu of under ten plates has a warning before it sells out" {
+  with_server(() => {
+    team = new_team()
+    dinner = team.add_function(team.add_contract(), in_hours: 0, veg: 0, jain: 9)
+    for band in 1..=7 {
+      expect team.walk_in(dinner, "{band}", "jain").int_at("warnings.size") == 0
+    }
+
+    expect team.walk_in(dinner, "8", "jain").text_at("warnings.0.warning") == "low"
+  })
+}
+
 test "a scan's warning counts the rest of that household" {
   with_server(() => {
     team = new_team()
