@@ -61,6 +61,11 @@ pub fn stocks(function: Function, headcount: Headcount) -> List<Stock> {
       == (stock.awaited <= stock.left and (stock.left * 10 > stock.cooked or stock.cooked == 0))
   }
 
+  // However small a menu is, it doesn't run out with no warning, unless it only had one plate.
+  claim every stock in result {
+    if stock.left == 1 and stock.served > 0 { stock.warning is not none }
+  }
+
   // Each warning means what it says, and the gravest one is given.
   claim every stock in result {
     match stock.warning {
