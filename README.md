@@ -83,8 +83,8 @@ A `?` marks a field that may be left out. Weddings and households are listed in 
   their household's `skips`.
 - **At the door,** a scan without `guests` is for everyone on the card who is coming. Each person's
   `outcome` is `served`, `second_helping`, or one of the refusals `set_aside`, `sold_out` and
-  `no_menu`. The reply's `warnings` are the menus that are `low` (a tenth or less is left), `short`
-  (more guests are awaited than plates are left) or `sold_out`.
+  `no_menu`. The reply's `warnings` are the menus that are `low` (down to a tenth, or to the last
+  plate), `short` (more guests are awaited than plates are left) or `sold_out`.
 - **A bill** is for the guarantee, plus any `extra` plates eaten from the margin, less those that were
   `moved_in` and so paid for earlier. Up to `move_percent` of a guarantee moves forward if it isn't
   eaten, to the same menu at later functions under the same contract.

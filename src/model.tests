@@ -151,7 +151,7 @@ fn Model.stocks(self, at: Int) -> List<Text> {
 fn Counter.warning(self, awaited: Int) -> Text? {
   if not @diners.is_empty() and @left() == 0 { return "sold_out" }
   if awaited > @left() { return "short" }
-  if not @diners.is_empty() and @left() <= @cooked() / 10 { "low" } else { none }
+  if not @diners.is_empty() and (@left() <= @cooked() / 10 or @left() == 1) { "low" } else { none }
 }
 
 // The guarantees that a counter may be revised to, of those that are near enough to matter.

@@ -5,7 +5,7 @@ import ./guarantee { Cooked }
 import ./headcount { Headcount }
 
 pub type Warning =
-  | low    // a tenth or less of what was cooked is left
+  | low    // a tenth or less of what was cooked is left, or just the last plate
   | short  // more guests are awaited than there are plates left
   | sold_out
 
@@ -25,17 +25,20 @@ pub Stock is Json
 fn warning_for(cooked: Cooked, left: Cooked, awaited: Int) -> Warning? {
   // There's always a warning before an expected guest has to be turned away.
   claim if awaited > left { result is some(:short | :sold_out) }
-  claim if awaited <= left and left * 10 > cooked { result is none }
+  claim if awaited <= left and left * 10 > cooked and left > 1 { result is none }
 
   if cooked > 0 and left == 0 { return :sold_out }
   if awaited > left { return :short }
-  if cooked > 0 and left * 10 <= cooked { return :low }
+  if cooked > 1 and left <= max(cooked / 10, 1) { return :low }
   none
 }
 
 test warning_for {
   100, 11, 11 => none
   100, 10, 0  => :low
+  9, 2, 0     => none
+  9, 1, 0     => :low
+  1, 1, 0     => none
   100, 50, 51 => :short
   100, 0, 5   => :sold_out
   0, 0, 0     => none
@@ -58,7 +61,8 @@ pub fn stocks(function: Function, headcount: Headcount) -> List<Stock> {
   // A menu that can't feed everyone who is awaited never looks fine, and one with plenty does.
   claim every stock in result {
     (stock.warning is none)
-      == (stock.awaited <= stock.left and (stock.left * 10 > stock.cooked or stock.cooked == 0))
+      == (stock.awaited <= stock.left
+        and (stock.left == stock.cooked or (stock.left * 10 > stock.cooked and stock.left > 1)))
   }
 
   // However small a menu is, it doesn't run out with no warning, unless it only had one plate.
