@@ -91,7 +91,8 @@ A `?` marks a field that may be left out. Weddings and households are listed in 
 
 A planner may have 1,000 weddings, each with 500 staff, 50 contracts, 50 functions, and 3,000
 households of 30 guests. A contract may have 12 menus and 12 deadlines, and a guarantee may be for
-100,000 plates. A scan recounts the guests, which took about 2 ms for 2,000 and 15 ms for 90,000.
+100,000 plates. A scan recounts the guests, which took about 2 ms for 2,000 and 15 ms for 90,000, or
+150 ms if they all have different diets.
 
 ## How sure each rule is
 The proofs trust Stet's store, and are about calls that don't panic. They stop short of HTTP: that a
@@ -119,7 +120,7 @@ each write is saved. They say what's never saved, so a server that refused every
 | Settling | A function is settled just when it has ended and its contract's earlier ones are settled. Plates go to the nearest open function with room, and one that may move is forfeited only if none has room |
 | Revisions | A revision is accepted just when, for every menu in it, every passed deadline allows it, it covers the plates moved in, and the meal hasn't begun. Each menu then gets its own number. One revision never makes room for another, and nor does waiting |
 | Headcount | It covers each of the wedding's households once, and puts each awaited guest under their usual menu or in `unmet_needs` |
-| Advice | Given that headcount, the recommendation is permitted, and as far as it may, covers those who have eaten plus those who will be awaited at that menu once it's followed. It leaves no guest without a plate who could eat from any menu, while one that's being cooked could grow, and adds no plate that nobody would eat. The stock has each menu's own counts, and the right warning just when it's low, short or sold out |
+| Advice | Given that headcount, the recommendation is permitted. As far as it may, it covers those who have eaten plus those who will be awaited at that menu once it's followed. It leaves no guest without a plate who could eat from any menu, while one that's being cooked could grow, and adds no plate that nobody would eat, unless the lowest permitted number has it. The stock has each menu's own counts, and the right warning just when it's low, short or sold out |
 | Bills | A menu's charge is its price for each plate guaranteed or served, less those moved in |
 | Access | Looking up a caller in a wedding succeeds just for its staff, in a role that may take the action. Anyone else gets the same refusal from that lookup, whatever is stored |
 
@@ -133,6 +134,8 @@ each write is saved. They say what's never saved, so a server that refused every
 - That each read asks for the right role. That no reply tells another planner about a wedding's
   guests, or tells its coordinators and door staff a price. Timing isn't compared.
 - That repeating an idempotency key gets the first reply just when its sender still has the role.
+- That a scan's guests get the answers that are proved for one guest alone. That none is refused a
+  plate that they're owed is proved for the whole scan.
 - That nobody is served before a function starts, and which of two functions that start together
   gets plates first.
 - That races, crashes and retries lose nothing and count nobody twice.
