@@ -65,6 +65,18 @@ pub fn Team.add_function_at(self, contract: Str, starts: Moment, veg: Int, jain:
   "{@path}/functions/{reply.text_at("id")}"
 }
 
+// A function that has begun, under a contract of its own with three menus and no margin.
+pub fn Team.add_buffet(self, veg: Int, jain: Int, chinese: Int) -> Text {
+  contract = @add_contract(
+    `{"caterer":"Kanha","margin_percent":0,"deadlines":[],"menus":[{"name":"veg","price":1000},`
+      + `{"name":"jain","price":1200},{"name":"chinese","price":1500}]}`
+  )
+
+  body = function_body(contract, hours_from_now(0), veg, jain)
+    .replace(`"plates":{`, "\"plates\":\{\"chinese\":{chinese},")
+  "{@path}/functions/{@planner.post("{@path}/functions", body).text_at("id")}"
+}
+
 pub fn id_in(path: Str) -> Text { path.cut_last('/').1 else panic("that isn't a path") }
 
 pub fn Team.revise(self, function: Str, plates: Str) -> Reply {
@@ -73,6 +85,7 @@ pub fn Team.revise(self, function: Str, plates: Str) -> Reply {
 
 // Diets, as JSON.
 pub const anything = `"anything"`
+pub const prefers_jain = `{"prefers":"jain"}`
 pub const needs_jain = `{"needs":"jain"}`
 
 // Adds a household with a guest for each diet, who are here from now on. Returns its card.
@@ -115,9 +128,20 @@ pub fn Team.counts(self, function: Str, field: Str) -> List<Int> {
   panic("there's no such function")
 }
 
-pub fn Team.walk_in(self, function: Str, band: Str, menu: Str) -> Reply {
-  @door.post("{function}/walk-ins", json.object().put("band", band).put("menu", menu).finish())
+// One field of each menu's stock.
+pub fn Team.stock(self, function: Str, field: Str) -> List<Int> {
+  stock = @door.get("{function}/stock")
+  List.filled_by(stock.int_at("menus.size"), at => stock.int_at("menus.{at}.{field}"))
 }
+
+pub fn Team.walk_in(self, function: Str, band: Str, menu: Str? = none) -> Reply {
+  var body = json.object().put("band", band)
+  if menu is some(name) { body = body.put("menu", name) }
+  @door.post("{function}/walk-ins", body.finish())
+}
+
+// What a walk-in was told, as in "served veg".
+pub fn outcome(walk_in: Reply) -> Text { "{walk_in.text_at("outcome")} {walk_in.text_at("menu")}" }
 
 pub fn Team.settle(self, function: Str) -> Reply { @planner.post("{function}/settlement", "") }
 

@@ -1,7 +1,8 @@
 import tasks
 import server/scenarios { move_clock, stored_rows }
 import ../scenes {
-  anything, hours_from_now, id_in, needs_jain, new_team, outcomes, restore_clock, with_server,
+  anything, hours_from_now, id_in, needs_jain, new_team, outcome, outcomes, prefers_jain,
+  restore_clock, with_server,
 }
 
 with scenarios
@@ -36,6 +37,56 @@ test "a set-aside plate waits for its guest, even against their own family" {
     path = "{team.path}/households/{neighbor}/guests/1"
     expect team.coordinator.patch(path, `{"is_coming":false}`).status() == 200
     expect outcomes(team.scan(dinner, card, [1])) == "served jain"
+  })
+}
+
+test "a guest whose preferred menu has no plate for them falls back, and eats again from there" {
+  with_server(() => {
+    team = new_team()
+    dinner = team.add_buffet(veg: 5, jain: 2, chinese: 0)
+    (a, b) = (team.add_household([prefers_jain, prefers_jain]), team.add_household([needs_jain]))
+    expect outcomes(team.scan(dinner, a)) == "served jain, served veg"
+    expect outcomes(team.scan(dinner, a)) == "second_helping jain, second_helping veg"
+    expect outcomes(team.scan(dinner, b)) == "served jain"
+    expect team.stock(dinner, "served") == [1, 2, 0]
+  })
+}
+
+test "walk-ins fall back past a set-aside plate, until no menu has one to spare" {
+  with_server(() => {
+    team = new_team()
+    dinner = team.add_buffet(veg: 1, jain: 1, chinese: 1)
+    card = team.add_household([needs_jain])
+    expect ["1", "2", "3"].map(band => outcome(team.walk_in(dinner, band)))
+      == ["served veg", "served chinese", "sold_out veg"]
+    expect outcomes(team.scan(dinner, card)) == "served jain"
+    expect outcome(team.walk_in(dinner, "2")) == "second_helping chinese"
+  })
+}
+
+test "a guest with a need doesn't fall back, and nor does anyone who names a menu" {
+  with_server(() => {
+    team = new_team()
+    dinner = team.add_buffet(veg: 5, jain: 1, chinese: 0)
+    card = team.add_household([needs_jain, needs_jain, prefers_jain])
+    expect outcomes(team.scan(dinner, card, [1, 2])) == "served jain, sold_out jain"
+    expect outcomes(team.scan(dinner, card, [3], menu: "jain")) == "sold_out jain"
+    expect outcome(team.walk_in(dinner, "1", "jain")) == "sold_out jain"
+    expect team.stock(dinner, "served") == [0, 1, 0]
+    expect outcomes(team.scan(dinner, card, [3])) == "served veg"
+  })
+}
+
+test "guests fall back in the contract's order, and are billed where they eat" {
+  with_server(() => {
+    team = new_team()
+    dinner = team.add_buffet(veg: 1, jain: 2, chinese: 1)
+    card = team.add_household(List.filled(3, `{"prefers":"chinese"}`))
+    expect outcomes(team.scan(dinner, card)) == "served chinese, served veg, served jain"
+
+    move_clock(4h)
+    bill = team.settle(dinner)
+    expect [0, 1, 2].map(menu => bill.int_at("menus.{menu}.eaten")) == [1, 1, 1]
   })
 }
 
@@ -137,6 +188,21 @@ test "walk-ins at several doors share out just the one spare plate" {
 
     expect results[0] == "served jain" and results.count(it => it == "served") == 1
     expect team.served(dinner) == [0, 2]
+  })
+}
+
+test "guests and walk-ins who fall back at several doors share out just the spare plates" {
+  with_server(() => {
+    team = new_team()
+    dinner = team.add_buffet(veg: 1, jain: 2, chinese: 1)
+    cards = [team.add_household([needs_jain]), team.add_household([prefers_jain])]
+    results = simulate(only: [], () => tasks.map_index(5, door => {
+      if cards.get(door) is some(card) { return outcomes(team.scan(dinner, card)) }
+      outcome(team.walk_in(dinner, "{door}"))
+    }))
+
+    expect results[0] == "served jain" and results.count(it => it.starts_with("served")) == 4
+    expect team.stock(dinner, "served") == [1, 2, 1]
   })
 }
 
