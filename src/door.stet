@@ -46,6 +46,13 @@ pub fn serve_party(
     owes_no_plate(function, party, guest, menu_wanted(old function, old party, guest, choice))
   }
 
+  // Nobody who has no need, and asks for no menu, goes without while any plate isn't set aside.
+  claim every guest in guests {
+    if is_flexible(party, guest, choice) {
+      party.eaten.has(guest) or has_no_spare_plate(function, party, others)
+    }
+  }
+
   var servings = List<Serving>()
   for done, guest in guests {
     invariant every earlier in guests[..done] {
@@ -69,6 +76,14 @@ spec fn owes_no_plate(function: Function, party: Party, guest: Int, wanted: Size
   if wanted is some(at) and function.guarantees.get(at) is some(it) {
     it.left() == 0 or not is_owed(party, guest, it.menu)
   }
+}
+
+spec fn is_flexible(party: Party, guest: Int, choice: Size?) -> Bool {
+  choice is none and party.household.guests.get(guest) is some(it) and it.diet is not :needs(_)
+}
+
+spec fn has_no_spare_plate(function: Function, party: Party, others: Headcount) -> Bool {
+  every it in function.guarantees { it.left() <= plates_owed(party, others, it.menu) }
 }
 
 // Whether the function, and each of its menus, has counted just the party's new diners.
@@ -216,6 +231,11 @@ pub fn serve_walk_in(
   // Any other plate can be had.
   claim if had is none and choice is some(at) and (old function).guarantees.get(at) is some(was) {
     (result.outcome == :served) == (was.left() > awaited.of(:needs(was.menu)))
+  }
+
+  // One who asks for no menu is refused only if every plate that's left is set aside.
+  claim if choice is none and result.outcome is not :served | :second_helping {
+    every it in function.guarantees { it.left() <= awaited.of(:needs(it.menu)) }
   }
 
   if had is some(menu) { return second_helping(edit function, menu) }

@@ -120,13 +120,19 @@ fn Model.serve(edit self, at: Int, diner: Int, choice: Size?) -> Text {
   }
 
   person = copy (@people.get(diner) else Person {})
-  place = (choice else @meals[at].counter_for(person)) else return "no_menu"
-  owed = @owed_at(at, place)
-  edit counter = @meals[at].counters[place]
-  if counter.left() == 0 { return "sold_out {counter.menu.name}" }
-  if not owed.has(diner) and counter.left() <= owed.size { return "set_aside {counter.menu.name}" }
-  counter.diners.push(diner)
-  "served {counter.menu.name}"
+  first = (choice else @meals[at].counter_for(person)) else return "no_menu"
+  var places: List<Int> = [first]
+  if choice is none and person.taste != :needs { places.extend([0, 1]) }
+  for place in places {
+    owed = @owed_at(at, place)
+    edit counter = @meals[at].counters[place]
+    if counter.left() == 0 or (not owed.has(diner) and counter.left() <= owed.size) { continue }
+    counter.diners.push(diner)
+    return "served {counter.menu.name}"
+  }
+
+  refused = @meals[at].counters[first]
+  if refused.left() == 0 { "sold_out {refused.menu.name}" } else { "set_aside {refused.menu.name}" }
 }
 
 // Each menu's entry in a report of the stock, as JSON.
