@@ -13,6 +13,9 @@ None. TICKET.md answers the four that were left, on the door, wristbands, end ti
 6. A settled function never changes, and no plate is paid for twice.
 7. Only a wedding's own staff see or change it, and each does only their own job. Only its
    planner sees prices.
+8. Someone who has no dietary need, and names no menu, is never refused while any menu has a plate
+   that isn't set aside.
+9. Falling back to another menu never takes a set-aside plate, and never counts anyone twice.
 
 ## Other rules
 - Whoever creates a wedding is its only planner, for good.
@@ -32,7 +35,7 @@ None. TICKET.md answers the four that were left, on the door, wristbands, end ti
 - A revision at the very moment of a deadline is held to it. Percentages round down to whole plates.
 - Any coordinator may change any household. All staff can read them, so that the door can find a
   guest who has left their card behind.
-- A guest with a card who isn't expected at a function is served as a walk-in would be.
+- A guest with a card who isn't expected at a function has no plate set aside, even for a need.
 - If a menu has fewer plates than guests who need it, they get them in the order that they come.
 - Set-aside plates aren't released by the clock, but only when their guest has eaten, or a
   coordinator says that the guest isn't expected or no longer has that need.
@@ -41,7 +44,8 @@ None. TICKET.md answers the four that were left, on the door, wristbands, end ti
 - If a need is recorded after its guest has eaten, their second helping is still from the first
   menu, and no plate is set aside for them.
 - A scan can't be undone.
-- A walk-in may take a plate that an expected guest with no dietary need would have had.
+- A walk-in, or a guest who falls back, may take a plate that an expected guest with no dietary need
+  would have had. The advice and the stock still await each guest at their usual menu.
 - A plate that's moved forward is a credit. It's paid for where it was first guaranteed, and fills a
   place in a later function's guarantee, where it isn't charged again. It doesn't raise that
   guarantee.

@@ -85,6 +85,11 @@ A `?` marks a field that may be left out. Weddings and households are listed in 
   `outcome` is `served`, `second_helping`, or one of the refusals `set_aside`, `sold_out` and
   `no_menu`. The reply's `warnings` are the menus that are `low` (down to a tenth, or to the last
   plate), `short` (more guests are awaited than plates are left) or `sold_out`.
+- **Falling back.** If a walk-in, or a guest with no need, can't have a plate of their usual menu,
+  they're `served` from the first in the contract's order with one that isn't set aside. They're
+  counted and billed there, and their second helpings come from it. If no menu has one, the refusal
+  names their usual menu. A request that names a `menu` never falls back, and nor does a guest with a
+  need, even one who isn't expected.
 - **A bill** is for the guarantee, plus any `extra` plates eaten from the margin, less those that were
   `moved_in` and so paid for earlier. Up to `move_percent` of a guarantee moves forward if it isn't
   eaten, to the same menu at later functions under the same contract.
@@ -117,6 +122,7 @@ each write is saved. They say what's never saved, so a server that refused every
 |-|-|
 | Plates add up | A settled guarantee is exactly its eaten, forfeited and moved plates. No more move than the contract allows, and none moves twice. No more are served than the guarantee and its margin |
 | The door | An expected guest who needs a menu, and asks for no other, gets a plate if any is left. Any other guest, or a walk-in who names a menu, gets any plate of it that isn't set aside. Someone who has eaten gets a second helping from the same menu, and isn't counted again. The menu in the answer, in their record and whose count rises are the same |
+| Falling back | A walk-in, or a guest with no need, who names no menu gets their usual one if it has a plate that isn't set aside, and otherwise the first that has. They're refused only if none has, and the refusal names their usual menu. Nobody else's first plate comes from a menu other than their own or the one that they named |
 | Settling | A function is settled just when it has ended and its contract's earlier ones are settled. Plates go to the nearest open function with room, and one that may move is forfeited only if none has room |
 | Revisions | A revision is accepted just when, for every menu in it, every passed deadline allows it, it covers the plates moved in, and the meal hasn't begun. Each menu then gets its own number. One revision never makes room for another, and nor does waiting |
 | Headcount | It covers each of the wedding's households once, and puts each awaited guest under their usual menu or in `unmet_needs` |
@@ -135,7 +141,7 @@ each write is saved. They say what's never saved, so a server that refused every
   guests, or tells its coordinators and door staff a price. Timing isn't compared.
 - That repeating an idempotency key gets the first reply just when its sender still has the role.
 - That a scan's guests get the answers that are proved for one guest alone. That none is refused a
-  plate that they're owed is proved for the whole scan.
+  plate that they're owed, or a spare one that they could fall back to, is proved for the whole scan.
 - That nobody is served before a function starts, and which of two functions that start together
   gets plates first.
 - That races, crashes and retries lose nothing and count nobody twice.

@@ -2,6 +2,7 @@
 import ./function { Function }
 import ./guarantee { Outcome }
 import ./headcount { awaited_diets, feeding_one, Headcount, is_awaited, Party }
+import ./household { Diet }
 import ./names { MenuName }
 
 pub data Serving { outcome: Outcome, menu: MenuName? }
@@ -46,9 +47,10 @@ pub fn serve_party(
     owes_no_plate(function, party, guest, menu_wanted(old function, old party, guest, choice))
   }
 
-  // Nobody who has no need, and asks for no menu, goes without while any plate isn't set aside.
+  // Nobody who has no need, and asks for no menu, goes without while any plate isn't set aside. A
+  // contract's menus always have different names.
   claim every guest in guests {
-    if is_flexible(party, guest, choice) {
+    if is_flexible(party, guest, choice) and function.has_distinct_menus() {
       party.eaten.has(guest) or has_no_spare_plate(function, party, others)
     }
   }
@@ -57,6 +59,12 @@ pub fn serve_party(
   for done, guest in guests {
     invariant every earlier in guests[..done] {
       owes_no_plate(function, party, earlier, menu_wanted(old function, old party, earlier, choice))
+    }
+
+    invariant every earlier in guests[..done] {
+      if is_flexible(party, earlier, choice) and function.has_distinct_menus() {
+        party.eaten.has(earlier) or has_no_spare_plate(function, party, others)
+      }
     }
 
     invariant servings.size == done and every turn, serving in servings {
@@ -145,10 +153,22 @@ fn serve_guest(
     function.served_from(menu) == (old function).served_from(menu) + result.plates_of(menu)
   }
 
-  // That's the menu that they had before, or else the one that they ask for, or else their own.
-  claim result.menu == match (old party).eaten.get(guest) {
-    some(had) => had
-    none => menu_at(old function, menu_wanted(old function, old party, guest, choice))
+  // Unless they fall back, that's the menu that they had before, or else the one that they ask for,
+  // or else their own.
+  spec falls_back = guest_falls_back(old function, old party, others, guest, choice)
+  claim falls_back
+    or result.menu == match (old party).eaten.get(guest) {
+      some(had) => had
+      none => menu_at(old function, menu_wanted(old function, old party, guest, choice))
+    }
+
+  // One who falls back is served from the first menu with a plate that isn't set aside.
+  claim if falls_back {
+    result.outcome == :served
+      and result.menu
+        == (old function).guarantees.first_where(
+          it => it.left() > plates_owed(old party, others, it.menu)
+        )?.menu
   }
 
   // A menu gives up one of its set-aside plates only to an awaited guest who needs that menu.
@@ -159,20 +179,37 @@ fn serve_guest(
 
   // That guest gets one if any is left, and anyone else gets any plate that isn't set aside.
   claim if not (old party).eaten.has(guest)
+      and not falls_back
       and menu_wanted(old function, old party, guest, choice) is some(at)
       and (old function).guarantees.get(at) is some(was) {
     (result.outcome == :served) == (was.left() > plates_held(old party, others, guest, was.menu))
   }
 
+  // One who may fall back is refused only if every plate that's left is set aside.
+  claim if is_flexible(party, guest, choice) {
+    party.eaten.has(guest) or has_no_spare_plate(function, party, others)
+  }
+
+  // Once that's so, serving the rest of their family doesn't free a plate.
+  claim if choice is none
+      and (old function).has_distinct_menus()
+      and has_no_spare_plate(old function, old party, others) {
+    has_no_spare_plate(function, party, others)
+  }
+
   if party.eaten.get(guest) is some(menu) { return second_helping(edit function, menu) }
 
   diet = party.household.guests[guest].diet
-  at = (choice else function.menu_for(diet)) else return Serving { outcome: :no_menu, menu: none }
+  wanted = (choice else function.menu_for(diet))
+    else return Serving { outcome: :no_menu, menu: none }
+  family = awaited_diets(party)
+  may_fall_back = choice is none and diet is not :needs(_)
+  at = if may_fall_back { menu_with_spare_plate(function, wanted, others, family) } else { wanted }
   menu = copy function.guarantees[at].menu
   held = if is_awaited(party, guest) and diet == :needs(menu) {
     0
   } else {
-    others.of(:needs(menu)) + awaited_diets(party).count(it => it == :needs(menu))
+    guests_needing(menu, others, family)
   }
 
   outcome = function.guarantees[at].serve(held)
@@ -182,6 +219,41 @@ fn serve_guest(
   }
 
   Serving { outcome, menu }
+}
+
+// `family` are the diets awaited from the household at the door, and `others` has all the rest.
+fn guests_needing(menu: MenuName, others: Headcount, family: [Diet]) -> Int {
+  others.of(:needs(menu)) + family.count(it => it == :needs(menu))
+}
+
+// The `usual` menu if it has a plate that isn't set aside, or else the first that has. If none has,
+// it's the usual one, so that the refusal names that.
+fn menu_with_spare_plate(
+  function: Function,
+  usual: Size,
+  others: Headcount,
+  family: [Diet],
+) -> Size {
+  own = function.guarantees[usual]
+  if own.left() > guests_needing(own.menu, others, family) { return usual }
+  function.guarantees.find_where(it => it.left() > guests_needing(it.menu, others, family))
+    else usual
+}
+
+// Whether this guest may fall back, and their own menu has no plate for them though another has.
+spec fn guest_falls_back(
+  function: Function,
+  party: Party,
+  others: Headcount,
+  guest: Int,
+  choice: Size?,
+) -> Bool {
+  is_flexible(party, guest, choice)
+    and not party.eaten.has(guest)
+    and menu_wanted(function, party, guest, choice) is some(at)
+    and function.guarantees.get(at) is some(own)
+    and own.left() <= plates_owed(party, others, own.menu)
+    and not has_no_spare_plate(function, party, others)
 }
 
 spec fn is_owed(party: Party, guest: Int, menu: MenuName) -> Bool {
@@ -215,13 +287,26 @@ pub fn serve_walk_in(
   claim (result.outcome == :second_helping) == (had is not none)
   claim function.served() == (old function).served() + if result.outcome == :served { 1 } else { 0 }
 
-  // The reply names the menu whose count goes up. That's the one that they had before, or else the
-  // one that they ask for, or else the main one.
+  // The reply names the menu whose count goes up.
   claim every menu: MenuName {
     function.served_from(menu) == (old function).served_from(menu) + result.plates_of(menu)
   }
 
-  claim result.menu == (had else menu_at(old function, choice else (old function).main_menu()))
+  // That's the one that they had before, or else the one that they ask for, or else the main one.
+  // But if the main one has only set-aside plates, or none, it's the first that has another.
+  spec main = (old function).guarantees[(old function).main_menu()]
+  spec first_spare =
+    (old function).guarantees.first_where(it => it.left() > awaited.of(:needs(it.menu)))
+  claim result.menu
+    == if had is some(menu) {
+      menu
+    } else if choice is not none {
+      menu_at(old function, choice)
+    } else if main.left() > awaited.of(:needs(main.menu)) {
+      main.menu
+    } else {
+      first_spare?.menu else main.menu
+    }
 
   // No menu is left with fewer plates for the guests who need it.
   claim every at, was in (old function).guarantees {
@@ -240,7 +325,8 @@ pub fn serve_walk_in(
 
   if had is some(menu) { return second_helping(edit function, menu) }
 
-  edit guarantee = function.guarantees[choice else function.main_menu()]
+  at = choice else menu_with_spare_plate(function, function.main_menu(), awaited, family: [])
+  edit guarantee = function.guarantees[at]
   outcome = guarantee.serve(held: awaited.of(:needs(guarantee.menu)))
   Serving { outcome, menu: guarantee.menu }
 }

@@ -44,6 +44,12 @@ pub spec fn Function.has_menus_of(self, other: Function) -> Bool {
     and every at, guarantee in @guarantees { guarantee.menu == other.guarantees[at].menu }
 }
 
+pub spec fn Function.has_distinct_menus(self) -> Bool {
+  every at, guarantee in @guarantees {
+    every earlier in 0..at { @guarantees[earlier].menu != guarantee.menu }
+  }
+}
+
 // The first menu that's being cooked.
 pub fn Function.main_menu(self) -> Size {
   claim result < @guarantees.size

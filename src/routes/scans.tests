@@ -28,15 +28,15 @@ test "a set-aside plate waits for its guest, even against their own family" {
   with_server(() => {
     team = new_team()
     dinner = team.add_function(team.add_contract(), in_hours: 0, veg: 1, jain: 2)
-    card = team.add_household([`{"prefers":"jain"}`, needs_jain, anything, anything])
+    card = team.add_household([anything, prefers_jain, needs_jain, anything])
     neighbor = team.add_household([needs_jain])
     expect outcomes(team.scan(dinner, card))
-      == "set_aside jain, served jain, served veg, sold_out veg"
+      == "served veg, set_aside jain, served jain, sold_out veg"
 
     // The neighbor's flight is canceled, which frees their plate.
     path = "{team.path}/households/{neighbor}/guests/1"
     expect team.coordinator.patch(path, `{"is_coming":false}`).status() == 200
-    expect outcomes(team.scan(dinner, card, [1])) == "served jain"
+    expect outcomes(team.scan(dinner, card, [2])) == "served jain"
   })
 }
 
