@@ -1,5 +1,5 @@
 import tasks
-import server/scenarios { move_clock, stored_rows }
+import server/scenarios { kill, move_clock, start, stored_rows }
 import ../scenes {
   anything, hours_from_now, id_in, needs_jain, new_team, outcome, outcomes, prefers_jain,
   restore_clock, with_server,
@@ -173,6 +173,22 @@ test "a walk-in gets a spare plate and second helpings, but never a set-aside pl
     expect team.walk_in(dinner, "3", "jain").text_at("outcome") == "set_aside"
     expect outcomes(team.scan(dinner, card)) == "served jain"
     expect team.served(dinner) == [1, 2]
+  })
+}
+
+test "a band that's retyped with other capitals or end spaces is the same band" {
+  with_server(() => {
+    team = new_team()
+    dinner = team.add_buffet(veg: 5, jain: 0, chinese: 0)
+    bands = ["A1", "a1", " A1 ", "A 1", "A01"]
+    expect bands.map(band => team.walk_in(dinner, band).text_at("outcome"))
+      == ["served", "second_helping", "second_helping", "served", "served"]
+    expect team.stock(dinner, "served") == [3, 0, 0]
+    expect team.stock(dinner, "second_helpings") == [2, 0, 0]
+
+    kill()
+    start([])
+    expect outcome(team.walk_in(dinner, "a1 ")) == "second_helping veg"
   })
 }
 
