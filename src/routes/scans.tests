@@ -1,3 +1,4 @@
+import random
 import tasks
 import server/scenarios { kill, move_clock, start, stored_rows }
 import ../scenes {
@@ -189,6 +190,43 @@ test "a band that's retyped with other capitals or end spaces is the same band" 
     kill()
     start([])
     expect outcome(team.walk_in(dinner, "a1 ")) == "second_helping veg"
+  })
+}
+
+// Each row has one band's spellings, before any spaces are put at its ends. Rows that look alike
+// differ in something that matters: an inner space, other whitespace, or a character that isn't one
+// of the letters A to Z.
+const band_spellings: List<List<Text>> = [
+  ["az1", "Az1", "aZ1", "AZ1"],
+  ["az 1", "AZ 1"],
+  ["az  1", "aZ  1"],
+  ["az01", "Az01"],
+  ["az1\t", "AZ1\t"],
+  ["\naz1", "\nAZ1"],
+  ["az1\u{a0}", "AZ1\u{a0}"],
+  ["éa", "éA"],
+  ["Éa", "ÉA"],
+  ["k", "K"],
+  ["\u{212a}"],  // the kelvin sign, whose lower case is k
+  ["@["],
+  ["`\{"],
+]
+
+test "however bands are typed, each takes one plate and no two share one" (seed: u64) {
+  with_server(() => {
+    team = new_team()
+    dinner = team.add_buffet(veg: 50, jain: 0, chinese: 0)
+    var rng = random.new(seed), fed = Set<Int>()
+    for _ in 0..40 {
+      band = rng.below(band_spellings.size)
+      spelling = band_spellings[band][rng.below(band_spellings[band].size)]
+      label = " ".repeat(rng.below(3)) + spelling + " ".repeat(rng.below(3))
+      expect team.walk_in(dinner, label).text_at("outcome")
+        == if fed.has(band) { "second_helping" } else { "served" }
+      _ = fed.add(band)
+    }
+
+    expect team.stock(dinner, "served") == [fed.size, 0, 0]
   })
 }
 
