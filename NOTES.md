@@ -43,6 +43,9 @@ None. TICKET.md answers the four that were left, on the door, wristbands, end ti
   even when that menu has none to spare.
 - If a need is recorded after its guest has eaten, their second helping is still from the first
   menu, and no plate is set aside for them.
+- Only U+0020 counts as a space at the end of a band's label, so a tab makes another band.
+- A band that an earlier build saved with capitals or end spaces is known only by that exact label.
+  Typed another way, it's a new band. Bands that such a build counted apart stay apart.
 - A scan can't be undone.
 - A walk-in, or a guest who falls back, may take a plate that an expected guest with no dietary need
   would have had. The advice and the stock still await each guest at their usual menu.

@@ -61,7 +61,7 @@ at. The other paths begin with `/weddings/:wedding`. The planner may use them al
 | `PATCH /households/:card/guests/:number` | coordinators | Any of `name`, `diet`, `is_coming` |
 | `GET /households`, `GET /households/:card` | all staff | Lists them, or shows one |
 | `POST /functions/:id/scans` | door | `card`, `guests`? by number, and with those a `menu`? |
-| `POST /functions/:id/walk-ins` | door | `band`, the exact label on their wristband, and `menu`? |
+| `POST /functions/:id/walk-ins` | door | `band`, the label on their wristband, and `menu`? |
 | `GET /functions/:id/stock` | all staff | Each menu's plates left, set aside and awaited, and its warning |
 | `POST /functions/:id/settlement` | | Settles it once it has ended, after its contract's earlier functions |
 | `GET /statement` | | Every bill so far, and their total |
@@ -90,6 +90,8 @@ A `?` marks a field that may be left out. Weddings and households are listed in 
   counted and billed there, and their second helpings come from it. If no menu has one, the refusal
   names their usual menu. A request that names a `menu` never falls back, and nor does a guest with a
   need, even one who isn't expected.
+- **Two labels are the same band** if they differ only in the case of the letters A to Z, or in spaces
+  at either end. Any other difference makes another band.
 - **A bill** is for the guarantee, plus any `extra` plates eaten from the margin, less those that were
   `moved_in` and so paid for earlier. Up to `move_percent` of a guarantee moves forward if it isn't
   eaten, to the same menu at later functions under the same contract.
@@ -142,6 +144,7 @@ each write is saved. They say what's never saved, so a server that refused every
 - That repeating an idempotency key gets the first reply just when its sender still has the role.
 - That a scan's guests get the answers that are proved for one guest alone. That none is refused a
   plate that they're owed, or a spare one that they could fall back to, is proved for the whole scan.
+- Which labels are the same band.
 - That nobody is served before a function starts, and which of two functions that start together
   gets plates first.
 - That races, crashes and retries lose nothing and count nobody twice.

@@ -39,19 +39,34 @@ pub fn State.serve_household(
   Served { servings, warnings: running_out(function, awaited) }
 }
 
+// What a wristband is saved as. Phones add capitals and spaces to a typed label, so those are left
+// out. Earlier builds saved labels as they were sent, and such a row still belongs to its own
+// label.
+fn State.band_for(self, viewer: Viewer, id: Str, label: Str) -> Text {
+  if @walk_ins.has((viewer.wedding, id, label)) { return label }
+  label.trim_chars(" ").lower_ascii()
+}
+
 // Walk-ins need no quota, since each one takes a cooked plate.
-pub fn State.serve_walk_in(edit self, viewer: Viewer, id: Str, band: Str, choice: Size?) -> Served {
+pub fn State.serve_walk_in(
+  edit self,
+  viewer: Viewer,
+  id: Str,
+  label: Str,
+  choice: Size?,
+) -> Served {
   claim @keeps_set_aside(old self)
 
   // Their band is saved with the menu that they're given, and not at all if they're refused.
   claim if succeeds {
     result.servings is [serving]
-      and @walk_ins.row((viewer.wedding, id, band))
+      and @walk_ins.row((viewer.wedding, id, (old self).band_for(viewer, id, label)))
         == if serving.outcome is :served | :second_helping { serving.menu } else { none }
   }
 
   var function = @open_function(viewer, id)
   awaited = @headcount(viewer, id, function)
+  band = @band_for(viewer, id, label)
   serving =
     door.serve_walk_in(edit function, @walk_ins.get((viewer.wedding, id, band)), choice, awaited)
   if serving.outcome == :served and serving.menu is some(menu) {

@@ -227,6 +227,18 @@ test "meals are recorded at the door, and never forgotten" {
   expect broken_rule("usher", state => state.walk_ins.put(("w", "f", "1"), "jain")) == rule
 }
 
+test "a band that an earlier build saved as it was typed is still known by that label" {
+  var state = sample()
+  state.walk_ins.put(("w", "f", "a1"), "veg")
+  state.walk_ins.put(("w", "f", "A1"), "jain")
+  state.walk_ins.put(("w", "f", " B2 "), "jain")
+  usher = state.viewer("usher", "w", :serve)
+  for (label, menu) in [("a1", "veg"), ("A1", "jain"), (" B2 ", "jain"), ("A1 ", "veg")] {
+    [serving] = state.serve_walk_in(usher, "f", label, none).servings else panic("there's one")
+    expect serving.outcome == :second_helping and serving.menu == menu
+  }
+}
+
 test "a plate is counted for each person who eats, and no more" {
   rule = "a plate is counted for each person who eats, and no more"
   expect broken_rule("usher", state => feed(edit state, "card")) == rule
