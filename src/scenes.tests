@@ -43,13 +43,18 @@ pub fn hours_from_now(hours: Int) -> Moment { Moment.from_ms(checkpoint().at) + 
 // started or ended, so a retry has to wait until the clock is put right.
 pub fn restore_clock(at_least: Moment) { move_clock(max(at_least - hours_from_now(0), 0s)) }
 
-// A function that lasts three hours.
-pub fn function_body(contract: Str, starts: Moment, veg: Int, jain: Int) -> Text {
+pub fn function_body(
+  contract: Str,
+  starts: Moment,
+  veg: Int,
+  jain: Int,
+  lasts: Duration = 3h,
+) -> Text {
   json.object()
     .put("name", "Sangeet")
     .put("contract", contract)
     .put("starts", "{starts}")
-    .put("ends", "{starts + 3h}")
+    .put("ends", "{starts + lasts}")
     .object("plates", json.object().put("veg", veg).put("jain", jain))
     .finish()
 }

@@ -42,6 +42,23 @@ test "a function needs its wedding's contract, that contract's menus, and time s
   })
 }
 
+test "a new function may last 24 hours, and no longer" {
+  with_server(() => {
+    team = new_team()
+    (contract, functions) = (team.add_contract(), "{team.path}/functions")
+    starts = hours_from_now(each(0, 100))
+    day_long = function_body(contract, starts, veg: 100, jain: 5, lasts: 24h)
+    expect team.planner.post(functions, day_long).status() == 201
+
+    for lasts in [24h + 1s, 24h + 1ms, 3h + 24h * 365] {
+      reply = team.planner.post(functions, function_body(contract, starts, 100, 5, lasts))
+      expect reply.status() == 400 and reply.text_at("field") == "ends"
+    }
+
+    expect team.planner.get(functions).int_at("functions.size") == 1
+  })
+}
+
 test "the room to revise shrinks at each deadline, and is gone once the function starts" {
   with_server(() => {
     team = new_team()
