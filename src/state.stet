@@ -102,6 +102,16 @@ pub State is saved_state.Stored {
       tx.keeps_rule("a function has its contract's terms, and keeps those and its times", agreed)
     proved require kept_agreed
 
+    // One that has begun can't be canceled, so its caterer has no bill until it ends. Earlier
+    // builds may have stored longer ones.
+    soon_over = functions.all_changes(before.functions, (_, was, now) => match (was, now) {
+      (none, some(added)) => added.ends <= added.starts + 24h
+      else => true
+    })
+
+    kept_soon_over = tx.keeps_rule("a new function ends within 24 hours of its start", soon_over)
+    proved require kept_soon_over
+
     // `Guarantee.revise` is proved to keep this. The rule stops a route from swapping in a new one.
     in_range = functions.all_changes(before.functions, (_, was, now) => match (was, now) {
       (none, _) => true

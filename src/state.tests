@@ -198,6 +198,30 @@ test "a function has its contract's terms, and keeps those and its times" {
   expect broken_rule("meera", state => state.functions.put(("w", id), altered)) == rule
 }
 
+fn lasting(function: Function, time: Duration) -> Function {
+  Function { ..function, ends: function.starts + time }
+}
+
+test "a new function ends within 24 hours of its start" {
+  expect is_allowed("meera", state => state.functions.put(("w", "g"), lasting(dinner(100), 24h)))
+  too_long = lasting(dinner(100), 24h + 1ms)
+  expect broken_rule("meera", state => state.functions.put(("w", "g"), too_long))
+    == "a new function ends within 24 hours of its start"
+}
+
+test "a longer function that's already stored can still be revised, served and settled" {
+  var before = sample()
+  before.functions.put(("w", "f"), lasting(dinner(100), 48h))
+  expect broken_rule("usher", state => feed_walk_in(edit state), before) is none
+  for changed in [revised_dinner(105), settled_dinner(later: [])] {
+    expect broken_rule(
+      "meera",
+      state => state.functions.put(("w", "f"), lasting(changed, 48h)),
+      before,
+    ) is none
+  }
+}
+
 test "no revision exceeds what its deadline allows" {
   expect is_allowed("meera", state => state.functions.put(("w", "f"), revised_dinner(110)))
   expect not is_allowed("meera", state => state.functions.put(("w", "f"), dinner(111)))
