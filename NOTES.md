@@ -28,6 +28,7 @@ None. TICKET.md answers the four that were left, on the door, wristbands, end ti
   a new id, so households that skipped it have to say so again. The old id stays in their `skips`.
 - A function may be added after its deadlines have passed, until it ends, as a new promise. That
   holds even if it's beside another at the same time, or takes the place of one that was canceled.
+- A function of over 24 hours that an earlier build stored stays as it is, and is settled once it ends.
 - A wedding isn't held to five days or twelve functions.
 - A later deadline gives no fresh room to revise. Each allows a percentage of the guarantee as it
   stood at that deadline, and goes on binding after the next one passes.

@@ -98,8 +98,9 @@ A `?` marks a field that may be left out. Weddings and households are listed in 
 
 A planner may have 1,000 weddings, each with 500 staff, 50 contracts, 50 functions, and 3,000
 households of 30 guests. A contract may have 12 menus and 12 deadlines, and a guarantee may be for
-100,000 plates. A scan recounts the guests, which took about 2 ms for 2,000 and 15 ms for 90,000, or
-150 ms if they all have different diets.
+100,000 plates. A new function may last 24 hours at most, and a longer one gets 400 with the field
+`ends`. A scan recounts the guests, which took about 2 ms for 2,000 and 15 ms for 90,000, or 150 ms
+if they all have different diets.
 
 ## How sure each rule is
 The proofs trust Stet's store, and are about calls that don't panic. They stop short of HTTP: that a
@@ -116,6 +117,7 @@ each write is saved. They say what's never saved, so a server that refused every
 | Moved plates | A bill's moves add up to each menu's `moved_out`. Each names a function of the same wedding and contract that starts once this one has ended, and that menu's `moved_in` there rises by just that many. It changes in no other way |
 | Revisions | No revision or cancellation goes past a deadline's limit, or resets a deadline that has passed |
 | Terms | A function has its contract's menus, prices, margin, share that may move and deadlines. Those and its times never change, and nor does a contract or a settled function |
+| Length | No function is added that lasts more than 24 hours |
 | Roles | Only the planner makes contracts or changes a function, except that door staff raise its counts of meals. Only the planner and coordinators change households, and only the planner and door staff record meals. On a server that began empty, only the planner chooses staff, and stays the only planner |
 
 ### Proved of the code that decides

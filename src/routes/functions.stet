@@ -59,6 +59,7 @@ fn create(caller: SignedIn<Text>, request: Request, wedding: Str, new: NewFuncti
       "isn't a contract of this wedding",
     )
     if new.ends <= new.starts { fail invalid("ends", "must be after the start") }
+    if new.ends - new.starts > 24h { fail invalid("ends", "must be within 24 hours of the start") }
     if new.ends <= tx.now { fail invalid("ends", "must be in the future") }
 
     function = Function {
