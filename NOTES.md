@@ -1,7 +1,10 @@
 # Notes
 
 ## Open questions for the owner
-None. TICKET.md answers the four that were left, on the door, wristbands, end times and sign-up.
+1. **What if an account that already exists isn't trusted?** Nothing shuts it out. A join code, or a
+   new one, only stops new accounts. One that was made earlier can still log in and fill the
+   server's memory, and then every wedding's scans get 507. Stopping that would take a way to
+   disable an account, or a quota on all that one stores.
 
 ## Rules that must always hold
 1. A plate set aside for an expected guest with a dietary need never goes to a walk-in.
@@ -16,10 +19,13 @@ None. TICKET.md answers the four that were left, on the door, wristbands, end ti
 8. Someone who has no dietary need, and names no menu, is never refused while any menu has a plate
    that isn't set aside.
 9. Falling back to another menu never takes a set-aside plate, and never counts anyone twice.
+10. While a join code is set, no account is made without it. The code is never in a reply or a log.
 
 ## Other rules
 - Whoever creates a wedding is its only planner, for good.
 - Accounts and weddings can't be deleted.
+- A `join-code` header that's sent twice, or isn't text, is a wrong code. Wrong codes aren't counted
+  or slowed down. If no code is set, the header is ignored.
 - Staff don't have to accept an appointment, and can't resign. So any account can add weddings to
   another's list, though that shows it nothing but the other's name and id.
 - A contract never changes. Prices are part of it, so a plate that moves keeps its value. Meals at

@@ -11,7 +11,14 @@ where the brief is silent.
     tmp/main
 
 It listens on 127.0.0.1:8080 and keeps its data in data/. `HOST`, `PORT` and `DATA` change those, and
-`HOSTS` lists the names that it answers to. This serves a small lunch, with curl and GNU date:
+`HOSTS` lists the names that it answers to.
+
+**Set `JOIN_CODE` on any server that strangers can reach.** Without it anyone may sign up, and one
+account can fill the server's memory, which stops every wedding's door. Those who hold the code are
+trusted, as are the accounts that already exist. It has to be 16 to 100 ASCII letters, digits and
+hyphens. With any other value, even an empty one, the server doesn't start.
+
+This serves a small lunch, with curl and GNU date, on a server that has no join code:
 
 ```sh
 api() { curl -s "127.0.0.1:8080$1" -H "Authorization: Bearer $token" ${2:+--json "$2"}; echo; }
@@ -40,6 +47,9 @@ and `POST /login` take a `name` and `password`, and return a `token` to send as 
 `POST /logout`. A write that repeats an `idempotency-key` header within a day gets the first reply, if
 your role still allows it. A refusal has an `error` code, a `message` and often a `field`.
 `GET /healthz` says that the service is up.
+
+While `JOIN_CODE` is set, `POST /join` needs a `join-code` header with exactly that value. Otherwise it
+gets 403 with the error `join_code`, whether or not the name is taken. Logging in needs no code.
 
 `POST /weddings` takes a `name`, and makes you its planner. `GET /weddings` lists those that you work
 at. The other paths begin with `/weddings/:wedding`. The planner may use them all.
@@ -132,6 +142,7 @@ each write is saved. They say what's never saved, so a server that refused every
 | Headcount | It covers each of the wedding's households once, and puts each awaited guest under their usual menu or in `unmet_needs` |
 | Advice | Given that headcount, the recommendation is permitted. As far as it may, it covers those who have eaten plus those who will be awaited at that menu once it's followed. It leaves no guest without a plate who could eat from any menu, while one that's being cooked could grow, and adds no plate that nobody would eat, unless the lowest permitted number has it. The stock has each menu's own counts, and the right warning just when it's low, short or sold out |
 | Bills | A menu's charge is its price for each plate guaranteed or served, less those moved in |
+| Sign-up | Nobody is signed up unless the join code's check has passed during their request to join. With a code, it passes just for the same text, and with none it always does |
 | Access | Looking up a caller in a wedding succeeds just for its staff, in a role that may take the action. Anyone else gets the same refusal from that lookup, whatever is stored |
 
 ### Only checked at run time
@@ -147,6 +158,8 @@ each write is saved. They say what's never saved, so a server that refused every
 - That a scan's guests get the answers that are proved for one guest alone. That none is refused a
   plate that they're owed, or a spare one that they could fall back to, is proved for the whole scan.
 - Which labels are the same band.
+- That the join code is read from `JOIN_CODE` and compared with the `join-code` header, that a bad
+  value stops the server, and that no reply or log shows it.
 - That nobody is served before a function starts, and which of two functions that start together
   gets plates first.
 - That races, crashes and retries lose nothing and count nobody twice.

@@ -3,6 +3,7 @@
 import exec
 import json { Json }
 import settings
+import system
 import tasks
 import unix
 import web
@@ -13,12 +14,24 @@ const menus = 12
 const functions = 50
 const scanned = 100
 
-fn start() -> exec.Child {
+const join_code: Literal = "marigold-season-2027"
+
+// Returns none if the server ends before it's ready.
+fn start_with(code: system.Setting) -> exec.Child? {
   program = settings.program("PROGRAM") else panic("PROGRAM isn't set")
-  options = exec.Start { output: :pipe, error: :discard, overrides: exec.any_environment() }
+  options = exec.Start {
+    output: :pipe,
+    error: :discard,
+    settings: [exec.EnvVar { name: "JOIN_CODE", value: code }],
+    overrides: exec.any_environment(),
+  }
+
   :started(server) = exec.start(program, options) else panic("the server didn't start")
-  if Exec.stream(server, :output)?.next() is none { panic("the server didn't start") }
-  server
+  if Exec.stream(server, :output)?.next() is none { none } else { server }
+}
+
+fn start() -> exec.Child {
+  start_with("{join_code}") else panic("the server didn't start")
 }
 
 fn check(holds: Bool, what: Str) {
@@ -104,7 +117,13 @@ fn add_households(api: web.Client, wedding: Str) -> List<Text> {
 
 fn main() {
   url = settings.url("URL") else panic("URL isn't set")
-  var api = web.Client { site: web.site(url) }, server = start()
+  if start_with("") is some(unguarded) {
+    _ = exec.stop(unguarded, :kill, 0s)
+    panic("the server started with an empty join code")
+  }
+
+  var api = web.Client { site: web.site(url), headers: [("join-code", join_code)] }
+  var server = start()
   login = Login { name: "meera", password: "a long password" }
   api.auth = web.bearer_from_secret(api.post_json<Joined>("/join", json.encode(login)).token, url)
   wedding = api.post_json<Made>("/weddings", `{"name":"Asha and Dev"}`).id
