@@ -136,7 +136,7 @@ each write is saved. They say what's never saved, so a server that refused every
 |-|-|
 | Plates add up | A settled guarantee is exactly its eaten, forfeited and moved plates. No more move than the contract allows, and none moves twice. No more are served than the guarantee and its margin |
 | The door | An expected guest who needs a menu, and asks for no other, gets a plate if any is left. Any other guest, or a walk-in who names a menu, gets any plate of it that isn't set aside. Someone who has eaten gets a second helping from the same menu, and isn't counted again. The menu in the answer, in their record and whose count rises are the same |
-| Falling back | A walk-in, or a guest with no need, who names no menu gets their usual one if it has a plate that isn't set aside, and otherwise the first that has. They're refused only if none has, and the refusal names their usual menu. Nobody else's first plate comes from a menu other than their own or the one that they named |
+| Falling back | Given the headcount, a walk-in, or a guest with no need, who names no menu gets their usual one if it has a plate that isn't set aside, and otherwise the first that has. They're refused only if none has, and the refusal names their usual menu. Nobody else's first plate comes from a menu other than their own or the one that they named |
 | Settling | A function is settled just when it has ended and its contract's earlier ones are settled. Plates go to the nearest open function with room, and one that may move is forfeited only if none has room |
 | Revisions | A revision is accepted just when, for every menu in it, every passed deadline allows it, it covers the plates moved in, and the meal hasn't begun. Each menu then gets its own number. One revision never makes room for another, and nor does waiting |
 | Headcount | It covers each of the wedding's households once, and puts each awaited guest under their usual menu or in `unmet_needs` |
@@ -157,6 +157,7 @@ each write is saved. They say what's never saved, so a server that refused every
 - That repeating an idempotency key gets the first reply just when its sender still has the role.
 - That a scan's guests get the answers that are proved for one guest alone. That none is refused a
   plate that they're owed, or a spare one that they could fall back to, is proved for the whole scan.
+- That the door is given no more awaited guests than there are, so it holds back no plate needlessly.
 - Which labels are the same band.
 - That the join code is read from `JOIN_CODE` and compared with the `join-code` header, that a bad
   value stops the server, and that no reply or log shows it.

@@ -10,7 +10,7 @@ limits src/main.stet
   nobody may use saved_state.Tx.skip_proof
   // Accounts are made only by signing up, which src/main.stet's claim holds to the join code.
   nobody may use members.add_account, members.add_admin_from_env, members.add_admin_from_env_with
-  nobody may use members.sign_up_as_guest, members.sign_up_with_identity
+  nobody may use members.sign_up_as_guest, members.sign_up_with_identity, server/password_reset
   // The join code's text is only compared, so it can't reach a reply or the log.
   only src/join_code may use settings.Secret.expose
   // A write to a wedding checks the caller's role even on a repeat. Only making one needs no role.

@@ -17,7 +17,7 @@ pub fn add_routes(edit router: http.Router<Text>) {
   })
 }
 
-// server/members limits the rate of these two itself.
+// server/members limits the rate of these two itself. A wrong join code never gets that far.
 fn join(_: Anyone<NoLimit>, request: Request) -> Response {
   // A header that's repeated or isn't text is as wrong as any other.
   sent = request.header("join-code") catch error.Error { status: 400, .. } { none }
