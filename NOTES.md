@@ -1,10 +1,7 @@
 # Notes
 
 ## Open questions for the owner
-1. **What if an account that already exists isn't trusted?** Nothing shuts it out. A join code, or a
-   new one, only stops new accounts. One that was made earlier can still log in and fill the
-   server's memory, and then every wedding's scans get 507. Stopping that would take a way to
-   disable an account, or a quota on all that one stores.
+None.
 
 ## Rules that must always hold
 1. A plate set aside for an expected guest with a dietary need never goes to a walk-in.
@@ -20,10 +17,17 @@
    that isn't set aside.
 9. Falling back to another menu never takes a set-aside plate, and never counts anyone twice.
 10. While a join code is set, no account is made without it. The code is never in a reply or a log.
+11. However low the turnout, a forecast has a plate for every expected guest who needs one of its
+    menus, as far as the deadlines allow.
+12. A forecast's recommended plates are a revision that's permitted at that moment. At a turnout of
+    100 they're the same as the recommendations.
+13. Once it's recorded, a function's attendance never changes.
 
 ## Other rules
 - Whoever creates a wedding is its only planner, for good.
 - Accounts and weddings can't be deleted.
+- An account that already exists is trusted. A join code, or a new one, only stops new accounts, and
+  there's no way to disable one, or a quota on all that it stores.
 - A `join-code` header that's sent twice, or isn't text, is a wrong code. Wrong codes aren't counted
   or slowed down. If no code is set, the header is ignored.
 - Staff don't have to accept an appointment, and can't resign. So any account can add weddings to
@@ -64,3 +68,9 @@
   start together, the one that was added first is the nearer.
 - The advice never opens a menu just for guests who prefer it, or who don't fit another.
 - The door stays open after a function's planned end, until it's settled.
+- All staff see a function's `kind` and `estimate`. In a request, a null is the same as leaving one out.
+- An attendance goes by the guest list at the settlement, so a change made after the meal, but before
+  it's settled, counts. Its `turnout` has no upper limit, though a forecast's has.
+- A function that ran out, but has no turnout, is no history for another.
+- If the server's clock is set back, a function that has served anyone, or is settled, still counts
+  as started, and has no forecast.
