@@ -60,10 +60,11 @@ at. The other paths begin with `/weddings/:wedding`. The planner may use them al
 | `GET /staff`, `DELETE /staff/:id` | | Lists staff, or dismisses one |
 | `POST /contracts` | | `caterer`, `menus`, `margin_percent`, `deadlines`, `move_percent`? |
 | `GET /contracts` | | Lists them |
-| `POST /functions` | | `name`, `contract`, `starts`, `ends`, `plates` by menu |
+| `POST /functions` | | `name`, `contract`, `starts`, `ends`, `plates` by menu, `kind`?, `estimate`? |
 | `GET /functions` | all staff | Lists them in order, with their guarantees |
 | `GET /functions/:id/recommendations` | | Each menu's expected guests, permitted range, recommended guarantee and any shortfall |
 | `POST /functions/:id/revisions` | | New `plates` by menu. All are accepted, or none |
+| `PUT /functions/:id/outlook` | | `kind`?, `estimate`?. Replaces both, until it's settled |
 | `DELETE /functions/:id` | | Cancels it, if every menu could still be revised to 0 |
 | `POST /households` | coordinators | `name`, `arrives`, `leaves`, `guests`, `skips`?. Returns the `card` |
 | `PATCH /households/:card` | coordinators | Any of `name`, `arrives`, `leaves`, `skips` |
@@ -89,6 +90,8 @@ A `?` marks a field that may be left out. Weddings and households are listed in 
   are those that will eat from it once the advice is followed. Its `shortfall` is those whom it still
   couldn't feed. Any of them who have no need are given plates in the first menus that are being
   cooked and may grow.
+- **An outlook** is a function's `kind`, such as `breakfast`, which is spelled like a menu's name, and
+  an `estimate` of its turnout, which is a whole percentage from 1 to 200. It changes no guarantee.
 - **A guest is expected** if they're coming, their stay overlaps the function, and its id isn't in
   their household's `skips`.
 - **At the door,** a scan without `guests` is for everyone on the card who is coming. Each person's

@@ -2,7 +2,7 @@
 import ./contract { Contract, Plates }
 import ./guarantee { Guarantee }
 import ./household { Diet }
-import ./names { MenuName, Name }
+import ./names { Kind, MenuName, Name }
 
 // A number of plates for each of some menus.
 pub type Order = Map<MenuName, Plates>
@@ -20,6 +20,11 @@ pub spec fn plates_moved_to(moves: [Move], menu: MenuName, to: Str) -> Int {
   moves.sum(move => if move.menu == menu and move.to == to { Int(move.plates) } else { 0 })
 }
 
+pub const max_turnout = 200
+
+// How many people are likely to come, as a percentage of the expected guests who have no need.
+pub type Turnout = Int where 1 <= it <= max_turnout
+
 pub data Function {
   name: Name,
   contract_id: Text,
@@ -27,6 +32,8 @@ pub data Function {
   ends: Moment,
   guarantees: List<Guarantee>,  // one for each of the contract's menus, in the same order
   moves: List<Move> = [],
+  kind: Kind? = none,  // this and `estimate` are its outlook, which only forecasts use
+  estimate: Turnout? = none,
 } where starts < ends and not guarantees.is_empty()
 
 // One guarantee for each of the contract's menus. One that the order leaves out starts at 0, so

@@ -16,6 +16,7 @@ fn set_up_customer(name: Str) -> Customer {
   contract = team.add_contract()
   reception = team.add_function(contract, in_hours: 100, veg: 4, jain: 1)
   expect team.revise(reception, `{"veg":3,"jain":2}`).status() == 200
+  expect team.set_outlook(reception, `{"kind":"dinner","estimate":80}`).status() == 200
   card = team.add_household([anything, needs_jain], skips: [id_in(reception)])
   skips = json.object().put("skips", [id_in(reception)]).finish()
   expect team.coordinator.patch("{team.path}/households/{card}", skips).status() == 200

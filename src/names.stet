@@ -10,3 +10,6 @@ const menu_name_letters = ascii_set("abcdefghijklmnopqrstuvwxyz0123456789-")
 pub type MenuName = Text
   where 1 <= it.size <= 40 and it.skip(0, menu_name_letters) == it.size,
     "must be 1 to 40 lower-case letters, digits and hyphens"
+
+// A kind of function, such as "breakfast".
+pub type Kind = MenuName

@@ -88,6 +88,10 @@ pub fn Team.revise(self, function: Str, plates: Str) -> Reply {
   @planner.post("{function}/revisions", `{"plates":` + plates + "}")
 }
 
+pub fn Team.set_outlook(self, function: Str, outlook: Str) -> Reply {
+  @planner.put("{function}/outlook", outlook)
+}
+
 // Diets, as JSON.
 pub const anything = `"anything"`
 pub const prefers_jain = `{"prefers":"jain"}`

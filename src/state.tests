@@ -179,9 +179,12 @@ fn prolonged_dinner() -> Function { Function { ..dinner(100), ends: dinner(100).
 test "door staff change nothing about a function but its counts of meals" {
   renamed = Function { ..dinner(100), name: "Supper" }
   with_moves = Function { ..dinner(100), moves: [Move { menu: "veg", to: "g", plates: 1 }] }
+  outlooks = [Function { ..dinner(100), kind: "dinner" }, Function { ..dinner(100), estimate: 80 }]
   var credited = dinner(100), lunch = dinner(100)
   lunch.guarantees[0].settle(edit credited.guarantees)
-  for altered in altered_dinners() + [prolonged_dinner(), renamed, with_moves, credited] {
+  for altered in altered_dinners()
+      + outlooks
+      + [prolonged_dinner(), renamed, with_moves, credited] {
     expect broken_rule("usher", state => state.functions.put(("w", "f"), altered))
       == "only the planner promises and settles plates"
   }

@@ -3,9 +3,9 @@ import error
 import json { Json }
 import server/http { Created, Reply, Request, Response, SignedIn }
 import server/verbs { Verbs }
-import ../function { Function, guarantees_for, Order }
+import ../function { Function, guarantees_for, Order, Turnout }
 import ../guarantee { OutOfRange }
-import ../names { Name }
+import ../names { Kind, Name }
 import ../state { database }
 import ./inputs { invalid, Time }
 import ./writes { as_planner }
@@ -14,6 +14,7 @@ pub fn add_routes(edit router: http.Router<Text>) {
   router.write("POST /weddings/:wedding/functions", create)
   router.read("GET /weddings/:wedding/functions", list)
   router.write("POST /weddings/:wedding/functions/:id/revisions", revise)
+  router.write("PUT /weddings/:wedding/functions/:id/outlook", set_outlook)
   router.write("DELETE /weddings/:wedding/functions/:id", cancel)
 }
 
@@ -25,6 +26,8 @@ data FunctionView is Json {
   contract: Text,
   starts: Moment,
   ends: Moment,
+  kind: Kind?,
+  estimate: Turnout?,
   is_settled: Bool,
   menus: List<MenuView>,
 }
@@ -36,6 +39,8 @@ fn view(id: Str, function: Function) -> FunctionView {
     contract: function.contract_id,
     starts: function.starts,
     ends: function.ends,
+    kind: function.kind,
+    estimate: function.estimate,
     is_settled: function.is_settled(),
     menus: function.guarantees.map(guarantee => {
       MenuView {
@@ -49,7 +54,15 @@ fn view(id: Str, function: Function) -> FunctionView {
   }
 }
 
-data NewFunction is Json { name: Name, contract: Text, starts: Time, ends: Time, plates: Order }
+data NewFunction is Json {
+  name: Name,
+  contract: Text,
+  starts: Time,
+  ends: Time,
+  plates: Order,
+  kind: Kind?,
+  estimate: Turnout?,
+}
 
 fn create(caller: SignedIn<Text>, request: Request, wedding: Str, new: NewFunction) -> Response {
   as_planner(request, caller, wedding, (state, tx, viewer) => {
@@ -68,6 +81,8 @@ fn create(caller: SignedIn<Text>, request: Request, wedding: Str, new: NewFuncti
       starts: new.starts,
       ends: new.ends,
       guarantees: guarantees_for(contract, new.starts, new.plates),
+      kind: new.kind,
+      estimate: new.estimate,
     }
 
     check_menus(function, new.plates)
@@ -109,6 +124,25 @@ fn revise(
       fail error.with_field(refusal, "plates.{menu}")
     }
 
+    state.put_function(viewer, id, function)
+    http.json_of(200, view(id, function))
+  })
+}
+
+data Outlook is Json { kind: Kind?, estimate: Turnout? }
+
+// Both are replaced, so one that's left out is cleared.
+fn set_outlook(
+  caller: SignedIn<Text>,
+  request: Request,
+  wedding: Str,
+  id: Str,
+  outlook: Outlook,
+) -> Response {
+  as_planner(request, caller, wedding, (state, _, viewer) => {
+    var function = state.open_function(viewer, id)
+    function.kind = outlook.kind
+    function.estimate = outlook.estimate
     state.put_function(viewer, id, function)
     http.json_of(200, view(id, function))
   })

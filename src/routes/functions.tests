@@ -101,3 +101,79 @@ test "a function can be canceled only while it could be revised to nothing" {
     expect team.planner.get("{team.path}/functions").int_at("functions.size") == 1
   })
 }
+
+test "a function is shown with its outlook, and a new outlook replaces all of it" {
+  with_server(() => {
+    team = new_team()
+    body = function_body(team.add_contract(), hours_from_now(100), veg: 10, jain: 2)
+      .replace(`"plates":`, `"kind":"lunch","estimate":75,"plates":`)
+    made = team.planner.post("{team.path}/functions", body)
+    expect made.text_at("kind") == "lunch" and made.int_at("estimate") == 75
+    expect team.door.get("{team.path}/functions").json_at("functions.0") == made.body
+
+    lunch = "{team.path}/functions/{made.text_at("id")}"
+    for fields in [`"kind":"high-tea-2","estimate":200`, `"estimate":1`, `"kind":"tea"`, ""] {
+      reply = team.set_outlook(lunch, "\{{fields}}")
+      shown = if fields.is_empty() { "" } else { "{fields}," }
+      expect reply.status() == 200
+      expect reply.body == made.body.replace(`"kind":"lunch","estimate":75,`, shown)
+      expect team.door.get("{team.path}/functions").json_at("functions.0") == reply.body
+    }
+  })
+}
+
+test "a bad kind or estimate is refused with its field" {
+  with_server(() => {
+    team = new_team()
+    contract = team.add_contract()
+    lunch = team.add_function(contract, in_hours: 100, veg: 10, jain: 2)
+    good = function_body(contract, hours_from_now(100), veg: 10, jain: 2)
+    mistakes = [
+      ("estimate", "0"),
+      ("estimate", "201"),
+      ("estimate", "7.5"),
+      ("estimate", `"75"`),
+      ("kind", `"Lunch"`),
+      ("kind", `""`),
+    ]
+
+    for (field, value) in mistakes {
+      bad = "\"{field}\":{value}"
+      made =
+        team.planner.post("{team.path}/functions", good.replace(`"plates":`, "{bad},\"plates\":"))
+      for reply in [made, team.set_outlook(lunch, "\{{bad}}")] {
+        expect reply.status() == 400 and reply.text_at("field") == field
+      }
+    }
+  })
+}
+
+test "only the planner gives a function an outlook, and only until it's settled" {
+  with_server(() => {
+    team = new_team()
+    lunch = team.add_function(team.add_contract(), in_hours: 0, veg: 10, jain: 2)
+    outlook = `{"kind":"lunch"}`
+    expect team.coordinator.put("{lunch}/outlook", outlook).status() == 403
+    expect team.door.put("{lunch}/outlook", outlook).status() == 403
+    expect new_team("rival").set_outlook(lunch, outlook).status() == 404
+
+    expect team.walk_in(lunch, "1").status() == 200
+    move_clock(3h)
+    expect team.set_outlook(lunch, outlook).text_at("kind") == "lunch"
+
+    expect team.settle(lunch).status() == 200
+    refused = team.set_outlook(lunch, `{}`)
+    expect refused.status() == 409 and refused.text_at("error") == "settled"
+    expect team.door.get("{team.path}/functions").text_at("functions.0.kind") == "lunch"
+  })
+}
+
+test "an outlook changes no guarantee, and no room to revise" {
+  with_server(() => {
+    team = new_team()
+    dinner = team.add_function(team.add_contract(), in_hours: 50, veg: 100, jain: 5)
+    expect team.revise(dinner, `{"veg":110}`).status() == 200
+    expect team.set_outlook(dinner, `{"estimate":200}`).int_at("menus.0.guaranteed") == 110
+    expect team.revise(dinner, `{"veg":111}`).contains("90 to 110")
+  })
+}
