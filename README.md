@@ -108,6 +108,11 @@ A `?` marks a field that may be left out. Weddings and households are listed in 
 - **A bill** is for the guarantee, plus any `extra` plates eaten from the margin, less those that were
   `moved_in` and so paid for earlier. Up to `move_percent` of a guarantee moves forward if it isn't
   eaten, to the same menu at later functions under the same contract.
+- **A bill's `attendance`** goes by the guest list when the function is settled, and never changes.
+  `listed` is the expected guests who have no need. `came` is everyone who was served, including
+  walk-ins and guests who weren't expected, but for expected guests with a need. `turnout` is `came`
+  as a percentage of `listed`, rounded up, and is left out if either is 0. `ran_out` is true if no
+  menu has a plate left that isn't set aside. A function that an earlier build settled has none.
 
 A planner may have 1,000 weddings, each with 500 staff, 50 contracts, 50 functions, and 3,000
 households of 30 guests. A contract may have 12 menus and 12 deadlines, and a guarantee may be for

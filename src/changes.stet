@@ -5,7 +5,7 @@ part of state
 // Door staff can raise the counts of meals, and change nothing else.
 fn only_serves(was: Function, now: Function) -> Bool {
   // A new field won't compile until it's listed here, or below.
-  Function { name, contract_id, starts, ends, guarantees, moves, kind, estimate } = now
+  Function { name, contract_id, starts, ends, guarantees, moves, kind, estimate, attendance } = now
   name == was.name
     and contract_id == was.contract_id
     and starts == was.starts
@@ -13,6 +13,7 @@ fn only_serves(was: Function, now: Function) -> Bool {
     and moves == was.moves
     and kind == was.kind
     and estimate == was.estimate
+    and attendance == was.attendance
     and guarantees.size == was.guarantees.size
     and every at, guarantee in guarantees { only_counts_meals(was.guarantees[at], guarantee) }
 }

@@ -25,6 +25,23 @@ pub const max_turnout = 200
 // How many people are likely to come, as a percentage of the expected guests who have no need.
 pub type Turnout = Int where 1 <= it <= max_turnout
 
+// Who came to a function, going by the guest list when it was settled. Expected guests with a need
+// are in neither count, since a forecast always has their plates.
+pub data Attendance {
+  listed: Size,   // the expected guests, whether or not they ate
+  came: Size,     // those who were served, including walk-ins and guests who weren't expected
+  ran_out: Bool,  // whether every plate that was left was set aside
+}
+
+// `came` as a percentage of `listed`, rounded up. It may be more than `max_turnout`.
+pub fn Attendance.turnout(self) -> Int? {
+  claim (result is none) == (@listed == 0 or @came == 0)
+  claim if result is some(percent) { (percent - 1) * @listed < @came * 100 <= percent * @listed }
+
+  if @listed == 0 or @came == 0 { return none }
+  (@came * 100).ceil_div(@listed)
+}
+
 pub data Function {
   name: Name,
   contract_id: Text,
@@ -34,6 +51,7 @@ pub data Function {
   moves: List<Move> = [],
   kind: Kind? = none,  // this and `estimate` are its outlook, which only forecasts use
   estimate: Turnout? = none,
+  attendance: Attendance? = none,  // set by settling, though earlier builds didn't
 } where starts < ends and not guarantees.is_empty()
 
 // One guarantee for each of the contract's menus. One that the order leaves out starts at 0, so
@@ -158,9 +176,15 @@ pub spec fn Function.gains_nothing(self, was: Function?) -> Bool {
   }
 }
 
-// Whether this is `was` with every menu settled, and with moves that add up to what left each.
+// Whether this is `was` with every menu settled, and with moves that add up to what left each. It
+// may have gained an attendance too.
 pub spec fn Function.is_settlement_of(self, was: Function) -> Bool {
-  identical(self, Function { ..was, guarantees: @guarantees, moves: @moves })
+  identical(self, Function {
+    ..was,
+    guarantees: @guarantees,
+    moves: @moves,
+    attendance: @attendance,
+  })
     and @guarantees.size == was.guarantees.size
     and every at, guarantee in @guarantees {
       guarantee.is_settlement_of(was.guarantees[at])

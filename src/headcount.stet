@@ -86,6 +86,38 @@ pub fn awaited_diets(party: Party) -> List<Diet> {
   diets
 }
 
+// Whether this guest is expected, and has a need or hasn't.
+spec fn Party.expects(self, guest: Int, has_need: Bool) -> Bool {
+  @attends
+    and @household.guests.get(guest) is some(it)
+    and it.is_coming
+    and (it.diet is :needs(_)) == has_need
+}
+
+pub spec fn Party.count_listed(self) -> Int {
+  range_list(0, @household.guests.size).count(guest => @expects(guest, has_need: false))
+}
+
+pub spec fn Party.count_came(self) -> Int {
+  range_list(0, @household.guests.size)
+    .count(guest => @eaten.has(guest) and not @expects(guest, has_need: true))
+}
+
+// A party's part of a function's attendance.
+pub fn listed_and_came(party: Party) -> (Size, Size) {
+  claim result.0 == party.count_listed() and result.1 == party.count_came()
+
+  var listed: Size = 0, came: Size = 0
+  for at, guest in party.household.guests {
+    is_expected = party.attends and guest.is_coming
+    if is_expected and guest.diet is :needs(_) { continue }
+    if is_expected { listed += 1 }
+    if party.eaten.has(at) { came += 1 }
+  }
+
+  (listed, came)
+}
+
 // How many guests are awaited with each diet.
 pub type Headcount { by_diet: Map<Diet, Size> = Map() }
 

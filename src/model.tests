@@ -78,17 +78,19 @@ fn Meal.counter_for(self, person: Person) -> Size? {
   @counters.find_where(it => it.is_open()) else 0
 }
 
-// The guests who will be at a meal, and haven't eaten yet.
-fn Model.awaited(self, at: Int) -> List<Int> {
+// The guests who will be at a meal.
+fn Model.guest_list(self, at: Int) -> List<Int> {
   meal = @meals[at]
   List.filled_by(@people.size, number => Int(number)).filter(number => {
     family = @families[number / 3]
     is_in_town = [0, 1, 2].any(hour => family.arrives <= meal.starts + hour < family.leaves)
-    is_in_town
-      and not family.skips.has(at)
-      and @people[number].is_coming
-      and not meal.has_fed(number)
+    is_in_town and not family.skips.has(at) and @people[number].is_coming
   })
+}
+
+// Those of them who haven't eaten yet.
+fn Model.awaited(self, at: Int) -> List<Int> {
+  @guest_list(at).filter(number => not @meals[at].has_fed(number))
 }
 
 fn Model.awaited_at(self, at: Int, counter: Int) -> List<Int> {
@@ -234,6 +236,23 @@ fn Model.refusal_to_settle(self, meal: Meal) -> Text? {
   if @hour < meal.ends() { return "not_over" }
   if @meals.any(it => it.bill is none and it.passes_plates_to(meal)) { return "earlier_unsettled" }
   none
+}
+
+data Attendance is Json { listed: Int, came: Int, turnout: Int?, ran_out: Bool }
+
+fn Model.attendance(self, at: Int) -> Attendance {
+  counters = @meals[at].counters
+  needy = @guest_list(at).filter(number => @people[number].taste == :needs)
+  listed = @guest_list(at).size - needy.size
+  came = counters.sum(it => it.diners.count(diner => not needy.has(diner)))
+  var turnout = 0
+  while listed > 0 and turnout * listed < came * 100 { turnout += 1 }
+  Attendance {
+    listed,
+    came,
+    turnout: if turnout == 0 { none } else { turnout },
+    ran_out: not [0, 1].any(place => counters[place].left() > @owed_at(at, place).size),
+  }
 }
 
 type Rupees = Decimal(2)
@@ -454,6 +473,7 @@ fn try_settling(team: Team, edit model: Model, at: Int) {
   expect bill.json_at("menus") == as_json(charges.map(it => copy it.line))
   expect moves(bill) == charges.flat_map(it => copy it.moves)
   expect bill.json_at("due") == "{rupees(charges.sum(it => it.paise))}"
+  expect bill.json_at("attendance") == json.encode(model.attendance(at))
   model.meals[at].bill = bill.body
 }
 

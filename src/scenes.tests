@@ -33,6 +33,10 @@ pub const terms = `{"caterer":"Kanha","margin_percent":10,"move_percent":20,`
   + `"deadlines":[{"hours_before":72,"percent":10,"plates":2},`
   + `{"hours_before":24,"percent":5,"plates":1}]}`
 
+// A contract with the same menus, but no margin, no deadlines and nothing that moves.
+pub const plain_terms = `{"caterer":"Kanha","margin_percent":0,"deadlines":[],`
+  + `"menus":[{"name":"veg","price":1000},{"name":"jain","price":1200}]}`
+
 pub fn Team.add_contract(self, contract: Str = terms) -> Text {
   @planner.post("{@path}/contracts", contract).text_at("id")
 }
@@ -104,6 +108,15 @@ pub fn Team.add_household(self, diets: [Str], skips: [Text] = []) -> Text {
   body =
     `{"name":"Sharma",` + stay + `,"skips":` + json.encode(skips) + `,"guests":[` + guests + "]}"
   @coordinator.post("{@path}/households", body).text_at("card")
+}
+
+// Its guests 1 to 10 eat anything, and 11 and 12 need jain.
+pub fn Team.add_twelve_guests(self) -> Text {
+  @add_household(List.filled(10, anything) + [needs_jain, needs_jain])
+}
+
+pub fn Team.change_guest(self, card: Str, number: Int, change: Str) {
+  expect @coordinator.patch("{@path}/households/{card}/guests/{number}", change).status() == 200
 }
 
 // With no `guests`, this scans the whole household.

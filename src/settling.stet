@@ -1,7 +1,8 @@
 // The change that settles a function.
 part of state
 
-// Saves the function with its bill, and the later ones with the plates that it moved to them.
+// Saves the function with its bill and attendance, and the later ones with the plates that it moved
+// to them.
 pub fn State.settle(edit self, viewer: Viewer, id: Str, now: Moment) -> Function {
   claim identical(self, State { ..old self, functions: @functions })
   claim if succeeds {
@@ -9,6 +10,12 @@ pub fn State.settle(edit self, viewer: Viewer, id: Str, now: Moment) -> Function
       and not was.is_settled()
       and result.is_settlement_of(was)
       and identical(@functions.row((viewer.wedding, id)), some(result))
+  }
+
+  claim if succeeds {
+    (old self).functions.row((viewer.wedding, id)) is some(was)
+      and result.attendance is some(recorded)
+      and (old self).is_attendance_at(viewer.wedding, id, was, recorded)
   }
 
   // Any other function that changes is an open one of the same wedding, which gains plates.
@@ -25,6 +32,7 @@ pub fn State.settle(edit self, viewer: Viewer, id: Str, now: Moment) -> Function
 
   var function = @open_function(viewer, id)
   later = schedule.settle(edit function, @schedule(viewer), now)
+  function.attendance = @attendance(viewer, id, function)
   spec before = self
   prove every (to, receiver) in later {
     to != id
@@ -35,6 +43,47 @@ pub fn State.settle(edit self, viewer: Viewer, id: Str, now: Moment) -> Function
   @put_functions(viewer, later)
   @put_function(viewer, id, function)
   function
+}
+
+fn State.attendance(self, viewer: Viewer, id: Str, function: Function) -> Attendance {
+  claim if succeeds { @is_attendance_at(viewer.wedding, id, function, result) }
+
+  var listed: Size = 0, came: Size = @walk_ins.count_under((viewer.wedding, id))
+  keys = @households.keys_in(:under(viewer.wedding))
+  proof same_members_sorted(keys, @household_keys(viewer.wedding), (a, b) => a < b)
+  for (_, card) in keys {
+    (party_listed, party_came) = listed_and_came(@party(viewer, card, id, function))
+    listed += party_listed
+    came += party_came
+  }
+
+  awaited = @headcount(viewer, id, function)
+  ran_out = function.guarantees.all(it => it.left() <= awaited.of(:needs(it.menu)))
+  Attendance { listed, came, ran_out }
+}
+
+// Whether it counts each of the wedding's households and each of the function's walk-ins once.
+spec fn State.is_attendance_at(
+  self,
+  wedding: Str,
+  id: Str,
+  function: Function,
+  attendance: Attendance,
+) -> Bool {
+  keys = @household_keys(wedding)
+  attendance.listed == keys.sum(key => @party_at(key, id, function)?.count_listed() else 0)
+    and attendance.came
+      == @walk_ins.count_in(:under((wedding, id)))
+        + keys.sum(key => @party_at(key, id, function)?.count_came() else 0)
+    and attendance.ran_out == every it in function.guarantees {
+      it.left() <= @all_awaited(wedding, id, function, :needs(it.menu), none)
+    }
+}
+
+spec fn State.party_at(self, key: (Text, Text), id: Str, function: Function) -> Party? {
+  household = try @households.row(key)
+  eaten = @eaten.row((key.0, id, key.1)) else Map()
+  Party { household, attends: attends(household, id, function), eaten }
 }
 
 // Whether each of the sender's moves is of one of its menus, and has reached the function it names.

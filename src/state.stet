@@ -8,9 +8,9 @@ import server/saved_state { Tx }
 import server/store
 import ./contract { Contract }
 import ./door { Serving }
-import ./function { Function, plates_moved, plates_moved_to }
+import ./function { Attendance, Function, plates_moved, plates_moved_to }
 import ./guarantee { Guarantee, Limit }
-import ./headcount { attends, awaited_diets, Eaten, Headcount, Party }
+import ./headcount { attends, awaited_diets, Eaten, Headcount, listed_and_came, Party }
 import ./household { Diet, Household }
 import ./names { MenuName, Name }
 import ./schedule
@@ -207,6 +207,15 @@ pub State is saved_state.Stored {
     final = functions.all_old_rows(before.functions, function => not function.is_settled())
     kept_final = tx.keeps_rule("a settled function never changes", final)
     proved require kept_final
+
+    // With the rule above, an attendance never changes once it's recorded.
+    attended = functions.all_changes(before.functions, (_, was, now) => match now {
+      none => true
+      some(function) => function.is_settled() or function.attendance == was?.attendance
+    })
+
+    kept_attended = tx.keeps_rule("only settling a function records its attendance", attended)
+    proved require kept_attended
 
     in_transit = functions.total_change(before.functions, net_moved_out)
     tx.guard_rule("every plate that's moved forward arrives", in_transit == 0)

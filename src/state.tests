@@ -344,6 +344,24 @@ test "a settled function never changes" {
     == "a settled function never changes"
 }
 
+test "only settling a function records its attendance, which then never changes" {
+  attendance = Attendance { listed: 10, came: 7, ran_out: false }
+  (open, id) = (Function { ..dinner(100), attendance }, each("f", "g"))
+  expect broken_rule("meera", state => state.functions.put(("w", id), open))
+    == "only settling a function records its attendance"
+
+  settled = Function { ..settled_dinner(later: []), attendance }
+  expect is_allowed("meera", state => state.functions.put(("w", "f"), settled))
+
+  var before = sample()
+  before.functions.put(("w", "f"), settled)
+  recounted = Function { ..settled, attendance: Attendance { ..attendance, came: 8 } }
+  for changed in [recounted, Function { ..settled, attendance: none }] {
+    expect broken_rule("meera", state => state.functions.put(("w", "f"), changed), before)
+      == "a settled function never changes"
+  }
+}
+
 test "every plate that's moved forward arrives" {
   sender = settled_dinner(later: dinner(50).guarantees)
   expect broken_rule("meera", state => state.functions.put(("w", "f"), sender))

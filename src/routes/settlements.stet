@@ -27,6 +27,8 @@ data BillLine {
   due: Rupees,
 }
 
+data AttendanceView { listed: Int, came: Int, turnout: Int?, ran_out: Bool }
+
 data Bill is Json {
   function: Text,
   name: Text,
@@ -34,6 +36,7 @@ data Bill is Json {
   menus: List<BillLine>,
   moves: List<Move>,
   due: Rupees,
+  attendance: AttendanceView?,
 }
 
 fn bill_line(guarantee: Guarantee) -> BillLine {
@@ -60,6 +63,14 @@ fn bill(id: Str, function: Function) -> Bill {
     menus,
     moves: function.moves,
     due: menus.sum(line => line.due),
+    attendance: function.attendance.map(it => {
+      AttendanceView {
+        listed: it.listed,
+        came: it.came,
+        turnout: it.turnout(),
+        ran_out: it.ran_out,
+      }
+    }),
   }
 }
 

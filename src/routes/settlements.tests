@@ -1,7 +1,8 @@
 import tasks
 import server/scenarios { move_clock }
 import ../scenes {
-  anything, hours_from_now, id_in, moves, needs_jain, new_team, restore_clock, with_server,
+  anything, hours_from_now, id_in, moves, needs_jain, new_team, plain_terms, prefers_jain,
+  restore_clock, with_server,
 }
 
 with scenarios
@@ -137,6 +138,7 @@ test "when two settlements race a walk-in, plates move once and the bill has who
     expect statuses[1..].sorted() == [200, 409]
     eaten = team.planner.get("{team.path}/statement").int_at("bills.0.menus.0.eaten")
     expect eaten == if statuses[0] == 200 { 1 } else { 0 }
+    expect team.planner.get("{team.path}/statement").int_at("bills.0.attendance.came") == eaten
     expect team.door.get("{team.path}/functions").int_at("functions.1.menus.0.moved_in") == 2
   })
 }
@@ -155,5 +157,68 @@ test "whatever fails during a settlement, its plates move exactly once" {
     if first.end is :status(200) { expect retry.text_at("error") == "settled" }
     expect team.planner.get("{team.path}/statement").int_at("bills.0.menus.0.moved_out") == 2
     expect team.door.get("{team.path}/functions").int_at("functions.1.menus.0.moved_in") == 2
+  })
+}
+
+test "a bill's attendance has everyone who was served once, but for expected guests with a need" {
+  with_server(() => {
+    team = new_team()
+    lunch = team.add_function(team.add_contract(plain_terms), in_hours: 0, veg: 10, jain: 2)
+    _ = team.scan(lunch, team.add_twelve_guests(), [1, 2, 3, 4, 5, 6, 11, 1])
+    for band in ["a", "A"] { _ = team.walk_in(lunch, band) }
+
+    move_clock(3h)
+    attendance = `{"listed":10,"came":7,"turnout":70,"ran_out":false}`
+    expect team.settle(lunch).json_at("attendance") == attendance
+    expect team.planner.get("{team.path}/statement").json_at("bills.0.attendance") == attendance
+  })
+}
+
+test "an attendance goes by the guest list at the settlement, and its turnout is rounded up" {
+  with_server(() => {
+    team = new_team()
+    lunch = team.add_function(team.add_contract(plain_terms), in_hours: 0, veg: 10, jain: 10)
+    card = team.add_household([anything, prefers_jain, anything, anything, needs_jain, needs_jain])
+    _ = team.scan(lunch, card, [2, 3, 4, 5, 6])
+    _ = team.scan(lunch, team.add_household([anything, needs_jain], skips: [id_in(lunch)]))
+    _ = team.scan(lunch, team.add_household([`{"needs":"vegan"}`]), [1], menu: "veg")
+
+    // The first is now in neither count. The second still came, but is no longer expected.
+    move_clock(3h)
+    team.change_guest(card, 4, `{"diet":{"needs":"veg"}}`)
+    team.change_guest(card, 5, `{"is_coming":false}`)
+    expect team.settle(lunch).json_at("attendance")
+      == `{"listed":3,"came":5,"turnout":167,"ran_out":false}`
+  })
+}
+
+test "a function ran out if the only plates left are set aside" {
+  (jain, ran_out) = each((2, true), (3, false))
+  with_server(() => {
+    team = new_team()
+    lunch = team.add_function(team.add_contract(plain_terms), in_hours: 0, veg: 4, jain)
+    _ = team.scan(lunch, team.add_twelve_guests(), [1, 2, 3, 4])
+    move_clock(3h)
+    expect team.settle(lunch).json_at("attendance")
+      == "\{\"listed\":10,\"came\":4,\"turnout\":40,\"ran_out\":{ran_out}}"
+  })
+}
+
+test "an attendance has no turnout if nobody was listed, or nobody came" {
+  with_server(() => {
+    team = new_team()
+    contract = team.add_contract(plain_terms)
+    lunch = team.add_function(contract, in_hours: 0, veg: 10, jain: 2)
+    tea = team.add_function(contract, in_hours: 0, veg: 10, jain: 2)
+    _ = team.walk_in(lunch, "1")
+    move_clock(3h)
+    expect team.settle(lunch).json_at("attendance") == `{"listed":0,"came":1,"ran_out":false}`
+
+    // They arrive after tea has ended, and don't come to dinner.
+    dinner = team.add_function(contract, in_hours: 0, veg: 10, jain: 2)
+    _ = team.add_twelve_guests()
+    move_clock(3h)
+    expect team.settle(tea).json_at("attendance") == `{"listed":0,"came":0,"ran_out":false}`
+    expect team.settle(dinner).json_at("attendance") == `{"listed":10,"came":0,"ran_out":false}`
   })
 }
