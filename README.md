@@ -63,6 +63,7 @@ at. The other paths begin with `/weddings/:wedding`. The planner may use them al
 | `POST /functions` | | `name`, `contract`, `starts`, `ends`, `plates` by menu, `kind`?, `estimate`? |
 | `GET /functions` | all staff | Lists them in order, with their guarantees |
 | `GET /functions/:id/recommendations` | | Each menu's expected guests, permitted range, recommended guarantee and any shortfall |
+| `GET /forecasts` | | The same for each function that hasn't started, at its likely turnout |
 | `POST /functions/:id/revisions` | | New `plates` by menu. All are accepted, or none |
 | `PUT /functions/:id/outlook` | | `kind`?, `estimate`?. Replaces both, until it's settled |
 | `DELETE /functions/:id` | | Cancels it, if every menu could still be revised to 0 |
@@ -114,6 +115,27 @@ A `?` marks a field that may be left out. Weddings and households are listed in 
   as a percentage of `listed`, rounded up, and is left out if either is 0. `ran_out` is true if no
   menu has a plate left that isn't set aside. A function that an earlier build settled has none.
 
+### How a forecast is made
+The recommendations assume that every expected guest comes. `GET /forecasts` plans for those who are
+likely to. Each of its `forecasts` has the function's `id` and `name`, and a `turnout` from the first
+`basis` that applies:
+
+| Basis | If | The turnout is |
+|-|-|-|
+| `history` | The wedding has a settled function of the same `kind` with a turnout, under any contract | The highest such turnout plus 5, and at most 200. One that ran out counts as at least 100, since those turned away weren't counted |
+| `estimate` | The function has one | That estimate |
+| `list` | Otherwise | 100 |
+
+A function with no kind has no history, and a settled one can't be given a kind, so set it first.
+
+A menu's `expected` is that percentage of its expected guests who have no need, rounded up, plus all
+who need it. The rest of `menus`, `next_deadline` and `unmet_needs` are as in the recommendations. So
+if 7 came to a lunch that had 10 listed, the next lunch has a turnout of 75, and 10 guests who eat
+anything and 2 who need jain get 8 veg plates and 2 jain. Reading a forecast changes nothing. To
+follow it, send its `recommended` plates as a revision. The stock still awaits every expected guest,
+so the door may then be warned that a menu is `short`.
+
+### Limits
 A planner may have 1,000 weddings, each with 500 staff, 50 contracts, 50 functions, and 3,000
 households of 30 guests. A contract may have 12 menus and 12 deadlines, and a guarantee may be for
 100,000 plates. A new function may last 24 hours at most, and a longer one gets 400 with the field

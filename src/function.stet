@@ -152,6 +152,11 @@ pub spec fn Function.served_from(self, menu: MenuName) -> Int {
 
 pub fn Function.is_settled(self) -> Bool { @guarantees.any(guarantee => guarantee.is_settled()) }
 
+// One that has been served or settled has started, even if the clock has been set back since.
+pub fn Function.has_started(self, now: Moment) -> Bool {
+  now >= @starts or @is_settled() or @guarantees.any(guarantee => guarantee.served > 0)
+}
+
 // Whether this is `was`, with no change but that more meals may have been counted.
 pub spec fn Function.is_serving_of(self, was: Function) -> Bool {
   identical(self, Function { ..was, guarantees: @guarantees })

@@ -1,6 +1,6 @@
 // What each menu's guarantee should be revised to.
 import json { Json }
-import ./function { Function }
+import ./function { Function, Turnout }
 import ./contract { Plates }
 import ./headcount { Headcount }
 
@@ -34,11 +34,25 @@ spec fn follows(revised: Function, function: Function, menus: [Recommendation]) 
     and every at, guarantee in revised.guarantees { menus.get(at)?.recommended == guarantee.plates }
 }
 
-// `awaited` leaves out those who have eaten.
+// Whether `share` is that percentage of the guests, rounded up.
+spec fn is_share(share: Int, guests: Int, percent: Int) -> Bool {
+  (share - 1) * 100 < guests * percent <= share * 100
+}
+
+fn likely_to_come(guests: Size, turnout: Turnout) -> Int {
+  claim is_share(result, guests, turnout)
+  claim result >= 0 and (result == 0) == (guests == 0)
+
+  (guests * turnout).ceil_div(100)
+}
+
+// `awaited` leaves out those who have eaten. Of each menu's awaited guests who have no need, the
+// advice is for `turnout` percent.
 pub fn recommendations(
   function: Function,
   awaited: Headcount,
   now: Moment,
+  turnout: Turnout = 100,
 ) -> List<Recommendation> {
   claim result.size == function.guarantees.size
   claim every at, guarantee in function.guarantees {
@@ -53,9 +67,22 @@ pub fn recommendations(
   // Once the advice is followed, each menu has just the guests that it was advised for. Those
   // who have eaten count, as well as those who are still to come.
   claim every revised: Function {
-    if follows(revised, function, result) {
+    if follows(revised, function, result) and turnout == 100 {
       every at, guarantee in function.guarantees {
         result[at].expected == guarantee.served + awaited.eating(revised, at)
+      }
+    }
+  }
+
+  // Another turnout changes just the number of them who have no need.
+  claim every revised: Function {
+    if follows(revised, function, result) {
+      every at, advice in result {
+        is_share(
+          advice.flexible,
+          awaited.eating(revised, at) - awaited.of(:needs(function.guarantees[at].menu)),
+          turnout,
+        )
       }
     }
   }
@@ -70,6 +97,11 @@ pub fn recommendations(
       }
   }
 
+  // However low the turnout, everyone who needs a menu has a plate, as far as the range allows.
+  claim every at, guarantee in function.guarantees {
+    result[at].recommended >= min(awaited.of(:needs(guarantee.menu)), result[at].highest)
+  }
+
   // Nobody who could eat from any menu goes without, while one that's being cooked could grow.
   claim going_without(result) <= 0 or every advice in result { advice.is_full() }
 
@@ -81,7 +113,9 @@ pub fn recommendations(
   proof awaited.opening_menus(function, opened)
   var menus = List.filled_by(function.guarantees.size, at => {
     guarantee = function.guarantees[at]
-    expected = guarantee.served + awaited.for_menu(opened, at)
+    needing = awaited.of(:needs(guarantee.menu))
+    flexible = likely_to_come(awaited.for_menu(opened, at) - needing, turnout)
+    expected = guarantee.served + needing + flexible
     range = guarantee.range(now)
     recommended = guarantee.recommend(expected, now)
     Recommendation {
@@ -92,7 +126,7 @@ pub fn recommendations(
       highest: range.highest,
       recommended,
       shortfall: max(expected - guarantee.cooked_for(recommended), 0),
-      flexible: expected - guarantee.served - awaited.of(:needs(guarantee.menu)),
+      flexible,
     }
   })
 

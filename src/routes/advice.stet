@@ -2,6 +2,7 @@
 import json { Json }
 import server/http { Request, SignedIn }
 import server/verbs { Verbs }
+import ../forecast { Forecast, forecast }
 import ../names { MenuName }
 import ../recommendation { Recommendation, recommendations }
 import ../state { database }
@@ -10,6 +11,7 @@ import ../stock { Stock, stocks }
 pub fn add_routes(edit router: http.Router<Text>) {
   router.read("GET /weddings/:wedding/functions/:id/recommendations", recommend)
   router.read("GET /weddings/:wedding/functions/:id/stock", show_stock)
+  router.read("GET /weddings/:wedding/forecasts", list_forecasts)
 }
 
 data Recommendations is Json {
@@ -40,5 +42,22 @@ fn show_stock(caller: SignedIn<Text>, request: Request, wedding: Str, id: Str) -
     function = state.open_function(viewer, id)
     headcount = state.headcount(viewer, id, function)
     StockReport { menus: stocks(function, headcount), unmet_needs: headcount.unmet_needs(function) }
+  })
+}
+
+data Forecasts is Json { forecasts: List<Forecast> }
+
+fn list_forecasts(caller: SignedIn<Text>, request: Request, wedding: Str) -> Forecasts {
+  now = Clock.now()
+  database.read(request, state => {
+    viewer = state.viewer(caller.id, wedding, :plan)
+    schedule = state.schedule(viewer)
+    var forecasts = List<Forecast>()
+    for (id, function) in schedule {
+      if function.has_started(now) { continue }
+      forecasts.push(forecast(id, function, schedule, state.headcount(viewer, id, function), now))
+    }
+
+    Forecasts { forecasts }
   })
 }

@@ -1,0 +1,215 @@
+import server/scenarios { kill, move_clock, start }
+import ./scenes {
+  anything, id_in, needs_jain, new_team, outcomes, plain_terms, prefers_jain, Team, with_server,
+}
+
+with scenarios
+
+// It has 10 veg plates and 2 jain unless `veg` says otherwise, under a contract of its own.
+fn add_meal(
+  team: Team,
+  in_hours: Int,
+  outlook: Str,
+  veg: Int = 10,
+  terms: Str = plain_terms,
+) -> Text {
+  meal = team.add_function(team.add_contract(terms), in_hours, veg, jain: 2)
+  expect team.set_outlook(meal, outlook).status() == 200
+  meal
+}
+
+const lunch = `{"kind":"lunch"}`
+
+// Serves these guests a lunch, and some walk-ins. Returns the attendance in its bill.
+fn hold_lunch(team: Team, card: Str, guests: [Int], walk_ins: Int = 0, veg: Int = 10) -> Text {
+  meal = add_meal(team, in_hours: 0, outlook: lunch, veg)
+  if not guests.is_empty() { expect team.scan(meal, card, guests).status() == 200 }
+  for band in 0..walk_ins { expect team.walk_in(meal, "{band}").status() == 200 }
+  move_clock(3h)
+  team.settle(meal).json_at("attendance")
+}
+
+// Each forecast's basis, turnout and recommended plates, as in "list 100: 10 and 2".
+fn summaries(team: Team) -> List<Text> {
+  reply = team.planner.get("{team.path}/forecasts")
+  List.filled_by(reply.int_at("forecasts.size"), at => {
+    plates = [0, 1].map(menu => reply.json_at("forecasts.{at}.menus.{menu}.recommended"))
+    (basis, turnout) =
+      (reply.text_at("forecasts.{at}.basis"), reply.int_at("forecasts.{at}.turnout"))
+    "{basis} {turnout}: {plates.join(" and ")}"
+  })
+}
+
+fn first_menus(team: Team) -> List<Text> {
+  reply = team.planner.get("{team.path}/forecasts")
+  [0, 1].map(menu => reply.json_at("forecasts.0.menus.{menu}"))
+}
+
+fn with_deadline(deadline: Str) -> Text {
+  plain_terms.replace(`"deadlines":[]`, "\"deadlines\":[{deadline}]")
+}
+
+test "with no history, a forecast goes by the estimate or else the list, and changes nothing" {
+  with_server(() => {
+    team = new_team()
+    _ = team.add_twelve_guests()
+    meal = team.add_function(team.add_contract(plain_terms), in_hours: 96, veg: 10, jain: 2)
+    advice = team.planner.get("{meal}/recommendations")
+    expect advice.int_at("menus.0.recommended") == 10 and advice.int_at("menus.1.recommended") == 2
+    expect team.planner.get("{team.path}/forecasts").json_at("forecasts.0")
+      == "\{\"id\":\"{id_in(meal)}\","
+        + `"name":"Sangeet","turnout":100,"basis":"list",`
+        + advice.body[1..]
+
+    outlooks = [
+      (`{"estimate":75}`, "estimate 75: 8 and 2"),
+      (`{"estimate":1}`, "estimate 1: 1 and 2"),
+      (`{"estimate":200}`, "estimate 200: 20 and 2"),
+      (`{}`, "list 100: 10 and 2"),
+    ]
+
+    for (outlook, summary) in outlooks {
+      expect team.set_outlook(meal, outlook).status() == 200
+      expect summaries(team) == [summary]
+      expect team.counts(meal, "guaranteed") == [10, 2]
+      expect team.planner.get("{meal}/recommendations").body == advice.body
+    }
+  })
+}
+
+test "a forecast goes by the highest turnout that was recorded for its kind, under any contract" {
+  with_server(() => {
+    team = new_team()
+    card = team.add_twelve_guests()
+    _ = add_meal(team, in_hours: 98, outlook: `{}`)
+    _ = add_meal(team, in_hours: 97, outlook: `{"kind":"dinner"}`)
+    _ = add_meal(team, in_hours: 96, outlook: `{"kind":"lunch","estimate":90}`)
+    others = ["list 100: 10 and 2", "list 100: 10 and 2"]
+
+    first = hold_lunch(team, card, [1, 2, 3, 4, 5, 6, 11, 1], walk_ins: 1)
+    expect first == `{"listed":10,"came":7,"turnout":70,"ran_out":false}`
+    expect summaries(team) == ["history 75: 8 and 2", others[0], others[1]]
+
+    (second, third) = (hold_lunch(team, card, [1, 2, 3, 4, 5]), hold_lunch(team, card, []))
+    expect second == `{"listed":10,"came":5,"turnout":50,"ran_out":false}`
+    expect third == `{"listed":10,"came":0,"ran_out":false}`
+    expect summaries(team)[0] == "history 75: 8 and 2"
+
+    for number in 1..=4 { team.change_guest(card, number, `{"is_coming":false}`) }
+    for _ in 0..2 {
+      expect summaries(team)[0] == "history 75: 5 and 2"
+      statement = team.planner.get("{team.path}/statement")
+      expect [0, 1, 2].map(at => statement.json_at("bills.{at}.attendance"))
+        == [first, second, third]
+      kill()
+      start([])
+    }
+  })
+}
+
+test "a function that ran out counts as a turnout of at least 100" {
+  with_server(() => {
+    team = new_team()
+    card = team.add_twelve_guests()
+    _ = add_meal(team, in_hours: 96, outlook: lunch)
+    small = add_meal(team, in_hours: 0, outlook: lunch, veg: 4)
+    expect outcomes(team.scan(small, card, [1, 2, 3, 4, 5, 6]))
+      == "served veg, ".repeat(4) + "sold_out veg, sold_out veg"
+    move_clock(3h)
+    expect team.settle(small).json_at("attendance")
+      == `{"listed":10,"came":4,"turnout":40,"ran_out":true}`
+    expect summaries(team) == ["history 105: 11 and 2"]
+
+    expect hold_lunch(team, card, [], walk_ins: 13, veg: 13)
+      .contains(`"turnout":130,"ran_out":true`)
+    expect summaries(team) == ["history 135: 14 and 2"]
+
+    expect hold_lunch(team, card, [], walk_ins: 21, veg: 30).contains(`"turnout":210`)
+    expect summaries(team) == ["history 200: 20 and 2"]
+  })
+}
+
+test "a function is no history if it has no turnout or no kind, is unsettled or is elsewhere" {
+  with_server(() => {
+    (team, rival) = (new_team(), new_team("rival"))
+    expect hold_lunch(rival, rival.add_twelve_guests(), [1]).contains(`"turnout":10`)
+
+    card = team.add_twelve_guests()
+    (unsettled, kindless) = (add_meal(team, 0, lunch), add_meal(team, 0, `{}`))
+    for meal in [unsettled, kindless] {
+      expect outcomes(team.scan(meal, card, [1])) == "served veg"
+    }
+
+    expect hold_lunch(team, card, [], veg: 0) == `{"listed":10,"came":0,"ran_out":true}`
+    expect team.settle(kindless).int_at("attendance.turnout") == 10
+
+    _ = add_meal(team, in_hours: 96, outlook: lunch)
+    _ = add_meal(team, in_hours: 97, outlook: `{}`)
+    expect summaries(team) == ["list 100: 10 and 2", "list 100: 10 and 2"]
+  })
+}
+
+test "a forecast is a revision that the deadlines permit, and following it makes no more room" {
+  with_server(() => {
+    team = new_team()
+    _ = team.add_twelve_guests()
+    terms = with_deadline(`{"hours_before":24,"percent":10}`)
+    meal = add_meal(team, in_hours: 2, outlook: `{"estimate":50}`, veg: 20, terms)
+    advice = `"expected":5,"lowest":18,"highest":22,"recommended":18,"shortfall":0}`
+    expect first_menus(team)[0] == `{"menu":"veg","guaranteed":20,` + advice
+    expect team.revise(meal, `{"veg":18,"jain":2}`).status() == 200
+    expect first_menus(team)[0] == `{"menu":"veg","guaranteed":18,` + advice
+  })
+}
+
+test "a forecast finds other plates for the likely guests who don't fit their own menu" {
+  with_server(() => {
+    team = new_team()
+    _ = team.add_twelve_guests()
+    _ = team.add_household(List.filled(6, prefers_jain))
+    terms = with_deadline(`{"hours_before":24,"percent":0,"plates":3}`)
+    _ = add_meal(team, in_hours: 2, outlook: `{"estimate":90}`, terms: terms)
+    expect first_menus(team) == [
+      `{"menu":"veg","guaranteed":10,"expected":9,"lowest":7,"highest":13,"recommended":12,"shortfall":0}`,
+      `{"menu":"jain","guaranteed":2,"expected":8,"lowest":0,"highest":5,"recommended":5,"shortfall":3}`,
+    ]
+  })
+}
+
+test "a turnout is rounded once for each menu, and never applies to a need" {
+  with_server(() => {
+    team = new_team()
+    _ = team.add_household([anything, `{"prefers":"veg"}`, `{"prefers":"vegan"}`])
+    _ = team.add_household(List.filled(7, needs_jain) + [`{"needs":"vegan"}`, `{"needs":"vegan"}`])
+    _ = add_meal(team, in_hours: 96, outlook: `{"estimate":1}`)
+    expect summaries(team) == ["estimate 1: 1 and 7"]
+    expect team.planner.get("{team.path}/forecasts").json_at("forecasts.0.unmet_needs")
+      == `{"vegan":2}`
+  })
+}
+
+test "only the planner sees forecasts" {
+  with_server(() => {
+    team = new_team()
+    path = "{team.path}/forecasts"
+    expect team.planner.get(path).body == `{"forecasts":[]}`
+    expect team.coordinator.get(path).status() == 403 and team.door.get(path).status() == 403
+    expect new_team("rival").planner.get(path).status() == 404
+  })
+}
+
+test "a function that has started has no forecast, even if it's served and the clock is set back" {
+  with_server(() => {
+    team = new_team()
+    (served, settled) = (add_meal(team, 1, lunch), add_meal(team, 1, lunch))
+    expect summaries(team).size == 2
+    move_clock(1h)
+    expect summaries(team).is_empty()
+
+    expect team.walk_in(served, "1").status() == 200
+    move_clock(3h)
+    expect team.settle(settled).status() == 200
+    move_clock(-4h)
+    expect summaries(team).is_empty()
+  })
+}
