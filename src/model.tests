@@ -48,7 +48,19 @@ data Counter {
 }
 
 // `contract` is a place in `contracts`. A meal is settled once it has a `bill`, which is its JSON.
-data Meal { path: Text, contract: Int, starts: Int, counters: List<Counter>, bill: Text? = none }
+data Meal {
+  path: Text,
+  contract: Int,
+  starts: Int,
+  counters: List<Counter>,
+  bill: Text? = none,
+  attendance: Attendance? = none,
+  outlook: Outlook = Outlook {},
+  turnout: Int = 100,  // changed only while working out a forecast
+}
+
+data Outlook is Json { kind: Text? = none, estimate: Int? = none }
+data Attendance is Json { listed: Int, came: Int, turnout: Int?, ran_out: Bool }
 
 // There are two families, of three people each. The meals are in order, and ties are in the order
 // that they were added.
@@ -168,8 +180,16 @@ fn Model.allowed(self, at: Int, place: Int) -> List<Int> {
   tried.filter(plates => @may_revise(@meals[at], @meals[at].counters[place], plates))
 }
 
+// How many guests with no need a counter plans for.
+fn Model.likely_at(self, at: Int, place: Int) -> Int {
+  guests = @awaited_at(at, place).count(number => @people[number].taste != :needs)
+  var likely = 0
+  while likely * 100 < guests * @meals[at].turnout { likely += 1 }
+  likely
+}
+
 fn Model.expected_at(self, at: Int, place: Int) -> Int {
-  @meals[at].counters[place].diners.size + @awaited_at(at, place).size
+  @meals[at].counters[place].diners.size + @owed_at(at, place).size + @likely_at(at, place)
 }
 
 // The wedding as it will be once each counter that has guests is open, if it may be.
@@ -193,7 +213,7 @@ fn Model.best_plates(self, at: Int) -> List<Int> {
     counter = @meals[at].counters[own]
     if best[other] == 0 and @meals[at].counters[other].plates() == 0 { continue }
     var diners = counter.diners.size + @owed_at(at, own).size, others = @expected_at(at, other)
-    for _ in @owed_at(at, own).size..@awaited_at(at, own).size {
+    for _ in 0..@likely_at(at, own) {
       diners += 1
       if diners * 100 <= best[own] * (100 + counter.margin) { continue }
       others += 1
@@ -222,6 +242,24 @@ fn Model.recommend(self, at: Int) -> List<Text> {
   })
 }
 
+// The turnout that's forecast for a meal, and its basis.
+fn Model.likely_turnout(self, at: Int) -> (Int, Text) {
+  outlook = @meals[at].outlook
+  var turnouts = List<Int>()
+  for other in @meals {
+    if outlook.kind is not none
+        and other.outlook.kind == outlook.kind
+        and other.attendance is some(attendance)
+        and attendance.turnout is some(turnout) {
+      turnouts.push(turnout)
+      if attendance.ran_out { turnouts.push(100) }
+    }
+  }
+
+  if turnouts.max() is some(highest) { return (min(highest + 5, 200), "history") }
+  if outlook.estimate is some(estimate) { (estimate, "estimate") } else { (100, "list") }
+}
+
 fn Model.unmet_needs(self, at: Int) -> Text {
   guests = @awaited(at).count(number => @meals[at].counter_for(@people[number]) is none)
   if guests == 0 { `{}` } else { json.object().put("vegan", guests).finish() }
@@ -237,8 +275,6 @@ fn Model.refusal_to_settle(self, meal: Meal) -> Text? {
   if @meals.any(it => it.bill is none and it.passes_plates_to(meal)) { return "earlier_unsettled" }
   none
 }
-
-data Attendance is Json { listed: Int, came: Int, turnout: Int?, ran_out: Bool }
 
 fn Model.attendance(self, at: Int) -> Attendance {
   counters = @meals[at].counters
@@ -462,6 +498,37 @@ fn compare_advice(team: Team, model: Model, at: Int) {
   expect advice.json_at("unmet_needs") == model.unmet_needs(at)
 }
 
+fn change_outlook(team: Team, edit model: Model, edit rng: Rng, at: Int) {
+  kinds: List<Text?> = [none, "dinner", "lunch", "lunch", "lunch"]
+  outlook = Outlook {
+    kind: kinds[rng.below(5)],
+    estimate: if rng.below(3) == 0 { none } else { rng.below(200) + 1 },
+  }
+
+  is_open = model.meals[at].bill is none
+  reply = team.set_outlook(model.meals[at].path, json.encode(outlook))
+  expect reply.status() == if is_open { 200 } else { 409 }
+  if is_open { model.meals[at].outlook = outlook }
+}
+
+// Compares which meals have forecasts, and then this one's.
+fn compare_forecasts(team: Team, model: Model, at: Int) {
+  reply = team.planner.get("{team.path}/forecasts")
+  ids = List.filled_by(reply.int_at("forecasts.size"), it => reply.text_at("forecasts.{it}.id"))
+  expect ids == model.meals.filter(it => it.starts > model.hour).map(it => id_in(it.path))
+
+  place = ids.find(id_in(model.meals[at].path)) else return
+  (turnout, basis) = model.likely_turnout(at)
+  expect reply.int_at("forecasts.{place}.turnout") == turnout
+  expect reply.text_at("forecasts.{place}.basis") == basis
+
+  var likely = copy model
+  likely.meals[at].turnout = turnout
+  expect reply.json_at("forecasts.{place}.menus")
+    == as_json(likely.with_counters_opened(at).recommend(at))
+  expect reply.json_at("forecasts.{place}.unmet_needs") == model.unmet_needs(at)
+}
+
 fn try_settling(team: Team, edit model: Model, at: Int) {
   bill = team.settle(model.meals[at].path)
   if model.refusal_to_settle(model.meals[at]) is some(refusal) {
@@ -473,7 +540,9 @@ fn try_settling(team: Team, edit model: Model, at: Int) {
   expect bill.json_at("menus") == as_json(charges.map(it => copy it.line))
   expect moves(bill) == charges.flat_map(it => copy it.moves)
   expect bill.json_at("due") == "{rupees(charges.sum(it => it.paise))}"
-  expect bill.json_at("attendance") == json.encode(model.attendance(at))
+  attendance = model.attendance(at)
+  expect bill.json_at("attendance") == json.encode(attendance)
+  model.meals[at].attendance = attendance
   model.meals[at].bill = bill.body
 }
 
@@ -498,7 +567,9 @@ fn attend_to(team: Team, edit model: Model, edit rng: Rng, at: Int) {
       try_revision(team, edit model, edit rng, at: rng.below(model.meals.size))
     }
 
+    change_outlook(team, edit model, edit rng, at: rng.below(model.meals.size))
     compare_advice(team, model, at)
+    compare_forecasts(team, model, at)
   }
 
   if hours_before == 0 { serve_for_a_while(team, edit model, edit rng, at, turns: 20) }
