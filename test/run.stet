@@ -60,6 +60,7 @@ data Function is Json {
   starts: Moment,
   ends: Moment,
   plates: Map<Text, Int>,
+  estimate: Int,
 }
 
 type Diet = needs(Text)
@@ -71,7 +72,10 @@ data Stocks is Json { menus: List<Stock> }
 data Advice { expected: Int }
 data Recommendations is Json { menus: List<Advice> }
 data Move { plates: Int }
-data Bill is Json { moves: List<Move> }
+data Attendance { listed: Int, came: Int }
+data Bill is Json { moves: List<Move>, attendance: Attendance }
+data Forecast { turnout: Int, menus: List<Advice> }
+data Forecasts is Json { forecasts: List<Forecast> }
 type Rupees = Decimal(2)
 data Statement is Json { due: Rupees }
 
@@ -95,6 +99,7 @@ fn add_functions(api: web.Client, wedding: Str, ends: Moment) -> Text {
       starts: last - 1h,
       ends: last,
       plates: copy plates,
+      estimate: 1,
     }
 
     ids.push(api.post_json<Made>("/weddings/{wedding}/functions", json.encode(function)).id)
@@ -159,6 +164,16 @@ fn main() {
   check(bill.moves.sum(it => it.plates) == menus * 100_000 - served, "the unused plates move")
   statement = api.get_json<Statement>("/weddings/{wedding}/statement")
   check(statement.due == 1_200_000_000_000, "every guaranteed plate is paid for")
+
+  // Every guest has a need, so none is listed, and no turnout leaves one out. The second function
+  // started as the first one ended.
+  check(bill.attendance == Attendance { listed: 0, came: 1 }, "only the walk-in is counted")
+  forecasts = api.get_json<Forecasts>("/weddings/{wedding}/forecasts").forecasts
+  check(forecasts.size == functions - 2, "each function to come has a forecast")
+  for forecast in forecasts {
+    expected = forecast.menus.sum(it => it.expected)
+    check(forecast.turnout == 1 and expected == households * guests_each, "every need is forecast")
+  }
 
   // On Windows, :term is a kill.
   stopped = exec.stop(server, :term, 10s)
