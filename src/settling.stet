@@ -8,6 +8,7 @@ pub fn State.settle(edit self, viewer: Viewer, id: Str, now: Moment) -> Function
   claim if succeeds {
     (old self).functions.row((viewer.wedding, id)) is some(was)
       and not was.is_settled()
+      and result.is_settled()
       and result.is_settlement_of(was)
       and identical(@functions.row((viewer.wedding, id)), some(result))
   }
@@ -27,12 +28,22 @@ pub fn State.settle(edit self, viewer: Viewer, id: Str, now: Moment) -> Function
     }
   }
 
+  // This follows from those, and saves the rules' proofs a long search.
+  claim if succeeds {
+    every key: (Text, Text) {
+      if (old self).functions.row(key) is some(first) and @functions.row(key) is some(second) {
+        has_same_terms(first, second) and counts_only_rise(first, second)
+      }
+    }
+  }
+
   claim if succeeds { @has_delivered(old self, viewer.wedding, result) }
   claim if succeeds { @gains_only_by_bills(old self) }
 
   var function = @open_function(viewer, id)
   later = schedule.settle(edit function, @schedule(viewer), now)
   function.attendance = @attendance(viewer, id, function)
+  prove function.guarantees[0].is_settled()
   spec before = self
   prove every (to, receiver) in later {
     to != id
@@ -51,7 +62,11 @@ fn State.attendance(self, viewer: Viewer, id: Str, function: Function) -> Attend
   var listed: Size = 0, came: Size = @walk_ins.count_under((viewer.wedding, id))
   keys = @households.keys_in(:under(viewer.wedding))
   proof same_members_sorted(keys, @household_keys(viewer.wedding), (a, b) => a < b)
-  for (_, card) in keys {
+  for done, (_, card) in keys {
+    invariant listed == @all_listed(keys[..done], id, function)
+    invariant came
+      == @walk_ins.count_in(:under((viewer.wedding, id))) + @all_came(keys[..done], id, function)
+
     (party_listed, party_came) = listed_and_came(@party(viewer, card, id, function))
     listed += party_listed
     came += party_came
@@ -70,14 +85,22 @@ spec fn State.is_attendance_at(
   function: Function,
   attendance: Attendance,
 ) -> Bool {
+  opaque
+
   keys = @household_keys(wedding)
-  attendance.listed == keys.sum(key => @party_at(key, id, function)?.count_listed() else 0)
-    and attendance.came
-      == @walk_ins.count_in(:under((wedding, id)))
-        + keys.sum(key => @party_at(key, id, function)?.count_came() else 0)
+  attendance.listed == @all_listed(keys, id, function)
+    and attendance.came == @walk_ins.count_in(:under((wedding, id))) + @all_came(keys, id, function)
     and attendance.ran_out == every it in function.guarantees {
       it.left() <= @all_awaited(wedding, id, function, :needs(it.menu), none)
     }
+}
+
+spec fn State.all_listed(self, keys: [(Text, Text)], id: Str, function: Function) -> Int {
+  keys.sum(key => @party_at(key, id, function)?.count_listed() else 0)
+}
+
+spec fn State.all_came(self, keys: [(Text, Text)], id: Str, function: Function) -> Int {
+  keys.sum(key => @party_at(key, id, function)?.count_came() else 0)
 }
 
 spec fn State.party_at(self, key: (Text, Text), id: Str, function: Function) -> Party? {
