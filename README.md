@@ -140,7 +140,15 @@ A planner may have 1,000 weddings, each with 500 staff, 50 contracts, 50 functio
 households of 30 guests. A contract may have 12 menus and 12 deadlines, and a guarantee may be for
 100,000 plates. A new function may last 24 hours at most, and a longer one gets 400 with the field
 `ends`. A scan recounts the guests, which took about 2 ms for 2,000 and 15 ms for 90,000, or 150 ms
-if they all have different diets.
+if they all have different diets. Settling counts them too, in about 40 ms for 90,000.
+
+Reading the forecasts counts them for each function, while other requests are still served. For 49
+functions and 90,000 guests that took 1 s, or 5 s if they all have different diets. If each of them
+also needs a different menu that nobody offers, the `unmet_needs` would come to 200 MB, and that
+request gets 507.
+
+Data from earlier builds opens as it is. But a build from before forecasts refuses data that has an
+outlook or an attendance, so take a backup before you upgrade.
 
 ## How sure each rule is
 The proofs trust Stet's store, and are about calls that don't panic. They stop short of HTTP: that a
@@ -157,6 +165,7 @@ each write is saved. They say what's never saved, so a server that refused every
 | Moved plates | A bill's moves add up to each menu's `moved_out`. Each names a function of the same wedding and contract that starts once this one has ended, and that menu's `moved_in` there rises by just that many. It changes in no other way |
 | Revisions | No revision or cancellation goes past a deadline's limit, or resets a deadline that has passed |
 | Terms | A function has its contract's menus, prices, margin, share that may move and deadlines. Those and its times never change, and nor does a contract or a settled function |
+| Attendance | Only settling a function records one, and it never changes after that |
 | Length | No function is added that lasts more than 24 hours |
 | Roles | Only the planner makes contracts or changes a function, except that door staff raise its counts of meals. Only the planner and coordinators change households, and only the planner and door staff record meals. On a server that began empty, only the planner chooses staff, and stays the only planner |
 
@@ -171,6 +180,8 @@ each write is saved. They say what's never saved, so a server that refused every
 | Revisions | A revision is accepted just when, for every menu in it, every passed deadline allows it, it covers the plates moved in, and the meal hasn't begun. Each menu then gets its own number. One revision never makes room for another, and nor does waiting |
 | Headcount | It covers each of the wedding's households once, and puts each awaited guest under their usual menu or in `unmet_needs` |
 | Advice | Given that headcount, the recommendation is permitted. As far as it may, it covers those who have eaten plus those who will be awaited at that menu once it's followed. It leaves no guest without a plate who could eat from any menu, while one that's being cooked could grow, and adds no plate that nobody would eat, unless the lowest permitted number has it. The stock has each menu's own counts, and the right warning just when it's low, short or sold out |
+| Attendance | Settling records `listed`, `came` and `ran_out` as they're described above, from the guest list and the door's records at that moment. The `turnout` is rounded up, and is left out just when either count is 0 |
+| Forecasts | Given the wedding's functions, the basis and the turnout are as in the table above. Given the headcount, the menus are the advice for that share of each menu's guests who have no need, and all who need it. At 100 they're the recommendations. Each recommended number is permitted, and no permitted one would have a plate for more of those who need that menu |
 | Bills | A menu's charge is its price for each plate guaranteed or served, less those moved in |
 | Sign-up | Nobody is signed up unless the join code's check has passed during their request to join. With a code, it passes just for the same text, and with none it always does |
 | Access | Looking up a caller in a wedding succeeds just for its staff, in a role that may take the action. Anyone else gets the same refusal from that lookup, whatever is stored |
@@ -179,9 +190,11 @@ each write is saved. They say what's never saved, so a server that refused every
 - At each settlement, the contract's functions have the same menus in the same order.
 
 ### Only tested
-- Replies, including a bill's lines and totals, the statement, and the headcount and time that the
-  advice is given. Random weddings are played against a model, with two contracts, meals that overlap
-  or meet, whole-card scans, arrivals, departures and skips.
+- Replies, including a bill's lines, totals and attendance, the statement, which functions have a
+  forecast, and the headcount, time and history that the advice and the forecasts are given. Random
+  weddings are played against a model, with two contracts, meals that overlap or meet, whole-card
+  scans, arrivals, departures, skips and outlooks.
+- That an outlook changes nothing else, and that a wedding saved before forecasts keeps its bills.
 - That each read asks for the right role. That no reply tells another planner about a wedding's
   guests, or tells its coordinators and door staff a price. Timing isn't compared.
 - That repeating an idempotency key gets the first reply just when its sender still has the role.
