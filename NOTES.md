@@ -1,7 +1,11 @@
 # Notes
 
 ## Open questions for the owner
-None.
+- Should putting a function off reopen a deadline that has already passed? Its deadlines are meant to
+  count back from the new start, but then a planner could put it off, revise it freely and bring it
+  back, which breaks rule 4. So for now a deadline that has passed stays passed. The cost is that a
+  dinner that's put off by days keeps its narrow range, and so does one that was brought inside a
+  deadline by mistake. To reopen one, rule 4 would need an exception that the caterers agree to.
 
 ## Rules that must always hold
 1. A plate set aside for an expected guest with a dietary need never goes to a walk-in.
@@ -22,6 +26,8 @@ None.
 12. A forecast's recommended plates are a revision that's permitted at that moment. At a turnout of
     100 they're the same as the recommendations.
 13. Once it's recorded, a function's attendance never changes.
+14. Changing a function's times never changes its plates, or a bill that has been made.
+15. Once a function has started, its times never change.
 
 ## Other rules
 - Whoever creates a wedding is its only planner, for good.
@@ -34,11 +40,14 @@ None.
   another's list, though that shows it nothing but the other's name and id.
 - A contract never changes. Prices are part of it, so a plate that moves keeps its value. Meals at
   different prices take different contracts, and plates don't move between those.
-- A function keeps its contract and its times. To move one, cancel it and add it again. It then has
-  a new id, so households that skipped it have to say so again. The old id stays in their `skips`.
+- A function keeps its contract. To change that, cancel it and add it again. It then has a new id,
+  so households that skipped it have to say so again. The old id stays in their `skips`.
+- If both of a function's new times are bad, the refusal names `starts`. Bad times get 400 even if
+  the function doesn't exist.
 - A function may be added after its deadlines have passed, until it ends, as a new promise. That
   holds even if it's beside another at the same time, or takes the place of one that was canceled.
-- A function of over 24 hours that an earlier build stored stays as it is, and is settled once it ends.
+- A function of over 24 hours that an earlier build stored is settled once it ends. New times for it
+  have to be within 24 hours, like any other's.
 - A wedding isn't held to five days or twelve functions.
 - A later deadline gives no fresh room to revise. Each allows a percentage of the guarantee as it
   stood at that deadline, and goes on binding after the next one passes.
@@ -73,4 +82,4 @@ None.
   it's settled, counts. Its `turnout` has no upper limit, though a forecast's has.
 - A function that ran out, but has no turnout, is no history for another.
 - If the server's clock is set back, a function that has served anyone, or is settled, still counts
-  as started, and has no forecast.
+  as started, so it has no forecast and keeps its times. Any other goes by the clock.
