@@ -108,7 +108,7 @@ pub fn Function.menu_for(self, diet: Diet) -> Size? {
 
 // When the room to revise next shrinks. All of a function's menus have the same deadlines.
 pub fn Function.next_deadline(self, now: Moment) -> Moment? {
-  @guarantees[0].limits.first_where(limit => now < limit.at)?.at
+  @guarantees[0].limits.map(limit => limit.at).filter(at => now < at).min()
 }
 
 // Revises the menus that `order` names. If one is refused, the caller has to discard the others.
@@ -133,6 +133,23 @@ pub fn Function.revise(edit self, order: Order, now: Moment) {
   for edit guarantee in @guarantees {
     if order.get(guarantee.menu) is some(plates) { guarantee.revise(plates, now) }
   }
+}
+
+pub data AlreadyStarted {}
+
+// Gives it new times. `contract` is its own.
+pub fn Function.reschedule(
+  edit self,
+  contract: Contract,
+  starts: Moment,
+  ends: Moment,
+  now: Moment,
+) {
+  require now < starts < ends
+
+  if @has_started(now) { fail AlreadyStarted {} }
+  for edit guarantee in @guarantees { guarantee.reschedule(contract, starts, now) }
+  self = Function { ..self, starts, ends }
 }
 
 // To cancel is to revise every menu to nothing, so the same deadlines apply.

@@ -57,6 +57,21 @@ pub type Guarantee {
 
 pub Guarantee is store.Row
 
+// A limit for each of the contract's deadlines, counted back from `starts`, and then one for the
+// start.
+fn limits_for(contract: Contract, starts: Moment, base: Plates) -> List<Limit> {
+  var limits = contract.deadlines.map(deadline => Limit {
+    at: starts - 1h * deadline.hours_before,
+    percent: deadline.percent,
+    plates: deadline.plates,
+    base,
+  })
+
+  // Whatever the contract says, nothing is revised once the function starts.
+  limits.push(Limit { at: starts, percent: 0, plates: 0, base })
+  limits
+}
+
 pub fn Guarantee.new(contract: Contract, menu: Menu, starts: Moment, plates: Plates) -> Guarantee {
   claim result.plates == plates and result.limits.size == contract.deadlines.size + 1
   claim every deadline in contract.deadlines {
@@ -70,22 +85,13 @@ pub fn Guarantee.new(contract: Contract, menu: Menu, starts: Moment, plates: Pla
 
   claim result.limits.has(Limit { at: starts, percent: 0, plates: 0, base: plates })
 
-  var limits = contract.deadlines.map(deadline => Limit {
-    at: starts - 1h * deadline.hours_before,
-    percent: deadline.percent,
-    plates: deadline.plates,
-    base: plates,
-  })
-
-  // Whatever the contract says, nothing is revised once the function starts.
-  limits.push(Limit { at: starts, percent: 0, plates: 0, base: plates })
   Guarantee {
     menu: menu.name,
     price: menu.price,
     margin_percent: contract.margin_percent,
     move_percent: contract.move_percent,
     plates,
-    limits,
+    limits: limits_for(contract, starts, plates),
   }
 }
 
@@ -173,6 +179,17 @@ pub fn Guarantee.revise(edit self, plates: Plates, now: Moment) {
   @plates = plates
   for edit limit in @limits {
     if now < limit.at { limit.base = plates }
+  }
+}
+
+// Counts the deadlines that are still ahead back from a new start. One that has passed stays as it
+// is, or a planner could put the function off, revise it freely and bring it back.
+pub fn Guarantee.reschedule(edit self, contract: Contract, starts: Moment, now: Moment) {
+  require @limits.size == contract.deadlines.size + 1
+
+  counted_back = limits_for(contract, starts, @plates)
+  for i, edit limit in @limits {
+    if now < limit.at { limit = counted_back[i] }
   }
 }
 

@@ -2,11 +2,10 @@ import ./contract { Deadline }
 
 const starts = Moment.from_seconds(1_800_000_000)
 
-fn veg(plates: Plates) -> Guarantee {
-  menu = Menu { name: "veg", price: 1000 }
-  contract = Contract {
+fn terms() -> Contract {
+  Contract {
     caterer: "Kanha",
-    menus: [menu],
+    menus: [Menu { name: "veg", price: 1000 }],
     margin_percent: 10,
     deadlines: [
       Deadline { hours_before: 72, percent: 10, plates: 2 },
@@ -14,9 +13,9 @@ fn veg(plates: Plates) -> Guarantee {
     ],
     move_percent: 20,
   }
-
-  Guarantee(contract, menu, starts, plates)
 }
+
+fn veg(plates: Plates) -> Guarantee { Guarantee(terms(), terms().menus[0], starts, plates) }
 
 fn range_of(plates: Plates, time_left: Duration) -> (Int, Int) {
   range = veg(plates).range(starts - time_left)
@@ -40,6 +39,34 @@ test "small revisions don't add up to a large one" {
   guarantee.revise(110, starts - 70h)
   expect guarantee.revise(111, starts - 69h) fails OutOfRange { .. }
   expect guarantee.range(starts - 20h) == Range { lowest: 105, highest: 110 }
+}
+
+// The range of 100 plates just after their function's start has changed.
+fn range_once_rescheduled(time_left: Duration, new_time_left: Duration) -> (Int, Int) {
+  now = starts - time_left
+  var guarantee = veg(100)
+  guarantee.reschedule(terms(), now + new_time_left, now)
+  range = guarantee.range(now)
+  (range.lowest, range.highest)
+}
+
+test range_once_rescheduled {
+  100h, 72h + 1ms => (0, 100_000)
+  100h, 72h       => (90, 110)
+  100h, 1ms       => (95, 105)
+  72h + 1ms, 500h => (0, 100_000)
+  72h, 500h       => (90, 110)
+  50h, 24h        => (95, 105)
+  1ms, 500h       => (95, 105)
+}
+
+test "a deadline that has passed keeps its base, and one that's ahead follows the new start" {
+  var guarantee = veg(100)
+  guarantee.revise(110, starts - 70h)
+  guarantee.reschedule(terms(), starts + 100h, now: starts - 70h)
+  expect guarantee.range(starts + 76h - 1ms) == Range { lowest: 90, highest: 110 }
+  expect guarantee.range(starts + 76h) == Range { lowest: 105, highest: 110 }
+  expect guarantee.range(starts + 100h) == Range { lowest: 110, highest: 110 }
 }
 
 fn after_serving(plates: Plates, guests: Int) -> Guarantee {
