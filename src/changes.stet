@@ -63,21 +63,65 @@ fn is_made_from(contract: Contract, function: Function) -> Bool {
   }
 }
 
+fn has_same_times(was: Function, now: Function) -> Bool {
+  now.starts == was.starts and now.ends == was.ends
+}
+
 fn has_same_terms(was: Function, now: Function) -> Bool {
   now.contract_id == was.contract_id
-    and now.starts == was.starts
-    and now.ends == was.ends
+    and has_same_times(was, now)
     and now.guarantees.size == was.guarantees.size
     and every at, guarantee in now.guarantees { keeps_terms(was.guarantees[at], guarantee) }
 }
 
 fn keeps_terms(was: Guarantee, now: Guarantee) -> Bool {
+  keeps_menu_terms(was, now)
+    and now.limits.size == was.limits.size
+    and every i, limit in now.limits { limit == Limit { ..was.limits[i], base: limit.base } }
+}
+
+fn keeps_menu_terms(was: Guarantee, now: Guarantee) -> Bool {
   now.menu == was.menu
     and now.price == was.price
     and now.margin_percent == was.margin_percent
     and now.move_percent == was.move_percent
-    and now.limits.size == was.limits.size
-    and every i, limit in now.limits { limit == Limit { ..was.limits[i], base: limit.base } }
+}
+
+// Whether it keeps its terms, but that the deadlines that were still ahead count back from its new
+// start, and hold the guarantees as they stand.
+fn has_rescheduled_terms(contract: Contract, was: Function, moved: Function, now: Moment) -> Bool {
+  moved.contract_id == was.contract_id
+    and moved.guarantees.size == was.guarantees.size
+    and every at, had in was.guarantees {
+      keeps_menu_terms(had, moved.guarantees[at])
+        and moved.guarantees[at].limits.size == had.limits.size
+        and every i, limit in had.limits {
+          moved.guarantees[at].limits[i]
+            == if now < limit.at {
+              agreed_limit(contract, i, moved.starts, base: moved.guarantees[at].plates)
+            } else {
+              limit
+            }
+        }
+    }
+}
+
+// The limit that follows the contract's deadlines is for the start itself.
+fn agreed_limit(contract: Contract, place: Size, starts: Moment, base: Plates) -> Limit {
+  deadline = contract.deadlines.get(place) else Deadline { hours_before: 0, percent: 0 }
+  Deadline { hours_before, percent, plates } = deadline
+  Limit { at: starts - 1h * hours_before, percent, plates, base }
+}
+
+fn is_still_to_come(function: Function, now: Moment) -> Bool {
+  now < function.starts and function.guarantees.all(it => it.served == 0 and it.settlement is none)
+}
+
+fn has_same_plates(was: Function, now: Function) -> Bool {
+  now.guarantees.size == was.guarantees.size and every at, guarantee in now.guarantees {
+    guarantee.plates == was.guarantees[at].plates
+      and guarantee.moved_in == was.guarantees[at].moved_in
+  }
 }
 
 fn counts_only_rise(was: Function, now: Function) -> Bool {

@@ -6,7 +6,7 @@ import error
 import json { Json }
 import server/saved_state { Tx }
 import server/store
-import ./contract { Contract }
+import ./contract { Contract, Deadline, Plates }
 import ./door { Serving }
 import ./function { Attendance, Function, plates_moved, plates_moved_to }
 import ./guarantee { Guarantee, Limit }
@@ -96,20 +96,43 @@ pub State is saved_state.Stored {
       (none, some(added)) => contracts.get((wedding, added.contract_id)) is some(contract)
         and is_made_from(contract, added)
       (some(first), some(second)) => has_same_terms(first, second)
+        or (contracts.get((wedding, first.contract_id)) is some(contract)
+          and has_rescheduled_terms(contract, first, second, tx.now))
     })
 
-    kept_agreed =
-      tx.keeps_rule("a function has its contract's terms, and keeps those and its times", agreed)
+    kept_agreed = tx.keeps_rule("a function has its contract's terms, and keeps them", agreed)
     proved require kept_agreed
+
+    in_advance = functions.all_changes(before.functions, (_, was, now) => match (was, now) {
+      (some(first), some(second)) => has_same_times(first, second)
+        or (is_still_to_come(first, tx.now) and is_still_to_come(second, tx.now))
+      else => true
+    })
+
+    kept_in_advance =
+      tx.keeps_rule("a function's times change only before its old and new starts", in_advance)
+    proved require kept_in_advance
+
+    // Nor can it change a bill, since a settled function never changes.
+    only_times = functions.all_changes(before.functions, (_, was, now) => match (was, now) {
+      (some(first), some(second)) => has_same_times(first, second) or has_same_plates(first, second)
+      else => true
+    })
+
+    kept_only_times =
+      tx.keeps_rule("changing a function's times never changes its plates", only_times)
+    proved require kept_only_times
 
     // One that has begun can't be canceled, so its caterer has no bill until it ends. Earlier
     // builds may have stored longer ones.
     soon_over = functions.all_changes(before.functions, (_, was, now) => match (was, now) {
-      (none, some(added)) => added.ends <= added.starts + 24h
-      else => true
+      (_, none) => true
+      (some(first), some(second)) if has_same_times(first, second) => true
+      (_, some(function)) => function.ends <= function.starts + 24h
     })
 
-    kept_soon_over = tx.keeps_rule("a new function ends within 24 hours of its start", soon_over)
+    kept_soon_over =
+      tx.keeps_rule("a new or rescheduled function ends within 24 hours of its start", soon_over)
     proved require kept_soon_over
 
     // `Guarantee.revise` is proved to keep this. The rule stops a route from swapping in a new one.

@@ -1,7 +1,7 @@
 // These tests break each rule in `State.rules` on purpose. The routes never do, so nothing else
 // would notice if a rule were weakened or removed.
 
-import ./contract { Deadline, Menu, Plates }
+import ./contract { Menu }
 import ./function { guarantees_for, Move, Order }
 import ./household { Guest }
 
@@ -192,24 +192,84 @@ test "door staff change nothing about a function but its counts of meals" {
   expect is_allowed("meera", state => state.functions.put(("w", "f"), renamed))
 }
 
-test "a function has its contract's terms, and keeps those and its times" {
-  rule = "a function has its contract's terms, and keeps those and its times"
+test "a function has its contract's terms, and keeps them" {
+  rule = "a function has its contract's terms, and keeps them"
   expect is_allowed("meera", state => state.functions.put(("w", "g"), dinner(100)))
-  expect broken_rule("meera", state => state.functions.put(("w", "f"), prolonged_dinner())) == rule
 
   (altered, id) = (copy altered_dinners()[each(0..altered_dinners().size)], each("f", "g"))
   expect broken_rule("meera", state => state.functions.put(("w", id), altered)) == rule
+}
+
+// Makes `function` start this long after the time of the tests' changes.
+fn rescheduled(take function: Function, wait: Duration, contract: Contract = terms()) -> Function {
+  starts = Moment.epoch() + wait
+  function.reschedule(contract, starts, starts + 3h, Moment.epoch()) catch _ { panic("it started") }
+  function
+}
+
+// The first rule that the planner breaks by changing the sample's dinner from `was` to `now`.
+fn broken_by_change(was: Function, now: Function) -> Text? {
+  var before = sample()
+  before.functions.put(("w", "f"), was)
+  broken_rule("meera", state => state.functions.put(("w", "f"), now), before)
+}
+
+test "new times keep a function's terms and passed deadlines, and the rest follow them" {
+  rule = "a function has its contract's terms, and keeps them"
+  (near, far) = (dinner(100), meal(Moment.epoch() + 50h, 100))
+  for wait in [1ms, 100h] {
+    expect broken_by_change(near, rescheduled(near, wait)) is none
+    expect broken_by_change(far, rescheduled(far, wait)) is none
+  }
+
+  // The first forgets a deadline that has passed, and the second leaves its deadlines behind.
+  expect broken_by_change(near, meal(Moment.epoch() + 100h, 100)) == rule
+  expect broken_by_change(far, Function { ..far, starts: far.starts - 1h }) == rule
+
+  // Of these, `reschedule` can't take one with no deadline, and would mend one whose start is off.
+  for altered in altered_dinners() {
+    if altered.guarantees[0].limits.size == 1 or altered.starts != near.starts { continue }
+    expect broken_by_change(near, rescheduled(altered, 100h)) == rule
+  }
+
+  looser = Contract { ..terms(), deadlines: [Deadline { hours_before: 24, percent: 50 }] }
+  expect broken_by_change(far, rescheduled(far, 100h, looser)) == rule
+}
+
+test "a function's times change only before its old and new starts" {
+  rule = "a function's times change only before its old and new starts"
+  expect broken_by_change(dinner(100), prolonged_dinner()) is none
+
+  // The last two are as they'd be once the clock had been set back.
+  var served = dinner(100)
+  _ = served.guarantees[1].serve(held: 0)
+  for started in [meal(Moment.epoch(), 100), served, settled_dinner(later: [])] {
+    expect broken_by_change(started, lasting(started, 4h)) == rule
+  }
+
+  expect broken_by_change(meal(Moment.epoch() + 50h, 100), meal(Moment.epoch(), 100)) == rule
+}
+
+test "changing a function's times never changes its plates" {
+  rule = "changing a function's times never changes its plates"
+  expect broken_by_change(dinner(100), rescheduled(revised_dinner(105), 100h)) == rule
+
+  var credited = dinner(100), lunch = dinner(100)
+  lunch.guarantees[0].settle(edit credited.guarantees)
+  expect broken_by_change(dinner(100), rescheduled(credited, 100h)) == rule
+  expect broken_by_change(credited, rescheduled(credited, 100h)) is none
 }
 
 fn lasting(function: Function, time: Duration) -> Function {
   Function { ..function, ends: function.starts + time }
 }
 
-test "a new function ends within 24 hours of its start" {
-  expect is_allowed("meera", state => state.functions.put(("w", "g"), lasting(dinner(100), 24h)))
+test "a new or rescheduled function ends within 24 hours of its start" {
+  id = each("g", "f")
+  expect is_allowed("meera", state => state.functions.put(("w", id), lasting(dinner(100), 24h)))
   too_long = lasting(dinner(100), 24h + 1ms)
-  expect broken_rule("meera", state => state.functions.put(("w", "g"), too_long))
-    == "a new function ends within 24 hours of its start"
+  expect broken_rule("meera", state => state.functions.put(("w", id), too_long))
+    == "a new or rescheduled function ends within 24 hours of its start"
 }
 
 test "a longer function that's already stored can still be revised, served and settled" {
