@@ -66,6 +66,7 @@ at. The other paths begin with `/weddings/:wedding`. The planner may use them al
 | `GET /forecasts` | | The same for each function that hasn't started, at its likely turnout |
 | `POST /functions/:id/revisions` | | New `plates` by menu. All are accepted, or none |
 | `PUT /functions/:id/outlook` | | `kind`?, `estimate`?. Replaces both, until it's settled |
+| `PUT /functions/:id/times` | | New `starts` and `ends`, until it starts. Returns the function |
 | `DELETE /functions/:id` | | Cancels it, if every menu could still be revised to 0 |
 | `POST /households` | coordinators | `name`, `arrives`, `leaves`, `guests`, `skips`?. Returns the `card` |
 | `PATCH /households/:card` | coordinators | Any of `name`, `arrives`, `leaves`, `skips` |
@@ -84,6 +85,15 @@ A `?` marks a field that may be left out. Weddings and households are listed in 
 - **Deadlines.** From `hours_before` a function, a guarantee may move up or down by `percent` of what
   it was then, or by `plates` if that's more. Before the first deadline any revision is allowed, and
   once the function starts none is.
+- **New times** may be earlier or later, any number of times, and may overlap another function.
+  `starts` has to be in the future, and `ends` after it and within 24 hours, or the request gets 400
+  with that field. With good times, a settled function gets 409 `settled`, and any other that has
+  started gets 409 `started`. The function keeps its id, name, contract, outlook, guarantees and any
+  plates that have moved in, and households that skip it still do. The new times decide its place in
+  the list, who is expected, when its door opens, when it can be settled and where unused plates go.
+- **After new times,** the deadlines that were still ahead count back from the new start. One that's
+  then in the past applies at once, to the guarantee as it stands. **A deadline that has passed stays
+  passed,** however far the function is put off, so moving it never gives more room to revise.
 - **Diets** are `"anything"`, `{"prefers":"veg"}` or `{"needs":"jain"}`. Only a need has a plate set
   aside. Other guests get the contract's first menu that's being cooked, if theirs isn't. A need that
   the contract has no menu for is reported in `unmet_needs`.
@@ -138,7 +148,7 @@ so the door may then be warned that a menu is `short`.
 ### Limits
 A planner may have 1,000 weddings, each with 500 staff, 50 contracts, 50 functions, and 3,000
 households of 30 guests. A contract may have 12 menus and 12 deadlines, and a guarantee may be for
-100,000 plates. A new function may last 24 hours at most, and a longer one gets 400 with the field
+100,000 plates. A function may be given 24 hours at most, and a longer one gets 400 with the field
 `ends`. A scan recounts the guests, which took about 2 ms for 2,000 and 15 ms for 90,000, or 150 ms
 if they all have different diets. Settling counts them too, in about 40 ms for 90,000.
 

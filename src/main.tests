@@ -4,7 +4,9 @@ import server/access_test { Customer }
 import server/request_search
 import server/scenarios { move_clock }
 import server/two_worlds
-import ./scenes { anything, id_in, needs_jain, new_team, sign_up, terms, with_server }
+import ./scenes {
+  anything, hours_from_now, id_in, needs_jain, new_team, sign_up, terms, times_body, with_server,
+}
 
 const for_all_staff = "/weddings/:wedding/functions /weddings/:wedding/functions/:id/stock"
   + " /weddings/:wedding/households/*"
@@ -17,6 +19,7 @@ fn set_up_customer(name: Str) -> Customer {
   reception = team.add_function(contract, in_hours: 100, veg: 4, jain: 1)
   expect team.revise(reception, `{"veg":3,"jain":2}`).status() == 200
   expect team.set_outlook(reception, `{"kind":"dinner","estimate":80}`).status() == 200
+  expect team.set_times(reception, hours_from_now(101)).status() == 200
   card = team.add_household([anything, needs_jain], skips: [id_in(reception)])
   skips = json.object().put("skips", [id_in(reception)]).finish()
   expect team.coordinator.patch("{team.path}/households/{card}", skips).status() == 200
@@ -70,6 +73,7 @@ test "another wedding's planner can't tell who is invited, or what they eat" wit
     )
 
     expect rival.post("{lunch}/settlement", "").status() == 404
+    expect rival.put("{lunch}/times", times_body(hours_from_now(5), 3h)).status() == 404
     expect rival.delete(lunch).status() == 404
   })
 }
@@ -91,7 +95,10 @@ test "a wedding's coordinators and door staff can't tell its prices" with scenar
     expect team.settle(breakfast).status() == 200
     expect team.scan(lunch, team.add_household([anything, needs_jain])).status() == 200
     expect team.walk_in(lunch, "1", "veg").status() == 200
-    for outsider in [team.coordinator, team.door] { expect outsider.delete(lunch).status() == 403 }
+    for outsider in [team.coordinator, team.door] {
+      expect outsider.put("{lunch}/times", times_body(hours_from_now(5), 3h)).status() == 403
+      expect outsider.delete(lunch).status() == 403
+    }
   })
 }
 

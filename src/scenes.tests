@@ -96,6 +96,14 @@ pub fn Team.set_outlook(self, function: Str, outlook: Str) -> Reply {
   @planner.put("{function}/outlook", outlook)
 }
 
+pub fn times_body(starts: Moment, lasts: Duration) -> Text {
+  json.object().put("starts", "{starts}").put("ends", "{starts + lasts}").finish()
+}
+
+pub fn Team.set_times(self, function: Str, starts: Moment, lasts: Duration = 3h) -> Reply {
+  @planner.put("{function}/times", times_body(starts, lasts))
+}
+
 // Diets, as JSON.
 pub const anything = `"anything"`
 pub const prefers_jain = `{"prefers":"jain"}`

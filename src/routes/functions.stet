@@ -3,7 +3,7 @@ import error
 import json { Json }
 import server/http { Created, Reply, Request, Response, SignedIn }
 import server/verbs { Verbs }
-import ../function { Function, guarantees_for, Order, Turnout }
+import ../function { AlreadyStarted, Function, guarantees_for, Order, Turnout }
 import ../guarantee { OutOfRange }
 import ../names { Kind, Name }
 import ../state { database }
@@ -15,6 +15,7 @@ pub fn add_routes(edit router: http.Router<Text>) {
   router.read("GET /weddings/:wedding/functions", list)
   router.write("POST /weddings/:wedding/functions/:id/revisions", revise)
   router.write("PUT /weddings/:wedding/functions/:id/outlook", set_outlook)
+  router.write("PUT /weddings/:wedding/functions/:id/times", set_times)
   router.write("DELETE /weddings/:wedding/functions/:id", cancel)
 }
 
@@ -71,8 +72,7 @@ fn create(caller: SignedIn<Text>, request: Request, wedding: Str, new: NewFuncti
       state.contract(viewer, new.contract),
       "isn't a contract of this wedding",
     )
-    if new.ends <= new.starts { fail invalid("ends", "must be after the start") }
-    if new.ends - new.starts > 24h { fail invalid("ends", "must be within 24 hours of the start") }
+    check_length(new.starts, new.ends)
     if new.ends <= tx.now { fail invalid("ends", "must be in the future") }
 
     function = Function {
@@ -88,6 +88,11 @@ fn create(caller: SignedIn<Text>, request: Request, wedding: Str, new: NewFuncti
     check_menus(function, new.plates)
     Created(view(state.add_function(viewer, edit tx, function), function)).respond()
   })
+}
+
+fn check_length(starts: Moment, ends: Moment) {
+  if ends <= starts { fail invalid("ends", "must be after the start") }
+  if ends - starts > 24h { fail invalid("ends", "must be within 24 hours of the start") }
 }
 
 fn check_menus(function: Function, order: Order) {
@@ -143,6 +148,31 @@ fn set_outlook(
     var function = state.open_function(viewer, id)
     function.kind = outlook.kind
     function.estimate = outlook.estimate
+    state.put_function(viewer, id, function)
+    http.json_of(200, view(id, function))
+  })
+}
+
+data Times is Json { starts: Time, ends: Time }
+
+fn set_times(
+  caller: SignedIn<Text>,
+  request: Request,
+  wedding: Str,
+  id: Str,
+  times: Times,
+) -> Response {
+  as_planner(request, caller, wedding, (state, tx, viewer) => {
+    if times.starts <= tx.now { fail invalid("starts", "must be in the future") }
+    check_length(times.starts, times.ends)
+
+    var function = state.open_function(viewer, id)
+    contract =
+      state.contract(viewer, function.contract_id) else panic("a contract is never removed")
+    function.reschedule(contract, times.starts, times.ends, tx.now) catch AlreadyStarted {} {
+      fail error.conflict("the function has started", code: "started")
+    }
+
     state.put_function(viewer, id, function)
     http.json_of(200, view(id, function))
   })

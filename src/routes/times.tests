@@ -1,0 +1,227 @@
+// Changing a function's times, and all that follows them.
+import json
+import server/scenarios { kill, move_clock, start }
+import ../scenes {
+  anything, function_body, hours_from_now, id_in, moves, new_team, outcome, plain_terms, Team,
+  times_body, with_server,
+}
+
+with scenarios
+
+// It has 20 veg plates and 2 jain.
+fn add_meal(team: Team, contract: Str, starts: Moment, lasts: Duration = 1h) -> Text {
+  body = function_body(contract, starts, veg: 20, jain: 2, lasts)
+  "{team.path}/functions/{team.planner.post("{team.path}/functions", body).text_at("id")}"
+}
+
+fn move_to(team: Team, function: Str, starts: Moment) {
+  expect team.set_times(function, starts, lasts: 1h).status() == 200
+}
+
+// A contract that allows 10% from 24 hours before.
+fn add_strict_contract(team: Team) -> Text {
+  team.add_contract(plain_terms.replace("[]", `[{"hours_before":24,"percent":10}]`))
+}
+
+fn veg_range(team: Team, function: Str) -> (Int, Int) {
+  advice = team.planner.get("{function}/recommendations")
+  (advice.int_at("menus.0.lowest"), advice.int_at("menus.0.highest"))
+}
+
+fn next_deadline(team: Team, function: Str) -> Moment {
+  json.decode<Moment>(team.planner.get("{function}/recommendations").json_at("next_deadline"))
+}
+
+fn listed(team: Team) -> Text { team.door.get("{team.path}/functions").body }
+
+fn listed_ids(team: Team) -> List<Text> {
+  reply = team.door.get("{team.path}/functions")
+  List.filled_by(reply.int_at("functions.size"), at => reply.text_at("functions.{at}.id"))
+}
+
+test "a function that's brought forward opens its door, and can be settled, at its new times" {
+  with_server(() => {
+    team = new_team()
+    planned = hours_from_now(1)
+    lunch = add_meal(team, team.add_contract(plain_terms), planned)
+    was = team.set_outlook(lunch, `{"kind":"lunch","estimate":80}`)
+    expect team.walk_in(lunch, "1").text_at("error") == "not_started"
+
+    starts = hours_from_now(0) + 2s
+    moved = team.set_times(lunch, starts, lasts: 3s)
+    expect moved.status() == 200
+    expect moved.body == was.body
+      .replace(json.encode(planned), json.encode(starts))
+      .replace(json.encode(planned + 1h), json.encode(starts + 3s))
+    expect team.door.get("{team.path}/functions").json_at("functions.0") == moved.body
+    expect team.walk_in(lunch, "1").text_at("error") == "not_started"
+
+    move_clock(2s)
+    expect outcome(team.walk_in(lunch, "1")) == "served veg"
+    expect team.settle(lunch).text_at("error") == "not_over"
+    move_clock(3s)
+    expect team.settle(lunch).status() == 200
+  })
+}
+
+fn add_visitors(team: Team, guests: Size, from_day: Int, to_day: Int) {
+  card = team.add_household(List.filled(guests, anything))
+  stay = json.object()
+    .put("arrives", "{hours_from_now(24 * from_day)}")
+    .put("leaves", "{hours_from_now(24 * to_day)}")
+  expect team.coordinator.patch("{team.path}/households/{card}", stay.finish()).status() == 200
+}
+
+test "the guests who are expected follow the new times, and those who skip it still do" {
+  with_server(() => {
+    team = new_team()
+    dinner = add_meal(team, team.add_contract(plain_terms), hours_from_now(48))
+    add_visitors(team, guests: 4, from_day: 0, to_day: 3)
+    add_visitors(team, guests: 3, from_day: 4, to_day: 6)
+    _ = team.add_household([anything, anything], skips: [id_in(dinner)])
+    expect team.planner.get("{dinner}/recommendations").int_at("menus.0.expected") == 4
+
+    move_to(team, dinner, hours_from_now(120))
+    for _ in 0..2 {
+      expect team.planner.get("{dinner}/recommendations").int_at("menus.0.expected") == 3
+      expect team.planner.get("{team.path}/forecasts").int_at("forecasts.0.menus.0.expected") == 3
+      kill()
+      start([])
+    }
+  })
+}
+
+test "a deadline that's ahead follows the start, and applies at once if that puts it in the past" {
+  with_server(() => {
+    team = new_team()
+    now = hours_from_now(0)
+    dinner = add_meal(team, add_strict_contract(team), now + 96h)
+    expect team.revise(dinner, `{"veg":40}`).status() == 200
+    move_to(team, dinner, now + 120h)
+    expect next_deadline(team, dinner) == now + 96h
+
+    move_to(team, dinner, now + 2h)
+    expect veg_range(team, dinner) == (36, 44)
+    refused = team.revise(dinner, `{"veg":35}`)
+    expect refused.status() == 409 and refused.text_at("error") == "out_of_range"
+  })
+}
+
+test "a function can be brought forward after its deadline" {
+  with_server(() => {
+    team = new_team()
+    planned = hours_from_now(2)
+    lunch = add_meal(team, add_strict_contract(team), planned)
+    move_to(team, lunch, planned - 30m)
+    expect veg_range(team, lunch) == (18, 22)
+    expect next_deadline(team, lunch) == planned - 30m
+  })
+}
+
+test "no change of times gets a revision or a cancellation past a deadline" {
+  with_server(() => {
+    team = new_team()
+    now = hours_from_now(0)
+    lunch = add_meal(team, add_strict_contract(team), now + 2h)
+    expect team.revise(lunch, `{"veg":18}`).status() == 200
+    for starts in [now + 1h, now + 120h, now + 2h, now + 120h] {
+      move_to(team, lunch, starts)
+      expect veg_range(team, lunch) == (18, 22) and next_deadline(team, lunch) == starts
+      expect team.revise(lunch, `{"veg":17}`).text_at("error") == "out_of_range"
+      expect team.planner.delete(lunch).text_at("error") == "out_of_range"
+    }
+
+    // Its old start no longer stops a revision.
+    move_clock(100h)
+    expect team.revise(lunch, `{"veg":22}`).status() == 200
+  })
+}
+
+test "unused plates go by the new order, and stay with a function that's moved again" {
+  with_server(() => {
+    team = new_team()
+    contract = team.add_contract(plain_terms.replace(`"menus"`, `"move_percent":50,"menus"`))
+    now = hours_from_now(0)
+    breakfast = add_meal(team, contract, now + 2s - 1h)
+    (lunch, dinner) = (add_meal(team, contract, now + 24h), add_meal(team, contract, now + 48h))
+    move_to(team, dinner, now + 12h)
+    expect listed_ids(team) == [id_in(breakfast), id_in(dinner), id_in(lunch)]
+
+    move_clock(2s)
+    bill = team.settle(breakfast)
+    expect moves(bill) == ["10 veg to {id_in(dinner)}", "1 jain to {id_in(dinner)}"]
+
+    move_to(team, dinner, now + 72h)
+    expect veg_range(team, dinner).0 == 10 and veg_range(team, lunch).0 == 0
+    expect team.planner.get("{team.path}/statement").json_at("bills.0") == bill.body
+  })
+}
+
+test "new times have to start in the future, and end within 24 hours" {
+  with_server(() => {
+    team = new_team()
+    lunch = add_meal(team, team.add_contract(plain_terms), hours_from_now(1))
+    (before, now) = (listed(team), hours_from_now(0))
+    mistakes = [
+      (times_body(now, 1h), "starts"),
+      (times_body(now - 1m, 1h), "starts"),
+      (times_body(now - 1m, 0s), "starts"),
+      (times_body(now + 5h, 0s), "ends"),
+      (times_body(now + 5h, -1s), "ends"),
+      (times_body(now + 5h, 24h + 1s), "ends"),
+      (times_body(now + 5h, 24h + 1ms), "ends"),
+      (json.object().put("ends", "{now + 5h}").finish(), "starts"),
+      (json.object().put("starts", "{now + 90m}").finish(), "ends"),
+      (`{"starts":"9999-12-31T23:00:00Z","ends":"9999-12-31T23:59:59-05:00"}`, "ends"),
+    ]
+
+    for (body, field) in mistakes {
+      reply = team.planner.put("{lunch}/times", body)
+      expect reply.status() == 400 and reply.text_at("field") == field
+      expect listed(team) == before
+    }
+
+    expect team.set_times(lunch, now + 5h, lasts: 24h).status() == 200
+  })
+}
+
+test "only the planner changes a function's times" {
+  with_server(() => {
+    (team, rival) = (new_team(), new_team("rival"))
+    lunch = add_meal(team, team.add_contract(plain_terms), hours_from_now(1))
+    (before, body) = (listed(team), times_body(hours_from_now(5), 1h))
+    expect team.coordinator.put("{lunch}/times", body).status() == 403
+    expect team.door.put("{lunch}/times", body).status() == 403
+    expect rival.planner.put("{lunch}/times", body).status() == 404
+    expect rival.planner.put("{rival.path}/functions/{id_in(lunch)}/times", body).status() == 404
+    expect listed(team) == before
+  })
+}
+
+fn expect_to_keep_its_times(team: Team, function: Str, refusal: Str) {
+  before = listed(team)
+  reply = team.set_times(function, hours_from_now(5))
+  expect reply.status() == 409 and reply.text_at("error") == refusal
+  expect team.set_times(function, hours_from_now(-1)).text_at("field") == "starts"
+  expect team.set_times(function, hours_from_now(5), lasts: 25h).text_at("field") == "ends"
+  expect listed(team) == before
+}
+
+test "a function that has started keeps its times, even if it's served and the clock is set back" {
+  with_server(() => {
+    team = new_team()
+    (contract, starts) = (team.add_contract(plain_terms), hours_from_now(1))
+    (served, settled) = (add_meal(team, contract, starts), add_meal(team, contract, starts))
+    move_clock(1h)
+    expect_to_keep_its_times(team, served, "started")
+
+    expect outcome(team.walk_in(served, "1")) == "served veg"
+    move_clock(1h)
+    expect team.settle(settled).status() == 200
+    expect_to_keep_its_times(team, settled, "settled")
+
+    move_clock(-2h)
+    expect_to_keep_its_times(team, served, "started")
+    expect_to_keep_its_times(team, settled, "settled")
+  })
+}
