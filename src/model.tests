@@ -13,8 +13,8 @@ type Menu = veg | jain | vegan
 type Taste = anything | prefers | needs
 data Person { taste: Taste = :anything, menu: Menu = :veg, is_coming: Bool = true }
 
-// Times are hours from the start of the test, and `skips` has places in `Model.meals`.
-data Family { card: Text, arrives: Int = 0, leaves: Int = 500, skips: List<Int> = [] }
+// Times are hours from the start of the test, and `skips` has meals' ids.
+data Family { card: Text, arrives: Int = 0, leaves: Int = 500, skips: List<Text> = [] }
 data Promise { hour: Int, plates: Int }
 
 // A deadline is its hours before the meal, its percentage and its plates. Prices are in paise.
@@ -36,11 +36,13 @@ const contracts: List<Terms> = [
   },
 ]
 
-// A diner is a guest's place in `Model.people`, or a higher number for a walk-in.
+// A diner is a guest's place in `Model.people`, or a higher number for a walk-in. `held_to` has the
+// deadlines that passed before or at a change of times, by their hours, and the plates at each.
 data Counter {
   menu: Menu,
   margin: Int,
   promises: List<Promise>,
+  held_to: Map<Int, Int> = Map(),
   diners: List<Int> = [],
   second_helpings: Int = 0,
   prepaid: Int = 0,
@@ -50,6 +52,7 @@ data Counter {
 // `contract` is a place in `contracts`. A meal is settled once it has a `bill`, which is its JSON.
 data Meal {
   path: Text,
+  added: Int,  // how many were added before it
   contract: Int,
   starts: Int,
   counters: List<Counter>,
@@ -96,7 +99,7 @@ fn Model.guest_list(self, at: Int) -> List<Int> {
   List.filled_by(@people.size, number => Int(number)).filter(number => {
     family = @families[number / 3]
     is_in_town = [0, 1, 2].any(hour => family.arrives <= meal.starts + hour < family.leaves)
-    is_in_town and not family.skips.has(at) and @people[number].is_coming
+    is_in_town and not family.skips.has(id_in(meal.path)) and @people[number].is_coming
   })
 }
 
@@ -113,16 +116,38 @@ fn Model.owed_at(self, at: Int, counter: Int) -> List<Int> {
   @awaited_at(at, counter).filter(number => @people[number].taste == :needs)
 }
 
+// What a counter had been promised when a deadline passed, or none if that's still ahead.
+fn Model.plates_at_deadline(self, meal: Meal, counter: Counter, hours_before: Int) -> Int? {
+  if counter.held_to.get(hours_before) is some(plates) { return plates }
+  deadline = meal.starts - hours_before
+  if @hour < deadline { return none }
+  (counter.promises.last_where(it => it.hour < deadline) else panic("it was promised at 0")).plates
+}
+
 fn Model.may_revise(self, meal: Meal, counter: Counter, plates: Int) -> Bool {
   for (hours_before, percent, at_least) in contracts[meal.contract].deadlines + [(0, 0, 0)] {
-    deadline = meal.starts - hours_before
-    if @hour < deadline { continue }
-    then = counter.promises.last_where(it => it.hour < deadline) else panic("it was promised at 0")
-    change = (plates - then.plates).abs()
-    if change * 100 > then.plates * percent and change > at_least { return false }
+    then = @plates_at_deadline(meal, counter, hours_before) else continue
+    change = (plates - then).abs()
+    if change * 100 > then * percent and change > at_least { return false }
   }
 
   plates >= counter.prepaid
+}
+
+fn Model.reschedule(edit self, at: Int, starts: Int) {
+  meal = copy @meals[at]
+  for place, counter in meal.counters {
+    for (hours_before, _, _) in contracts[meal.contract].deadlines {
+      if @plates_at_deadline(meal, counter, hours_before) is some(plates) {
+        @meals[at].counters[place].held_to[hours_before] = plates
+      } else if starts - hours_before <= @hour {
+        @meals[at].counters[place].held_to[hours_before] = counter.plates()
+      }
+    }
+  }
+
+  @meals[at].starts = starts
+  @meals.sort_by(it => (it.starts, it.added))
 }
 
 // Returns what the door is told, as in "served veg".
@@ -355,14 +380,16 @@ fn Terms.as_json(self) -> Text {
     + "\"menus\":{as_json(menus)},\"deadlines\":{as_json(deadlines)}}"
 }
 
-// The meals are added out of order. They may start together, overlap, meet exactly or be days
-// apart.
+// Meals may start together, overlap, meet exactly or be days apart.
+fn any_start(edit rng: Rng) -> Int { [80, 82, 83, 86, 90, 170][rng.below(6)] }
+
+// The meals are added out of order.
 fn set_up(team: Team, edit rng: Rng) -> Model {
   ids = contracts.map(terms => team.add_contract(terms.as_json()))
   began = hours_from_now(0)
   var meals = List<Meal>()
-  for _ in 0..6 {
-    (contract, starts) = (rng.below(3) / 2, [80, 82, 83, 86, 90, 170][rng.below(6)])
+  for added in 0..6 {
+    (contract, starts) = (rng.below(3) / 2, any_start(edit rng))
     (veg, jain) = (rng.below(25), rng.below(5))
     counters = contracts[contract].menus.map(((menu, _)) => Counter {
       menu,
@@ -371,7 +398,7 @@ fn set_up(team: Team, edit rng: Rng) -> Model {
     })
 
     path = team.add_function_at(ids[contract], began + 1h * starts, veg, jain)
-    meals.push(Meal { path, contract, starts, counters })
+    meals.push(Meal { path, added, contract, starts, counters })
   }
 
   meals.sort_by(meal => meal.starts)
@@ -388,6 +415,24 @@ fn try_revision(team: Team, edit model: Model, edit rng: Rng, at: Int) {
   expect reply.status() == if is_allowed { 200 } else { 409 }
   if is_allowed {
     model.meals[at].counters[place].promises.push(Promise { hour: model.hour, plates })
+  }
+}
+
+fn try_new_times(team: Team, edit model: Model, edit rng: Rng) {
+  (at, starts) = (rng.below(model.meals.size), any_start(edit rng))
+  meal = copy model.meals[at]
+  reply = team.set_times(meal.path, model.moment(starts))
+  if starts <= model.hour {
+    expect reply.status() == 400 and reply.text_at("field") == "starts"
+  } else if meal.starts <= model.hour {
+    expect reply.text_at("error") == if meal.bill is none { "started" } else { "settled" }
+  } else {
+    expect reply.status() == 200
+    model.reschedule(at, starts)
+    place = model.meals.find_where(it => it.path == meal.path) else panic("it's still there")
+    try_revision(team, edit model, edit rng, place)
+    compare_advice(team, model, place)
+    compare_forecasts(team, model, place)
   }
 }
 
@@ -426,8 +471,9 @@ fn change_plans(team: Team, edit model: Model, edit rng: Rng, at: Int) {
       body = body.put("leaves", "{model.moment(family.leaves)}")
     }
     else => {
-      family.skips = List.filled_by(rng.below(3), _ => Int(rng.below(model.meals.size)))
-      body = body.put("skips", family.skips.map(skipped => id_in(model.meals[skipped].path)))
+      ids = model.meals.map(meal => id_in(meal.path))
+      family.skips = List.filled_by(rng.below(3), _ => copy ids[rng.below(ids.size)])
+      body = body.put("skips", family.skips)
     }
   }
 
@@ -588,6 +634,7 @@ test "the server agrees with a model of a whole wedding" (seed: u64) with scenar
     while model.hour < 176 {
       move_clock(1h)
       model.hour += 1
+      if rng.below(8) == 0 { try_new_times(team, edit model, edit rng) }
       for at in 0..model.meals.size { attend_to(team, edit model, edit rng, at) }
     }
 
