@@ -233,15 +233,20 @@ const old_statement =
     + `"moved_in":0,"extra":0,"price":1200.00,"due":2400.00}],"moves":[],"due":12400.00}],`
     + `"due":12400.00,"unsettled":["06647d83348dc87c51d4cbcd85b8e24b"]}`
 
-test "a wedding that was saved before forecasts keeps its bill, and can be given an outlook" {
+fn with_old_wedding(scene: fn(Team)) {
   named = old_files.map(((name, bytes)) => ("data/{name}", bytes))
   files = named.map(((path, bytes)) => (path[..], bytes))
   scenarios.run(main.main, autostart: false, files: files, scene: () => {
     move_clock((time.parse(saved_at) else panic("it's a time")) - hours_from_now(0))
     start([])
     planner = as_user("meera").with_header("authorization", "Bearer {old_token}")
-    team = Team { path: old_wedding, planner, coordinator: planner, door: planner }
-    statement = planner.get("{old_wedding}/statement")
+    scene(Team { path: old_wedding, planner, coordinator: planner, door: planner })
+  })
+}
+
+test "a wedding that was saved before forecasts keeps its bill, and can be given an outlook" {
+  with_old_wedding(team => {
+    statement = team.planner.get("{old_wedding}/statement")
     expect statement.body == old_statement
     expect summaries(team) == ["list 100: 10 and 2"]
 
@@ -251,5 +256,19 @@ test "a wedding that was saved before forecasts keeps its bill, and can be given
 
     move_clock(100h)
     expect team.settle(later).json_at("attendance") == `{"listed":10,"came":0,"ran_out":false}`
+  })
+}
+
+test "a function that an earlier build saved can be given new times" {
+  with_old_wedding(team => {
+    statement = team.planner.get("{old_wedding}/statement")
+    later = "{old_wedding}/functions/{statement.text_at("unsettled.0")}"
+    starts = hours_from_now(2)
+    expect team.set_times(later, starts).status() == 200
+    expect team.planner.get("{later}/recommendations").text_at("next_deadline") == "{starts}"
+    expect team.planner.get("{old_wedding}/statement").body == old_statement
+
+    move_clock(5h)
+    expect team.settle(later).status() == 200
   })
 }

@@ -272,7 +272,7 @@ test "a new or rescheduled function ends within 24 hours of its start" {
     == "a new or rescheduled function ends within 24 hours of its start"
 }
 
-test "a longer function that's already stored can still be revised, served and settled" {
+test "a longer function that's already stored can be revised, served, settled and rescheduled" {
   var before = sample()
   before.functions.put(("w", "f"), lasting(dinner(100), 48h))
   expect broken_rule("usher", state => feed_walk_in(edit state), before) is none
@@ -283,6 +283,9 @@ test "a longer function that's already stored can still be revised, served and s
       before,
     ) is none
   }
+
+  long = lasting(dinner(100), 48h)
+  expect broken_by_change(long, rescheduled(long, 100h)) is none
 }
 
 test "no revision exceeds what its deadline allows" {

@@ -1,9 +1,10 @@
 // Changing a function's times, and all that follows them.
 import json
+import tasks
 import server/scenarios { kill, move_clock, start }
 import ../scenes {
-  anything, function_body, hours_from_now, id_in, moves, new_team, outcome, plain_terms, Team,
-  times_body, with_server,
+  anything, function_body, hours_from_now, id_in, moves, new_team, outcome, plain_terms,
+  restore_clock, Team, times_body, with_server,
 }
 
 with scenarios
@@ -223,5 +224,62 @@ test "a function that has started keeps its times, even if it's served and the c
     move_clock(-2h)
     expect_to_keep_its_times(team, served, "started")
     expect_to_keep_its_times(team, settled, "settled")
+  })
+}
+
+test "when new times race a revision, the deadline holds whichever guarantee stood first" {
+  with_server(() => {
+    team = new_team()
+    now = hours_from_now(0)
+    dinner = add_meal(team, add_strict_contract(team), now + 96h)
+    statuses = simulate(only: [], () => tasks.map_index(3, at => match at {
+      0 => team.revise(dinner, `{"veg":40}`).status()
+      1 => team.set_times(dinner, now + 2h).status()
+      else => team.set_times(dinner, now + 120h).status()
+    }))
+
+    expect statuses[1..] == [200, 200]
+    expect (statuses[0], veg_range(team, dinner)) is (200, (36, 44)) | (409, (18, 22))
+    starts = next_deadline(team, dinner)
+    expect (starts == now + 2h or starts == now + 120h) and listed(team).contains("{starts}")
+  })
+}
+
+test "when new times race a settlement, its plates go just where the bill says" {
+  with_server(() => {
+    team = new_team()
+    contract = team.add_contract()
+    breakfast = add_meal(team, contract, hours_from_now(0))
+    lunch = add_meal(team, contract, hours_from_now(24))
+    dinner = add_meal(team, contract, hours_from_now(48))
+    move_clock(1h)
+    sooner = hours_from_now(12)
+    replies = simulate(only: [], () => tasks.map_index(2, at => {
+      if at == 0 { team.settle(breakfast) } else { team.set_times(dinner, sooner) }
+    }))
+
+    // Dinner has the plates only if it was moved first.
+    expect replies[1].status() == 200 and replies[1].int_at("menus.0.moved_in") == 0
+    (receiver, other) = if replies[0].contains(id_in(dinner)) {
+      (dinner, lunch)
+    } else {
+      (lunch, dinner)
+    }
+
+    expect moves(replies[0]) == ["4 veg to {id_in(receiver)}"]
+    expect team.counts(receiver, "moved_in") == [4, 0] and team.counts(other, "moved_in") == [0, 0]
+  })
+}
+
+test "whatever fails during a change of times, the deadlines go with the times that are kept" {
+  with_server(() => {
+    team = new_team()
+    now = hours_from_now(0)
+    dinner = add_meal(team, add_strict_contract(team), now + 1_000h)
+    reply = simulate(() => team.set_times(dinner, now + 2_000h))
+    restore_clock(now)
+    is_moved = listed(team).contains("{now + 2_000h}")
+    if reply.end is :status(200) { expect is_moved }
+    expect next_deadline(team, dinner) == now + if is_moved { 1_976h } else { 976h }
   })
 }
