@@ -63,6 +63,8 @@ data Function is Json {
   estimate: Int,
 }
 
+data Times is Json { starts: Moment, ends: Moment }
+
 type Diet = needs(Text)
 data Guest { name: Text, diet: Diet }
 data Household is Json { name: Text, arrives: Moment, leaves: Moment, guests: List<Guest> }
@@ -74,15 +76,15 @@ data Recommendations is Json { menus: List<Advice> }
 data Move { plates: Int }
 data Attendance { listed: Int, came: Int }
 data Bill is Json { moves: List<Move>, attendance: Attendance }
-data Forecast { turnout: Int, menus: List<Advice> }
+data Forecast { id: Text, next_deadline: Moment, turnout: Int, menus: List<Advice> }
 data Forecasts is Json { forecasts: List<Forecast> }
 type Rupees = Decimal(2)
 data Statement is Json { due: Rupees }
 
 fn menu_name(number: Int) -> Text { "{number}".pad_start(40, 'm') }
 
-// Returns the id of the first function, which is being served and ends at `ends`.
-fn add_functions(api: web.Client, wedding: Str, ends: Moment) -> Text {
+// Returns their ids. The first is being served, and ends at `ends`.
+fn add_functions(api: web.Client, wedding: Str, ends: Moment) -> List<Text> {
   terms = Contract {
     menus: List.filled_by(menus, at => Menu { name: menu_name(at) }),
     deadlines: List.filled_by(12, at => Deadline { hours_before: 100 - at, percent: 100 - at }),
@@ -105,7 +107,7 @@ fn add_functions(api: web.Client, wedding: Str, ends: Moment) -> Text {
     ids.push(api.post_json<Made>("/weddings/{wedding}/functions", json.encode(function)).id)
   }
 
-  ids[0]
+  ids
 }
 
 fn add_households(api: web.Client, wedding: Str) -> List<Text> {
@@ -134,7 +136,13 @@ fn main() {
   wedding = api.post_json<Made>("/weddings", `{"name":"Asha and Dev"}`).id
   cards = add_households(api, wedding)
   ends = Clock.now() + 10s
-  meal = add_functions(api, wedding, ends)
+  ids = add_functions(api, wedding, ends)
+  (meal, postponed) = (ids[0], ids[2])
+
+  // Its deadlines have all passed, and stay that way.
+  times = Times { starts: ends + 110h, ends: ends + 134h }
+  change = web.Request { method: "PUT", body: :json(json.encode(times)) }
+  _ = api.request("/weddings/{wedding}/functions/{postponed}/times", change)
 
   // Two doors scan the same cards at once.
   _ = tasks.map_index(
@@ -174,6 +182,9 @@ fn main() {
     expected = forecast.menus.sum(it => it.expected)
     check(forecast.turnout == 1 and expected == households * guests_each, "every need is forecast")
   }
+
+  last = forecasts[forecasts.size - 1]
+  check(last.id == postponed and last.next_deadline == times.starts, "the new times are kept")
 
   // On Windows, :term is a kill.
   stopped = exec.stop(server, :term, 10s)
