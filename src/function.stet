@@ -147,6 +147,21 @@ pub fn Function.reschedule(
 ) {
   require now < starts < ends
 
+  // It's accepted just when the meal hasn't begun.
+  claim succeeds
+    == (now < old @starts
+      and every was in old @guarantees { was.served == 0 and was.settlement is none })
+
+  // It gets just those times, and nothing else changes but its deadlines.
+  claim if fails { identical(self, old self) }
+  claim if succeeds {
+    identical(self, Function { ..old self, starts, ends, guarantees: @guarantees })
+      and @guarantees.size == (old @guarantees).size
+      and every at, was in old @guarantees {
+        @guarantees[at].is_rescheduling_of(was, contract, starts, now)
+      }
+  }
+
   if @has_started(now) { fail AlreadyStarted {} }
   for edit guarantee in @guarantees { guarantee.reschedule(contract, starts, now) }
   self = Function { ..self, starts, ends }

@@ -182,10 +182,43 @@ pub fn Guarantee.revise(edit self, plates: Plates, now: Moment) {
   }
 }
 
+// Whether this is `was`, but that each limit that was still ahead counts back from `starts`, and
+// holds the guarantee as it stands.
+pub spec fn Guarantee.is_rescheduling_of(
+  self,
+  was: Guarantee,
+  contract: Contract,
+  starts: Moment,
+  now: Moment,
+) -> Bool {
+  identical(self, Guarantee { ..was, limits: @limits })
+    and @limits.size == was.limits.size
+    and every i, limit in @limits {
+      if now >= was.limits[i].at {
+        limit == was.limits[i]
+      } else if contract.deadlines.get(i) is some(deadline) {
+        limit == Limit {
+          at: starts - 1h * deadline.hours_before,
+          percent: deadline.percent,
+          plates: deadline.plates,
+          base: @plates,
+        }
+      } else {
+        limit == Limit { at: starts, percent: 0, plates: 0, base: @plates }
+      }
+    }
+}
+
 // Counts the deadlines that are still ahead back from a new start. One that has passed stays as it
 // is, or a planner could put the function off, revise it freely and bring it back.
 pub fn Guarantee.reschedule(edit self, contract: Contract, starts: Moment, now: Moment) {
   require @limits.size == contract.deadlines.size + 1
+  claim @is_rescheduling_of(old self, contract, starts, now)
+
+  // New times never make room for a revision.
+  claim every wanted: Plates {
+    if @permits(wanted, now) { (old self).permits(wanted, now) }
+  }
 
   counted_back = limits_for(contract, starts, @plates)
   for i, edit limit in @limits {
