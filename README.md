@@ -173,10 +173,11 @@ each write is saved. They say what's never saved, so a server that refused every
 | Set-aside plates | Handing out a plate never adds to the expected guests who need that menu and have no plate left. A revision or a change of diet still can |
 | Meals | Each meal that's recorded is counted once, at its own function and menu, and no plate is counted without a record. No record is changed or lost, and no count of plates served goes down |
 | Moved plates | A bill's moves add up to each menu's `moved_out`. Each names a function of the same wedding and contract that starts once this one has ended, and that menu's `moved_in` there rises by just that many. It changes in no other way |
-| Revisions | No revision or cancellation goes past a deadline's limit, or resets a deadline that has passed |
-| Terms | A function has its contract's menus, prices, margin, share that may move and deadlines. Those and its times never change, and nor does a contract or a settled function |
+| Revisions | No revision or cancellation goes past a deadline's limit. Nothing resets a deadline that has passed, not even new times |
+| Terms | A function has its contract's menus, prices, margin, share that may move and deadlines. Those never change, except that with new times, each deadline that was still ahead counts back from the new start, and holds the guarantee as it stands. A contract never changes, and nor does a settled function |
+| Times | A function's times change only while its old and new starts are both ahead by the server's clock, and never once it has served anyone or is settled. Changing them changes neither its guaranteed plates nor those that have moved in |
 | Attendance | Only settling a function records one, and it never changes after that |
-| Length | No function is added that lasts more than 24 hours |
+| Length | No function is added, or given new times, that would last more than 24 hours |
 | Roles | Only the planner makes contracts or changes a function, except that door staff raise its counts of meals. Only the planner and coordinators change households, and only the planner and door staff record meals. On a server that began empty, only the planner chooses staff, and stays the only planner |
 
 ### Proved of the code that decides
@@ -188,6 +189,7 @@ each write is saved. They say what's never saved, so a server that refused every
 | Falling back | Given the headcount, a walk-in, or a guest with no need, who names no menu gets their usual one if it has a plate that isn't set aside, and otherwise the first that has. They're refused only if none has, and the refusal names their usual menu. Nobody else's first plate comes from a menu other than their own or the one that they named |
 | Settling | A function is settled just when it has ended and its contract's earlier ones are settled. Plates go to the nearest open function with room, and one that may move is forfeited only if none has room |
 | Revisions | A revision is accepted just when, for every menu in it, every passed deadline allows it, it covers the plates moved in, and the meal hasn't begun. Each menu then gets its own number. One revision never makes room for another, and nor does waiting |
+| New times | Given good times, they're accepted just when the function hasn't started. It gets just those times, and nothing else about it changes but the deadlines that were still ahead. They permit no revision that wasn't permitted a moment before |
 | Headcount | It covers each of the wedding's households once, and puts each awaited guest under their usual menu or in `unmet_needs` |
 | Advice | Given that headcount, the recommendation is permitted. As far as it may, it covers those who have eaten plus those who will be awaited at that menu once it's followed. It leaves no guest without a plate who could eat from any menu, while one that's being cooked could grow, and adds no plate that nobody would eat, unless the lowest permitted number has it. The stock has each menu's own counts, and the right warning just when it's low, short or sold out |
 | Attendance | Settling records `listed`, `came` and `ran_out` as they're described above, from the guest list and the door's records at that moment. The `turnout` is rounded up, and is left out just when either count is 0 |
@@ -198,13 +200,16 @@ each write is saved. They say what's never saved, so a server that refused every
 
 ### Only checked at run time
 - At each settlement, the contract's functions have the same menus in the same order.
+- At each change of times, each guarantee has as many deadlines as its contract.
 
 ### Only tested
 - Replies, including a bill's lines, totals and attendance, the statement, which functions have a
   forecast, and the headcount, time and history that the advice and the forecasts are given. Random
   weddings are played against a model, with two contracts, meals that overlap or meet, whole-card
-  scans, arrivals, departures, skips and outlooks.
-- That an outlook changes nothing else, and that a wedding saved before forecasts keeps its bills.
+  scans, arrivals, departures, skips, outlooks and changes of times.
+- Which times are refused with 400, and the `next_deadline` in a reply.
+- That an outlook changes nothing else, and that a wedding saved before forecasts keeps its bills
+  and can be given new times.
 - That each read asks for the right role. That no reply tells another planner about a wedding's
   guests, or tells its coordinators and door staff a price. Timing isn't compared.
 - That repeating an idempotency key gets the first reply just when its sender still has the role.
