@@ -93,7 +93,8 @@ A `?` marks a field that may be left out. Weddings and households are listed in 
   the list, who is expected, when its door opens, when it can be settled and where unused plates go.
 - **After new times,** the deadlines that were still ahead count back from the new start. One that's
   then in the past applies at once, to the guarantee as it stands. **A deadline that has passed stays
-  passed,** however far the function is put off, so moving it never gives more room to revise.
+  passed,** however far the function is put off. But one that's still ahead is put off too, so a
+  planner can avoid it by putting the function off, revising it and bringing it back.
 - **Diets** are `"anything"`, `{"prefers":"veg"}` or `{"needs":"jain"}`. Only a need has a plate set
   aside. Other guests get the contract's first menu that's being cooked, if theirs isn't. A need that
   the contract has no menu for is reported in `unmet_needs`.
@@ -162,7 +163,8 @@ outlook or an attendance, so take a backup before you upgrade.
 
 ## How sure each rule is
 The proofs trust Stet's store, and are about calls that don't panic. They stop short of HTTP: that a
-route acts on the request that was sent, and reports the answer that it got, is only tested.
+route acts on the request that was sent, and reports the answer that it got, is only tested. They
+go by the server's clock, so setting that back can reopen a deadline, until a plate has been served.
 
 ### Proved for every route
 These hold for any write, including one that's added later. All but the first are also checked as
@@ -170,10 +172,10 @@ each write is saved. They say what's never saved, so a server that refused every
 
 | Rule | What's proved |
 |-|-|
-| Set-aside plates | Handing out a plate never adds to the expected guests who need that menu and have no plate left. A revision or a change of diet still can |
+| Set-aside plates | Handing out a plate never leaves a menu shorter of plates for the expected guests who need it. A revision, new times or a change to the guest list still can |
 | Meals | Each meal that's recorded is counted once, at its own function and menu, and no plate is counted without a record. No record is changed or lost, and no count of plates served goes down |
 | Moved plates | A bill's moves add up to each menu's `moved_out`. Each names a function of the same wedding and contract that starts once this one has ended, and that menu's `moved_in` there rises by just that many. It changes in no other way |
-| Revisions | No revision or cancellation goes past a deadline's limit. Nothing resets a deadline that has passed, not even new times |
+| Revisions | No revision or cancellation goes past the limit of a deadline that has passed, and new times don't reset such a deadline. They can put off one that's still ahead, and so avoid it |
 | Terms | A function has its contract's menus, prices, margin, share that may move and deadlines. Those never change, except that with new times, each deadline that was still ahead counts back from the new start, and holds the guarantee as it stands. A contract never changes, and nor does a settled function |
 | Times | A function's times change only while its old and new starts are both ahead by the server's clock, and never once it has served anyone or is settled. Changing them changes neither its guaranteed plates nor those that have moved in |
 | Attendance | Only settling a function records one, and it never changes after that |
@@ -181,32 +183,34 @@ each write is saved. They say what's never saved, so a server that refused every
 | Roles | Only the planner makes contracts or changes a function, except that door staff raise its counts of meals. Only the planner and coordinators change households, and only the planner and door staff record meals. On a server that began empty, only the planner chooses staff, and stays the only planner |
 
 ### Proved of the code that decides
+Settling, the advice and the forecasts are proved for the time, list of functions and headcount that
+they're given. That they're given the right ones is only tested.
 
 | Rule | What's proved |
 |-|-|
 | Plates add up | A settled guarantee is exactly its eaten, forfeited and moved plates. No more move than the contract allows, and none moves twice. No more are served than the guarantee and its margin |
 | The door | An expected guest who needs a menu, and asks for no other, gets a plate if any is left. Any other guest, or a walk-in who names a menu, gets any plate of it that isn't set aside. Someone who has eaten gets a second helping from the same menu, and isn't counted again. The menu in the answer, in their record and whose count rises are the same |
 | Falling back | Given the headcount, a walk-in, or a guest with no need, who names no menu gets their usual one if it has a plate that isn't set aside, and otherwise the first that has. They're refused only if none has, and the refusal names their usual menu. Nobody else's first plate comes from a menu other than their own or the one that they named |
-| Settling | A function is settled just when it has ended and its contract's earlier ones are settled. Plates go to the nearest open function with room, and one that may move is forfeited only if none has room |
+| Settling | A function can be settled just when it has ended, and all under its contract that ended by its start are settled. Plates go to the nearest open function with room, and one that may move is forfeited only if none has room |
 | Revisions | A revision is accepted just when, for every menu in it, every passed deadline allows it, it covers the plates moved in, and the meal hasn't begun. Each menu then gets its own number. One revision never makes room for another, and nor does waiting |
-| New times | Given good times, they're accepted just when the function hasn't started. It gets just those times, and nothing else about it changes but the deadlines that were still ahead. They permit no revision that wasn't permitted a moment before |
+| New times | Given good times, they're accepted just when the function hasn't started. It gets just those times, and nothing else about it changes but the deadlines that were still ahead. At that moment they give no more room to revise, though a function that's put off keeps its room for longer |
 | Headcount | It covers each of the wedding's households once, and puts each awaited guest under their usual menu or in `unmet_needs` |
-| Advice | Given that headcount, the recommendation is permitted. As far as it may, it covers those who have eaten plus those who will be awaited at that menu once it's followed. It leaves no guest without a plate who could eat from any menu, while one that's being cooked could grow, and adds no plate that nobody would eat, unless the lowest permitted number has it. The stock has each menu's own counts, and the right warning just when it's low, short or sold out |
+| Advice | Each recommended number is permitted. As far as that allows, it covers those who have eaten from the menu, and those who will once the advice is followed. No guest who could eat from any menu goes without while one that's being cooked could grow. No plate is advised that nobody would eat, unless the guarantee can't go lower |
+| Stock | It has each menu's own counts, and the right warning just when it's low, short or sold out |
 | Attendance | Settling records `listed`, `came` and `ran_out` as they're described above, from the guest list and the door's records at that moment. The `turnout` is rounded up, and is left out just when either count is 0 |
-| Forecasts | Given the wedding's functions, the basis and the turnout are as in the table above. Given the headcount, the menus are the advice for that share of each menu's guests who have no need, and all who need it. At 100 they're the recommendations. Each recommended number is permitted, and no permitted one would have a plate for more of those who need that menu |
+| Forecasts | The basis and the turnout are as in "How a forecast is made". The menus are the advice for that share of each menu's guests who have no need, and all who need it. At 100 they're the recommendations. Each recommended number is permitted, and no permitted one would have a plate for more of those who need that menu |
 | Bills | A menu's charge is its price for each plate guaranteed or served, less those moved in |
 | Sign-up | Nobody is signed up unless the join code's check has passed during their request to join. With a code, it passes just for the same text, and with none it always does |
-| Access | Looking up a caller in a wedding succeeds just for its staff, in a role that may take the action. Anyone else gets the same refusal from that lookup, whatever is stored |
+| Access | Looking up a caller in a wedding succeeds just for its staff, in a role that may take the action. Anyone who isn't on its staff gets the same refusal from that lookup, whether or not the wedding exists |
 
 ### Only checked at run time
 - At each settlement, the contract's functions have the same menus in the same order.
 - At each change of times, each guarantee has as many deadlines as its contract.
 
 ### Only tested
-- Replies, including a bill's lines, totals and attendance, the statement, which functions have a
-  forecast, and the headcount, time and history that the advice and the forecasts are given. Random
-  weddings are played against a model, with two contracts, meals that overlap or meet, whole-card
-  scans, arrivals, departures, skips, outlooks and changes of times.
+- Replies, including a bill's lines, totals and attendance, the statement, and which functions have a
+  forecast. Random weddings are played against a model, with two contracts, meals that overlap or
+  meet, whole-card scans, arrivals, departures, skips, outlooks and changes of times.
 - Which times are refused with 400, and the `next_deadline` in a reply.
 - That an outlook changes nothing else, and that a wedding saved before forecasts keeps its bills
   and can be given new times.
