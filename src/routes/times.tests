@@ -92,14 +92,14 @@ test "the guests who are expected follow the new times, and those who skip it st
   })
 }
 
-test "a deadline that's ahead follows the start, and applies at once if that puts it in the past" {
+test "a near deadline follows only an earlier start, and applies at once if it's then in the past" {
   with_server(() => {
     team = new_team()
     now = hours_from_now(0)
     dinner = add_meal(team, add_strict_contract(team), now + 96h)
     expect team.revise(dinner, `{"veg":40}`).status() == 200
     move_to(team, dinner, now + 120h)
-    expect next_deadline(team, dinner) == now + 96h
+    expect next_deadline(team, dinner) == now + 72h
 
     move_to(team, dinner, now + 2h)
     expect veg_range(team, dinner) == (36, 44)
@@ -135,6 +135,49 @@ test "no change of times gets a revision or a cancellation past a deadline" {
     // Its old start no longer stops a revision.
     move_clock(100h)
     expect team.revise(lunch, `{"veg":22}`).status() == 200
+  })
+}
+
+test "putting a function off just before a deadline doesn't dodge it" {
+  with_server(() => {
+    team = new_team()
+    contract = add_strict_contract(team)
+    deadline = hours_from_now(0) + 3s
+    (planned, postponed) = (deadline + 24h, deadline + 24h * 31)
+    dinner = team.add_function_at(contract, planned, veg: 100, jain: 0)
+    expect team.set_times(dinner, postponed).status() == 200
+    expect next_deadline(team, dinner) == deadline
+    expect team.revise(dinner, `{"veg":120}`).status() == 200
+
+    move_clock(3s)
+    expect veg_range(team, dinner) == (108, 132) and next_deadline(team, dinner) == postponed
+    for refused in [team.revise(dinner, `{"veg":10}`), team.planner.delete(dinner)] {
+      expect refused.status() == 409 and refused.text_at("error") == "out_of_range"
+    }
+
+    expect team.set_times(dinner, planned).status() == 200
+    expect veg_range(team, dinner) == (108, 132)
+    kill()
+    start([])
+    expect veg_range(team, dinner) == (108, 132)
+  })
+}
+
+test "putting a function off releases just the deadlines that are over a week away" {
+  with_server(() => {
+    team = new_team()
+    deadlines = `[{"hours_before":72,"percent":20},{"hours_before":24,"percent":5}]`
+    contract = team.add_contract(plain_terms.replace("[]", deadlines))
+    (now, day) = (hours_from_now(0), 24h)
+    far = team.add_function_at(contract, now + day * 11, veg: 100, jain: 0)
+    near = team.add_function_at(contract, now + day * 9, veg: 100, jain: 0)
+    for function in [far, near] { move_to(team, function, now + day * 30) }
+    expect next_deadline(team, far) == now + day * 27
+    expect next_deadline(team, near) == now + day * 6
+
+    move_clock(day * 10)
+    expect veg_range(team, near) == (80, 120) and next_deadline(team, near) == now + day * 29
+    expect veg_range(team, far) == (0, 100_000)
   })
 }
 
