@@ -113,6 +113,18 @@ fn agreed_limit(contract: Contract, place: Size, starts: Moment, base: Plates) -
   Limit { at: starts - 1h * hours_before, percent, plates, base }
 }
 
+// Whether no deadline that had passed, or was within a week, is any later. A guarantee's last limit
+// is the start, which isn't one of those.
+fn holds_near_deadlines(was: Function, changed: Function, now: Moment) -> Bool {
+  changed.guarantees.size == was.guarantees.size and every at, had in was.guarantees {
+    changed.guarantees[at].limits.size == had.limits.size and every i, limit in had.limits {
+      i == had.limits.size - 1
+        or limit.at > now + 168h
+        or changed.guarantees[at].limits[i].at <= limit.at
+    }
+  }
+}
+
 fn is_still_to_come(function: Function, now: Moment) -> Bool {
   now < function.starts and function.guarantees.all(it => it.served == 0 and it.settlement is none)
 }

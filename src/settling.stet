@@ -32,7 +32,9 @@ pub fn State.settle(edit self, viewer: Viewer, id: Str, now: Moment) -> Function
   claim if succeeds {
     every key: (Text, Text) {
       if (old self).functions.row(key) is some(first) and @functions.row(key) is some(second) {
-        has_same_terms(first, second) and counts_only_rise(first, second)
+        has_same_terms(first, second)
+          and holds_near_deadlines(first, second, now)
+          and counts_only_rise(first, second)
       }
     }
   }

@@ -103,6 +103,16 @@ pub State is saved_state.Stored {
     kept_agreed = tx.keeps_rule("a function has its contract's terms, and keeps them", agreed)
     proved require kept_agreed
 
+    // A deadline that's within a week is then still within a week at the next write, so no number
+    // of steps can put it off.
+    held = functions.all_changes(before.functions, (_, was, now) => match (was, now) {
+      (some(first), some(second)) => holds_near_deadlines(first, second, tx.now)
+      else => true
+    })
+
+    kept_held = tx.keeps_rule("a deadline that's within a week never falls later", held)
+    proved require kept_held
+
     in_advance = functions.all_changes(before.functions, (_, was, now) => match (was, now) {
       (some(first), some(second)) => has_same_times(first, second)
         or (is_still_to_come(first, tx.now) and is_still_to_come(second, tx.now))
