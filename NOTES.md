@@ -1,11 +1,7 @@
 # Notes
 
 ## Open questions for the owner
-- Should putting a function off reopen a deadline that has already passed? Its deadlines are meant to
-  count back from the new start, but then a planner could put it off, revise it freely and bring it
-  back, which breaks rule 4. So for now a deadline that has passed stays passed. The cost is that a
-  dinner that's put off by days keeps its narrow range, and so does one that was brought inside a
-  deadline by mistake. To reopen one, rule 4 would need an exception that the caterers agree to.
+None.
 
 ## Rules that must always hold
 1. A plate set aside for an expected guest with a dietary need never goes to a walk-in.
@@ -28,6 +24,8 @@
 13. Once it's recorded, a function's attendance never changes.
 14. Changing a function's times never changes its plates, or a bill that has been made.
 15. Once a function has started, its times never change.
+16. Once a deadline has passed or is within a week, no changes of times, in any number of steps, make
+    it fall later.
 
 ## Other rules
 - Whoever creates a wedding is its only planner, for good.
@@ -51,6 +49,8 @@
 - A wedding isn't held to five days or twelve functions.
 - A later deadline gives no fresh room to revise. Each allows a percentage of the guarantee as it
   stood at that deadline, and goes on binding after the next one passes.
+- A contract's deadline of 0 hours before is a deadline like any other, and isn't the start. So
+  within a week, it stays where it is when its function is put off.
 - If the server's clock is set back, a deadline that had passed reopens, until a menu is served.
 - A revision at the very moment of a deadline is held to it. Percentages round down to whole plates.
 - Any coordinator may change any household. All staff can read them, so that the door can find a

@@ -92,9 +92,11 @@ A `?` marks a field that may be left out. Weddings and households are listed in 
   plates that have moved in, and households that skip it still do. The new times decide its place in
   the list, who is expected, when its door opens, when it can be settled and where unused plates go.
 - **After new times,** the deadlines that were still ahead count back from the new start. One that's
-  then in the past applies at once, to the guarantee as it stands. **A deadline that has passed stays
-  passed,** however far the function is put off. But one that's still ahead is put off too, so a
-  planner can avoid it by putting the function off, revising it and bringing it back.
+  then in the past applies at once, to the guarantee as it stands. **A deadline that has passed, or is
+  at most 168 hours away, never moves later,** however far the function is put off. That holds even if
+  it's near only because the function was brought forward by mistake. Revisions still close at the new
+  start. Putting a function off with over a week's notice of a deadline releases it, as canceling
+  would, so the planner can then revise it freely and bring it back.
 - **Diets** are `"anything"`, `{"prefers":"veg"}` or `{"needs":"jain"}`. Only a need has a plate set
   aside. Other guests get the contract's first menu that's being cooked, if theirs isn't. A need that
   the contract has no menu for is reported in `unmet_needs`.
@@ -175,8 +177,8 @@ each write is saved. They say what's never saved, so a server that refused every
 | Set-aside plates | Handing out a plate never leaves a menu shorter of plates for the expected guests who need it. A revision, new times or a change to the guest list still can |
 | Meals | Each meal that's recorded is counted once, at its own function and menu, and no plate is counted without a record. No record is changed or lost, and no count of plates served goes down |
 | Moved plates | A bill's moves add up to each menu's `moved_out`. Each names a function of the same wedding and contract that starts once this one has ended, and that menu's `moved_in` there rises by just that many. It changes in no other way |
-| Revisions | No revision or cancellation goes past the limit of a deadline that has passed, and new times don't reset such a deadline. They can put off one that's still ahead, and so avoid it |
-| Terms | A function has its contract's menus, prices, margin, share that may move and deadlines. Those never change, except that with new times, each deadline that was still ahead counts back from the new start, and holds the guarantee as it stands. A contract never changes, and nor does a settled function |
+| Revisions | No revision or cancellation goes past the limit of a deadline that has passed, and new times don't reset such a deadline. No write makes a deadline that's at most 168 hours away fall later, so no series of them does |
+| Terms | A function has its contract's menus, prices, margin, share that may move and deadlines. Those never change, except that with new times, each deadline that was still ahead counts back from the new start, unless that would put off one that's at most 168 hours away, and holds the guarantee as it stands. A contract never changes, and nor does a settled function |
 | Times | A function's times change only while its old and new starts are both ahead by the server's clock, and never once it has served anyone or is settled. Changing them changes neither its guaranteed plates nor those that have moved in |
 | Attendance | Only settling a function records one, and it never changes after that |
 | Length | No function is added, or given new times, that would last more than 24 hours |
@@ -193,7 +195,7 @@ they're given. That they're given the right ones is only tested.
 | Falling back | Given the headcount, a walk-in, or a guest with no need, who names no menu gets their usual one if it has a plate that isn't set aside, and otherwise the first that has. They're refused only if none has, and the refusal names their usual menu. Nobody else's first plate comes from a menu other than their own or the one that they named |
 | Settling | A function can be settled just when it has ended, and all under its contract that ended by its start are settled. Plates go to the nearest open function with room, and one that may move is forfeited only if none has room |
 | Revisions | A revision is accepted just when, for every menu in it, every passed deadline allows it, it covers the plates moved in, and the meal hasn't begun. Each menu then gets its own number. One revision never makes room for another, and nor does waiting |
-| New times | Given good times, they're accepted just when the function hasn't started. It gets just those times, and nothing else about it changes but the deadlines that were still ahead. At that moment they give no more room to revise, though a function that's put off keeps its room for longer |
+| New times | Given good times, they're accepted just when the function hasn't started. It gets just those times, and nothing else about it changes but the deadlines that were still ahead. At that moment they give no more room to revise, though a function that's put off may keep its room for longer |
 | Headcount | It covers each of the wedding's households once, and puts each awaited guest under their usual menu or in `unmet_needs` |
 | Advice | Each recommended number is permitted. As far as that allows, it covers those who have eaten from the menu, and those who will once the advice is followed. No guest who could eat from any menu goes without while one that's being cooked could grow. No plate is advised that nobody would eat, unless the guarantee can't go lower |
 | Stock | It has each menu's own counts, and the right warning just when it's low, short or sold out |

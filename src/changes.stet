@@ -87,8 +87,8 @@ fn keeps_menu_terms(was: Guarantee, now: Guarantee) -> Bool {
     and now.move_percent == was.move_percent
 }
 
-// Whether it keeps its terms, but that the deadlines that were still ahead count back from its new
-// start, and hold the guarantees as they stand.
+// Whether it keeps its terms, but that the deadlines that were still ahead follow its new start as
+// far as they may, and hold the guarantees as they stand.
 fn has_rescheduled_terms(contract: Contract, was: Function, moved: Function, now: Moment) -> Bool {
   moved.contract_id == was.contract_id
     and moved.guarantees.size == was.guarantees.size
@@ -96,11 +96,14 @@ fn has_rescheduled_terms(contract: Contract, was: Function, moved: Function, now
       keeps_menu_terms(had, moved.guarantees[at])
         and moved.guarantees[at].limits.size == had.limits.size
         and every i, limit in had.limits {
+          agreed = agreed_limit(contract, i, moved.starts, base: moved.guarantees[at].plates)
           moved.guarantees[at].limits[i]
-            == if now < limit.at {
-              agreed_limit(contract, i, moved.starts, base: moved.guarantees[at].plates)
-            } else {
+            == if now >= limit.at {
               limit
+            } else if i < contract.deadlines.size and limit.at <= min(now + 168h, agreed.at) {
+              Limit { ..agreed, at: limit.at }
+            } else {
+              agreed
             }
         }
     }

@@ -29,11 +29,13 @@ test "a function gets new times until the very moment that it starts" {
   expect function.next_deadline(noon) == noon + 5h
 }
 
-test "deadlines that reopen when the clock is set back come in order, and follow the next start" {
+test "deadlines that reopen when the clock is set back come in order, and can't be put off" {
   var function = lunch()
   function.reschedule(terms(), noon - 60h, noon - 59h, now: noon - 70h)
   expect function.next_deadline(noon - 90h) == noon - 84h
 
   function.reschedule(terms(), noon + 100h, noon + 101h, now: noon - 90h)
-  expect function.next_deadline(noon - 90h) == noon + 28h
+  expect function.next_deadline(noon - 90h) == noon - 84h
+  expect function.next_deadline(noon - 84h) == noon - 72h
+  expect function.next_deadline(noon - 72h) == noon + 100h
 }

@@ -183,7 +183,7 @@ pub fn Guarantee.revise(edit self, plates: Plates, now: Moment) {
 }
 
 // Whether this is `was`, but that each limit that was still ahead counts back from `starts`, and
-// holds the guarantee as it stands.
+// holds the guarantee as it stands. A deadline that was within a week is no later than it was.
 pub spec fn Guarantee.is_rescheduling_of(
   self,
   was: Guarantee,
@@ -197,8 +197,9 @@ pub spec fn Guarantee.is_rescheduling_of(
       if now >= was.limits[i].at {
         limit == was.limits[i]
       } else if contract.deadlines.get(i) is some(deadline) {
+        (had, counted_back) = (was.limits[i].at, starts - 1h * deadline.hours_before)
         limit == Limit {
-          at: starts - 1h * deadline.hours_before,
+          at: if had <= now + 168h and had < counted_back { had } else { counted_back },
           percent: deadline.percent,
           plates: deadline.plates,
           base: @plates,
@@ -209,8 +210,12 @@ pub spec fn Guarantee.is_rescheduling_of(
     }
 }
 
+// It takes more notice than this to put a deadline off.
+const notice = 168h
+
 // Counts the deadlines that are still ahead back from a new start. One that has passed stays as it
-// is, or a planner could put the function off, revise it freely and bring it back.
+// is, and one that's near never moves later, or a planner could put the function off, revise it
+// freely and bring it back.
 pub fn Guarantee.reschedule(edit self, contract: Contract, starts: Moment, now: Moment) {
   require @limits.size == contract.deadlines.size + 1
   claim @is_rescheduling_of(old self, contract, starts, now)
@@ -222,7 +227,10 @@ pub fn Guarantee.reschedule(edit self, contract: Contract, starts: Moment, now: 
 
   counted_back = limits_for(contract, starts, @plates)
   for i, edit limit in @limits {
-    if now < limit.at { limit = counted_back[i] }
+    if now >= limit.at { continue }
+    moved = counted_back[i]
+    is_near_deadline = i < contract.deadlines.size and limit.at <= now + notice
+    limit = if is_near_deadline { Limit { ..moved, at: min(moved.at, limit.at) } } else { moved }
   }
 }
 

@@ -60,12 +60,38 @@ test range_once_rescheduled {
   1ms, 500h       => (95, 105)
 }
 
-test "a deadline that has passed keeps its base, and one that's ahead follows the new start" {
+// The time until each limit, once the start has been changed to each of these in turn.
+fn limits_once_rescheduled(time_left: Duration, new_times_left: List<Duration>) -> List<Duration> {
+  now = starts - time_left
+  var guarantee = veg(100)
+  for wait in new_times_left { guarantee.reschedule(terms(), now + wait, now) }
+  guarantee.limits.map(limit => limit.at - now)
+}
+
+test limits_once_rescheduled {
+  240h + 1ms, [500h]       => [428h, 476h, 500h]
+  240h, [500h]             => [168h, 476h, 500h]
+  192h, [500h]             => [120h, 168h, 500h]
+  100h, [90h]              => [18h, 66h, 90h]
+  100h, [500h, 400h, 900h] => [28h, 76h, 900h]
+  100h, [500h, 90h, 100h]  => [18h, 66h, 100h]
+  500h, [200h, 500h]       => [128h, 476h, 500h]
+}
+
+test "a contract's deadline of 0 hours is held like any other, though the start moves" {
+  contract = Contract { ..terms(), deadlines: [Deadline { hours_before: 0, percent: 5 }] }
+  var guarantee = Guarantee(contract, contract.menus[0], starts, 100)
+  guarantee.reschedule(contract, starts + 5h, now: starts - 1h)
+  expect guarantee.range(starts) == Range { lowest: 95, highest: 105 }
+  expect guarantee.range(starts + 5h) == Range { lowest: 100, highest: 100 }
+}
+
+test "once it's put off, a passed deadline keeps its base, and a near one keeps its time" {
   var guarantee = veg(100)
   guarantee.revise(110, starts - 70h)
   guarantee.reschedule(terms(), starts + 100h, now: starts - 70h)
-  expect guarantee.range(starts + 76h - 1ms) == Range { lowest: 90, highest: 110 }
-  expect guarantee.range(starts + 76h) == Range { lowest: 105, highest: 110 }
+  expect guarantee.range(starts - 24h - 1ms) == Range { lowest: 90, highest: 110 }
+  expect guarantee.range(starts - 24h) == Range { lowest: 105, highest: 110 }
   expect guarantee.range(starts + 100h) == Range { lowest: 110, highest: 110 }
 }
 

@@ -55,6 +55,7 @@ data Meal {
   added: Int,  // how many were added before it
   contract: Int,
   starts: Int,
+  no_later_than: Map<Int, Int> = Map(),  // for each deadline that was near at a change of times
   counters: List<Counter>,
   bill: Text? = none,
   attendance: Attendance? = none,
@@ -84,6 +85,10 @@ fn Counter.cooked(self) -> Int { @plates() * (100 + @margin) / 100 }
 fn Counter.left(self) -> Int { @cooked() - @diners.size }
 fn Meal.ends(self) -> Int { @starts + 3 }
 fn Meal.has_fed(self, diner: Int) -> Bool { @counters.any(it => it.diners.has(diner)) }
+
+fn Meal.deadline(self, hours_before: Int) -> Int {
+  min(@starts - hours_before, @no_later_than.get(hours_before) else @starts)
+}
 
 // The counter that someone goes to, unless they ask for another.
 fn Meal.counter_for(self, person: Person) -> Size? {
@@ -119,7 +124,7 @@ fn Model.owed_at(self, at: Int, counter: Int) -> List<Int> {
 // What a counter had been promised when a deadline passed, or none if that's still ahead.
 fn Model.plates_at_deadline(self, meal: Meal, counter: Counter, hours_before: Int) -> Int? {
   if counter.held_to.get(hours_before) is some(plates) { return plates }
-  deadline = meal.starts - hours_before
+  deadline = meal.deadline(hours_before)
   if @hour < deadline { return none }
   (counter.promises.last_where(it => it.hour < deadline) else panic("it was promised at 0")).plates
 }
@@ -144,6 +149,11 @@ fn Model.reschedule(edit self, at: Int, starts: Int) {
         @meals[at].counters[place].held_to[hours_before] = counter.plates()
       }
     }
+  }
+
+  for (hours_before, _, _) in contracts[meal.contract].deadlines {
+    deadline = meal.deadline(hours_before)
+    if deadline - @hour <= 168 { @meals[at].no_later_than[hours_before] = deadline }
   }
 
   @meals[at].starts = starts
@@ -418,8 +428,22 @@ fn try_revision(team: Team, edit model: Model, edit rng: Rng, at: Int) {
   }
 }
 
-fn try_new_times(team: Team, edit model: Model, edit rng: Rng) {
-  (at, starts) = (rng.below(model.meals.size), any_start(edit rng))
+// Some meals are first put off until a deadline is about a week away, then further, and then
+// brought back.
+fn move_any_meal(team: Team, edit model: Model, edit rng: Rng) {
+  meal = copy model.meals[rng.below(model.meals.size)]
+  if rng.below(4) == 0 {
+    far = model.hour + 168 + [24, 72][rng.below(2)] + rng.below(2)
+    for starts in [far, far + 100, meal.starts] {
+      try_new_times(team, edit model, edit rng, meal.path, starts)
+    }
+  }
+
+  try_new_times(team, edit model, edit rng, meal.path, any_start(edit rng))
+}
+
+fn try_new_times(team: Team, edit model: Model, edit rng: Rng, path: Str, starts: Int) {
+  at = model.meals.find_where(it => it.path == path) else panic("no meal is canceled")
   meal = copy model.meals[at]
   reply = team.set_times(meal.path, model.moment(starts))
   if starts <= model.hour {
@@ -634,7 +658,7 @@ test "the server agrees with a model of a whole wedding" (seed: u64) with scenar
     while model.hour < 176 {
       move_clock(1h)
       model.hour += 1
-      if rng.below(8) == 0 { try_new_times(team, edit model, edit rng) }
+      if rng.below(8) == 0 { move_any_meal(team, edit model, edit rng) }
       for at in 0..model.meals.size { attend_to(team, edit model, edit rng, at) }
     }
 

@@ -236,6 +236,17 @@ test "new times keep a function's terms and passed deadlines, and the rest follo
   expect broken_by_change(far, rescheduled(far, 100h, looser)) == rule
 }
 
+// The rule about terms refuses these first, so the one about near deadlines is asked directly.
+test "a deadline that's within a week never falls later" {
+  postponed = meal(Moment.epoch() + 500h, 100)
+  for (wait, is_released) in [(1h, false), (24h + 1ms, false), (192h, false), (192h + 1ms, true)] {
+    planned = meal(Moment.epoch() + wait, 100)
+    expect (broken_by_change(planned, postponed) is none) == is_released
+    expect holds_near_deadlines(planned, postponed, Moment.epoch()) == is_released
+    expect broken_by_change(planned, rescheduled(planned, 500h)) is none
+  }
+}
+
 test "a function's times change only before its old and new starts" {
   rule = "a function's times change only before its old and new starts"
   expect broken_by_change(dinner(100), prolonged_dinner()) is none
