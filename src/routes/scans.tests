@@ -2,8 +2,8 @@ import random
 import tasks
 import server/scenarios { kill, move_clock, start, stored_rows }
 import ../scenes {
-  anything, hours_from_now, id_in, needs_jain, new_team, outcome, outcomes, prefers_jain,
-  restore_clock, with_server,
+  anything, hours_from_now, id_in, needs_jain, new_team, outcome, outcomes, plain_terms,
+  prefers_jain, restore_clock, with_server,
 }
 
 with scenarios
@@ -109,6 +109,41 @@ test "a guest whose need isn't on the menu is served only what they ask for" {
     card = team.add_household([`{"needs":"nut-free"}`])
     expect team.scan(dinner, card).text_at("guests.0.outcome") == "no_menu"
     expect outcomes(team.scan(dinner, card, [1], menu: "veg")) == "served veg"
+  })
+}
+
+test "a guest with a need gets their own menu, whichever the scan names" {
+  with_server(() => {
+    team = new_team()
+    dinner = team.add_function(team.add_contract(plain_terms), in_hours: 0, veg: 5, jain: 1)
+    card = team.add_household([anything, needs_jain])
+    expect outcomes(team.scan(dinner, card, [1, 2], menu: "veg")) == "served veg, served jain"
+    expect outcome(team.walk_in(dinner, "1", "jain")) == "sold_out jain"
+    expect outcomes(team.scan(dinner, card, [2], menu: "veg")) == "second_helping jain"
+    expect team.stock(dinner, "served") == [1, 1]
+  })
+}
+
+test "a guest with a need gets the menu that's named if their own has no plate for them" {
+  with_server(() => {
+    team = new_team()
+    dinner = team.add_function(team.add_contract(plain_terms), in_hours: 0, veg: 5, jain: 1)
+    expected = team.add_household([needs_jain, needs_jain, `{"needs":"vegan"}`])
+    surprise = team.add_household([needs_jain], skips: [id_in(dinner)])
+    expect outcomes(team.scan(dinner, surprise, [1], menu: "veg")) == "served veg"
+    expect outcomes(team.scan(dinner, expected, [1, 2, 3], menu: "veg"))
+      == "served jain, served veg, served veg"
+  })
+}
+
+test "a guest with a need who isn't expected gets their own menu's spare plates first" {
+  with_server(() => {
+    team = new_team()
+    dinner = team.add_buffet(veg: 1, jain: 2, chinese: 5)
+    card = team.add_household(List.filled(4, needs_jain))
+    for number in 1..=3 { team.change_guest(card, number, `{"is_coming":false}`) }
+    expect outcomes(team.scan(dinner, card, [1, 2, 3, 4], menu: "veg"))
+      == "served jain, served veg, sold_out veg, served jain"
   })
 }
 
