@@ -47,6 +47,16 @@ pub fn serve_party(
     owes_no_plate(function, party, guest, menu_wanted(old function, old party, guest, choice))
   }
 
+  // Whatever menu is named, nobody with a need gets another, or goes without, while theirs has a
+  // plate that they may have. Nor does a scan ever free a set-aside plate for someone else.
+  claim if function.has_distinct_menus() {
+    every guest in guests { meets_need(function, party, old party, others, guest) }
+  }
+
+  claim if function.has_distinct_menus() {
+    frees_no_plate(function, party, old function, old party, others)
+  }
+
   // Nobody who has no need, and asks for no menu, goes without while any plate isn't set aside. A
   // contract's menus always have different names.
   claim every guest in guests {
@@ -83,6 +93,38 @@ pub fn serve_party(
 spec fn owes_no_plate(function: Function, party: Party, guest: Int, wanted: Size?) -> Bool {
   if wanted is some(at) and function.guarantees.get(at) is some(it) {
     it.left() == 0 or not is_owed(party, guest, it.menu)
+  }
+}
+
+// Whether this guest, if they have a need and hadn't eaten, has had that menu or can't have it.
+spec fn meets_need(
+  function: Function,
+  party: Party,
+  waiting: Party,
+  others: Headcount,
+  guest: Int,
+) -> Bool {
+  waiting.eaten.has(guest) or every it in function.guarantees {
+    if party.household.guests.get(guest)?.diet == :needs(it.menu) {
+      party.eaten.get(guest) == it.menu
+        or it.left() == 0
+        or (not is_owed(waiting, guest, it.menu)
+          and it.left() <= plates_owed(party, others, it.menu))
+    }
+  }
+}
+
+// Whether each menu has no more plates than before that aren't set aside.
+spec fn frees_no_plate(
+  function: Function,
+  party: Party,
+  was: Function,
+  waiting: Party,
+  others: Headcount,
+) -> Bool {
+  function.guarantees.size == was.guarantees.size and every at, it in function.guarantees {
+    it.left() - plates_owed(party, others, it.menu)
+      <= max(was.guarantees[at].left() - plates_owed(waiting, others, it.menu), 0)
   }
 }
 
