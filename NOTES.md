@@ -26,6 +26,8 @@ None.
 15. Once a function has started, its times never change.
 16. Once a deadline has passed or is within a week, no changes of times, in any number of steps, make
     it fall later.
+17. A guest with a need never gets their first plate from another menu while their own has one that
+    they may have.
 
 ## Other rules
 - Whoever creates a wedding is its only planner, for good.

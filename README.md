@@ -112,6 +112,10 @@ A `?` marks a field that may be left out. Weddings and households are listed in 
   `outcome` is `served`, `second_helping`, or one of the refusals `set_aside`, `sold_out` and
   `no_menu`. The reply's `warnings` are the menus that are `low` (down to a tenth, or to the last
   plate), `short` (more guests are awaited than plates are left) or `sold_out`.
+- **A need comes before a named menu.** A guest with a need who hasn't eaten is `served` from the menu
+  that they need, whichever the scan names, if it has a plate that they may have. That's any plate if
+  they're expected, and otherwise one that isn't set aside. If it hasn't, or the contract has no such
+  menu, the named one is tried, and a refusal names that.
 - **Falling back.** If a walk-in, or a guest with no need, can't have a plate of their usual menu,
   they're `served` from the first in the contract's order with one that isn't set aside. They're
   counted and billed there, and their second helpings come from it. If no menu has one, the refusal
@@ -191,7 +195,8 @@ they're given. That they're given the right ones is only tested.
 | Rule | What's proved |
 |-|-|
 | Plates add up | A settled guarantee is exactly its eaten, forfeited and moved plates. No more move than the contract allows, and none moves twice. No more are served than the guarantee and its margin |
-| The door | An expected guest who needs a menu, and asks for no other, gets a plate if any is left. Any other guest, or a walk-in who names a menu, gets any plate of it that isn't set aside. Someone who has eaten gets a second helping from the same menu, and isn't counted again. The menu in the answer, in their record and whose count rises are the same |
+| Needs | Given the headcount, whatever menu a scan names, it ends with each of its guests who has a need, and hadn't eaten, served from that menu, unless that has no plate left that they may have. No scan frees a set-aside plate |
+| The door | An expected guest who needs the menu that they're sent to gets a plate if any is left. Any other guest, or a walk-in who names a menu, gets any plate of it that isn't set aside. Someone who has eaten gets a second helping from the same menu, and isn't counted again. The menu in the answer, in their record and whose count rises are the same |
 | Falling back | Given the headcount, a walk-in, or a guest with no need, who names no menu gets their usual one if it has a plate that isn't set aside, and otherwise the first that has. They're refused only if none has, and the refusal names their usual menu. Nobody else's first plate comes from a menu other than their own or the one that they named |
 | Settling | A function can be settled just when it has ended, and all under its contract that ended by its start are settled. Plates go to the nearest open function with room, and one that may move is forfeited only if none has room |
 | Revisions | A revision is accepted just when, for every menu in it, every passed deadline allows it, it covers the plates moved in, and the meal hasn't begun. Each menu then gets its own number. One revision never makes room for another, and nor does waiting |

@@ -16,7 +16,8 @@ spec fn menu_at(function: Function, at: Size?) -> MenuName? {
   function.guarantees.get(try at)?.menu
 }
 
-// Serves some of a household's guests in turn, as `serve_guest` does.
+// Serves some of a household's guests in turn, as `serve_guest` does. `choice` may be a slip at the
+// door, so it doesn't apply to a guest whose need can be met.
 pub fn serve_party(
   edit function: Function,
   edit party: Party,
@@ -77,16 +78,56 @@ pub fn serve_party(
       }
     }
 
+    invariant if function.has_distinct_menus() {
+      every earlier in guests[..done] { meets_need(function, party, old party, others, earlier) }
+    }
+
+    invariant if function.has_distinct_menus() {
+      frees_no_plate(function, party, old function, old party, others)
+    }
+
+    invariant every fed, _ in party.eaten {
+      (old party).eaten.has(fed) or guests[..done].any(it => it == fed)
+    }
+
     invariant servings.size == done and every turn, serving in servings {
       if serving.outcome is :served | :second_helping {
         serving.menu is some(menu) and party.eaten.get(guests[turn]) == menu
       }
     }
 
-    servings.push(serve_guest(edit function, edit party, guest, choice, others))
+    asked = if can_meet_need(function, party, guest, others) { none } else { choice }
+    spec was = function
+    spec waiting = party
+    servings.push(serve_guest(edit function, edit party, guest, asked, others))
+    prove if function.has_distinct_menus() { meets_need(function, party, waiting, others, guest) }
+    prove if function.has_distinct_menus() { frees_no_plate(function, party, was, waiting, others) }
+    prove if function.has_distinct_menus() {
+      every earlier in guests[..done] { meets_need(function, party, old party, others, earlier) }
+    }
   }
 
   servings
+}
+
+// Whether this guest needs a menu that has a plate that they may have.
+fn can_meet_need(function: Function, party: Party, guest: Size, others: Headcount) -> Bool {
+  claim if function.has_distinct_menus() {
+    result == any it in function.guarantees {
+      party.household.guests[guest].diet == :needs(it.menu)
+        and it.left() > plates_held(party, others, guest, it.menu)
+    }
+  }
+
+  :needs(menu) = party.household.guests[guest].diet else return false
+  at = function.find_menu(menu) else return false
+  held = if is_awaited(party, guest) {
+    0
+  } else {
+    guests_needing(menu, others, awaited_diets(party))
+  }
+
+  function.guarantees[at].left() > held
 }
 
 // Whether the menu at `wanted` has no plate left, if it still owes this guest one.
@@ -237,6 +278,14 @@ fn serve_guest(
       and (old function).has_distinct_menus()
       and has_no_spare_plate(old function, old party, others) {
     has_no_spare_plate(function, party, others)
+  }
+
+  // A need goes unmet, or a plate is freed, only if `choice` overrides a need that could be met.
+  spec heeds_need = (old function).has_distinct_menus()
+    and (choice is none or not can_meet_need(old function, old party, guest, others))
+  claim if heeds_need { meets_need(function, party, old party, others, guest) }
+  claim if heeds_need {
+    frees_no_plate(function, party, old function, old party, others)
   }
 
   if party.eaten.get(guest) is some(menu) { return second_helping(edit function, menu) }

@@ -171,6 +171,10 @@ fn Model.serve(edit self, at: Int, diner: Int, choice: Size?) -> Text {
   person = copy (@people.get(diner) else Person {})
   first = (choice else @meals[at].counter_for(person)) else return "no_menu"
   var places: List<Int> = [first]
+  if person.taste == :needs and @meals[at].counter_for(person) is some(own) {
+    places.insert(0, own)
+  }
+
   if choice is none and person.taste != :needs { places.extend([0, 1]) }
   for place in places {
     owed = @owed_at(at, place)

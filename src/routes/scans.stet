@@ -28,7 +28,7 @@ data Scanned is Json { guests: List<GuestServing>, warnings: List<Stock> }
 
 // Each guest has an outcome of their own, so one who is refused doesn't hold up their family.
 fn scan(caller: SignedIn<Text>, request: Request, wedding: Str, id: Str, sent: Scan) -> Response {
-  // One menu for a whole card would override a need, and free its plate, with nobody noticing.
+  // One menu for a whole card would go to a guest whose need can't be met, with nobody noticing.
   if sent.menu is not none and sent.guests is none {
     fail invalid("guests", "must say who asked for that menu")
   }
