@@ -132,6 +132,46 @@ test "a function that ran out counts as a turnout of at least 100" {
   })
 }
 
+// Adds ten guests who eat anything for each card that it returns.
+fn add_tens(team: Team, households: Size) -> List<Text> {
+  List.filled_by(households, _ => team.add_household(List.filled(10, anything)))
+}
+
+test "a lunch that was hardly scanned is no history for the next" {
+  with_server(() => {
+    team = new_team()
+    cards = add_tens(team, households: 30)
+    expect hold_lunch(team, cards[0], [], walk_ins: 1, veg: 300)
+      == `{"listed":300,"came":1,"turnout":1,"ran_out":false}`
+
+    _ = add_meal(team, in_hours: 96, outlook: `{"kind":"lunch","estimate":90}`)
+    _ = add_meal(team, in_hours: 97, outlook: lunch)
+    expect summaries(team) == ["estimate 90: 270 and 0", "list 100: 300 and 0"]
+  })
+}
+
+test "a turnout is history from 25 up, or if its function ran out" {
+  with_server(() => {
+    team = new_team()
+    _ = add_tens(team, households: 10)
+    _ = add_meal(team, in_hours: 96, outlook: lunch)
+    lunches = [
+      (24, 100, "list 100: 100 and 0"),
+      (25, 100, "history 30: 30 and 0"),
+      (10, 10, "history 105: 105 and 0"),
+    ]
+
+    for (came, veg, summary) in lunches {
+      meal = team.add_function(team.add_contract(plain_terms), in_hours: 0, veg: veg, jain: 0)
+      expect team.set_outlook(meal, lunch).status() == 200
+      for band in 0..came { expect team.walk_in(meal, "{band}").status() == 200 }
+      move_clock(3h)
+      expect team.settle(meal).contains("\"turnout\":{came},\"ran_out\":{came == veg}")
+      expect summaries(team) == [summary]
+    }
+  })
+}
+
 test "a function is no history if it has no turnout or no kind, is unsettled or is elsewhere" {
   with_server(() => {
     (team, rival) = (new_team(), new_team("rival"))
