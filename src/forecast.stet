@@ -38,6 +38,9 @@ pub fn forecast(
     identical(result.menus, recommendations(function, awaited, now))
   }
 
+  // However few the door recorded at earlier meals, they never cut this one to under 30%.
+  claim if result.basis == :history { result.turnout >= 30 }
+
   // The planner can act on it. Whatever the turnout, no other revision that's permitted would feed
   // more of the guests who need a menu.
   claim result.menus.size == function.guarantees.size and every at, it in function.guarantees {
