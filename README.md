@@ -139,11 +139,13 @@ likely to. Each of its `forecasts` has the function's `id` and `name`, and a `tu
 
 | Basis | If | The turnout is |
 |-|-|-|
-| `history` | The wedding has a settled function of the same `kind` with a turnout, under any contract | The highest such turnout plus 5, and at most 200. One that ran out counts as at least 100, since those turned away weren't counted |
+| `history` | The wedding has a settled function of the same `kind`, under any contract, that has a turnout of at least 25, or has a lower one and ran out | The highest such turnout plus 5, and at most 200. One that ran out counts as at least 100, since those turned away weren't counted |
 | `estimate` | The function has one | That estimate |
 | `list` | Otherwise | 100 |
 
 A function with no kind has no history, and a settled one can't be given a kind, so set it first.
+A turnout below 25 is taken to mean that the door wasn't scanning. **A partly scanned meal that reaches
+25 still counts,** and can make a forecast too low.
 
 A menu's `expected` is that percentage of its expected guests who have no need, rounded up, plus all
 who need it. The rest of `menus`, `next_deadline` and `unmet_needs` are as in the recommendations. So
@@ -205,7 +207,7 @@ they're given. That they're given the right ones is only tested.
 | Advice | Each recommended number is permitted. As far as that allows, it covers those who have eaten from the menu, and those who will once the advice is followed. No guest who could eat from any menu goes without while one that's being cooked could grow. No plate is advised that nobody would eat, unless the guarantee can't go lower |
 | Stock | It has each menu's own counts, and the right warning just when it's low, short or sold out |
 | Attendance | Settling records `listed`, `came` and `ran_out` as they're described above, from the guest list and the door's records at that moment. The `turnout` is rounded up, and is left out just when either count is 0 |
-| Forecasts | The basis and the turnout are as in "How a forecast is made". The menus are the advice for that share of each menu's guests who have no need, and all who need it. At 100 they're the recommendations. Each recommended number is permitted, and no permitted one would have a plate for more of those who need that menu |
+| Forecasts | The basis and the turnout are as in "How a forecast is made", and a turnout from history is never below 30. The menus are the advice for that share of each menu's guests who have no need, and all who need it. At 100 they're the recommendations. Each recommended number is permitted, and no permitted one would have a plate for more of those who need that menu |
 | Bills | A menu's charge is its price for each plate guaranteed or served, less those moved in |
 | Sign-up | Nobody is signed up unless the join code's check has passed during their request to join. With a code, it passes just for the same text, and with none it always does |
 | Access | Looking up a caller in a wedding succeeds just for its staff, in a role that may take the action. Anyone who isn't on its staff gets the same refusal from that lookup, whether or not the wedding exists |

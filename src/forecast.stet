@@ -10,6 +10,9 @@ import ./schedule { Entry }
 // This is added to a turnout from history.
 const safety = 5
 
+// A lower turnout, with plates to spare, more likely means that the door wasn't scanning.
+const min_credible_turnout = 25
+
 pub type Basis = history | estimate | list
 
 pub data Forecast {
@@ -83,6 +86,7 @@ fn likely_turnout(function: Function, schedule: [Entry]) -> (Turnout, Basis) {
     if function.kind is none or other.kind != function.kind { continue }
     attendance = other.attendance else continue
     turnout = attendance.turnout() else continue
+    if turnout < min_credible_turnout and not attendance.ran_out { continue }
 
     // Those who were turned away weren't counted.
     counted = if attendance.ran_out { max(turnout, 100) } else { turnout }
@@ -94,13 +98,14 @@ fn likely_turnout(function: Function, schedule: [Entry]) -> (Turnout, Basis) {
   (100, :list)
 }
 
-// Only a settled function has an attendance.
+// Only a settled function has an attendance. Anything over 24% is recorded as at least 25.
 spec fn is_history(other: Function, function: Function) -> Bool {
   function.kind is some(kind)
     and other.kind == kind
     and other.attendance is some(it)
     and it.listed > 0
     and it.came > 0
+    and (it.ran_out or it.came * 100 > it.listed * 24)
 }
 
 // The turnout that would be forecast from this function alone.

@@ -175,16 +175,16 @@ test "a turnout is history from 25 up, or if its function ran out" {
 test "a function is no history if it has no turnout or no kind, is unsettled or is elsewhere" {
   with_server(() => {
     (team, rival) = (new_team(), new_team("rival"))
-    expect hold_lunch(rival, rival.add_twelve_guests(), [1]).contains(`"turnout":10`)
+    expect hold_lunch(rival, rival.add_twelve_guests(), [1, 2, 3]).contains(`"turnout":30`)
 
     card = team.add_twelve_guests()
     (unsettled, kindless) = (add_meal(team, 0, lunch), add_meal(team, 0, `{}`))
     for meal in [unsettled, kindless] {
-      expect outcomes(team.scan(meal, card, [1])) == "served veg"
+      expect outcomes(team.scan(meal, card, [1, 2, 3])) == "served veg, served veg, served veg"
     }
 
     expect hold_lunch(team, card, [], veg: 0) == `{"listed":10,"came":0,"ran_out":true}`
-    expect team.settle(kindless).int_at("attendance.turnout") == 10
+    expect team.settle(kindless).int_at("attendance.turnout") == 30
 
     _ = add_meal(team, in_hours: 96, outlook: lunch)
     _ = add_meal(team, in_hours: 97, outlook: `{}`)

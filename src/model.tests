@@ -289,7 +289,8 @@ fn Model.likely_turnout(self, at: Int) -> (Int, Text) {
     if outlook.kind is not none
         and other.outlook.kind == outlook.kind
         and other.attendance is some(attendance)
-        and attendance.turnout is some(turnout) {
+        and attendance.turnout is some(turnout)
+        and (turnout >= 25 or attendance.ran_out) {
       turnouts.push(turnout)
       if attendance.ran_out { turnouts.push(100) }
     }
