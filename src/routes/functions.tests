@@ -1,5 +1,6 @@
-import server/scenarios { move_clock }
-import ../scenes { function_body, hours_from_now, new_team, with_server }
+import tasks
+import server/scenarios { kill, move_clock, start }
+import ../scenes { function_body, hours_from_now, new_team, restore_clock, with_server }
 
 with scenarios
 
@@ -55,6 +56,95 @@ test "a new function may last 24 hours, and no longer" {
       expect reply.status() == 400 and reply.text_at("field") == "ends"
     }
 
+    expect team.planner.get(functions).int_at("functions.size") == 1
+  })
+}
+
+fn is_duplicate(reply: scenarios.Reply) -> Bool {
+  reply.status() == 409 and reply.text_at("error") == "duplicate"
+}
+
+test "a function that's sent twice is added once, until it's canceled" {
+  with_server(() => {
+    team = new_team()
+    (contract, functions) = (team.add_contract(), "{team.path}/functions")
+    dinner = `{"name":"Dinner","contract":"`
+      + contract
+      + `","plates":{"veg":100},`
+      + `"starts":"2027-03-09T13:30:00Z","ends":"2027-03-09T16:30:00Z"}`
+    with_key = team.planner.with_header("idempotency-key", "k")
+    (first, repeat) = (with_key.post(functions, dinner), with_key.post(functions, dinner))
+    expect first.status() == 201 and repeat.status() == 201 and repeat.body == first.body
+
+    in_jaipur = dinner.replace("13:30:00Z", "19:00:00+05:30").replace("16:30:00Z", "22:00:00+05:30")
+    for same in [dinner, dinner.replace(`"veg":100`, `"veg":50`), in_jaipur] {
+      expect is_duplicate(team.planner.post(functions, same))
+    }
+
+    expect team.planner.get(functions).int_at("functions.size") == 1
+    others = [
+      dinner.replace("Dinner", "Drivers' dinner"),
+      dinner.replace(contract, team.add_contract()),
+      dinner.replace("16:30:00Z", "16:30:01Z"),
+    ]
+
+    for other in others { expect team.planner.post(functions, other).status() == 201 }
+
+    expect team.planner.delete("{functions}/{first.text_at("id")}").status() == 204
+    replies =
+      simulate(only: [], () => tasks.map_index(2, _ => team.planner.post(functions, dinner)))
+    expect replies.count(it => it.status() == 201) == 1 and replies.count(is_duplicate) == 1
+  })
+}
+
+test "any other refusal comes before that of a duplicate" {
+  with_server(() => {
+    team = new_team()
+    (contract, functions) = (team.add_contract(), "{team.path}/functions")
+    body = function_body(contract, hours_from_now(0), veg: 500, jain: 0)
+    expect team.planner.post(functions, body).status() == 201
+    expect is_duplicate(team.planner.post(functions, body))
+    expect team.coordinator.post(functions, body).status() == 403
+    expect team.planner.post(functions, body.replace("jain", "vegan")).text_at("field") == "plates"
+
+    for in_hours in 1..50 { _ = team.add_function(contract, in_hours, veg: 1, jain: 0) }
+    expect team.planner.post(functions, body).text_at("error") == "quota"
+    move_clock(3h)
+    expect team.planner.post(functions, body).text_at("field") == "ends"
+  })
+}
+
+test "new times may make two functions alike, and both go on working" {
+  with_server(() => {
+    team = new_team()
+    (contract, starts) = (team.add_contract(), hours_from_now(100))
+    twins = [starts, starts + 1h].map(at => team.add_function_at(contract, at, veg: 10, jain: 0))
+    expect team.set_times(twins[1], starts).status() == 200
+    kill()
+    start([])
+
+    // Only the times that they have now count.
+    functions = "{team.path}/functions"
+    expect is_duplicate(team.planner.post(functions, function_body(contract, starts, 10, 0)))
+    expect team.planner.post(functions, function_body(contract, starts + 1h, 10, 0)).status() == 201
+
+    for twin in twins { expect team.revise(twin, `{"veg":20}`).status() == 200 }
+    move_clock(103h)
+    for twin in twins {
+      expect team.walk_in(twin, "1").status() == 200 and team.settle(twin).status() == 200
+    }
+  })
+}
+
+test "whatever fails while a function is added, sending it again leaves just one" {
+  with_server(() => {
+    team = new_team()
+    (now, functions) = (hours_from_now(0), "{team.path}/functions")
+    body = function_body(team.add_contract(), now + 1_000h, veg: 500, jain: 0)
+    first = simulate(() => team.planner.post(functions, body))
+    restore_clock(now)
+    retry = team.planner.post(functions, body)
+    if first.end is :status(201) { expect is_duplicate(retry) }
     expect team.planner.get(functions).int_at("functions.size") == 1
   })
 }
