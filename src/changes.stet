@@ -67,6 +67,16 @@ fn has_same_times(was: Function, now: Function) -> Bool {
   now.starts == was.starts and now.ends == was.ends
 }
 
+// Whether each of the wedding's other functions has another name, contract or times.
+fn State.is_only_one_like(self, key: (Text, Text), function: Function) -> Bool {
+  @functions.all().under(key.0).to_list().all(((other_key, other)) => {
+    other_key == key
+      or other.name != function.name
+      or other.contract_id != function.contract_id
+      or not has_same_times(other, function)
+  })
+}
+
 fn has_same_terms(was: Function, now: Function) -> Bool {
   now.contract_id == was.contract_id
     and has_same_times(was, now)

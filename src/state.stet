@@ -145,6 +145,15 @@ pub State is saved_state.Stored {
       tx.keeps_rule("a new or rescheduled function ends within 24 hours of its start", soon_over)
     proved require kept_soon_over
 
+    // New times may still make two alike, and earlier builds may have stored copies.
+    added_once = functions.all_changes(before.functions, (key, was, now) => match (was, now) {
+      (none, some(added)) => after.is_only_one_like(key, added)
+      else => true
+    })
+
+    kept_added_once = tx.keeps_rule("a function is never added twice", added_once)
+    proved require kept_added_once
+
     // `Guarantee.revise` is proved to keep this. The rule stops a route from swapping in a new one.
     in_range = functions.all_changes(before.functions, (_, was, now) => match (was, now) {
       (none, _) => true

@@ -27,6 +27,8 @@ fn meal(starts: Moment, plates: Plates, contract: Contract = terms()) -> Functio
   Function { name: "Dinner", contract_id: "c", starts, ends: starts + 3h, guarantees }
 }
 
+fn drivers_dinner() -> Function { Function { ..dinner(100), name: "Drivers' dinner" } }
+
 fn revised_dinner(plates: Plates) -> Function {
   var function = dinner(100)
   function.revise(Map.of_pairs([("veg", plates)]), Moment.epoch()) catch _ { panic("out of range") }
@@ -194,7 +196,7 @@ test "door staff change nothing about a function but its counts of meals" {
 
 test "a function has its contract's terms, and keeps them" {
   rule = "a function has its contract's terms, and keeps them"
-  expect is_allowed("meera", state => state.functions.put(("w", "g"), dinner(100)))
+  expect is_allowed("meera", state => state.functions.put(("w", "g"), drivers_dinner()))
 
   (altered, id) = (copy altered_dinners()[each(0..altered_dinners().size)], each("f", "g"))
   expect broken_rule("meera", state => state.functions.put(("w", id), altered)) == rule
@@ -277,7 +279,10 @@ fn lasting(function: Function, time: Duration) -> Function {
 
 test "a new or rescheduled function ends within 24 hours of its start" {
   id = each("g", "f")
-  expect is_allowed("meera", state => state.functions.put(("w", id), lasting(dinner(100), 24h)))
+  expect is_allowed(
+    "meera",
+    state => state.functions.put(("w", id), lasting(drivers_dinner(), 24h)),
+  )
   too_long = lasting(dinner(100), 24h + 1ms)
   expect broken_rule("meera", state => state.functions.put(("w", id), too_long))
     == "a new or rescheduled function ends within 24 hours of its start"
@@ -297,6 +302,19 @@ test "a longer function that's already stored can be revised, served, settled an
 
   long = lasting(dinner(100), 48h)
   expect broken_by_change(long, rescheduled(long, 100h)) is none
+}
+
+test "a function is never added twice" {
+  rule = "a function is never added twice"
+  expect broken_rule("meera", state => state.functions.put(("w", "g"), dinner(50))) == rule
+  for other in [drivers_dinner(), prolonged_dinner(), lasting(meal(Moment.epoch(), 100), 4h)] {
+    expect is_allowed("meera", state => state.functions.put(("w", "g"), other))
+    broken = broken_rule("meera", state => {
+      for id in ["g", "h"] { state.functions.put(("w", id), other) }
+    })
+
+    expect broken == rule
+  }
 }
 
 test "no revision exceeds what its deadline allows" {
@@ -420,7 +438,7 @@ test "a settled function never changes" {
 
 test "only settling a function records its attendance, which then never changes" {
   attendance = Attendance { listed: 10, came: 7, ran_out: false }
-  (open, id) = (Function { ..dinner(100), attendance }, each("f", "g"))
+  (open, id) = (Function { ..drivers_dinner(), attendance }, each("f", "g"))
   expect broken_rule("meera", state => state.functions.put(("w", id), open))
     == "only settling a function records its attendance"
 
