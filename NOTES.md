@@ -28,6 +28,7 @@ None.
     it fall later.
 17. A guest with a need never gets their first plate from another menu while their own has one that
     they may have.
+18. No function is added while its wedding has one with the same name, contract, start and end.
 
 ## Other rules
 - Whoever creates a wedding is its only planner, for good.
@@ -46,6 +47,8 @@ None.
   the function doesn't exist.
 - A function may be added after its deadlines have passed, until it ends, as a new promise. That
   holds even if it's beside another at the same time, or takes the place of one that was canceled.
+- A duplicate goes by the times that a function has now, so once it's moved, its first request would
+  add another. Names that differ at all, even in case or spaces, are different.
 - A function of over 24 hours that an earlier build stored is settled once it ends. New times for it
   have to be within 24 hours, like any other's.
 - A wedding isn't held to five days or twelve functions.

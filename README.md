@@ -85,6 +85,10 @@ A `?` marks a field that may be left out. Weddings and households are listed in 
 - **Deadlines.** From `hours_before` a function, a guarantee may move up or down by `percent` of what
   it was then, or by `plates` if that's more. Before the first deadline any revision is allowed, and
   once the function starts none is.
+- **A duplicate.** Adding a function gets 409 `duplicate` if the wedding already has one with exactly
+  that name, the same contract, and the same moments for its start and end, whatever its plates and
+  outlook. Any other refusal comes first, and a canceled function doesn't count. Copies that are already
+  stored keep working, and new times are never refused as a duplicate.
 - **New times** may be earlier or later, any number of times, and may overlap another function.
   `starts` has to be in the future, and `ends` after it and within 24 hours, or the request gets 400
   with that field. With good times, a settled function gets 409 `settled`, and any other that has
@@ -187,6 +191,7 @@ each write is saved. They say what's never saved, so a server that refused every
 | Terms | A function has its contract's menus, prices, margin, share that may move and deadlines. Those never change, except that with new times, each deadline that was still ahead counts back from the new start, unless that would put off one that's at most 168 hours away, and holds the guarantee as it stands. A contract never changes, and nor does a settled function |
 | Times | A function's times change only while its old and new starts are both ahead by the server's clock, and never once it has served anyone or is settled. Changing them changes neither its guaranteed plates nor those that have moved in |
 | Attendance | Only settling a function records one, and it never changes after that |
+| Duplicates | No function is added with the name, contract, start and end of another in its wedding |
 | Length | No function is added, or given new times, that would last more than 24 hours |
 | Roles | Only the planner makes contracts or changes a function, except that door staff raise its counts of meals. Only the planner and coordinators change households, and only the planner and door staff record meals. On a server that began empty, only the planner chooses staff, and stays the only planner |
 

@@ -153,6 +153,17 @@ pub fn State.contract(self, viewer: Viewer, id: Str) -> Contract? {
 
 pub fn State.add_function(edit self, viewer: Viewer, edit tx: Tx, take function: Function) -> Text {
   check_quota(@functions.count_under(viewer.wedding), max_functions)
+  is_duplicate = @functions.all().under(viewer.wedding).to_list().any(((_, other)) => {
+    other.name == function.name
+      and other.contract_id == function.contract_id
+      and other.starts == function.starts
+      and other.ends == function.ends
+  })
+
+  if is_duplicate {
+    fail error.conflict("a function already has that name, contract and times", code: "duplicate")
+  }
+
   id = tx.new_id()
   @functions.insert((viewer.wedding, id), function)
   id

@@ -412,7 +412,7 @@ fn set_up(team: Team, edit rng: Rng) -> Model {
       promises: [Promise { hour: 0, plates: if menu == :veg { veg } else { jain } }],
     })
 
-    path = team.add_function_at(ids[contract], began + 1h * starts, veg, jain)
+    path = team.add_function_at(ids[contract], began + 1h * starts, veg, jain, "Meal {added}")
     meals.push(Meal { path, added, contract, starts, counters })
   }
 

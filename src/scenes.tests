@@ -53,9 +53,10 @@ pub fn function_body(
   veg: Int,
   jain: Int,
   lasts: Duration = 3h,
+  name: Str = "Sangeet",
 ) -> Text {
   json.object()
-    .put("name", "Sangeet")
+    .put("name", name)
     .put("contract", contract)
     .put("starts", "{starts}")
     .put("ends", "{starts + lasts}")
@@ -69,8 +70,15 @@ pub fn Team.add_function(self, contract: Str, in_hours: Int, veg: Int, jain: Int
 }
 
 // Each request takes a little time, so use this where functions have to meet exactly.
-pub fn Team.add_function_at(self, contract: Str, starts: Moment, veg: Int, jain: Int) -> Text {
-  reply = @planner.post("{@path}/functions", function_body(contract, starts, veg, jain))
+pub fn Team.add_function_at(
+  self,
+  contract: Str,
+  starts: Moment,
+  veg: Int,
+  jain: Int,
+  name: Str = "Sangeet",
+) -> Text {
+  reply = @planner.post("{@path}/functions", function_body(contract, starts, veg, jain, name: name))
   "{@path}/functions/{reply.text_at("id")}"
 }
 

@@ -255,7 +255,8 @@ test "a function that has started keeps its times, even if it's served and the c
   with_server(() => {
     team = new_team()
     (contract, starts) = (team.add_contract(plain_terms), hours_from_now(1))
-    (served, settled) = (add_meal(team, contract, starts), add_meal(team, contract, starts))
+    served = add_meal(team, contract, starts)
+    settled = add_meal(team, contract, starts, lasts: 30m)
     move_clock(1h)
     expect_to_keep_its_times(team, served, "started")
 
