@@ -141,3 +141,27 @@ test "a wedding has exactly one planner, who appoints only real accounts" {
     expect team.appoint("meera", "door").status() == 409
   })
 }
+
+test "an account that's named by an email address can be put on the staff" {
+  with_server(() => {
+    team = Team { ..new_team(), door: sign_up("ravi@example.com") }
+    kill()
+    start([])
+    appointed = team.appoint("ravi@example.com", "door")
+    expect appointed.status() == 200
+    dinner = team.add_function(team.add_contract(), in_hours: 0, veg: 5, jain: 0)
+    expect outcomes(team.scan(dinner, team.add_household([anything]))) == "served veg"
+
+    promoted = team.appoint("RAVI@EXAMPLE.COM", "coordinator")
+    expect promoted.status() == 200 and promoted.text_at("id") == appointed.text_at("id")
+    expect team.planner.get("{team.path}/staff").body.count(appointed.text_at("id")) == 1
+
+    for name in ["ravi@door", "door@gate 1"] {
+      _ = sign_up(name)
+      expect team.appoint(name, "door").status() == 200
+    }
+
+    refused = team.appoint("nobody@example.com", "door")
+    expect refused.status() == 400 and refused.text_at("field") == "name"
+  })
+}
