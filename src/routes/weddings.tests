@@ -1,3 +1,4 @@
+import random
 import server/scenarios { anonymous, kill, start, stored_rows, TestClient }
 import ../scenes { anything, new_team, outcomes, sign_up, Team, with_server }
 
@@ -163,5 +164,45 @@ test "an account that's named by an email address can be put on the staff" {
 
     refused = team.appoint("nobody@example.com", "door")
     expect refused.status() == 400 and refused.text_at("field") == "name"
+  })
+}
+
+const name_parts: List<Text> = [
+  "ravi",
+  "@example.com",
+  "@",
+  "@gate 1",
+  ".",
+  "+x",
+  "Jos\u{e9}",
+  "e\u{301}",
+  "रवि",
+  "7",
+]
+
+fn send_password(path: Str, name: Str) -> scenarios.Reply {
+  anonymous()
+    .post(path, json.object().put("name", name).put("password", "a long password").finish())
+}
+
+test "any name that logs in to an account appoints that account" (seed: u64) {
+  with_server(() => {
+    team = new_team()
+    var rng = random.new(seed)
+    for number in 0..4 {
+      parts = List.filled_by(rng.below(4), _ => copy name_parts[rng.below(name_parts.size)])
+      name = "{number}{parts.join("")}"
+      id = send_password("/join", name).text_at("id")
+
+      // Logging in ignores case, joiners and spaces at the ends, however long they make a name.
+      padding = [" ", "\u{200d}"][rng.below(2)].repeat(rng.below(150))
+      for spelling in [name, name.upper_ascii(), " {name}{padding}"] {
+        expect send_password("/login", spelling).text_at("id") == id
+        appointed = team.appoint(spelling, "door")
+        expect appointed.status() == 200 and appointed.text_at("id") == id
+      }
+    }
+
+    expect team.planner.get("{team.path}/staff").int_at("staff.size") == 3 + 4
   })
 }
