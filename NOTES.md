@@ -29,6 +29,8 @@ None.
 17. A guest with a need never gets their first plate from another menu while their own has one that
     they may have.
 18. No function is added while its wedding has one with the same name, contract, start and end.
+19. Every account that can log in can be put on the staff of another's wedding, within its limit on
+    staff, by any name that logs in to it.
 
 ## Other rules
 - Whoever creates a wedding is its only planner, for good.

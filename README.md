@@ -82,6 +82,8 @@ at. The other paths begin with `/weddings/:wedding`. The planner may use them al
 A `?` marks a field that may be left out. Weddings and households are listed in pages: pass a reply's
 `next` as `?from=`, with a `limit` of up to 200.
 
+- **Staff** are appointed by any name that logs in to their account, including an email address. **A name
+  is only a name:** nobody checks who owns an address, so ask the person which account is theirs.
 - **Deadlines.** From `hours_before` a function, a guarantee may move up or down by `percent` of what
   it was then, or by `plates` if that's more. Before the first deadline any revision is allowed, and
   once the function starts none is.
@@ -234,6 +236,8 @@ they're given. That they're given the right ones is only tested.
 - That a scan's guests get the answers that are proved for one guest alone. That none is refused a
   plate that they're owed, or a spare one that they could fall back to, is proved for the whole scan.
 - That the door is given no more awaited guests than there are, so it holds back no plate needlessly.
+- That any name that logs in to an account appoints it.
+- That only a duplicate is refused as one, and only after the other refusals.
 - Which labels are the same band.
 - That the join code is read from `JOIN_CODE` and compared with the `join-code` header, that a bad
   value stops the server, and that no reply or log shows it.

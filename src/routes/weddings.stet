@@ -36,13 +36,14 @@ fn list(caller: SignedIn<Text>, request: Request, query: PageQuery) -> WeddingLi
 }
 
 type HelperRole = Role where it != :planner, "must be coordinator or door"
-data Appointment is Json { name: Name, role: HelperRole }
+data Appointment is Json { name: Text, role: HelperRole }
 data PostView is Json { id: Text, name: Text, role: Role }
 
-// Adds a member to the staff by the name of their account, or changes their role.
+// Adds a member to the staff by any name that logs in to their account, or changes their role. This
+// server confirms no email address, so `by_name` would never find an account that's named by one.
 fn appoint(caller: SignedIn<Text>, request: Request, wedding: Str, new: Appointment) -> Response {
   as_planner(request, caller, wedding, (state, tx, viewer) => {
-    member = error.check_field("name", tx.members.by_name(new.name), "isn't an account's name")
+    member = error.check_field("name", tx.members.any_by_name(new.name), "isn't an account's name")
     state.appoint(viewer, member.id, Post { name: member.name, role: new.role })
     http.json_of(200, PostView { id: member.id, name: member.name, role: new.role })
   })

@@ -139,6 +139,11 @@ test "a wedding has exactly one planner, who appoints only real accounts" {
     team = new_team()
     expect team.appoint("meera-aunt", "planner").status() == 400
     expect team.appoint("nobody", "door").status() == 400
+    for blank in ["", " "] {
+      expect team.appoint(blank, "door").text_at("field") == "name"
+    }
+
+    expect team.appoint("meera-aunt" + " ".repeat(100), "door").status() == 200
     expect team.appoint("meera", "door").status() == 409
   })
 }
