@@ -42,6 +42,7 @@ data Login is Json { name: Text, password: Text }
 data Joined is Json { token: Text }
 data Made is Json { id: Text }
 data Card is Json { card: Text }
+data Scan is Json { card: Text, guests: List<Int>? = none, menu: Text? = none }
 
 data Menu { name: Text, price: Int = 1_000_000 }
 data Deadline { hours_before: Int, percent: Int }
@@ -144,11 +145,13 @@ fn main() {
   change = web.Request { method: "PUT", body: :json(json.encode(times)) }
   _ = api.request("/weddings/{wedding}/functions/{postponed}/times", change)
 
-  // Two doors scan the same cards at once.
+  // Two doors scan the same cards at once, and the second names one menu for everyone.
+  guests = List.filled_by(guests_each, at => Int(at + 1))
   _ = tasks.map_index(
     2,
-    _ => for card in cards[..scanned] {
-      _ = api.post("/weddings/{wedding}/functions/{meal}/scans", :json(json.encode(Card { card })))
+    door => for card in cards[..scanned] {
+      scan = if door == 0 { Scan { card } } else { Scan { card, guests, menu: menu_name(0) } }
+      _ = api.post("/weddings/{wedding}/functions/{meal}/scans", :json(json.encode(scan)))
     },
   )
 
@@ -159,6 +162,7 @@ fn main() {
   served = scanned * guests_each + 1
   stocks = api.get_json<Stocks>("/weddings/{wedding}/functions/{meal}/stock").menus
   check(stocks.sum(it => it.served) == served, "each diner is counted once")
+  check(stocks[0].served == scanned * guests_each.ceil_div(menus) + 1, "each need is met")
   check(stocks.sum(it => it.set_aside) == (households - scanned) * guests_each, "plates are held")
 
   advice =
