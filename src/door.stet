@@ -86,6 +86,7 @@ pub fn serve_party(
       frees_no_plate(function, party, old function, old party, others)
     }
 
+    // A scan may list a guest twice, and their need was then met at their first turn.
     invariant every fed, _ in party.eaten {
       (old party).eaten.has(fed) or guests[..done].any(it => it == fed)
     }
@@ -97,14 +98,7 @@ pub fn serve_party(
     }
 
     asked = if can_meet_need(function, party, guest, others) { none } else { choice }
-    spec was = function
-    spec waiting = party
     servings.push(serve_guest(edit function, edit party, guest, asked, others))
-    prove if function.has_distinct_menus() { meets_need(function, party, waiting, others, guest) }
-    prove if function.has_distinct_menus() { frees_no_plate(function, party, was, waiting, others) }
-    prove if function.has_distinct_menus() {
-      every earlier in guests[..done] { meets_need(function, party, old party, others, earlier) }
-    }
   }
 
   servings

@@ -146,10 +146,10 @@ fn main() {
   _ = api.request("/weddings/{wedding}/functions/{postponed}/times", change)
 
   // Two doors scan the same cards at once, and the second names one menu for everyone.
-  guests = List.filled_by(guests_each, at => Int(at + 1))
   _ = tasks.map_index(
     2,
     door => for card in cards[..scanned] {
+      guests = List.filled_by(guests_each, at => Int(at + 1))
       scan = if door == 0 { Scan { card } } else { Scan { card, guests, menu: menu_name(0) } }
       _ = api.post("/weddings/{wedding}/functions/{meal}/scans", :json(json.encode(scan)))
     },
