@@ -58,7 +58,8 @@ None.
   stood at that deadline, and goes on binding after the next one passes.
 - A contract's deadline of 0 hours before is a deadline like any other, and isn't the start. So
   within a week, it stays where it is when its function is put off.
-- If the server's clock is set back, a deadline that had passed reopens, until a menu is served.
+- If the server's clock is set back, a deadline that had passed reopens, until a menu is served. It
+  keeps the time at which it passed, even if its function was brought forward afterward.
 - A revision at the very moment of a deadline is held to it. Percentages round down to whole plates.
 - Any coordinator may change any household. All staff can read them, so that the door can find a
   guest who has left their card behind.

@@ -44,7 +44,8 @@ sleep 5; api $lunch/settlement '{}'                # 9 veg plates are forfeited,
 ## The API
 Bodies are JSON, times are RFC 3339 with any offset, and prices are rupees for a plate. `POST /join`
 and `POST /login` take a `name` and `password`, and return a `token` to send as a bearer token until
-`POST /logout`. A write that repeats an `idempotency-key` header within a day gets the first reply, if
+`POST /logout`, for at most 30 days. An account's 21st session ends its idlest one.
+A write that repeats an `idempotency-key` header within a day gets the first reply, if
 your role still allows it. A refusal has an `error` code, a `message` and often a `field`.
 `GET /healthz` says that the service is up.
 
@@ -178,7 +179,8 @@ outlook or an attendance, so take a backup before you upgrade.
 ## How sure each rule is
 The proofs trust Stet's store, and are about calls that don't panic. They stop short of HTTP: that a
 route acts on the request that was sent, and reports the answer that it got, is only tested. They
-go by the server's clock, so setting that back can reopen a deadline, until a plate has been served.
+go by the server's clock, so setting that back can reopen a menu's deadline, until a plate of it
+has been served.
 
 ### Proved for every route
 These hold for any write, including one that's added later. All but the first are also checked as
@@ -235,6 +237,7 @@ they're given. That they're given the right ones is only tested.
 - That repeating an idempotency key gets the first reply just when its sender still has the role.
 - That a scan's guests get the answers that are proved for one guest alone. That none is refused a
   plate that they're owed, or a spare one that they could fall back to, is proved for the whole scan.
+- That a scan's named menu is still tried for everyone but a guest whose need can be met.
 - That the door is given no more awaited guests than there are, so it holds back no plate needlessly.
 - That any name that logs in to an account appoints it.
 - That only a duplicate is refused as one, and only after the other refusals.
