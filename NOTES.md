@@ -4,33 +4,29 @@
 None.
 
 ## Rules that must always hold
-1. A plate set aside for an expected guest with a dietary need never goes to a walk-in.
-2. A second helping never counts as another guest.
-3. Each guaranteed plate is eaten, forfeited or moved forward, exactly once. One that moves stays
-   with its menu and contract, and goes where the bill says.
-4. No revision goes further than its deadlines allow, even in several small steps.
-5. The door never hands out more plates than the caterer cooks.
-6. A settled function never changes, and no plate is paid for twice.
-7. Only a wedding's own staff see or change it, and each does only their own job. Only its
-   planner sees prices.
-8. Someone who has no dietary need, and names no menu, is never refused while any menu has a plate
+1. No revision goes further than its deadlines allow, even in several small steps. Once a deadline has
+   passed or is within a week, no changes of times, in any number of steps, make it fall later.
+2. A function's times never change once it has started, and changing them never changes its plates.
+3. No function is added while its wedding has one with the same name, contract, start and end.
+4. A forecast's recommended plates are a revision that's permitted at that moment. However low the
+   turnout, they have a plate for every expected guest who needs one of its menus, as far as the
+   deadlines allow. At a turnout of 100 they're the same as the recommendations.
+5. A plate set aside for an expected guest with a dietary need never goes to a walk-in, or to a guest
+   who falls back from another menu.
+6. Neither a second helping nor falling back to another menu ever counts anyone twice.
+7. The door never hands out more plates than the caterer cooks.
+8. A guest with a need never gets their first plate from another menu while their own has one that
+   they may have.
+9. Someone who has no dietary need, and names no menu, is never refused while any menu has a plate
    that isn't set aside.
-9. Falling back to another menu never takes a set-aside plate, and never counts anyone twice.
-10. While a join code is set, no account is made without it. The code is never in a reply or a log.
-11. However low the turnout, a forecast has a plate for every expected guest who needs one of its
-    menus, as far as the deadlines allow.
-12. A forecast's recommended plates are a revision that's permitted at that moment. At a turnout of
-    100 they're the same as the recommendations.
-13. Once it's recorded, a function's attendance never changes.
-14. Changing a function's times never changes its plates, or a bill that has been made.
-15. Once a function has started, its times never change.
-16. Once a deadline has passed or is within a week, no changes of times, in any number of steps, make
-    it fall later.
-17. A guest with a need never gets their first plate from another menu while their own has one that
-    they may have.
-18. No function is added while its wedding has one with the same name, contract, start and end.
-19. Every account that can log in can be put on the staff of another's wedding, within its limit on
+10. Each guaranteed plate is eaten, forfeited or moved forward, exactly once, and none is paid for
+    twice. One that moves stays with its menu and contract, and goes where the bill says.
+11. A settled function never changes, and nor does its bill or its attendance.
+12. Only a wedding's own staff see or change it, and each does only their own job. Only its
+    planner sees prices.
+13. Every account that can log in can be put on the staff of another's wedding, within its limit on
     staff, by any name that logs in to it.
+14. While a join code is set, no account is made without it. The code is never in a reply or a log.
 
 ## Other rules
 - Whoever creates a wedding is its only planner, for good.
