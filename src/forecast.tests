@@ -2,8 +2,8 @@ import time
 import server/scenarios { as_user, kill, move_clock, start }
 import ./main
 import ./scenes {
-  anything, hours_from_now, id_in, needs_jain, new_team, outcomes, plain_terms, prefers_jain, Team,
-  with_server,
+  anything, Deadline, hours_from_now, id_in, needs_jain, new_team, outcomes, plain_terms,
+  prefers_jain, strict_terms, Team, Terms, with_server,
 }
 
 with scenarios
@@ -14,7 +14,7 @@ fn add_meal(
   in_hours: Int,
   outlook: Str,
   veg: Int = 10,
-  terms: Str = plain_terms,
+  terms: Terms = plain_terms,
 ) -> Text {
   meal = team.add_function(team.add_contract(terms), in_hours, veg, jain: 2)
   expect team.set_outlook(meal, outlook).status() == 200
@@ -46,10 +46,6 @@ fn summaries(team: Team) -> List<Text> {
 fn first_menus(team: Team) -> List<Text> {
   reply = team.planner.get("{team.path}/forecasts")
   [0, 1].map(menu => reply.json_at("forecasts.0.menus.{menu}"))
-}
-
-fn with_deadline(deadline: Str) -> Text {
-  plain_terms.replace(`"deadlines":[]`, "\"deadlines\":[{deadline}]")
 }
 
 test "with no history, a forecast goes by the estimate or else the list, and changes nothing" {
@@ -196,8 +192,7 @@ test "a forecast is a revision that the deadlines permit, and following it makes
   with_server(() => {
     team = new_team()
     _ = team.add_twelve_guests()
-    terms = with_deadline(`{"hours_before":24,"percent":10}`)
-    meal = add_meal(team, in_hours: 2, outlook: `{"estimate":50}`, veg: 20, terms)
+    meal = add_meal(team, in_hours: 2, outlook: `{"estimate":50}`, veg: 20, terms: strict_terms)
     advice = `"expected":5,"lowest":18,"highest":22,"recommended":18,"shortfall":0}`
     expect first_menus(team)[0] == `{"menu":"veg","guaranteed":20,` + advice
     expect team.revise(meal, `{"veg":18,"jain":2}`).status() == 200
@@ -210,7 +205,7 @@ test "a forecast finds other plates for the likely guests who don't fit their ow
     team = new_team()
     _ = team.add_twelve_guests()
     _ = team.add_household(List.filled(6, prefers_jain))
-    terms = with_deadline(`{"hours_before":24,"percent":0,"plates":3}`)
+    terms = Terms { deadlines: [Deadline { hours_before: 24, percent: 0, plates: 3 }] }
     _ = add_meal(team, in_hours: 2, outlook: `{"estimate":90}`, terms: terms)
     expect first_menus(team) == [
       `{"menu":"veg","guaranteed":10,"expected":9,"lowest":7,"highest":13,"recommended":12,"shortfall":0}`,

@@ -5,7 +5,8 @@ import server/request_search
 import server/scenarios { move_clock }
 import server/two_worlds
 import ./scenes {
-  anything, hours_from_now, id_in, needs_jain, new_team, sign_up, terms, times_body, with_server,
+  anything, hours_from_now, id_in, needs_jain, new_team, sign_up, times_body, usual_terms,
+  with_server,
 }
 
 const for_all_staff = "/weddings/:wedding/functions /weddings/:wedding/functions/:id/stock"
@@ -82,11 +83,13 @@ test "a wedding's coordinators and door staff can't tell its prices" with scenar
   set_time_limit(10m)
   two_worlds.run(with_server, worlds => {
     team = new_team()
+    var dearer = copy usual_terms
+    dearer.menus[0].price = 7777
     contract = worlds.secretly_either(
       owner: team.planner,
       outsiders: [team.coordinator, team.door],
-      () => team.planner.post("{team.path}/contracts", terms),
-      () => team.planner.post("{team.path}/contracts", terms.replace("1000", "7777")),
+      () => team.post_contract(usual_terms),
+      () => team.post_contract(dearer),
     )
 
     breakfast = team.add_function(contract.text_at("id"), in_hours: -2, veg: 10, jain: 0)

@@ -4,7 +4,7 @@
 import json { Json }
 import random { Rng }
 import server/scenarios { move_clock, Reply }
-import ./scenes { anything, hours_from_now, id_in, moves, new_team, Team, with_server }
+import ./scenes { Rupees, anything, hours_from_now, id_in, moves, new_team, Team, with_server }
 
 // ## The model
 
@@ -331,8 +331,6 @@ fn Model.attendance(self, at: Int) -> Attendance {
   }
 }
 
-type Rupees = Decimal(2)
-
 fn rupees(paise: Int) -> Rupees { Rupees.units(paise) }
 
 // One menu's part of a bill. `line` is its JSON, and `moves` are in the words of `scenes.moves`.
@@ -383,16 +381,15 @@ fn Model.settle(edit self, at: Int, place: Int) -> Charge {
 
 // ## Playing it against the server
 
-fn Terms.as_json(self) -> Text {
-  menus = @menus.map(
-    ((menu, paise)) => json.object().put("name", menu.name).put("price", rupees(paise)).finish()
-  )
-  deadlines = @deadlines.map(((hours, percent, plates)) => {
-    json.object().put("hours_before", hours).put("percent", percent).put("plates", plates).finish()
-  })
-
-  "\{\"caterer\":\"Kanha\",\"margin_percent\":{@margin},\"move_percent\":{@movable},"
-    + "\"menus\":{as_json(menus)},\"deadlines\":{as_json(deadlines)}}"
+fn Terms.as_sent(self) -> scenes.Terms {
+  scenes.Terms {
+    menus: @menus.map(((menu, paise)) => scenes.Menu { name: menu.name, price: rupees(paise) }),
+    margin_percent: @margin,
+    deadlines: @deadlines.map(((hours_before, percent, plates)) => {
+      scenes.Deadline { hours_before, percent, plates }
+    }),
+    move_percent: @movable,
+  }
 }
 
 // Meals may start together, overlap, meet exactly or be days apart.
@@ -400,7 +397,7 @@ fn any_start(edit rng: Rng) -> Int { [80, 82, 83, 86, 90, 170][rng.below(6)] }
 
 // The meals are added out of order.
 fn set_up(team: Team, edit rng: Rng) -> Model {
-  ids = contracts.map(terms => team.add_contract(terms.as_json()))
+  ids = contracts.map(terms => team.add_contract(terms.as_sent()))
   began = hours_from_now(0)
   var meals = List<Meal>()
   for added in 0..6 {

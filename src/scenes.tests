@@ -1,6 +1,6 @@
 // Steps that the routes' tests share. They run the real server on a simulated network, disk and
 // clock.
-import json
+import json { Json }
 import server/scenarios { Reply, TestClient, anonymous, as_user, checkpoint, move_clock }
 import ./main
 
@@ -27,18 +27,44 @@ pub fn Team.appoint(self, name: Str, role: Str) -> Reply {
   @planner.post("{@path}/staff", json.object().put("name", name).put("role", role).finish())
 }
 
-// The contract that the scenes use.
-pub const terms = `{"caterer":"Kanha","margin_percent":10,"move_percent":20,`
-  + `"menus":[{"name":"veg","price":1000},{"name":"jain","price":1200.50}],`
-  + `"deadlines":[{"hours_before":72,"percent":10,"plates":2},`
-  + `{"hours_before":24,"percent":5,"plates":1}]}`
+// A contract, as it's sent. These aren't the server's types, so they can hold terms that it
+// refuses.
+pub data Menu { name: Text, price: Rupees }
+pub data Deadline { hours_before: Int, percent: Int, plates: Int? = none }
+pub type Rupees = Decimal(2)
 
-// A contract with the same menus, but no margin, no deadlines and nothing that moves.
-pub const plain_terms = `{"caterer":"Kanha","margin_percent":0,"deadlines":[],`
-  + `"menus":[{"name":"veg","price":1000},{"name":"jain","price":1200}]}`
+pub data Terms {
+  caterer: Text = "Kanha",
+  menus: List<Menu> = [Menu { name: "veg", price: 1000 }, Menu { name: "jain", price: 1200 }],
+  margin_percent: Int = 0,
+  deadlines: List<Deadline> = [],
+  move_percent: Int? = none,
+}
 
-pub fn Team.add_contract(self, contract: Str = terms) -> Text {
-  @planner.post("{@path}/contracts", contract).text_at("id")
+pub Terms is Json
+
+// It has no margin, no deadlines and nothing that moves.
+pub const plain_terms = Terms {}
+
+pub const usual_terms = Terms {
+  menus: [Menu { name: "veg", price: 1000 }, Menu { name: "jain", price: 1200.50 }],
+  margin_percent: 10,
+  deadlines: [
+    Deadline { hours_before: 72, percent: 10, plates: 2 },
+    Deadline { hours_before: 24, percent: 5, plates: 1 },
+  ],
+  move_percent: 20,
+}
+
+pub const strict_terms = Terms { deadlines: [Deadline { hours_before: 24, percent: 10 }] }
+
+pub fn Team.post_contract(self, terms: Terms) -> Reply {
+  @planner.post("{@path}/contracts", json.encode(terms))
+}
+
+// Returns its id.
+pub fn Team.add_contract(self, terms: Terms = usual_terms) -> Text {
+  @post_contract(terms).text_at("id")
 }
 
 pub fn hours_from_now(hours: Int) -> Moment { Moment.from_ms(checkpoint().at) + 1h * hours }
@@ -84,11 +110,8 @@ pub fn Team.add_function_at(
 
 // A function that has begun, under a contract of its own with three menus and no margin.
 pub fn Team.add_buffet(self, veg: Int, jain: Int, chinese: Int) -> Text {
-  contract = @add_contract(
-    `{"caterer":"Kanha","margin_percent":0,"deadlines":[],"menus":[{"name":"veg","price":1000},`
-      + `{"name":"jain","price":1200},{"name":"chinese","price":1500}]}`
-  )
-
+  menus = plain_terms.menus + [Menu { name: "chinese", price: 1500 }]
+  contract = @add_contract(Terms { menus })
   body = function_body(contract, hours_from_now(0), veg, jain)
     .replace(`"plates":{`, "\"plates\":\{\"chinese\":{chinese},")
   "{@path}/functions/{@planner.post("{@path}/functions", body).text_at("id")}"

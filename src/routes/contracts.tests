@@ -1,5 +1,5 @@
 import server/scenarios
-import ../scenes { new_team, terms, with_server }
+import ../scenes { new_team, Team, Terms, usual_terms, with_server }
 
 with scenarios
 
@@ -7,32 +7,34 @@ test "only the planner makes and reads contracts" {
   with_server(() => {
     team = new_team()
     path = "{team.path}/contracts"
-    expect team.planner.post(path, terms).status() == 201
+    expect team.post_contract(usual_terms).status() == 201
     expect team.planner.get(path).json_at("contracts.0.menus.1")
       == `{"name":"jain","price":1200.50}`
     for helper in [team.coordinator, team.door] {
-      expect helper.post(path, terms).status() == 403
+      expect helper.post(path, json.encode(usual_terms)).status() == 403
       expect helper.get(path).status() == 403
     }
   })
 }
 
+// The field that's refused, once this mistake is made in the usual terms.
+fn refused_field(team: Team, make_mistake: fn(edit Terms)) -> Text {
+  var terms = copy usual_terms
+  make_mistake(edit terms)
+  reply = team.post_contract(terms)
+  expect reply.status() == 400
+  reply.text_at("field")
+}
+
 test "terms that make no sense are refused" {
   with_server(() => {
     team = new_team()
-    mistakes = [
-      (`"jain"`, `"veg"`, "menus"),
-      (`"jain"`, `"Jain"`, "menus[1].name"),
-      (`1200.50`, `-1`, "menus[1].price"),
-      (`"hours_before":24`, `"hours_before":72`, "deadlines"),
-      (`"percent":5`, `"percent":11`, "deadlines"),
-      (`"plates":1`, `"plates":3`, "deadlines"),
-      (`"move_percent":20`, `"move_percent":101`, "move_percent"),
-    ]
-
-    for (right, wrong, field) in mistakes {
-      reply = team.planner.post("{team.path}/contracts", terms.replace(right, wrong))
-      expect reply.status() == 400 and reply.text_at("field") == field
-    }
+    expect refused_field(team, terms => terms.menus[1].name = "veg") == "menus"
+    expect refused_field(team, terms => terms.menus[1].name = "Jain") == "menus[1].name"
+    expect refused_field(team, terms => terms.menus[1].price = -1) == "menus[1].price"
+    expect refused_field(team, terms => terms.deadlines[1].hours_before = 72) == "deadlines"
+    expect refused_field(team, terms => terms.deadlines[1].percent = 11) == "deadlines"
+    expect refused_field(team, terms => terms.deadlines[1].plates = 3) == "deadlines"
+    expect refused_field(team, terms => terms.move_percent = 101) == "move_percent"
   })
 }

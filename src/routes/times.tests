@@ -3,8 +3,8 @@ import json
 import tasks
 import server/scenarios { kill, move_clock, start }
 import ../scenes {
-  anything, function_body, hours_from_now, id_in, moves, new_team, outcome, plain_terms,
-  restore_clock, Team, times_body, with_server,
+  anything, Deadline, function_body, hours_from_now, id_in, moves, new_team, outcome, plain_terms,
+  restore_clock, strict_terms, Team, Terms, times_body, with_server,
 }
 
 with scenarios
@@ -17,11 +17,6 @@ fn add_meal(team: Team, contract: Str, starts: Moment, lasts: Duration = 1h) -> 
 
 fn move_to(team: Team, function: Str, starts: Moment) {
   expect team.set_times(function, starts, lasts: 1h).status() == 200
-}
-
-// A contract that allows 10% from 24 hours before.
-fn add_strict_contract(team: Team) -> Text {
-  team.add_contract(plain_terms.replace("[]", `[{"hours_before":24,"percent":10}]`))
 }
 
 fn veg_range(team: Team, function: Str) -> (Int, Int) {
@@ -96,7 +91,7 @@ test "a near deadline follows only an earlier start, and applies at once if it's
   with_server(() => {
     team = new_team()
     now = hours_from_now(0)
-    dinner = add_meal(team, add_strict_contract(team), now + 96h)
+    dinner = add_meal(team, team.add_contract(strict_terms), now + 96h)
     expect team.revise(dinner, `{"veg":40}`).status() == 200
     move_to(team, dinner, now + 120h)
     expect next_deadline(team, dinner) == now + 72h
@@ -112,7 +107,7 @@ test "a function can be brought forward after its deadline" {
   with_server(() => {
     team = new_team()
     planned = hours_from_now(2)
-    lunch = add_meal(team, add_strict_contract(team), planned)
+    lunch = add_meal(team, team.add_contract(strict_terms), planned)
     move_to(team, lunch, planned - 30m)
     expect veg_range(team, lunch) == (18, 22)
     expect next_deadline(team, lunch) == planned - 30m
@@ -123,7 +118,7 @@ test "no change of times gets a revision or a cancellation past a deadline" {
   with_server(() => {
     team = new_team()
     now = hours_from_now(0)
-    lunch = add_meal(team, add_strict_contract(team), now + 2h)
+    lunch = add_meal(team, team.add_contract(strict_terms), now + 2h)
     expect team.revise(lunch, `{"veg":18}`).status() == 200
     for starts in [now + 1h, now + 120h, now + 2h, now + 120h] {
       move_to(team, lunch, starts)
@@ -141,7 +136,7 @@ test "no change of times gets a revision or a cancellation past a deadline" {
 test "putting a function off just before a deadline doesn't dodge it" {
   with_server(() => {
     team = new_team()
-    contract = add_strict_contract(team)
+    contract = team.add_contract(strict_terms)
     deadline = hours_from_now(0) + 3s
     (planned, postponed) = (deadline + 24h, deadline + 24h * 31)
     dinner = team.add_function_at(contract, planned, veg: 100, jain: 0)
@@ -166,8 +161,14 @@ test "putting a function off just before a deadline doesn't dodge it" {
 test "putting a function off releases just the deadlines that are over a week away" {
   with_server(() => {
     team = new_team()
-    deadlines = `[{"hours_before":72,"percent":20},{"hours_before":24,"percent":5}]`
-    contract = team.add_contract(plain_terms.replace("[]", deadlines))
+    terms = Terms {
+      deadlines: [
+        Deadline { hours_before: 72, percent: 20 },
+        Deadline { hours_before: 24, percent: 5 },
+      ],
+    }
+
+    contract = team.add_contract(terms)
     (now, day) = (hours_from_now(0), 24h)
     far = team.add_function_at(contract, now + day * 11, veg: 100, jain: 0)
     near = team.add_function_at(contract, now + day * 9, veg: 100, jain: 0)
@@ -184,7 +185,7 @@ test "putting a function off releases just the deadlines that are over a week aw
 test "unused plates go by the new order, and stay with a function that's moved again" {
   with_server(() => {
     team = new_team()
-    contract = team.add_contract(plain_terms.replace(`"menus"`, `"move_percent":50,"menus"`))
+    contract = team.add_contract(Terms { move_percent: 50 })
     now = hours_from_now(0)
     breakfast = add_meal(team, contract, now + 2s - 1h)
     (lunch, dinner) = (add_meal(team, contract, now + 24h), add_meal(team, contract, now + 48h))
@@ -275,7 +276,7 @@ test "when new times race a revision, the deadline holds whichever guarantee sto
   with_server(() => {
     team = new_team()
     now = hours_from_now(0)
-    dinner = add_meal(team, add_strict_contract(team), now + 96h)
+    dinner = add_meal(team, team.add_contract(strict_terms), now + 96h)
     statuses = simulate(only: [], () => tasks.map_index(3, at => match at {
       0 => team.revise(dinner, `{"veg":40}`).status()
       1 => team.set_times(dinner, now + 2h).status()
@@ -319,7 +320,7 @@ test "whatever fails during a change of times, the deadlines go with the times t
   with_server(() => {
     team = new_team()
     now = hours_from_now(0)
-    dinner = add_meal(team, add_strict_contract(team), now + 1_000h)
+    dinner = add_meal(team, team.add_contract(strict_terms), now + 1_000h)
     reply = simulate(() => team.set_times(dinner, now + 2_000h))
     restore_clock(now)
     is_moved = listed(team).contains("{now + 2_000h}")
