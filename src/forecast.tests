@@ -2,30 +2,19 @@ import time
 import server/scenarios { as_user, kill, move_clock, start }
 import ./main
 import ./scenes {
-  anything, Deadline, hours_from_now, id_in, needs_jain, new_team, outcomes, plain_terms,
+  anything, Deadline, id_in, in_hours, needs_jain, new_team, outcomes, plain_terms, Plan,
   prefers_jain, strict_terms, Team, Terms, with_server,
 }
 
 with scenarios
 
-// It has 10 veg plates and 2 jain unless `veg` says otherwise, under a contract of its own.
-fn add_meal(
-  team: Team,
-  in_hours: Int,
-  outlook: Str,
-  veg: Int = 10,
-  terms: Terms = plain_terms,
-) -> Text {
-  meal = team.add_function(team.add_contract(terms), in_hours, veg, jain: 2)
-  expect team.set_outlook(meal, outlook).status() == 200
-  meal
-}
+const plain_meal = Plan { veg: 10, jain: 2 }
+const lunch = Plan { ..plain_meal, kind: "lunch" }
 
-const lunch = `{"kind":"lunch"}`
-
-// Serves these guests a lunch, and some walk-ins. Returns the attendance in its bill.
+// Serves these guests and some walk-ins a lunch, under a contract of its own. Returns the
+// attendance in its bill.
 fn hold_lunch(team: Team, card: Str, guests: [Int], walk_ins: Int = 0, veg: Int = 10) -> Text {
-  meal = add_meal(team, in_hours: 0, outlook: lunch, veg)
+  meal = team.add_function(team.add_contract(plain_terms), in_hours(0), Plan { ..lunch, veg })
   if not guests.is_empty() { expect team.scan(meal, card, guests).status() == 200 }
   for band in 0..walk_ins { expect team.walk_in(meal, "{band}").status() == 200 }
   move_clock(3h)
@@ -52,7 +41,7 @@ test "with no history, a forecast goes by the estimate or else the list, and cha
   with_server(() => {
     team = new_team()
     _ = team.add_twelve_guests()
-    meal = team.add_function(team.add_contract(plain_terms), in_hours: 96, veg: 10, jain: 2)
+    meal = team.add_function(team.add_contract(plain_terms), in_hours(96), plain_meal)
     advice = team.planner.get("{meal}/recommendations")
     expect advice.int_at("menus.0.recommended") == 10 and advice.int_at("menus.1.recommended") == 2
     expect team.planner.get("{team.path}/forecasts").json_at("forecasts.0")
@@ -80,9 +69,10 @@ test "a forecast goes by the highest turnout that was recorded for its kind, und
   with_server(() => {
     team = new_team()
     card = team.add_twelve_guests()
-    _ = add_meal(team, in_hours: 98, outlook: `{}`)
-    _ = add_meal(team, in_hours: 97, outlook: `{"kind":"dinner"}`)
-    _ = add_meal(team, in_hours: 96, outlook: `{"kind":"lunch","estimate":90}`)
+    contract = team.add_contract(plain_terms)
+    _ = team.add_function(contract, in_hours(98), plain_meal)
+    _ = team.add_function(contract, in_hours(97), Plan { ..plain_meal, kind: "dinner" })
+    _ = team.add_function(contract, in_hours(96), Plan { ..lunch, estimate: 90 })
     others = ["list 100: 10 and 2", "list 100: 10 and 2"]
 
     first = hold_lunch(team, card, [1, 2, 3, 4, 5, 6, 11, 1], walk_ins: 1)
@@ -110,8 +100,9 @@ test "a function that ran out counts as a turnout of at least 100" {
   with_server(() => {
     team = new_team()
     card = team.add_twelve_guests()
-    _ = add_meal(team, in_hours: 96, outlook: lunch)
-    small = add_meal(team, in_hours: 0, outlook: lunch, veg: 4)
+    contract = team.add_contract(plain_terms)
+    _ = team.add_function(contract, in_hours(96), lunch)
+    small = team.add_function(contract, in_hours(0), Plan { ..lunch, veg: 4 })
     expect outcomes(team.scan(small, card, [1, 2, 3, 4, 5, 6]))
       == "served veg, ".repeat(4) + "sold_out veg, sold_out veg"
     move_clock(3h)
@@ -140,8 +131,9 @@ test "a lunch that was hardly scanned is no history for the next" {
     expect hold_lunch(team, cards[0], [], walk_ins: 1, veg: 300)
       == `{"listed":300,"came":1,"turnout":1,"ran_out":false}`
 
-    _ = add_meal(team, in_hours: 96, outlook: `{"kind":"lunch","estimate":90}`)
-    _ = add_meal(team, in_hours: 97, outlook: lunch)
+    contract = team.add_contract(plain_terms)
+    _ = team.add_function(contract, in_hours(96), Plan { ..lunch, estimate: 90 })
+    _ = team.add_function(contract, in_hours(97), lunch)
     expect summaries(team) == ["estimate 90: 270 and 0", "list 100: 300 and 0"]
   })
 }
@@ -150,7 +142,8 @@ test "a turnout is history from 25 up, or if its function ran out" {
   with_server(() => {
     team = new_team()
     _ = add_tens(team, households: 10)
-    _ = add_meal(team, in_hours: 96, outlook: lunch)
+    contract = team.add_contract(plain_terms)
+    _ = team.add_function(contract, in_hours(96), lunch)
     lunches = [
       (24, 100, "list 100: 100 and 0"),
       (25, 100, "history 30: 30 and 0"),
@@ -158,8 +151,8 @@ test "a turnout is history from 25 up, or if its function ran out" {
     ]
 
     for (came, veg, summary) in lunches {
-      meal = team.add_function(team.add_contract(plain_terms), in_hours: 0, veg: veg, jain: 0)
-      expect team.set_outlook(meal, lunch).status() == 200
+      meal = team.add_function(team.add_contract(plain_terms), in_hours(0), Plan { veg })
+      expect team.set_outlook(meal, `{"kind":"lunch"}`).status() == 200
       for band in 0..came { expect team.walk_in(meal, "{band}").status() == 200 }
       move_clock(3h)
       expect team.settle(meal).contains("\"turnout\":{came},\"ran_out\":{came == veg}")
@@ -174,7 +167,9 @@ test "a function is no history if it has no turnout or no kind, is unsettled or 
     expect hold_lunch(rival, rival.add_twelve_guests(), [1, 2, 3]).contains(`"turnout":30`)
 
     card = team.add_twelve_guests()
-    (unsettled, kindless) = (add_meal(team, 0, lunch), add_meal(team, 0, `{}`))
+    contract = team.add_contract(plain_terms)
+    unsettled = team.add_function(contract, in_hours(0), lunch)
+    kindless = team.add_function(contract, in_hours(0), plain_meal)
     for meal in [unsettled, kindless] {
       expect outcomes(team.scan(meal, card, [1, 2, 3])) == "served veg, served veg, served veg"
     }
@@ -182,8 +177,8 @@ test "a function is no history if it has no turnout or no kind, is unsettled or 
     expect hold_lunch(team, card, [], veg: 0) == `{"listed":10,"came":0,"ran_out":true}`
     expect team.settle(kindless).int_at("attendance.turnout") == 30
 
-    _ = add_meal(team, in_hours: 96, outlook: lunch)
-    _ = add_meal(team, in_hours: 97, outlook: `{}`)
+    _ = team.add_function(contract, in_hours(96), lunch)
+    _ = team.add_function(contract, in_hours(97), plain_meal)
     expect summaries(team) == ["list 100: 10 and 2", "list 100: 10 and 2"]
   })
 }
@@ -192,7 +187,8 @@ test "a forecast is a revision that the deadlines permit, and following it makes
   with_server(() => {
     team = new_team()
     _ = team.add_twelve_guests()
-    meal = add_meal(team, in_hours: 2, outlook: `{"estimate":50}`, veg: 20, terms: strict_terms)
+    contract = team.add_contract(strict_terms)
+    meal = team.add_function(contract, in_hours(2), Plan { veg: 20, jain: 2, estimate: 50 })
     advice = `"expected":5,"lowest":18,"highest":22,"recommended":18,"shortfall":0}`
     expect first_menus(team)[0] == `{"menu":"veg","guaranteed":20,` + advice
     expect team.revise(meal, `{"veg":18,"jain":2}`).status() == 200
@@ -206,7 +202,8 @@ test "a forecast finds other plates for the likely guests who don't fit their ow
     _ = team.add_twelve_guests()
     _ = team.add_household(List.filled(6, prefers_jain))
     terms = Terms { deadlines: [Deadline { hours_before: 24, percent: 0, plates: 3 }] }
-    _ = add_meal(team, in_hours: 2, outlook: `{"estimate":90}`, terms: terms)
+    contract = team.add_contract(terms)
+    _ = team.add_function(contract, in_hours(2), Plan { ..plain_meal, estimate: 90 })
     expect first_menus(team) == [
       `{"menu":"veg","guaranteed":10,"expected":9,"lowest":7,"highest":13,"recommended":12,"shortfall":0}`,
       `{"menu":"jain","guaranteed":2,"expected":8,"lowest":0,"highest":5,"recommended":5,"shortfall":3}`,
@@ -219,7 +216,8 @@ test "a turnout is rounded once for each menu, and never applies to a need" {
     team = new_team()
     _ = team.add_household([anything, `{"prefers":"veg"}`, `{"prefers":"vegan"}`])
     _ = team.add_household(List.filled(7, needs_jain) + [`{"needs":"vegan"}`, `{"needs":"vegan"}`])
-    _ = add_meal(team, in_hours: 96, outlook: `{"estimate":1}`)
+    contract = team.add_contract(plain_terms)
+    _ = team.add_function(contract, in_hours(96), Plan { ..plain_meal, estimate: 1 })
     expect summaries(team) == ["estimate 1: 1 and 7"]
     expect team.planner.get("{team.path}/forecasts").json_at("forecasts.0.unmet_needs")
       == `{"vegan":2}`
@@ -239,7 +237,8 @@ test "only the planner sees forecasts" {
 test "a function that has started has no forecast, even if it's served and the clock is set back" {
   with_server(() => {
     team = new_team()
-    (served, settled) = (add_meal(team, 1, lunch), add_meal(team, 1, lunch))
+    served = team.add_function(team.add_contract(plain_terms), in_hours(1), lunch)
+    settled = team.add_function(team.add_contract(plain_terms), in_hours(1), lunch)
     expect summaries(team).size == 2
     move_clock(1h)
     expect summaries(team).is_empty()
@@ -272,7 +271,7 @@ fn with_old_wedding(scene: fn(Team)) {
   named = old_files.map(((name, bytes)) => ("data/{name}", bytes))
   files = named.map(((path, bytes)) => (path[..], bytes))
   scenarios.run(main.main, autostart: false, files: files, scene: () => {
-    move_clock((time.parse(saved_at) else panic("it's a time")) - hours_from_now(0))
+    move_clock((time.parse(saved_at) else panic("it's a time")) - in_hours(0))
     start([])
     planner = as_user("meera").with_header("authorization", "Bearer {old_token}")
     scene(Team { path: old_wedding, planner, coordinator: planner, door: planner })
@@ -298,7 +297,7 @@ test "a function that an earlier build saved can be given new times" {
   with_old_wedding(team => {
     statement = team.planner.get("{old_wedding}/statement")
     later = "{old_wedding}/functions/{statement.text_at("unsettled.0")}"
-    starts = hours_from_now(2)
+    starts = in_hours(2)
     expect team.set_times(later, starts).status() == 200
     expect team.planner.get("{later}/recommendations").text_at("next_deadline") == "{starts}"
     expect team.planner.get("{old_wedding}/statement").body == old_statement

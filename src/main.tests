@@ -5,7 +5,7 @@ import server/request_search
 import server/scenarios { move_clock }
 import server/two_worlds
 import ./scenes {
-  anything, hours_from_now, id_in, needs_jain, new_team, sign_up, times_body, usual_terms,
+  anything, id_in, in_hours, needs_jain, new_team, Plan, sign_up, times_body, usual_terms,
   with_server,
 }
 
@@ -17,20 +17,20 @@ fn set_up_customer(name: Str) -> Customer {
   spare = sign_up("{name}-cousin")
   spare_id = team.appoint("{name}-cousin", "coordinator").text_at("id")
   contract = team.add_contract()
-  reception = team.add_function(contract, in_hours: 100, veg: 4, jain: 1)
+  reception = team.add_function(contract, in_hours(100), Plan { veg: 4, jain: 1 })
   expect team.revise(reception, `{"veg":3,"jain":2}`).status() == 200
   expect team.set_outlook(reception, `{"kind":"dinner","estimate":80}`).status() == 200
-  expect team.set_times(reception, hours_from_now(101)).status() == 200
+  expect team.set_times(reception, in_hours(101)).status() == 200
   card = team.add_household([anything, needs_jain], skips: [id_in(reception)])
   skips = json.object().put("skips", [id_in(reception)]).finish()
   expect team.coordinator.patch("{team.path}/households/{card}", skips).status() == 200
 
-  lunch = team.add_function(contract, in_hours: 0, veg: 2, jain: 1)
+  lunch = team.add_function(contract, in_hours(0), Plan { veg: 2, jain: 1 })
   expect team.scan(lunch, card, [1], menu: "veg").status() == 200
   expect team.walk_in(lunch, "{name} 1", "veg").status() == 200
 
   // This one has nearly ended, and is under its own contract so that it can be settled first.
-  breakfast = team.add_function(team.add_contract(), in_hours: -2, veg: 5, jain: 0)
+  breakfast = team.add_function(team.add_contract(), in_hours(-2), Plan { veg: 5 })
   move_clock(1h)
   expect team.settle(breakfast).status() == 200
   Customer {
@@ -66,7 +66,7 @@ test "another wedding's planner can't tell who is invited, or what they eat" wit
   two_worlds.run(with_server, worlds => {
     (team, rival) = (new_team(), sign_up("rival"))
     expect rival.post("/weddings", `{"name":"Another"}`).status() == 201
-    lunch = team.add_function(team.add_contract(), in_hours: 0, veg: 2, jain: 1)
+    lunch = team.add_function(team.add_contract(), in_hours(0), Plan { veg: 2, jain: 1 })
     _ = worlds.secretly(
       owner: team.planner,
       outsiders: [rival],
@@ -74,7 +74,7 @@ test "another wedding's planner can't tell who is invited, or what they eat" wit
     )
 
     expect rival.post("{lunch}/settlement", "").status() == 404
-    expect rival.put("{lunch}/times", times_body(hours_from_now(5), 3h)).status() == 404
+    expect rival.put("{lunch}/times", times_body(in_hours(5), 3h)).status() == 404
     expect rival.delete(lunch).status() == 404
   })
 }
@@ -92,14 +92,14 @@ test "a wedding's coordinators and door staff can't tell its prices" with scenar
       () => team.post_contract(dearer),
     )
 
-    breakfast = team.add_function(contract.text_at("id"), in_hours: -2, veg: 10, jain: 0)
-    lunch = team.add_function(contract.text_at("id"), in_hours: 1, veg: 2, jain: 1)
+    breakfast = team.add_function(contract.text_at("id"), in_hours(-2), Plan { veg: 10 })
+    lunch = team.add_function(contract.text_at("id"), in_hours(1), Plan { veg: 2, jain: 1 })
     move_clock(2h)
     expect team.settle(breakfast).status() == 200
     expect team.scan(lunch, team.add_household([anything, needs_jain])).status() == 200
     expect team.walk_in(lunch, "1", "veg").status() == 200
     for outsider in [team.coordinator, team.door] {
-      expect outsider.put("{lunch}/times", times_body(hours_from_now(5), 3h)).status() == 403
+      expect outsider.put("{lunch}/times", times_body(in_hours(5), 3h)).status() == 403
       expect outsider.delete(lunch).status() == 403
     }
   })

@@ -4,7 +4,7 @@
 import json { Json }
 import random { Rng }
 import server/scenarios { move_clock, Reply }
-import ./scenes { Rupees, anything, hours_from_now, id_in, moves, new_team, Team, with_server }
+import ./scenes { Rupees, anything, id_in, in_hours, moves, new_team, Plan, Team, with_server }
 
 // ## The model
 
@@ -398,7 +398,7 @@ fn any_start(edit rng: Rng) -> Int { [80, 82, 83, 86, 90, 170][rng.below(6)] }
 // The meals are added out of order.
 fn set_up(team: Team, edit rng: Rng) -> Model {
   ids = contracts.map(terms => team.add_contract(terms.as_sent()))
-  began = hours_from_now(0)
+  began = in_hours(0)
   var meals = List<Meal>()
   for added in 0..6 {
     (contract, starts) = (rng.below(3) / 2, any_start(edit rng))
@@ -409,7 +409,8 @@ fn set_up(team: Team, edit rng: Rng) -> Model {
       promises: [Promise { hour: 0, plates: if menu == :veg { veg } else { jain } }],
     })
 
-    path = team.add_function_at(ids[contract], began + 1h * starts, veg, jain, "Meal {added}")
+    plan = Plan { name: "Meal {added}", veg, jain }
+    path = team.add_function(ids[contract], began + 1h * starts, plan)
     meals.push(Meal { path, added, contract, starts, counters })
   }
 

@@ -27,6 +27,8 @@ pub fn Team.appoint(self, name: Str, role: Str) -> Reply {
   @planner.post("{@path}/staff", json.object().put("name", name).put("role", role).finish())
 }
 
+// ## Contracts
+
 // A contract, as it's sent. These aren't the server's types, so they can hold terms that it
 // refuses.
 pub data Menu { name: Text, price: Rupees }
@@ -58,6 +60,10 @@ pub const usual_terms = Terms {
 
 pub const strict_terms = Terms { deadlines: [Deadline { hours_before: 24, percent: 10 }] }
 
+pub const buffet_terms = Terms {
+  menus: plain_terms.menus + [Menu { name: "chinese", price: 1500 }],
+}
+
 pub fn Team.post_contract(self, terms: Terms) -> Reply {
   @planner.post("{@path}/contracts", json.encode(terms))
 }
@@ -67,54 +73,54 @@ pub fn Team.add_contract(self, terms: Terms = usual_terms) -> Text {
   @post_contract(terms).text_at("id")
 }
 
-pub fn hours_from_now(hours: Int) -> Moment { Moment.from_ms(checkpoint().at) + 1h * hours }
+// ## Times
+
+// Each request takes a little time, so call this once for times that have to meet exactly.
+pub fn in_hours(hours: Int) -> Moment { Moment.from_ms(checkpoint().at) + 1h * hours }
 
 // A simulated fault may set the date back. The server is then right to say that a function hasn't
 // started or ended, so a retry has to wait until the clock is put right.
-pub fn restore_clock(at_least: Moment) { move_clock(max(at_least - hours_from_now(0), 0s)) }
+pub fn restore_clock(at_least: Moment) { move_clock(max(at_least - in_hours(0), 0s)) }
 
+// ## Functions
+
+// A function to add, but for its contract and start. `veg`, `jain` and `chinese` are its plates,
+// and a field that is none is left out of the request.
+pub data Plan {
+  name: Text = "Sangeet",
+  lasts: Duration = 3h,
+  veg: Int,
+  jain: Int = 0,
+  chinese: Int? = none,
+  kind: Text? = none,
+  estimate: Int? = none,
+}
+
+// A field of `overrides` takes the place of the plan's, for a value that a Plan can't hold.
 pub fn function_body(
   contract: Str,
   starts: Moment,
-  veg: Int,
-  jain: Int,
-  lasts: Duration = 3h,
-  name: Str = "Sangeet",
+  plan: Plan,
+  take overrides: json.Writer = json.object(),
 ) -> Text {
-  json.object()
-    .put("name", name)
+  var plates = json.object().put("veg", plan.veg).put("jain", plan.jain)
+  if plan.chinese is some(chinese) { plates = plates.put("chinese", chinese) }
+  var body = overrides
+    .put("name", plan.name)
     .put("contract", contract)
     .put("starts", "{starts}")
-    .put("ends", "{starts + lasts}")
-    .object("plates", json.object().put("veg", veg).put("jain", jain))
-    .finish()
+    .put("ends", "{starts + plan.lasts}")
+    .object("plates", plates)
+  if plan.kind is some(kind) { body = body.put("kind", kind) }
+  if plan.estimate is some(estimate) { body = body.put("estimate", estimate) }
+  body.finish()
 }
+
+pub fn Team.post_function(self, body: Str) -> Reply { @planner.post("{@path}/functions", body) }
 
 // Returns the function's path.
-pub fn Team.add_function(self, contract: Str, in_hours: Int, veg: Int, jain: Int) -> Text {
-  @add_function_at(contract, hours_from_now(in_hours), veg, jain)
-}
-
-// Each request takes a little time, so use this where functions have to meet exactly.
-pub fn Team.add_function_at(
-  self,
-  contract: Str,
-  starts: Moment,
-  veg: Int,
-  jain: Int,
-  name: Str = "Sangeet",
-) -> Text {
-  reply = @planner.post("{@path}/functions", function_body(contract, starts, veg, jain, name: name))
-  "{@path}/functions/{reply.text_at("id")}"
-}
-
-// A function that has begun, under a contract of its own with three menus and no margin.
-pub fn Team.add_buffet(self, veg: Int, jain: Int, chinese: Int) -> Text {
-  menus = plain_terms.menus + [Menu { name: "chinese", price: 1500 }]
-  contract = @add_contract(Terms { menus })
-  body = function_body(contract, hours_from_now(0), veg, jain)
-    .replace(`"plates":{`, "\"plates\":\{\"chinese\":{chinese},")
-  "{@path}/functions/{@planner.post("{@path}/functions", body).text_at("id")}"
+pub fn Team.add_function(self, contract: Str, starts: Moment, plan: Plan) -> Text {
+  "{@path}/functions/{@post_function(function_body(contract, starts, plan)).text_at("id")}"
 }
 
 pub fn id_in(path: Str) -> Text { path.cut_last('/').1 else panic("that isn't a path") }
@@ -135,6 +141,8 @@ pub fn Team.set_times(self, function: Str, starts: Moment, lasts: Duration = 3h)
   @planner.put("{function}/times", times_body(starts, lasts))
 }
 
+// ## Guests
+
 // Diets, as JSON.
 pub const anything = `"anything"`
 pub const prefers_jain = `{"prefers":"jain"}`
@@ -143,7 +151,7 @@ pub const needs_jain = `{"needs":"jain"}`
 // Adds a household with a guest for each diet, who are here from now on. Returns its card.
 pub fn Team.add_household(self, diets: [Str], skips: [Text] = []) -> Text {
   guests = diets.map(diet => `{"name":"A guest","diet":` + diet + "}").join(",")
-  stay = "\"arrives\":\"{hours_from_now(0)}\",\"leaves\":\"{hours_from_now(500)}\""
+  stay = "\"arrives\":\"{in_hours(0)}\",\"leaves\":\"{in_hours(500)}\""
   body =
     `{"name":"Sharma",` + stay + `,"skips":` + json.encode(skips) + `,"guests":[` + guests + "]}"
   @coordinator.post("{@path}/households", body).text_at("card")
@@ -157,6 +165,8 @@ pub fn Team.add_twelve_guests(self) -> Text {
 pub fn Team.change_guest(self, card: Str, number: Int, change: Str) {
   expect @coordinator.patch("{@path}/households/{card}/guests/{number}", change).status() == 200
 }
+
+// ## The door
 
 // With no `guests`, this scans the whole household.
 pub fn Team.scan(self, function: Str, card: Str, guests: [Int] = [], menu: Str? = none) -> Reply {
@@ -203,6 +213,8 @@ pub fn Team.walk_in(self, function: Str, band: Str, menu: Str? = none) -> Reply 
 
 // What a walk-in was told, as in "served veg".
 pub fn outcome(walk_in: Reply) -> Text { "{walk_in.text_at("outcome")} {walk_in.text_at("menu")}" }
+
+// ## Settling
 
 pub fn Team.settle(self, function: Str) -> Reply { @planner.post("{function}/settlement", "") }
 

@@ -1,18 +1,18 @@
 import server/scenarios { move_clock }
-import ../scenes { anything, hours_from_now, id_in, needs_jain, new_team, outcomes, with_server }
+import ../scenes { anything, id_in, in_hours, needs_jain, new_team, outcomes, Plan, with_server }
 
 with scenarios
 
 test "the recommendation is the headcount, or as near to it as the deadlines allow" {
   with_server(() => {
     team = new_team()
-    dinner = team.add_function(team.add_contract(), in_hours: 100, veg: 40, jain: 2)
+    dinner = team.add_function(team.add_contract(), in_hours(100), Plan { veg: 40, jain: 2 })
     _ = team.add_household(List.filled(20, anything))
     _ = team.add_household(List.filled(7, needs_jain))
 
     early = team.planner.get("{dinner}/recommendations")
     expect early.int_at("menus.0.recommended") == 20 and early.int_at("menus.1.recommended") == 7
-    expect early.text_at("next_deadline")[..13] == "{hours_from_now(28)}"[..13]
+    expect early.text_at("next_deadline")[..13] == "{in_hours(28)}"[..13]
 
     move_clock(30h)
     late = team.planner.get("{dinner}/recommendations")
@@ -26,7 +26,7 @@ test "the recommendation is the headcount, or as near to it as the deadlines all
 test "those who have eaten are still expected, once each, under the menu that they had" {
   with_server(() => {
     team = new_team()
-    dinner = team.add_function(team.add_contract(), in_hours: 0, veg: 2, jain: 2)
+    dinner = team.add_function(team.add_contract(), in_hours(0), Plan { veg: 2, jain: 2 })
     card = team.add_household([anything, anything, anything, needs_jain])
     expect outcomes(team.scan(dinner, card, [1, 1])) == "served veg, second_helping veg"
     expect outcomes(team.scan(dinner, card, [2], menu: "jain")) == "served jain"
@@ -41,7 +41,7 @@ test "those who have eaten are still expected, once each, under the menu that th
 test "only guests who will be there are expected" {
   with_server(() => {
     team = new_team()
-    dinner = team.add_function(team.add_contract(), in_hours: 100, veg: 40, jain: 2)
+    dinner = team.add_function(team.add_contract(), in_hours(100), Plan { veg: 40, jain: 2 })
     times = team.planner.get("{team.path}/functions")
     (starts, ends) = (times.text_at("functions.0.starts"), times.text_at("functions.0.ends"))
     changes = [
@@ -65,7 +65,7 @@ test "only guests who will be there are expected" {
 test "a preference gives way to what's served, but a need doesn't" {
   with_server(() => {
     team = new_team()
-    dinner = team.add_function(team.add_contract(), in_hours: 100, veg: 40, jain: 0)
+    dinner = team.add_function(team.add_contract(), in_hours(100), Plan { veg: 40 })
     _ = team.add_household([
       `{"prefers":"jain"}`,
       `{"prefers":"vegan"}`,
@@ -86,7 +86,7 @@ test "a preference gives way to what's served, but a need doesn't" {
 test "the advice doesn't cut plates that would feed guests whose preferred menu can't grow" {
   with_server(() => {
     team = new_team()
-    dinner = team.add_function(team.add_contract(), in_hours: 50, veg: 40, jain: 2)
+    dinner = team.add_function(team.add_contract(), in_hours(50), Plan { veg: 40, jain: 2 })
     _ = team.add_household(List.filled(30, anything))
     _ = team.add_household(List.filled(14, `{"prefers":"jain"}`))
 
@@ -104,7 +104,7 @@ test "advice that opens a menu for one guest's need counts the others who will t
 
   with_server(() => {
     team = new_team()
-    dinner = team.add_function(team.add_contract(), in_hours: 100, veg, jain)
+    dinner = team.add_function(team.add_contract(), in_hours(100), Plan { veg, jain })
     card = team.add_household(List.filled(20, usual) + [need])
     advice = team.planner.get("{dinner}/recommendations")
     plates = json.object()
@@ -120,7 +120,7 @@ test "advice that opens a menu for one guest's need counts the others who will t
 test "the door is warned as a menu runs low, falls short and sells out" {
   with_server(() => {
     team = new_team()
-    dinner = team.add_function(team.add_contract(), in_hours: 0, veg: 10, jain: 3)
+    dinner = team.add_function(team.add_contract(), in_hours(0), Plan { veg: 10, jain: 3 })
     card = team.add_household(List.filled(10, anything))
     _ = team.add_household([needs_jain, `{"prefers":"jain"}`])
     expect team.scan(dinner, card, [1, 2, 3, 4, 5, 6, 7, 8, 9]).int_at("warnings.size") == 0
@@ -141,7 +141,7 @@ test "the door is warned as a menu runs low, falls short and sells out" {
 test "a menu of under ten plates has a warning before it sells out" {
   with_server(() => {
     team = new_team()
-    dinner = team.add_function(team.add_contract(), in_hours: 0, veg: 0, jain: 9)
+    dinner = team.add_function(team.add_contract(), in_hours(0), Plan { veg: 0, jain: 9 })
     for band in 1..=7 {
       expect team.walk_in(dinner, "{band}", "jain").int_at("warnings.size") == 0
     }
@@ -153,7 +153,7 @@ test "a menu of under ten plates has a warning before it sells out" {
 test "a scan's warning counts the rest of that household" {
   with_server(() => {
     team = new_team()
-    dinner = team.add_function(team.add_contract(), in_hours: 0, veg: 3, jain: 0)
+    dinner = team.add_function(team.add_contract(), in_hours(0), Plan { veg: 3 })
     scan = team.scan(dinner, team.add_household(List.filled(4, anything)), [1])
     expect scan.text_at("warnings.0.warning") == "short" and scan.int_at("warnings.0.awaited") == 3
   })

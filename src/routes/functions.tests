@@ -1,6 +1,7 @@
 import tasks
+import time
 import server/scenarios { kill, move_clock, start }
-import ../scenes { function_body, hours_from_now, new_team, restore_clock, with_server }
+import ../scenes { function_body, in_hours, new_team, Plan, restore_clock, with_server }
 
 with scenarios
 
@@ -8,8 +9,8 @@ test "functions are listed in order, with what the caterer cooks for each menu" 
   with_server(() => {
     team = new_team()
     contract = team.add_contract()
-    _ = team.add_function(contract, in_hours: 120, veg: 300, jain: 19)
-    _ = team.add_function(contract, in_hours: 100, veg: 100, jain: 0)
+    _ = team.add_function(contract, in_hours(120), Plan { veg: 300, jain: 19 })
+    _ = team.add_function(contract, in_hours(100), Plan { veg: 100 })
 
     listed = team.door.get("{team.path}/functions")
     expect listed.json_at("functions.0.menus.0")
@@ -23,19 +24,21 @@ test "a function needs its wedding's contract, that contract's menus, and time s
   with_server(() => {
     team = new_team()
     contract = team.add_contract()
-    starts = hours_from_now(100)
-    good = function_body(contract, starts, veg: 100, jain: 5)
+    (starts, plan) = (in_hours(100), Plan { veg: 100, jain: 5 })
+    good = function_body(contract, starts, plan)
+    too_early = json.object().put("starts", "0000-01-01T00:00:00+05:30")
+    too_late = json.object().put("ends", "9999-12-31T23:59:59-05:00")
     mistakes = [
-      (good.replace(contract, new_team("rival").add_contract()), "contract"),
-      (good.replace("jain", "vegan"), "plates"),
-      (function_body(contract, hours_from_now(-4), veg: 100, jain: 5), "ends"),
-      (good.replace(`"starts":"2027`, `"starts":"2028`), "ends"),
-      (good.replace("{starts}", "0000-01-01T00:00:00+05:30"), "starts"),
-      (good.replace("{starts + 3h}", "9999-12-31T23:59:59-05:00"), "ends"),
+      (function_body(new_team("rival").add_contract(), starts, plan), "contract"),
+      (function_body(contract, starts, Plan { ..plan, chinese: 5 }), "plates"),
+      (function_body(contract, in_hours(-4), plan), "ends"),
+      (function_body(contract, starts + 24h * 366, Plan { ..plan, lasts: 3h - 24h * 366 }), "ends"),
+      (function_body(contract, starts, plan, too_early), "starts"),
+      (function_body(contract, starts, plan, too_late), "ends"),
     ]
 
     for (body, field) in mistakes {
-      reply = team.planner.post("{team.path}/functions", body)
+      reply = team.post_function(body)
       expect reply.status() == 400 and reply.text_at("field") == field
     }
 
@@ -47,12 +50,12 @@ test "a new function may last 24 hours, and no longer" {
   with_server(() => {
     team = new_team()
     (contract, functions) = (team.add_contract(), "{team.path}/functions")
-    starts = hours_from_now(each(0, 100))
-    day_long = function_body(contract, starts, veg: 100, jain: 5, lasts: 24h)
-    expect team.planner.post(functions, day_long).status() == 201
+    starts = in_hours(each(0, 100))
+    day_long = function_body(contract, starts, Plan { lasts: 24h, veg: 100, jain: 5 })
+    expect team.post_function(day_long).status() == 201
 
     for lasts in [24h + 1s, 24h + 1ms, 3h + 24h * 365] {
-      reply = team.planner.post(functions, function_body(contract, starts, 100, 5, lasts))
+      reply = team.post_function(function_body(contract, starts, Plan { lasts, veg: 100, jain: 5 }))
       expect reply.status() == 400 and reply.text_at("field") == "ends"
     }
 
@@ -68,31 +71,36 @@ test "a function that's sent twice is added once, until it's canceled" {
   with_server(() => {
     team = new_team()
     (contract, functions) = (team.add_contract(), "{team.path}/functions")
-    dinner = `{"name":"Dinner","contract":"`
-      + contract
-      + `","plates":{"veg":100},`
-      + `"starts":"2027-03-09T13:30:00Z","ends":"2027-03-09T16:30:00Z"}`
+    starts = time.parse("2027-03-09T13:30:00Z") else panic("it's a time")
+    plan = Plan { name: "Dinner", veg: 100 }
+    only_veg = json.object().raw("plates", `{"veg":100}`)
+    dinner = function_body(contract, starts, plan, only_veg)
     with_key = team.planner.with_header("idempotency-key", "k")
     (first, repeat) = (with_key.post(functions, dinner), with_key.post(functions, dinner))
     expect first.status() == 201 and repeat.status() == 201 and repeat.body == first.body
 
-    in_jaipur = dinner.replace("13:30:00Z", "19:00:00+05:30").replace("16:30:00Z", "22:00:00+05:30")
-    for same in [dinner, dinner.replace(`"veg":100`, `"veg":50`), in_jaipur] {
-      expect is_duplicate(team.planner.post(functions, same))
-    }
+    in_jaipur = json.object()
+      .put("starts", "2027-03-09T19:00:00+05:30")
+      .put("ends", "2027-03-09T22:00:00+05:30")
+    copies: List<Text> = [
+      dinner,
+      function_body(contract, starts, Plan { ..plan, veg: 50 }),
+      function_body(contract, starts, plan, in_jaipur),
+    ]
+
+    for same in copies { expect is_duplicate(team.post_function(same)) }
 
     expect team.planner.get(functions).int_at("functions.size") == 1
     others = [
-      dinner.replace("Dinner", "Drivers' dinner"),
-      dinner.replace(contract, team.add_contract()),
-      dinner.replace("16:30:00Z", "16:30:01Z"),
+      function_body(contract, starts, Plan { ..plan, name: "Drivers' dinner" }),
+      function_body(team.add_contract(), starts, plan),
+      function_body(contract, starts, Plan { ..plan, lasts: 3h + 1s }),
     ]
 
-    for other in others { expect team.planner.post(functions, other).status() == 201 }
+    for other in others { expect team.post_function(other).status() == 201 }
 
     expect team.planner.delete("{functions}/{first.text_at("id")}").status() == 204
-    replies =
-      simulate(only: [], () => tasks.map_index(2, _ => team.planner.post(functions, dinner)))
+    replies = simulate(only: [], () => tasks.map_index(2, _ => team.post_function(dinner)))
     expect replies.count(it => it.status() == 201) == 1 and replies.count(is_duplicate) == 1
   })
 }
@@ -101,32 +109,37 @@ test "any other refusal comes before that of a duplicate" {
   with_server(() => {
     team = new_team()
     (contract, functions) = (team.add_contract(), "{team.path}/functions")
-    body = function_body(contract, hours_from_now(0), veg: 500, jain: 0)
-    expect team.planner.post(functions, body).status() == 201
-    expect is_duplicate(team.planner.post(functions, body))
+    starts = in_hours(0)
+    body = function_body(contract, starts, Plan { veg: 500 })
+    expect team.post_function(body).status() == 201
+    expect is_duplicate(team.post_function(body))
     expect team.coordinator.post(functions, body).status() == 403
-    expect team.planner.post(functions, body.replace("jain", "vegan")).text_at("field") == "plates"
+    off_menu = function_body(contract, starts, Plan { veg: 500, chinese: 0 })
+    expect team.post_function(off_menu).text_at("field") == "plates"
 
-    for in_hours in 1..50 { _ = team.add_function(contract, in_hours, veg: 1, jain: 0) }
-    expect team.planner.post(functions, body).text_at("error") == "quota"
+    for hours in 1..50 {
+      _ = team.add_function(contract, in_hours(hours), Plan { veg: 1 })
+    }
+
+    expect team.post_function(body).text_at("error") == "quota"
     move_clock(3h)
-    expect team.planner.post(functions, body).text_at("field") == "ends"
+    expect team.post_function(body).text_at("field") == "ends"
   })
 }
 
 test "new times may make two functions alike, and both go on working" {
   with_server(() => {
     team = new_team()
-    (contract, starts) = (team.add_contract(), hours_from_now(100))
-    twins = [starts, starts + 1h].map(at => team.add_function_at(contract, at, veg: 10, jain: 0))
+    (contract, starts) = (team.add_contract(), in_hours(100))
+    twins = [starts, starts + 1h].map(at => team.add_function(contract, at, Plan { veg: 10 }))
     expect team.set_times(twins[1], starts).status() == 200
     kill()
     start([])
 
     // Only the times that they have now count.
-    functions = "{team.path}/functions"
-    expect is_duplicate(team.planner.post(functions, function_body(contract, starts, 10, 0)))
-    expect team.planner.post(functions, function_body(contract, starts + 1h, 10, 0)).status() == 201
+    expect is_duplicate(team.post_function(function_body(contract, starts, Plan { veg: 10 })))
+    expect team.post_function(function_body(contract, starts + 1h, Plan { veg: 10 })).status()
+      == 201
 
     for twin in twins { expect team.revise(twin, `{"veg":20}`).status() == 200 }
     move_clock(103h)
@@ -139,11 +152,11 @@ test "new times may make two functions alike, and both go on working" {
 test "whatever fails while a function is added, sending it again leaves just one" {
   with_server(() => {
     team = new_team()
-    (now, functions) = (hours_from_now(0), "{team.path}/functions")
-    body = function_body(team.add_contract(), now + 1_000h, veg: 500, jain: 0)
-    first = simulate(() => team.planner.post(functions, body))
+    (now, functions) = (in_hours(0), "{team.path}/functions")
+    body = function_body(team.add_contract(), now + 1_000h, Plan { veg: 500 })
+    first = simulate(() => team.post_function(body))
     restore_clock(now)
-    retry = team.planner.post(functions, body)
+    retry = team.post_function(body)
     if first.end is :status(201) { expect is_duplicate(retry) }
     expect team.planner.get(functions).int_at("functions.size") == 1
   })
@@ -152,7 +165,7 @@ test "whatever fails while a function is added, sending it again leaves just one
 test "the room to revise shrinks at each deadline, and is gone once the function starts" {
   with_server(() => {
     team = new_team()
-    dinner = team.add_function(team.add_contract(), in_hours: 100, veg: 100, jain: 5)
+    dinner = team.add_function(team.add_contract(), in_hours(100), Plan { veg: 100, jain: 5 })
     expect team.revise(dinner, `{"veg":400}`).int_at("menus.0.guaranteed") == 400
 
     move_clock(30h)
@@ -173,7 +186,7 @@ test "the room to revise shrinks at each deadline, and is gone once the function
 test "a revision with one menu out of range changes none" {
   with_server(() => {
     team = new_team()
-    dinner = team.add_function(team.add_contract(), in_hours: 50, veg: 100, jain: 5)
+    dinner = team.add_function(team.add_contract(), in_hours(50), Plan { veg: 100, jain: 5 })
     expect team.revise(dinner, `{"veg":105,"jain":8}`).status() == 409
     expect team.revise(dinner, `{"veg":105,"vegan":1}`).status() == 400
     expect team.planner.get("{team.path}/functions").int_at("functions.0.menus.0.guaranteed") == 100
@@ -184,8 +197,8 @@ test "a function can be canceled only while it could be revised to nothing" {
   with_server(() => {
     team = new_team()
     contract = team.add_contract()
-    far = team.add_function(contract, in_hours: 73, veg: 100, jain: 5)
-    near = team.add_function(contract, in_hours: 71, veg: 100, jain: 5)
+    far = team.add_function(contract, in_hours(73), Plan { veg: 100, jain: 5 })
+    near = team.add_function(contract, in_hours(71), Plan { veg: 100, jain: 5 })
     expect team.planner.delete(far).status() == 204
     expect team.planner.delete(near).status() == 409
     expect team.planner.get("{team.path}/functions").int_at("functions.size") == 1
@@ -195,9 +208,8 @@ test "a function can be canceled only while it could be revised to nothing" {
 test "a function is shown with its outlook, and a new outlook replaces all of it" {
   with_server(() => {
     team = new_team()
-    body = function_body(team.add_contract(), hours_from_now(100), veg: 10, jain: 2)
-      .replace(`"plates":`, `"kind":"lunch","estimate":75,"plates":`)
-    made = team.planner.post("{team.path}/functions", body)
+    plan = Plan { veg: 10, jain: 2, kind: "lunch", estimate: 75 }
+    made = team.post_function(function_body(team.add_contract(), in_hours(100), plan))
     expect made.text_at("kind") == "lunch" and made.int_at("estimate") == 75
     expect team.door.get("{team.path}/functions").json_at("functions.0") == made.body
 
@@ -216,8 +228,8 @@ test "a bad kind or estimate is refused with its field" {
   with_server(() => {
     team = new_team()
     contract = team.add_contract()
-    lunch = team.add_function(contract, in_hours: 100, veg: 10, jain: 2)
-    good = function_body(contract, hours_from_now(100), veg: 10, jain: 2)
+    plan = Plan { veg: 10, jain: 2 }
+    lunch = team.add_function(contract, in_hours(100), plan)
     mistakes = [
       ("estimate", "0"),
       ("estimate", "201"),
@@ -228,10 +240,9 @@ test "a bad kind or estimate is refused with its field" {
     ]
 
     for (field, value) in mistakes {
-      bad = "\"{field}\":{value}"
-      made =
-        team.planner.post("{team.path}/functions", good.replace(`"plates":`, "{bad},\"plates\":"))
-      for reply in [made, team.set_outlook(lunch, "\{{bad}}")] {
+      bad = json.object().raw(field, value)
+      made = team.post_function(function_body(contract, in_hours(100), plan, bad))
+      for reply in [made, team.set_outlook(lunch, bad.finish())] {
         expect reply.status() == 400 and reply.text_at("field") == field
       }
     }
@@ -241,7 +252,7 @@ test "a bad kind or estimate is refused with its field" {
 test "only the planner gives a function an outlook, and only until it's settled" {
   with_server(() => {
     team = new_team()
-    lunch = team.add_function(team.add_contract(), in_hours: 0, veg: 10, jain: 2)
+    lunch = team.add_function(team.add_contract(), in_hours(0), Plan { veg: 10, jain: 2 })
     outlook = `{"kind":"lunch"}`
     expect team.coordinator.put("{lunch}/outlook", outlook).status() == 403
     expect team.door.put("{lunch}/outlook", outlook).status() == 403
@@ -261,7 +272,7 @@ test "only the planner gives a function an outlook, and only until it's settled"
 test "an outlook changes no guarantee, and no room to revise" {
   with_server(() => {
     team = new_team()
-    dinner = team.add_function(team.add_contract(), in_hours: 50, veg: 100, jain: 5)
+    dinner = team.add_function(team.add_contract(), in_hours(50), Plan { veg: 100, jain: 5 })
     expect team.revise(dinner, `{"veg":110}`).status() == 200
     expect team.set_outlook(dinner, `{"estimate":200}`).int_at("menus.0.guaranteed") == 110
     expect team.revise(dinner, `{"veg":111}`).contains("90 to 110")

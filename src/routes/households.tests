@@ -1,5 +1,5 @@
 import server/scenarios
-import ../scenes { anything, hours_from_now, id_in, needs_jain, new_team, with_server }
+import ../scenes { anything, id_in, in_hours, needs_jain, new_team, Plan, with_server }
 
 with scenarios
 
@@ -7,7 +7,7 @@ test "a coordinator updates a household's arrival and diets, and door staff only
   with_server(() => {
     team = new_team()
     path = "{team.path}/households/{team.add_household([anything, needs_jain])}"
-    later = "{hours_from_now(30)}"
+    later = "{in_hours(30)}"
     delayed = json.object().put("arrives", later).finish()
     expect team.door.patch(path, delayed).status() == 403
     expect team.coordinator.patch(path, delayed).status() == 200
@@ -44,8 +44,8 @@ test "a household that skipped a canceled function can still skip another" {
   with_server(() => {
     team = new_team()
     contract = team.add_contract()
-    haldi = team.add_function(contract, in_hours: 100, veg: 10, jain: 0)
-    sangeet = team.add_function(contract, in_hours: 110, veg: 10, jain: 0)
+    haldi = team.add_function(contract, in_hours(100), Plan { veg: 10 })
+    sangeet = team.add_function(contract, in_hours(110), Plan { veg: 10 })
     path = "{team.path}/households/{team.add_household([anything], skips: [id_in(haldi)])}"
     expect team.planner.delete(haldi).status() == 204
 
@@ -70,7 +70,8 @@ test "whatever has happened, a household can be sent back just as it's shown" (s
   with_server(() => {
     team = new_team()
     contract = team.add_contract()
-    functions = [100, 110, 120].map(in_hours => team.add_function(contract, in_hours, 0, 0))
+    functions =
+      [100, 110, 120].map(hours => team.add_function(contract, in_hours(hours), Plan { veg: 0 }))
     path = "{team.path}/households/{team.add_household([anything], skips: [id_in(functions[0])])}"
     for step in steps {
       _ = match step {

@@ -2,8 +2,8 @@ import random
 import tasks
 import server/scenarios { kill, move_clock, start, stored_rows }
 import ../scenes {
-  anything, hours_from_now, id_in, needs_jain, new_team, outcome, outcomes, plain_terms,
-  prefers_jain, restore_clock, with_server,
+  anything, buffet_terms, id_in, in_hours, needs_jain, new_team, outcome, outcomes, plain_terms,
+  Plan, prefers_jain, restore_clock, with_server,
 }
 
 with scenarios
@@ -11,7 +11,7 @@ with scenarios
 test "a card that's scanned again gets second helpings, and a latecomer gets a first" {
   with_server(() => {
     team = new_team()
-    dinner = team.add_function(team.add_contract(), in_hours: 0, veg: 10, jain: 2)
+    dinner = team.add_function(team.add_contract(), in_hours(0), Plan { veg: 10, jain: 2 })
     card = team.add_household([anything, needs_jain, anything])
     expect outcomes(team.scan(dinner, card, [1, 2])) == "served veg, served jain"
     expect outcomes(team.scan(dinner, card))
@@ -28,7 +28,7 @@ test "a card that's scanned again gets second helpings, and a latecomer gets a f
 test "a set-aside plate waits for its guest, even against their own family" {
   with_server(() => {
     team = new_team()
-    dinner = team.add_function(team.add_contract(), in_hours: 0, veg: 1, jain: 2)
+    dinner = team.add_function(team.add_contract(), in_hours(0), Plan { veg: 1, jain: 2 })
     card = team.add_household([anything, prefers_jain, needs_jain, anything])
     neighbor = team.add_household([needs_jain])
     expect outcomes(team.scan(dinner, card))
@@ -44,7 +44,8 @@ test "a set-aside plate waits for its guest, even against their own family" {
 test "a guest whose preferred menu has no plate for them falls back, and eats again from there" {
   with_server(() => {
     team = new_team()
-    dinner = team.add_buffet(veg: 5, jain: 2, chinese: 0)
+    buffet = team.add_contract(buffet_terms)
+    dinner = team.add_function(buffet, in_hours(0), Plan { veg: 5, jain: 2, chinese: 0 })
     (a, b) = (team.add_household([prefers_jain, prefers_jain]), team.add_household([needs_jain]))
     expect outcomes(team.scan(dinner, a)) == "served jain, served veg"
     expect outcomes(team.scan(dinner, a)) == "second_helping jain, second_helping veg"
@@ -56,7 +57,8 @@ test "a guest whose preferred menu has no plate for them falls back, and eats ag
 test "walk-ins fall back past a set-aside plate, until no menu has one to spare" {
   with_server(() => {
     team = new_team()
-    dinner = team.add_buffet(veg: 1, jain: 1, chinese: 1)
+    buffet = team.add_contract(buffet_terms)
+    dinner = team.add_function(buffet, in_hours(0), Plan { veg: 1, jain: 1, chinese: 1 })
     card = team.add_household([needs_jain])
     expect ["1", "2", "3"].map(band => outcome(team.walk_in(dinner, band)))
       == ["served veg", "served chinese", "sold_out veg"]
@@ -68,7 +70,8 @@ test "walk-ins fall back past a set-aside plate, until no menu has one to spare"
 test "a guest with a need doesn't fall back, and nor does anyone who names a menu" {
   with_server(() => {
     team = new_team()
-    dinner = team.add_buffet(veg: 5, jain: 1, chinese: 0)
+    buffet = team.add_contract(buffet_terms)
+    dinner = team.add_function(buffet, in_hours(0), Plan { veg: 5, jain: 1, chinese: 0 })
     card = team.add_household([needs_jain, needs_jain, prefers_jain])
     expect outcomes(team.scan(dinner, card, [1, 2])) == "served jain, sold_out jain"
     expect outcomes(team.scan(dinner, card, [3], menu: "jain")) == "sold_out jain"
@@ -81,7 +84,8 @@ test "a guest with a need doesn't fall back, and nor does anyone who names a men
 test "guests fall back in the contract's order, and are billed where they eat" {
   with_server(() => {
     team = new_team()
-    dinner = team.add_buffet(veg: 1, jain: 2, chinese: 1)
+    buffet = team.add_contract(buffet_terms)
+    dinner = team.add_function(buffet, in_hours(0), Plan { veg: 1, jain: 2, chinese: 1 })
     card = team.add_household(List.filled(3, `{"prefers":"chinese"}`))
     expect outcomes(team.scan(dinner, card)) == "served chinese, served veg, served jain"
 
@@ -94,7 +98,7 @@ test "guests fall back in the contract's order, and are billed where they eat" {
 test "a guest who isn't expected has no plate set aside, whatever their diet" {
   with_server(() => {
     team = new_team()
-    dinner = team.add_function(team.add_contract(), in_hours: 0, veg: 5, jain: 1)
+    dinner = team.add_function(team.add_contract(), in_hours(0), Plan { veg: 5, jain: 1 })
     expected = team.add_household([needs_jain])
     surprise = team.add_household([needs_jain], skips: [id_in(dinner)])
     expect outcomes(team.scan(dinner, surprise)) == "set_aside jain"
@@ -105,7 +109,7 @@ test "a guest who isn't expected has no plate set aside, whatever their diet" {
 test "a guest whose need isn't on the menu is served only what they ask for" {
   with_server(() => {
     team = new_team()
-    dinner = team.add_function(team.add_contract(), in_hours: 0, veg: 5, jain: 1)
+    dinner = team.add_function(team.add_contract(), in_hours(0), Plan { veg: 5, jain: 1 })
     card = team.add_household([`{"needs":"nut-free"}`])
     expect team.scan(dinner, card).text_at("guests.0.outcome") == "no_menu"
     expect outcomes(team.scan(dinner, card, [1], menu: "veg")) == "served veg"
@@ -115,7 +119,8 @@ test "a guest whose need isn't on the menu is served only what they ask for" {
 test "a guest with a need gets their own menu, whichever the scan names" {
   with_server(() => {
     team = new_team()
-    dinner = team.add_function(team.add_contract(plain_terms), in_hours: 0, veg: 5, jain: 1)
+    dinner =
+      team.add_function(team.add_contract(plain_terms), in_hours(0), Plan { veg: 5, jain: 1 })
     card = team.add_household([anything, needs_jain])
     expect outcomes(team.scan(dinner, card, [1, 2], menu: "veg")) == "served veg, served jain"
     expect outcome(team.walk_in(dinner, "1", "jain")) == "sold_out jain"
@@ -127,7 +132,8 @@ test "a guest with a need gets their own menu, whichever the scan names" {
 test "a guest with a need gets the menu that's named if their own has no plate for them" {
   with_server(() => {
     team = new_team()
-    dinner = team.add_function(team.add_contract(plain_terms), in_hours: 0, veg: 5, jain: 1)
+    dinner =
+      team.add_function(team.add_contract(plain_terms), in_hours(0), Plan { veg: 5, jain: 1 })
     expected = team.add_household([needs_jain, needs_jain, `{"needs":"vegan"}`])
     surprise = team.add_household([needs_jain], skips: [id_in(dinner)])
     expect outcomes(team.scan(dinner, surprise, [1], menu: "veg")) == "served veg"
@@ -139,7 +145,8 @@ test "a guest with a need gets the menu that's named if their own has no plate f
 test "a guest with a need who isn't expected gets their own menu's spare plates first" {
   with_server(() => {
     team = new_team()
-    dinner = team.add_buffet(veg: 1, jain: 2, chinese: 5)
+    buffet = team.add_contract(buffet_terms)
+    dinner = team.add_function(buffet, in_hours(0), Plan { veg: 1, jain: 2, chinese: 5 })
     card = team.add_household(List.filled(4, needs_jain))
     for number in 1..=3 { team.change_guest(card, number, `{"is_coming":false}`) }
     expect outcomes(team.scan(dinner, card, [1, 2, 3, 4], menu: "veg"))
@@ -150,7 +157,7 @@ test "a guest with a need who isn't expected gets their own menu's spare plates 
 test "a menu can't be chosen for a whole card, which would override a need" {
   with_server(() => {
     team = new_team()
-    dinner = team.add_function(team.add_contract(), in_hours: 0, veg: 5, jain: 1)
+    dinner = team.add_function(team.add_contract(), in_hours(0), Plan { veg: 5, jain: 1 })
     card = team.add_household([anything, needs_jain])
     expect team.scan(dinner, card, menu: "veg").text_at("field") == "guests"
     expect team.door.get("{dinner}/stock").int_at("menus.1.set_aside") == 1
@@ -160,7 +167,7 @@ test "a menu can't be chosen for a whole card, which would override a need" {
 test "a scan needs a function that has started, a real card and a guest who is on it" {
   with_server(() => {
     team = new_team()
-    dinner = team.add_function(team.add_contract(), in_hours: 1, veg: 5, jain: 1)
+    dinner = team.add_function(team.add_contract(), in_hours(1), Plan { veg: 5, jain: 1 })
     card = team.add_household([anything])
     expect team.scan(dinner, card).text_at("error") == "not_started"
 
@@ -175,7 +182,7 @@ test "a scan needs a function that has started, a real card and a guest who is o
 test "scans that feed nobody leave nothing behind when their function is canceled" {
   with_server(() => {
     team = new_team()
-    dinner = team.add_function(team.add_contract(), in_hours: 0, veg: 0, jain: 0)
+    dinner = team.add_function(team.add_contract(), in_hours(0), Plan { veg: 0 })
     expect outcomes(team.scan(dinner, team.add_household([anything]))) == "sold_out veg"
     expect team.planner.delete(dinner).status() == 204
     expect stored_rows("eaten").is_empty()
@@ -185,7 +192,7 @@ test "scans that feed nobody leave nothing behind when their function is cancele
 test "a card that's scanned at three doors at once is counted once" {
   with_server(() => {
     team = new_team()
-    dinner = team.add_function(team.add_contract(), in_hours: 0, veg: 5, jain: 1)
+    dinner = team.add_function(team.add_contract(), in_hours(0), Plan { veg: 5, jain: 1 })
     card = team.add_household([anything])
     results = simulate(only: [], () => tasks.map_index(3, _ => outcomes(team.scan(dinner, card))))
     expect results.sorted() == ["second_helping veg", "second_helping veg", "served veg"]
@@ -196,7 +203,7 @@ test "a card that's scanned at three doors at once is counted once" {
 test "a walk-in gets a spare plate and second helpings, but never a set-aside plate" {
   with_server(() => {
     team = new_team()
-    dinner = team.add_function(team.add_contract(), in_hours: 0, veg: 5, jain: 2)
+    dinner = team.add_function(team.add_contract(), in_hours(0), Plan { veg: 5, jain: 2 })
     card = team.add_household([needs_jain])
     expect team.walk_in(dinner, "1", "jain").text_at("outcome") == "served"
     expect team.walk_in(dinner, "1", "jain").text_at("outcome") == "second_helping"
@@ -215,7 +222,8 @@ test "a walk-in gets a spare plate and second helpings, but never a set-aside pl
 test "a band that's retyped with other capitals or end spaces is the same band" {
   with_server(() => {
     team = new_team()
-    dinner = team.add_buffet(veg: 5, jain: 0, chinese: 0)
+    buffet = team.add_contract(buffet_terms)
+    dinner = team.add_function(buffet, in_hours(0), Plan { veg: 5, jain: 0, chinese: 0 })
     bands = ["A1", "a1", " A1 ", "A 1", "A01"]
     expect bands.map(band => team.walk_in(dinner, band).text_at("outcome"))
       == ["served", "second_helping", "second_helping", "served", "served"]
@@ -250,7 +258,8 @@ const band_spellings: List<List<Text>> = [
 test "however bands are typed, each takes one plate and no two share one" (seed: u64) {
   with_server(() => {
     team = new_team()
-    dinner = team.add_buffet(veg: 50, jain: 0, chinese: 0)
+    buffet = team.add_contract(buffet_terms)
+    dinner = team.add_function(buffet, in_hours(0), Plan { veg: 50, jain: 0, chinese: 0 })
     var rng = random.new(seed), fed = Set<Int>()
     for _ in 0..40 {
       band = rng.below(band_spellings.size)
@@ -268,7 +277,7 @@ test "however bands are typed, each takes one plate and no two share one" (seed:
 test "walk-ins at several doors share out just the one spare plate" {
   with_server(() => {
     team = new_team()
-    dinner = team.add_function(team.add_contract(), in_hours: 0, veg: 5, jain: 2)
+    dinner = team.add_function(team.add_contract(), in_hours(0), Plan { veg: 5, jain: 2 })
     card = team.add_household([needs_jain])
     results = simulate(only: [], () => tasks.map_index(4, door => {
       if door == 0 { return outcomes(team.scan(dinner, card)) }
@@ -283,7 +292,8 @@ test "walk-ins at several doors share out just the one spare plate" {
 test "guests and walk-ins who fall back at several doors share out just the spare plates" {
   with_server(() => {
     team = new_team()
-    dinner = team.add_buffet(veg: 1, jain: 2, chinese: 1)
+    buffet = team.add_contract(buffet_terms)
+    dinner = team.add_function(buffet, in_hours(0), Plan { veg: 1, jain: 2, chinese: 1 })
     cards = [team.add_household([needs_jain]), team.add_household([prefers_jain])]
     results = simulate(only: [], () => tasks.map_index(5, door => {
       if cards.get(door) is some(card) { return outcomes(team.scan(dinner, card)) }
@@ -299,9 +309,9 @@ test "guests and walk-ins who fall back at several doors share out just the spar
 test "whatever fails, a plate that was handed out is remembered, and a retry counts nobody twice" {
   with_server(() => {
     team = new_team()
-    dinner = team.add_function(team.add_contract(), in_hours: 0, veg: 5, jain: 2)
+    dinner = team.add_function(team.add_contract(), in_hours(0), Plan { veg: 5, jain: 2 })
     card = team.add_household([anything, needs_jain])
-    started = hours_from_now(0)
+    started = in_hours(0)
     (scan, walk_in) = simulate(() => {
       tasks.all(() => team.scan(dinner, card), () => team.walk_in(dinner, "1", "veg"))
     })

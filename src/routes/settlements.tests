@@ -1,7 +1,7 @@
 import tasks
 import server/scenarios { move_clock }
 import ../scenes {
-  anything, hours_from_now, id_in, moves, needs_jain, new_team, plain_terms, prefers_jain,
+  anything, id_in, in_hours, moves, needs_jain, new_team, plain_terms, Plan, prefers_jain,
   restore_clock, with_server,
 }
 
@@ -11,10 +11,10 @@ test "unused plates move to the contract's next function, and are paid for once"
   with_server(() => {
     team = new_team()
     contract = team.add_contract()
-    lunch = team.add_function(contract, in_hours: 0, veg: 30, jain: 1)
-    overlapping = team.add_function(contract, in_hours: 2, veg: 30, jain: 0)
-    elsewhere = team.add_function(team.add_contract(), in_hours: 4, veg: 30, jain: 0)
-    dinner = team.add_function(contract, in_hours: 8, veg: 20, jain: 0)
+    lunch = team.add_function(contract, in_hours(0), Plan { veg: 30, jain: 1 })
+    overlapping = team.add_function(contract, in_hours(2), Plan { veg: 30 })
+    elsewhere = team.add_function(team.add_contract(), in_hours(4), Plan { veg: 30 })
+    dinner = team.add_function(contract, in_hours(8), Plan { veg: 20 })
     _ = team.scan(lunch, team.add_household(List.filled(20, anything)))
 
     move_clock(3h)
@@ -45,9 +45,9 @@ test "a bill names each menu's real receivers, past a function that has no room 
   with_server(() => {
     team = new_team()
     contract = team.add_contract()
-    lunch = team.add_function(contract, in_hours: 0, veg: 30, jain: 10)
-    dinner = team.add_function(contract, in_hours: 8, veg: 30, jain: 30)
-    tea = team.add_function(contract, in_hours: 4, veg: 4, jain: 0)
+    lunch = team.add_function(contract, in_hours(0), Plan { veg: 30, jain: 10 })
+    dinner = team.add_function(contract, in_hours(8), Plan { veg: 30, jain: 30 })
+    tea = team.add_function(contract, in_hours(4), Plan { veg: 4 })
 
     move_clock(3h)
     expect moves(team.settle(lunch))
@@ -60,10 +60,10 @@ test "a function that starts just as another ends gets its plates, and is settle
   with_server(() => {
     team = new_team()
     contract = team.add_contract()
-    noon = hours_from_now(1)
-    lunch = team.add_function_at(contract, noon, veg: 30, jain: 0)
-    too_soon = team.add_function_at(contract, noon + 3h - 1ms, veg: 30, jain: 0)
-    tea = team.add_function_at(contract, noon + 3h, veg: 30, jain: 0)
+    noon = in_hours(1)
+    lunch = team.add_function(contract, noon, Plan { veg: 30 })
+    too_soon = team.add_function(contract, noon + 3h - 1ms, Plan { veg: 30 })
+    tea = team.add_function(contract, noon + 3h, Plan { veg: 30 })
 
     move_clock(7h)
     expect team.settle(tea).text_at("error") == "earlier_unsettled"
@@ -76,13 +76,13 @@ test "a function that's added after the clock is set back moves nothing into a s
   with_server(() => {
     team = new_team()
     contract = team.add_contract()
-    dinner = team.add_function(contract, in_hours: 8, veg: 30, jain: 0)
-    breakfast = team.add_function(contract, in_hours: 20, veg: 30, jain: 0)
+    dinner = team.add_function(contract, in_hours(8), Plan { veg: 30 })
+    breakfast = team.add_function(contract, in_hours(20), Plan { veg: 30 })
     move_clock(11h)
     expect team.settle(dinner).status() == 200
 
     move_clock(-11h)
-    lunch = team.add_function(contract, in_hours: 0, veg: 10, jain: 0)
+    lunch = team.add_function(contract, in_hours(0), Plan { veg: 10 })
     move_clock(3h)
     expect moves(team.settle(lunch)) == ["2 veg to {id_in(breakfast)}"]
     expect team.counts(dinner, "moved_in") == [0, 0]
@@ -93,8 +93,8 @@ test "functions are settled once, in order, after they end, and that closes them
   with_server(() => {
     team = new_team()
     contract = team.add_contract()
-    lunch = team.add_function(contract, in_hours: 0, veg: 30, jain: 0)
-    dinner = team.add_function(contract, in_hours: 8, veg: 30, jain: 0)
+    lunch = team.add_function(contract, in_hours(0), Plan { veg: 30 })
+    dinner = team.add_function(contract, in_hours(8), Plan { veg: 30 })
     card = team.add_household([needs_jain])
     expect team.settle(lunch).text_at("error") == "not_over"
 
@@ -114,8 +114,8 @@ test "a function that holds moved plates can't be revised below them, or cancele
   with_server(() => {
     team = new_team()
     contract = team.add_contract()
-    lunch = team.add_function(contract, in_hours: 0, veg: 30, jain: 0)
-    reception = team.add_function(contract, in_hours: 100, veg: 30, jain: 0)
+    lunch = team.add_function(contract, in_hours(0), Plan { veg: 30 })
+    reception = team.add_function(contract, in_hours(100), Plan { veg: 30 })
     move_clock(3h)
     expect team.settle(lunch).status() == 200
     expect team.planner.get("{reception}/recommendations").int_at("menus.0.recommended") == 6
@@ -128,8 +128,8 @@ test "when two settlements race a walk-in, plates move once and the bill has who
   with_server(() => {
     team = new_team()
     contract = team.add_contract()
-    lunch = team.add_function(contract, in_hours: 0, veg: 10, jain: 0)
-    _ = team.add_function(contract, in_hours: 8, veg: 30, jain: 0)
+    lunch = team.add_function(contract, in_hours(0), Plan { veg: 10 })
+    _ = team.add_function(contract, in_hours(8), Plan { veg: 30 })
     move_clock(3h)
     statuses = simulate(only: [], () => tasks.map_index(3, at => {
       if at == 0 { team.walk_in(lunch, "1", "veg").status() } else { team.settle(lunch).status() }
@@ -147,10 +147,10 @@ test "whatever fails during a settlement, its plates move exactly once" {
   with_server(() => {
     team = new_team()
     contract = team.add_contract()
-    lunch = team.add_function(contract, in_hours: 0, veg: 10, jain: 0)
-    _ = team.add_function(contract, in_hours: 8, veg: 30, jain: 0)
+    lunch = team.add_function(contract, in_hours(0), Plan { veg: 10 })
+    _ = team.add_function(contract, in_hours(8), Plan { veg: 30 })
     move_clock(3h)
-    ended = hours_from_now(0)
+    ended = in_hours(0)
     first = simulate(() => team.settle(lunch))
     restore_clock(ended)
     retry = team.settle(lunch)
@@ -163,7 +163,8 @@ test "whatever fails during a settlement, its plates move exactly once" {
 test "a bill's attendance has everyone who was served once, but for expected guests with a need" {
   with_server(() => {
     team = new_team()
-    lunch = team.add_function(team.add_contract(plain_terms), in_hours: 0, veg: 10, jain: 2)
+    lunch =
+      team.add_function(team.add_contract(plain_terms), in_hours(0), Plan { veg: 10, jain: 2 })
     _ = team.scan(lunch, team.add_twelve_guests(), [1, 2, 3, 4, 5, 6, 11, 1])
     for band in ["a", "A"] { _ = team.walk_in(lunch, band) }
 
@@ -177,7 +178,8 @@ test "a bill's attendance has everyone who was served once, but for expected gue
 test "an attendance goes by the guest list at the settlement, and its turnout is rounded up" {
   with_server(() => {
     team = new_team()
-    lunch = team.add_function(team.add_contract(plain_terms), in_hours: 0, veg: 10, jain: 10)
+    lunch =
+      team.add_function(team.add_contract(plain_terms), in_hours(0), Plan { veg: 10, jain: 10 })
     card = team.add_household([anything, prefers_jain, anything, anything, needs_jain, needs_jain])
     _ = team.scan(lunch, card, [2, 3, 4, 5, 6])
     _ = team.scan(lunch, team.add_household([anything, needs_jain], skips: [id_in(lunch)]))
@@ -196,7 +198,7 @@ test "a function ran out if the only plates left are set aside" {
   (jain, ran_out) = each((2, true), (3, false))
   with_server(() => {
     team = new_team()
-    lunch = team.add_function(team.add_contract(plain_terms), in_hours: 0, veg: 4, jain)
+    lunch = team.add_function(team.add_contract(plain_terms), in_hours(0), Plan { veg: 4, jain })
     _ = team.scan(lunch, team.add_twelve_guests(), [1, 2, 3, 4])
     move_clock(3h)
     expect team.settle(lunch).json_at("attendance")
@@ -208,14 +210,14 @@ test "an attendance has no turnout if nobody was listed, or nobody came" {
   with_server(() => {
     team = new_team()
     contract = team.add_contract(plain_terms)
-    lunch = team.add_function(contract, in_hours: 0, veg: 10, jain: 2)
-    tea = team.add_function(contract, in_hours: 0, veg: 10, jain: 2)
+    lunch = team.add_function(contract, in_hours(0), Plan { veg: 10, jain: 2 })
+    tea = team.add_function(contract, in_hours(0), Plan { veg: 10, jain: 2 })
     _ = team.walk_in(lunch, "1")
     move_clock(3h)
     expect team.settle(lunch).json_at("attendance") == `{"listed":0,"came":1,"ran_out":false}`
 
     // They arrive after tea has ended, and don't come to dinner.
-    dinner = team.add_function(contract, in_hours: 0, veg: 10, jain: 2)
+    dinner = team.add_function(contract, in_hours(0), Plan { veg: 10, jain: 2 })
     _ = team.add_twelve_guests()
     move_clock(3h)
     expect team.settle(tea).json_at("attendance") == `{"listed":0,"came":0,"ran_out":false}`

@@ -3,17 +3,13 @@ import json
 import tasks
 import server/scenarios { kill, move_clock, start }
 import ../scenes {
-  anything, Deadline, function_body, hours_from_now, id_in, moves, new_team, outcome, plain_terms,
-  restore_clock, strict_terms, Team, Terms, times_body, with_server,
+  anything, Deadline, id_in, in_hours, moves, new_team, outcome, plain_terms, Plan, restore_clock,
+  strict_terms, Team, Terms, times_body, with_server,
 }
 
 with scenarios
 
-// It has 20 veg plates and 2 jain.
-fn add_meal(team: Team, contract: Str, starts: Moment, lasts: Duration = 1h) -> Text {
-  body = function_body(contract, starts, veg: 20, jain: 2, lasts)
-  "{team.path}/functions/{team.planner.post("{team.path}/functions", body).text_at("id")}"
-}
+const short_meal = Plan { lasts: 1h, veg: 20, jain: 2 }
 
 fn move_to(team: Team, function: Str, starts: Moment) {
   expect team.set_times(function, starts, lasts: 1h).status() == 200
@@ -38,12 +34,12 @@ fn listed_ids(team: Team) -> List<Text> {
 test "a function that's brought forward opens its door, and can be settled, at its new times" {
   with_server(() => {
     team = new_team()
-    planned = hours_from_now(1)
-    lunch = add_meal(team, team.add_contract(plain_terms), planned)
+    planned = in_hours(1)
+    lunch = team.add_function(team.add_contract(plain_terms), planned, short_meal)
     was = team.set_outlook(lunch, `{"kind":"lunch","estimate":80}`)
     expect team.walk_in(lunch, "1").text_at("error") == "not_started"
 
-    starts = hours_from_now(0) + 2s
+    starts = in_hours(0) + 2s
     moved = team.set_times(lunch, starts, lasts: 3s)
     expect moved.status() == 200
     expect moved.body == was.body
@@ -63,21 +59,21 @@ test "a function that's brought forward opens its door, and can be settled, at i
 fn add_visitors(team: Team, guests: Size, from_day: Int, to_day: Int) {
   card = team.add_household(List.filled(guests, anything))
   stay = json.object()
-    .put("arrives", "{hours_from_now(24 * from_day)}")
-    .put("leaves", "{hours_from_now(24 * to_day)}")
+    .put("arrives", "{in_hours(24 * from_day)}")
+    .put("leaves", "{in_hours(24 * to_day)}")
   expect team.coordinator.patch("{team.path}/households/{card}", stay.finish()).status() == 200
 }
 
 test "the guests who are expected follow the new times, and those who skip it still do" {
   with_server(() => {
     team = new_team()
-    dinner = add_meal(team, team.add_contract(plain_terms), hours_from_now(48))
+    dinner = team.add_function(team.add_contract(plain_terms), in_hours(48), short_meal)
     add_visitors(team, guests: 4, from_day: 0, to_day: 3)
     add_visitors(team, guests: 3, from_day: 4, to_day: 6)
     _ = team.add_household([anything, anything], skips: [id_in(dinner)])
     expect team.planner.get("{dinner}/recommendations").int_at("menus.0.expected") == 4
 
-    move_to(team, dinner, hours_from_now(120))
+    move_to(team, dinner, in_hours(120))
     for _ in 0..2 {
       expect team.planner.get("{dinner}/recommendations").int_at("menus.0.expected") == 3
       expect team.planner.get("{team.path}/forecasts").int_at("forecasts.0.menus.0.expected") == 3
@@ -90,8 +86,8 @@ test "the guests who are expected follow the new times, and those who skip it st
 test "a near deadline follows only an earlier start, and applies at once if it's then in the past" {
   with_server(() => {
     team = new_team()
-    now = hours_from_now(0)
-    dinner = add_meal(team, team.add_contract(strict_terms), now + 96h)
+    now = in_hours(0)
+    dinner = team.add_function(team.add_contract(strict_terms), now + 96h, short_meal)
     expect team.revise(dinner, `{"veg":40}`).status() == 200
     move_to(team, dinner, now + 120h)
     expect next_deadline(team, dinner) == now + 72h
@@ -106,8 +102,8 @@ test "a near deadline follows only an earlier start, and applies at once if it's
 test "a function can be brought forward after its deadline" {
   with_server(() => {
     team = new_team()
-    planned = hours_from_now(2)
-    lunch = add_meal(team, team.add_contract(strict_terms), planned)
+    planned = in_hours(2)
+    lunch = team.add_function(team.add_contract(strict_terms), planned, short_meal)
     move_to(team, lunch, planned - 30m)
     expect veg_range(team, lunch) == (18, 22)
     expect next_deadline(team, lunch) == planned - 30m
@@ -117,8 +113,8 @@ test "a function can be brought forward after its deadline" {
 test "no change of times gets a revision or a cancellation past a deadline" {
   with_server(() => {
     team = new_team()
-    now = hours_from_now(0)
-    lunch = add_meal(team, team.add_contract(strict_terms), now + 2h)
+    now = in_hours(0)
+    lunch = team.add_function(team.add_contract(strict_terms), now + 2h, short_meal)
     expect team.revise(lunch, `{"veg":18}`).status() == 200
     for starts in [now + 1h, now + 120h, now + 2h, now + 120h] {
       move_to(team, lunch, starts)
@@ -137,9 +133,9 @@ test "putting a function off just before a deadline doesn't dodge it" {
   with_server(() => {
     team = new_team()
     contract = team.add_contract(strict_terms)
-    deadline = hours_from_now(0) + 3s
+    deadline = in_hours(0) + 3s
     (planned, postponed) = (deadline + 24h, deadline + 24h * 31)
-    dinner = team.add_function_at(contract, planned, veg: 100, jain: 0)
+    dinner = team.add_function(contract, planned, Plan { veg: 100 })
     expect team.set_times(dinner, postponed).status() == 200
     expect next_deadline(team, dinner) == deadline
     expect team.revise(dinner, `{"veg":120}`).status() == 200
@@ -169,9 +165,9 @@ test "putting a function off releases just the deadlines that are over a week aw
     }
 
     contract = team.add_contract(terms)
-    (now, day) = (hours_from_now(0), 24h)
-    far = team.add_function_at(contract, now + day * 11, veg: 100, jain: 0)
-    near = team.add_function_at(contract, now + day * 9, veg: 100, jain: 0)
+    (now, day) = (in_hours(0), 24h)
+    far = team.add_function(contract, now + day * 11, Plan { veg: 100 })
+    near = team.add_function(contract, now + day * 9, Plan { veg: 100 })
     for function in [far, near] { move_to(team, function, now + day * 30) }
     expect next_deadline(team, far) == now + day * 27
     expect next_deadline(team, near) == now + day * 6
@@ -186,9 +182,10 @@ test "unused plates go by the new order, and stay with a function that's moved a
   with_server(() => {
     team = new_team()
     contract = team.add_contract(Terms { move_percent: 50 })
-    now = hours_from_now(0)
-    breakfast = add_meal(team, contract, now + 2s - 1h)
-    (lunch, dinner) = (add_meal(team, contract, now + 24h), add_meal(team, contract, now + 48h))
+    now = in_hours(0)
+    breakfast = team.add_function(contract, now + 2s - 1h, short_meal)
+    lunch = team.add_function(contract, now + 24h, short_meal)
+    dinner = team.add_function(contract, now + 48h, short_meal)
     move_to(team, dinner, now + 12h)
     expect listed_ids(team) == [id_in(breakfast), id_in(dinner), id_in(lunch)]
 
@@ -205,8 +202,8 @@ test "unused plates go by the new order, and stay with a function that's moved a
 test "new times have to start in the future, and end within 24 hours" {
   with_server(() => {
     team = new_team()
-    lunch = add_meal(team, team.add_contract(plain_terms), hours_from_now(1))
-    (before, now) = (listed(team), hours_from_now(0))
+    lunch = team.add_function(team.add_contract(plain_terms), in_hours(1), short_meal)
+    (before, now) = (listed(team), in_hours(0))
     mistakes = [
       (times_body(now, 1h), "starts"),
       (times_body(now - 1m, 1h), "starts"),
@@ -233,8 +230,8 @@ test "new times have to start in the future, and end within 24 hours" {
 test "only the planner changes a function's times" {
   with_server(() => {
     (team, rival) = (new_team(), new_team("rival"))
-    lunch = add_meal(team, team.add_contract(plain_terms), hours_from_now(1))
-    (before, body) = (listed(team), times_body(hours_from_now(5), 1h))
+    lunch = team.add_function(team.add_contract(plain_terms), in_hours(1), short_meal)
+    (before, body) = (listed(team), times_body(in_hours(5), 1h))
     expect team.coordinator.put("{lunch}/times", body).status() == 403
     expect team.door.put("{lunch}/times", body).status() == 403
     expect rival.planner.put("{lunch}/times", body).status() == 404
@@ -245,19 +242,19 @@ test "only the planner changes a function's times" {
 
 fn expect_to_keep_its_times(team: Team, function: Str, refusal: Str) {
   before = listed(team)
-  reply = team.set_times(function, hours_from_now(5))
+  reply = team.set_times(function, in_hours(5))
   expect reply.status() == 409 and reply.text_at("error") == refusal
-  expect team.set_times(function, hours_from_now(-1)).text_at("field") == "starts"
-  expect team.set_times(function, hours_from_now(5), lasts: 25h).text_at("field") == "ends"
+  expect team.set_times(function, in_hours(-1)).text_at("field") == "starts"
+  expect team.set_times(function, in_hours(5), lasts: 25h).text_at("field") == "ends"
   expect listed(team) == before
 }
 
 test "a function that has started keeps its times, even if it's served and the clock is set back" {
   with_server(() => {
     team = new_team()
-    (contract, starts) = (team.add_contract(plain_terms), hours_from_now(1))
-    served = add_meal(team, contract, starts)
-    settled = add_meal(team, contract, starts, lasts: 30m)
+    (contract, starts) = (team.add_contract(plain_terms), in_hours(1))
+    served = team.add_function(contract, starts, short_meal)
+    settled = team.add_function(contract, starts, Plan { ..short_meal, lasts: 30m })
     move_clock(1h)
     expect_to_keep_its_times(team, served, "started")
 
@@ -275,8 +272,8 @@ test "a function that has started keeps its times, even if it's served and the c
 test "when new times race a revision, the deadline holds whichever guarantee stood first" {
   with_server(() => {
     team = new_team()
-    now = hours_from_now(0)
-    dinner = add_meal(team, team.add_contract(strict_terms), now + 96h)
+    now = in_hours(0)
+    dinner = team.add_function(team.add_contract(strict_terms), now + 96h, short_meal)
     statuses = simulate(only: [], () => tasks.map_index(3, at => match at {
       0 => team.revise(dinner, `{"veg":40}`).status()
       1 => team.set_times(dinner, now + 2h).status()
@@ -294,11 +291,11 @@ test "when new times race a settlement, its plates go just where the bill says" 
   with_server(() => {
     team = new_team()
     contract = team.add_contract()
-    breakfast = add_meal(team, contract, hours_from_now(0))
-    lunch = add_meal(team, contract, hours_from_now(24))
-    dinner = add_meal(team, contract, hours_from_now(48))
+    breakfast = team.add_function(contract, in_hours(0), short_meal)
+    lunch = team.add_function(contract, in_hours(24), short_meal)
+    dinner = team.add_function(contract, in_hours(48), short_meal)
     move_clock(1h)
-    sooner = hours_from_now(12)
+    sooner = in_hours(12)
     replies = simulate(only: [], () => tasks.map_index(2, at => {
       if at == 0 { team.settle(breakfast) } else { team.set_times(dinner, sooner) }
     }))
@@ -319,8 +316,8 @@ test "when new times race a settlement, its plates go just where the bill says" 
 test "whatever fails during a change of times, the deadlines go with the times that are kept" {
   with_server(() => {
     team = new_team()
-    now = hours_from_now(0)
-    dinner = add_meal(team, team.add_contract(strict_terms), now + 1_000h)
+    now = in_hours(0)
+    dinner = team.add_function(team.add_contract(strict_terms), now + 1_000h, short_meal)
     reply = simulate(() => team.set_times(dinner, now + 2_000h))
     restore_clock(now)
     is_moved = listed(team).contains("{now + 2_000h}")

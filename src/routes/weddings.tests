@@ -1,6 +1,6 @@
 import random
 import server/scenarios { anonymous, kill, start, stored_rows, TestClient }
-import ../scenes { anything, new_team, outcomes, sign_up, Team, with_server }
+import ../scenes { anything, in_hours, new_team, outcomes, Plan, sign_up, Team, with_server }
 
 with scenarios
 
@@ -61,7 +61,7 @@ test "someone who has lost their role can't get an old reply again by repeating 
 test "a stranger who appoints an usher elsewhere doesn't cost them the reply to a retried scan" {
   with_server(() => {
     (team, rival) = (new_team(), new_team("rival"))
-    dinner = team.add_function(team.add_contract(), in_hours: 0, veg: 5, jain: 0)
+    dinner = team.add_function(team.add_contract(), in_hours(0), Plan { veg: 5 })
     card = team.add_household([anything])
     retrying = Team { ..team, door: team.door.with_header("idempotency-key", "k") }
     expect outcomes(retrying.scan(dinner, card)) == "served veg"
@@ -81,7 +81,7 @@ data Write { job: Job, method: Text, path: Text, body: Text }
 
 // Every write that staff other than the planner can make.
 fn helpers_writes(team: Team) -> List<Write> {
-  dinner = team.add_function(team.add_contract(), in_hours: 0, veg: 5, jain: 0)
+  dinner = team.add_function(team.add_contract(), in_hours(0), Plan { veg: 5 })
   card = team.add_household([anything])
   (households, household) = ("{team.path}/households", "{team.path}/households/{card}")
   family = `{"name":"Rao","arrives":"2027-03-01T00:00:00Z","leaves":"2027-03-06T00:00:00Z",`
@@ -155,7 +155,7 @@ test "an account that's named by an email address can be put on the staff" {
     start([])
     appointed = team.appoint("ravi@example.com", "door")
     expect appointed.status() == 200
-    dinner = team.add_function(team.add_contract(), in_hours: 0, veg: 5, jain: 0)
+    dinner = team.add_function(team.add_contract(), in_hours(0), Plan { veg: 5 })
     expect outcomes(team.scan(dinner, team.add_household([anything]))) == "served veg"
 
     promoted = team.appoint("RAVI@EXAMPLE.COM", "coordinator")
