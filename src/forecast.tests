@@ -2,7 +2,7 @@ import time
 import server/scenarios { as_user, kill, move_clock, start }
 import ./main
 import ./scenes {
-  anything, Deadline, id_in, in_hours, needs_jain, new_team, outcomes, plain_terms, Plan,
+  anything, Deadline, id_in, in_hours, needs_jain, new_team, outcomes, per_menu, plain_terms, Plan,
   prefers_jain, strict_terms, Team, Terms, with_server,
 }
 
@@ -25,7 +25,7 @@ fn hold_lunch(team: Team, card: Str, guests: [Int], walk_ins: Int = 0, veg: Int 
 fn summaries(team: Team) -> List<Text> {
   reply = team.planner.get("{team.path}/forecasts")
   List.filled_by(reply.int_at("forecasts.size"), at => {
-    plates = [0, 1].map(menu => reply.json_at("forecasts.{at}.menus.{menu}.recommended"))
+    plates = per_menu(reply, "recommended", "forecasts.{at}.menus").map(it => "{it}")
     (basis, turnout) =
       (reply.text_at("forecasts.{at}.basis"), reply.int_at("forecasts.{at}.turnout"))
     "{basis} {turnout}: {plates.join(" and ")}"
@@ -59,7 +59,7 @@ test "with no history, a forecast goes by the estimate or else the list, and cha
     for (outlook, summary) in outlooks {
       expect team.set_outlook(meal, outlook).status() == 200
       expect summaries(team) == [summary]
-      expect team.counts(meal, "guaranteed") == [10, 2]
+      expect team.listed_counts(meal, "guaranteed") == [10, 2]
       expect team.planner.get("{meal}/recommendations").body == advice.body
     }
   })

@@ -4,7 +4,7 @@
 import json { Json }
 import random { Rng }
 import server/scenarios { move_clock, Reply }
-import ./scenes { Rupees, anything, id_in, in_hours, moves, new_team, Plan, Team, with_server }
+import ./scenes { anything, id_in, in_hours, moves, new_team, Plan, Rupees, Team, with_server }
 
 // ## The model
 

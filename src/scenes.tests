@@ -185,26 +185,6 @@ pub fn outcomes(scan: Reply) -> Text {
     .join(", ")
 }
 
-// How many plates of each menu have been served.
-pub fn Team.served(self, function: Str) -> List<Int> { @counts(function, "served") }
-
-// One field of each of a function's menus.
-pub fn Team.counts(self, function: Str, field: Str) -> List<Int> {
-  listed = @door.get("{@path}/functions")
-  for at in 0..listed.int_at("functions.size") {
-    if listed.text_at("functions.{at}.id") != id_in(function) { continue }
-    return [0, 1].map(menu => listed.int_at("functions.{at}.menus.{menu}.{field}"))
-  }
-
-  panic("there's no such function")
-}
-
-// One field of each menu's stock.
-pub fn Team.stock(self, function: Str, field: Str) -> List<Int> {
-  stock = @door.get("{function}/stock")
-  List.filled_by(stock.int_at("menus.size"), at => stock.int_at("menus.{at}.{field}"))
-}
-
 pub fn Team.walk_in(self, function: Str, band: Str, menu: Str? = none) -> Reply {
   var body = json.object().put("band", band)
   if menu is some(name) { body = body.put("menu", name) }
@@ -224,4 +204,28 @@ pub fn moves(bill: Reply) -> List<Text> {
     (plates, menu) = (bill.int_at("moves.{at}.plates"), bill.text_at("moves.{at}.menu"))
     "{plates} {menu} to {bill.text_at("moves.{at}.to")}"
   })
+}
+
+// ## Each menu's counts
+
+// One field of each menu in a reply, whose list of menus is at `menus`.
+pub fn per_menu(reply: Reply, field: Str, menus: Str = "menus") -> List<Int> {
+  List.filled_by(reply.int_at("{menus}.size"), at => reply.int_at("{menus}.{at}.{field}"))
+}
+
+// As the list of functions shows them.
+pub fn Team.listed_counts(self, function: Str, field: Str) -> List<Int> {
+  listed = @door.get("{@path}/functions")
+  for at in 0..listed.int_at("functions.size") {
+    if listed.text_at("functions.{at}.id") == id_in(function) {
+      return per_menu(listed, field, "functions.{at}.menus")
+    }
+  }
+
+  panic("there's no such function")
+}
+
+// As the function's stock shows them, until it's settled.
+pub fn Team.stock_counts(self, function: Str, field: Str) -> List<Int> {
+  per_menu(@door.get("{function}/stock"), field)
 }

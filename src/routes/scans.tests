@@ -2,8 +2,8 @@ import random
 import tasks
 import server/scenarios { kill, move_clock, start, stored_rows }
 import ../scenes {
-  anything, buffet_terms, id_in, in_hours, needs_jain, new_team, outcome, outcomes, plain_terms,
-  Plan, prefers_jain, restore_clock, with_server,
+  anything, buffet_terms, id_in, in_hours, needs_jain, new_team, outcome, outcomes, per_menu,
+  plain_terms, Plan, prefers_jain, restore_clock, with_server,
 }
 
 with scenarios
@@ -21,7 +21,7 @@ test "a card that's scanned again gets second helpings, and a latecomer gets a f
     guest = "{team.path}/households/{card}/guests/1"
     expect team.coordinator.patch(guest, `{"name":"Ravi","diet":{"needs":"jain"}}`).status() == 200
     expect outcomes(team.scan(dinner, card, [1], menu: "jain")) == "second_helping veg"
-    expect team.served(dinner) == [2, 1]
+    expect team.listed_counts(dinner, "served") == [2, 1]
   })
 }
 
@@ -50,7 +50,7 @@ test "a guest whose preferred menu has no plate for them falls back, and eats ag
     expect outcomes(team.scan(dinner, a)) == "served jain, served veg"
     expect outcomes(team.scan(dinner, a)) == "second_helping jain, second_helping veg"
     expect outcomes(team.scan(dinner, b)) == "served jain"
-    expect team.stock(dinner, "served") == [1, 2, 0]
+    expect team.stock_counts(dinner, "served") == [1, 2, 0]
   })
 }
 
@@ -76,7 +76,7 @@ test "a guest with a need doesn't fall back, and nor does anyone who names a men
     expect outcomes(team.scan(dinner, card, [1, 2])) == "served jain, sold_out jain"
     expect outcomes(team.scan(dinner, card, [3], menu: "jain")) == "sold_out jain"
     expect outcome(team.walk_in(dinner, "1", "jain")) == "sold_out jain"
-    expect team.stock(dinner, "served") == [0, 1, 0]
+    expect team.stock_counts(dinner, "served") == [0, 1, 0]
     expect outcomes(team.scan(dinner, card, [3])) == "served veg"
   })
 }
@@ -91,7 +91,7 @@ test "guests fall back in the contract's order, and are billed where they eat" {
 
     move_clock(4h)
     bill = team.settle(dinner)
-    expect [0, 1, 2].map(menu => bill.int_at("menus.{menu}.eaten")) == [1, 1, 1]
+    expect per_menu(bill, "eaten") == [1, 1, 1]
   })
 }
 
@@ -125,7 +125,7 @@ test "a guest with a need gets their own menu, whichever the scan names" {
     expect outcomes(team.scan(dinner, card, [1, 2], menu: "veg")) == "served veg, served jain"
     expect outcome(team.walk_in(dinner, "1", "jain")) == "sold_out jain"
     expect outcomes(team.scan(dinner, card, [2], menu: "veg")) == "second_helping jain"
-    expect team.stock(dinner, "served") == [1, 1]
+    expect team.stock_counts(dinner, "served") == [1, 1]
   })
 }
 
@@ -175,7 +175,7 @@ test "a scan needs a function that has started, a real card and a guest who is o
     expect team.scan(dinner, new_team("rival").add_household([anything])).status() == 404
     expect team.scan(dinner, card, [1, 2]).status() == 400
     expect team.scan(dinner, card, [1], menu: "vegan").status() == 400
-    expect team.served(dinner) == [0, 0]
+    expect team.listed_counts(dinner, "served") == [0, 0]
   })
 }
 
@@ -196,7 +196,7 @@ test "a card that's scanned at three doors at once is counted once" {
     card = team.add_household([anything])
     results = simulate(only: [], () => tasks.map_index(3, _ => outcomes(team.scan(dinner, card))))
     expect results.sorted() == ["second_helping veg", "second_helping veg", "served veg"]
-    expect team.served(dinner) == [1, 0]
+    expect team.listed_counts(dinner, "served") == [1, 0]
   })
 }
 
@@ -215,7 +215,7 @@ test "a walk-in gets a spare plate and second helpings, but never a set-aside pl
     move_clock(4h)
     expect team.walk_in(dinner, "3", "jain").text_at("outcome") == "set_aside"
     expect outcomes(team.scan(dinner, card)) == "served jain"
-    expect team.served(dinner) == [1, 2]
+    expect team.listed_counts(dinner, "served") == [1, 2]
   })
 }
 
@@ -227,8 +227,8 @@ test "a band that's retyped with other capitals or end spaces is the same band" 
     bands = ["A1", "a1", " A1 ", "A 1", "A01"]
     expect bands.map(band => team.walk_in(dinner, band).text_at("outcome"))
       == ["served", "second_helping", "second_helping", "served", "served"]
-    expect team.stock(dinner, "served") == [3, 0, 0]
-    expect team.stock(dinner, "second_helpings") == [2, 0, 0]
+    expect team.stock_counts(dinner, "served") == [3, 0, 0]
+    expect team.stock_counts(dinner, "second_helpings") == [2, 0, 0]
 
     kill()
     start([])
@@ -270,7 +270,7 @@ test "however bands are typed, each takes one plate and no two share one" (seed:
       _ = fed.add(band)
     }
 
-    expect team.stock(dinner, "served") == [fed.size, 0, 0]
+    expect team.stock_counts(dinner, "served") == [fed.size, 0, 0]
   })
 }
 
@@ -285,7 +285,7 @@ test "walk-ins at several doors share out just the one spare plate" {
     }))
 
     expect results[0] == "served jain" and results.count(it => it == "served") == 1
-    expect team.served(dinner) == [0, 2]
+    expect team.listed_counts(dinner, "served") == [0, 2]
   })
 }
 
@@ -301,7 +301,7 @@ test "guests and walk-ins who fall back at several doors share out just the spar
     }))
 
     expect results[0] == "served jain" and results.count(it => it.starts_with("served")) == 4
-    expect team.stock(dinner, "served") == [1, 2, 1]
+    expect team.stock_counts(dinner, "served") == [1, 2, 1]
   })
 }
 
@@ -323,6 +323,6 @@ test "whatever fails, a plate that was handed out is remembered, and a retry cou
     }
 
     if walk_in.end is :status(200) { expect walk_in_again.text_at("outcome") == "second_helping" }
-    expect team.served(dinner) == [2, 1]
+    expect team.listed_counts(dinner, "served") == [2, 1]
   })
 }

@@ -52,7 +52,8 @@ test "a bill names each menu's real receivers, past a function that has no room 
     move_clock(3h)
     expect moves(team.settle(lunch))
       == ["4 veg to {id_in(tea)}", "2 veg to {id_in(dinner)}", "2 jain to {id_in(dinner)}"]
-    expect team.counts(tea, "moved_in") == [4, 0] and team.counts(dinner, "moved_in") == [2, 2]
+    expect team.listed_counts(tea, "moved_in") == [4, 0]
+    expect team.listed_counts(dinner, "moved_in") == [2, 2]
   })
 }
 
@@ -68,7 +69,7 @@ test "a function that starts just as another ends gets its plates, and is settle
     move_clock(7h)
     expect team.settle(tea).text_at("error") == "earlier_unsettled"
     expect moves(team.settle(lunch)) == ["6 veg to {id_in(tea)}"]
-    expect team.counts(too_soon, "moved_in") == [0, 0]
+    expect team.listed_counts(too_soon, "moved_in") == [0, 0]
   })
 }
 
@@ -85,7 +86,7 @@ test "a function that's added after the clock is set back moves nothing into a s
     lunch = team.add_function(contract, in_hours(0), Plan { veg: 10 })
     move_clock(3h)
     expect moves(team.settle(lunch)) == ["2 veg to {id_in(breakfast)}"]
-    expect team.counts(dinner, "moved_in") == [0, 0]
+    expect team.listed_counts(dinner, "moved_in") == [0, 0]
   })
 }
 

@@ -309,7 +309,8 @@ test "when new times race a settlement, its plates go just where the bill says" 
     }
 
     expect moves(replies[0]) == ["4 veg to {id_in(receiver)}"]
-    expect team.counts(receiver, "moved_in") == [4, 0] and team.counts(other, "moved_in") == [0, 0]
+    expect team.listed_counts(receiver, "moved_in") == [4, 0]
+    expect team.listed_counts(other, "moved_in") == [0, 0]
   })
 }
 
