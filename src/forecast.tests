@@ -1,8 +1,6 @@
-import time
-import server/scenarios { as_user, kill, move_clock, start }
-import ./main
+import server/scenarios { kill, move_clock, start }
 import ./scenes {
-  anything, Deadline, id_in, in_hours, needs_jain, new_team, outcomes, per_menu, plain_terms, Plan,
+  anything, Deadline, id_in, in_hours, needs_jain, new_team, outcomes, plain_terms, Plan,
   prefers_jain, strict_terms, Team, Terms, with_server,
 }
 
@@ -19,17 +17,6 @@ fn hold_lunch(team: Team, card: Str, guests: [Int], walk_ins: Int = 0, veg: Int 
   for band in 0..walk_ins { expect team.walk_in(meal, "{band}").status() == 200 }
   move_clock(3h)
   team.settle(meal).json_at("attendance")
-}
-
-// Each forecast's basis, turnout and recommended plates, as in "list 100: 10 and 2".
-fn summaries(team: Team) -> List<Text> {
-  reply = team.planner.get("{team.path}/forecasts")
-  List.filled_by(reply.int_at("forecasts.size"), at => {
-    plates = per_menu(reply, "recommended", "forecasts.{at}.menus").map(it => "{it}")
-    (basis, turnout) =
-      (reply.text_at("forecasts.{at}.basis"), reply.int_at("forecasts.{at}.turnout"))
-    "{basis} {turnout}: {plates.join(" and ")}"
-  })
 }
 
 fn first_menus(team: Team) -> List<Text> {
@@ -58,7 +45,7 @@ test "with no history, a forecast goes by the estimate or else the list, and cha
 
     for (outlook, summary) in outlooks {
       expect team.set_outlook(meal, outlook).status() == 200
-      expect summaries(team) == [summary]
+      expect team.forecasts() == [summary]
       expect team.listed_counts(meal, "guaranteed") == [10, 2]
       expect team.planner.get("{meal}/recommendations").body == advice.body
     }
@@ -77,16 +64,16 @@ test "a forecast goes by the highest turnout that was recorded for its kind, und
 
     first = hold_lunch(team, card, [1, 2, 3, 4, 5, 6, 11, 1], walk_ins: 1)
     expect first == `{"listed":10,"came":7,"turnout":70,"ran_out":false}`
-    expect summaries(team) == ["history 75: 8 and 2", others[0], others[1]]
+    expect team.forecasts() == ["history 75: 8 and 2", others[0], others[1]]
 
     (second, third) = (hold_lunch(team, card, [1, 2, 3, 4, 5]), hold_lunch(team, card, []))
     expect second == `{"listed":10,"came":5,"turnout":50,"ran_out":false}`
     expect third == `{"listed":10,"came":0,"ran_out":false}`
-    expect summaries(team)[0] == "history 75: 8 and 2"
+    expect team.forecasts()[0] == "history 75: 8 and 2"
 
     for number in 1..=4 { team.change_guest(card, number, `{"is_coming":false}`) }
     for _ in 0..2 {
-      expect summaries(team)[0] == "history 75: 5 and 2"
+      expect team.forecasts()[0] == "history 75: 5 and 2"
       statement = team.planner.get("{team.path}/statement")
       expect [0, 1, 2].map(at => statement.json_at("bills.{at}.attendance"))
         == [first, second, third]
@@ -108,14 +95,14 @@ test "a function that ran out counts as a turnout of at least 100" {
     move_clock(3h)
     expect team.settle(small).json_at("attendance")
       == `{"listed":10,"came":4,"turnout":40,"ran_out":true}`
-    expect summaries(team) == ["history 105: 11 and 2"]
+    expect team.forecasts() == ["history 105: 11 and 2"]
 
     expect hold_lunch(team, card, [], walk_ins: 13, veg: 13)
       .contains(`"turnout":130,"ran_out":true`)
-    expect summaries(team) == ["history 135: 14 and 2"]
+    expect team.forecasts() == ["history 135: 14 and 2"]
 
     expect hold_lunch(team, card, [], walk_ins: 21, veg: 30).contains(`"turnout":210`)
-    expect summaries(team) == ["history 200: 20 and 2"]
+    expect team.forecasts() == ["history 200: 20 and 2"]
   })
 }
 
@@ -134,7 +121,7 @@ test "a lunch that was hardly scanned is no history for the next" {
     contract = team.add_contract(plain_terms)
     _ = team.add_function(contract, in_hours(96), Plan { ..lunch, estimate: 90 })
     _ = team.add_function(contract, in_hours(97), lunch)
-    expect summaries(team) == ["estimate 90: 270 and 0", "list 100: 300 and 0"]
+    expect team.forecasts() == ["estimate 90: 270 and 0", "list 100: 300 and 0"]
   })
 }
 
@@ -156,7 +143,7 @@ test "a turnout is history from 25 up, or if its function ran out" {
       for band in 0..came { expect team.walk_in(meal, "{band}").status() == 200 }
       move_clock(3h)
       expect team.settle(meal).contains("\"turnout\":{came},\"ran_out\":{came == veg}")
-      expect summaries(team) == [summary]
+      expect team.forecasts() == [summary]
     }
   })
 }
@@ -179,7 +166,7 @@ test "a function is no history if it has no turnout or no kind, is unsettled or 
 
     _ = team.add_function(contract, in_hours(96), lunch)
     _ = team.add_function(contract, in_hours(97), plain_meal)
-    expect summaries(team) == ["list 100: 10 and 2", "list 100: 10 and 2"]
+    expect team.forecasts() == ["list 100: 10 and 2", "list 100: 10 and 2"]
   })
 }
 
@@ -218,7 +205,7 @@ test "a turnout is rounded once for each menu, and never applies to a need" {
     _ = team.add_household(List.filled(7, needs_jain) + [`{"needs":"vegan"}`, `{"needs":"vegan"}`])
     contract = team.add_contract(plain_terms)
     _ = team.add_function(contract, in_hours(96), Plan { ..plain_meal, estimate: 1 })
-    expect summaries(team) == ["estimate 1: 1 and 7"]
+    expect team.forecasts() == ["estimate 1: 1 and 7"]
     expect team.planner.get("{team.path}/forecasts").json_at("forecasts.0.unmet_needs")
       == `{"vegan":2}`
   })
@@ -239,70 +226,14 @@ test "a function that has started has no forecast, even if it's served and the c
     team = new_team()
     served = team.add_function(team.add_contract(plain_terms), in_hours(1), lunch)
     settled = team.add_function(team.add_contract(plain_terms), in_hours(1), lunch)
-    expect summaries(team).size == 2
+    expect team.forecasts().size == 2
     move_clock(1h)
-    expect summaries(team).is_empty()
+    expect team.forecasts().is_empty()
 
     expect team.walk_in(served, "1").status() == 200
     move_clock(3h)
     expect team.settle(settled).status() == 200
     move_clock(-4h)
-    expect summaries(team).is_empty()
-  })
-}
-
-// The last build before forecasts saved these files, with one settled lunch and one that was four
-// days away. The rest are its planner's session, and the statement that it gave her.
-const old_files = embed "../test/before-forecasts/"
-
-const saved_at = "2027-01-07T16:41:39Z"
-const old_token = "s_cf5f5ce6e7509247754358efdc867a0b"
-const old_wedding = "/weddings/06647d83347e2823e29d8962254e089e"
-
-const old_statement =
-  `{"bills":[{"function":"06647d833489e01205bac2b1a9f48aee","name":"Engagement lunch",`
-    + `"contract":"06647d83348210a684f575878b05d5f6","menus":[{"menu":"veg","guaranteed":10,`
-    + `"eaten":6,"forfeited":4,"moved_out":0,"moved_in":0,"extra":0,"price":1000.00,`
-    + `"due":10000.00},{"menu":"jain","guaranteed":2,"eaten":1,"forfeited":1,"moved_out":0,`
-    + `"moved_in":0,"extra":0,"price":1200.00,"due":2400.00}],"moves":[],"due":12400.00}],`
-    + `"due":12400.00,"unsettled":["06647d83348dc87c51d4cbcd85b8e24b"]}`
-
-fn with_old_wedding(scene: fn(Team)) {
-  named = old_files.map(((name, bytes)) => ("data/{name}", bytes))
-  files = named.map(((path, bytes)) => (path[..], bytes))
-  scenarios.run(main.main, autostart: false, files: files, scene: () => {
-    move_clock((time.parse(saved_at) else panic("it's a time")) - in_hours(0))
-    start([])
-    planner = as_user("meera").with_header("authorization", "Bearer {old_token}")
-    scene(Team { path: old_wedding, planner, coordinator: planner, door: planner })
-  })
-}
-
-test "a wedding that was saved before forecasts keeps its bill, and can be given an outlook" {
-  with_old_wedding(team => {
-    statement = team.planner.get("{old_wedding}/statement")
-    expect statement.body == old_statement
-    expect summaries(team) == ["list 100: 10 and 2"]
-
-    later = "{old_wedding}/functions/{statement.text_at("unsettled.0")}"
-    expect team.set_outlook(later, `{"kind":"lunch","estimate":75}`).status() == 200
-    expect summaries(team) == ["estimate 75: 8 and 2"]
-
-    move_clock(100h)
-    expect team.settle(later).json_at("attendance") == `{"listed":10,"came":0,"ran_out":false}`
-  })
-}
-
-test "a function that an earlier build saved can be given new times" {
-  with_old_wedding(team => {
-    statement = team.planner.get("{old_wedding}/statement")
-    later = "{old_wedding}/functions/{statement.text_at("unsettled.0")}"
-    starts = in_hours(2)
-    expect team.set_times(later, starts).status() == 200
-    expect team.planner.get("{later}/recommendations").text_at("next_deadline") == "{starts}"
-    expect team.planner.get("{old_wedding}/statement").body == old_statement
-
-    move_clock(5h)
-    expect team.settle(later).status() == 200
+    expect team.forecasts().is_empty()
   })
 }

@@ -141,6 +141,17 @@ pub fn Team.set_times(self, function: Str, starts: Moment, lasts: Duration = 3h)
   @planner.put("{function}/times", times_body(starts, lasts))
 }
 
+// Each forecast's basis, turnout and recommended plates, as in "list 100: 10 and 2".
+pub fn Team.forecasts(self) -> List<Text> {
+  reply = @planner.get("{@path}/forecasts")
+  List.filled_by(reply.int_at("forecasts.size"), at => {
+    plates = per_menu(reply, "recommended", "forecasts.{at}.menus").map(it => "{it}")
+    (basis, turnout) =
+      (reply.text_at("forecasts.{at}.basis"), reply.int_at("forecasts.{at}.turnout"))
+    "{basis} {turnout}: {plates.join(" and ")}"
+  })
+}
+
 // ## Guests
 
 // Diets, as JSON.
