@@ -8,6 +8,7 @@ with scenarios
 
 const plain_meal = Plan { veg: 10, jain: 2 }
 const lunch = Plan { ..plain_meal, kind: "lunch" }
+const large_lunch = Plan { veg: 100, kind: "lunch" }
 
 // Serves these guests and some walk-ins a lunch, under a contract of its own. Returns the
 // attendance in its bill.
@@ -145,6 +146,41 @@ test "a turnout is history from 25 up, or if its function ran out" {
       expect team.settle(meal).contains("\"turnout\":{came},\"ran_out\":{came == veg}")
       expect team.forecasts() == [summary]
     }
+  })
+}
+
+test "a turnout of just over 24% is recorded as 25, and so is history" {
+  with_server(() => {
+    team = new_team()
+    card = team.add_household(List.filled(29, anything))
+    contract = team.add_contract(plain_terms)
+    first = team.add_function(contract, in_hours(0), large_lunch)
+    _ = team.add_function(contract, in_hours(27), large_lunch)
+    expect team.scan(first, card, [1, 2, 3, 4, 5, 6, 7]).status() == 200
+    move_clock(3h)
+    expect team.settle(first).int_at("attendance.turnout") == 25
+    expect team.forecasts() == ["history 30: 9 and 0"]
+  })
+}
+
+test "guests who are added before a meal is settled lower its turnout, if their stay covers it" {
+  (is_settled_first, turnout, summary) =
+    each((true, 80, "history 85: 34 and 0"), (false, 40, "history 45: 18 and 0"))
+
+  with_server(() => {
+    team = new_team()
+    card = team.add_household(List.filled(20, anything))
+    contract = team.add_contract(plain_terms)
+    first = team.add_function(contract, in_hours(0), large_lunch)
+    _ = team.add_function(contract, in_hours(27), large_lunch)
+    expect team.scan(first, card, List.filled_by(16, at => Int(at + 1))).status() == 200
+    move_clock(3h)
+
+    if is_settled_first { expect team.settle(first).status() == 200 }
+    _ = team.add_household(List.filled(20, anything), stay: (-4, 500))
+    if not is_settled_first { expect team.settle(first).status() == 200 }
+    expect team.planner.get("{team.path}/statement").int_at("bills.0.attendance.turnout") == turnout
+    expect team.forecasts() == [summary]
   })
 }
 

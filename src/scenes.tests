@@ -159,12 +159,22 @@ pub const anything = `"anything"`
 pub const prefers_jain = `{"prefers":"jain"}`
 pub const needs_jain = `{"needs":"jain"}`
 
-// Adds a household with a guest for each diet, who are here from now on. Returns its card.
-pub fn Team.add_household(self, diets: [Str], skips: [Text] = []) -> Text {
-  guests = diets.map(diet => `{"name":"A guest","diet":` + diet + "}").join(",")
-  stay = "\"arrives\":\"{in_hours(0)}\",\"leaves\":\"{in_hours(500)}\""
-  body =
-    `{"name":"Sharma",` + stay + `,"skips":` + json.encode(skips) + `,"guests":[` + guests + "]}"
+// Adds a household with a guest for each diet, and returns its card. `stay` is the hours from now
+// until it arrives and leaves.
+pub fn Team.add_household(
+  self,
+  diets: [Str],
+  skips: [Text] = [],
+  stay: (Int, Int) = (0, 500),
+) -> Text {
+  guests = diets.map(diet => json.object().put("name", "A guest").raw("diet", diet).finish())
+  body = json.object()
+    .put("name", "Sharma")
+    .put("arrives", in_hours(stay.0))
+    .put("leaves", in_hours(stay.1))
+    .put("skips", skips)
+    .raw_list("guests", guests)
+    .finish()
   @coordinator.post("{@path}/households", body).text_at("card")
 }
 

@@ -1,7 +1,7 @@
 import random { Rng }
 import server/scenarios {
-  anonymous, checkpoint, count_writes_containing, Reply, run_command, start, stored_rows,
-  write_bytes,
+  anonymous, as_user, checkpoint, count_writes_containing, kill, Reply, run_command, start,
+  stored_rows, write_bytes,
 }
 import ../main
 import ../scenes { with_server }
@@ -128,5 +128,18 @@ test "a join-code header that can't be read is refused like a wrong one, and onl
 
     reply = write_bytes("ravi", request, 5s)
     expect reply.contains(if is_needed { `"error":"join_code"` } else { `"token"` })
+  })
+}
+
+test "logging out ends only the token that it's sent with" {
+  with_server(() => {
+    first = as_user("phone").with_login(join_as("meera"))
+    second = as_user("laptop").with_login(log_in_as("meera"))
+    expect first.post("/logout", "").status() == 204
+    for _ in 0..2 {
+      expect first.get("/weddings").status() == 401 and second.get("/weddings").status() == 200
+      kill()
+      start([])
+    }
   })
 }

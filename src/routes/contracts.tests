@@ -1,5 +1,5 @@
 import server/scenarios
-import ../scenes { new_team, Team, Terms, usual_terms, with_server }
+import ../scenes { new_team, plain_terms, Team, Terms, usual_terms, with_server }
 
 with scenarios
 
@@ -36,5 +36,18 @@ test "terms that make no sense are refused" {
     expect refused_field(team, terms => terms.deadlines[1].percent = 11) == "deadlines"
     expect refused_field(team, terms => terms.deadlines[1].plates = 3) == "deadlines"
     expect refused_field(team, terms => terms.move_percent = 101) == "move_percent"
+  })
+}
+
+test "each wedding has its own quota of 50 contracts" {
+  with_server(() => {
+    team = new_team()
+    for _ in 0..50 { expect team.post_contract(plain_terms).status() == 201 }
+    refused = team.post_contract(plain_terms)
+    expect refused.status() == 409 and refused.text_at("error") == "quota"
+    expect team.planner.get("{team.path}/contracts").int_at("contracts.size") == 50
+
+    another = team.planner.post("/weddings", `{"name":"Another"}`).text_at("id")
+    expect Team { ..team, path: "/weddings/{another}" }.post_contract(plain_terms).status() == 201
   })
 }

@@ -1,7 +1,9 @@
 import tasks
 import time
 import server/scenarios { kill, move_clock, start }
-import ../scenes { function_body, in_hours, new_team, Plan, restore_clock, with_server }
+import ../scenes {
+  function_body, in_hours, new_team, plain_terms, Plan, restore_clock, with_server,
+}
 
 with scenarios
 
@@ -102,6 +104,19 @@ test "a function that's sent twice is added once, until it's canceled" {
     expect team.planner.delete("{functions}/{first.text_at("id")}").status() == 204
     replies = simulate(only: [], () => tasks.map_index(2, _ => team.post_function(dinner)))
     expect replies.count(it => it.status() == 201) == 1 and replies.count(is_duplicate) == 1
+  })
+}
+
+test "names that differ only in case or in spaces aren't duplicates" {
+  with_server(() => {
+    team = new_team()
+    (contract, starts) = (team.add_contract(plain_terms), in_hours(100))
+    replies = ["Dinner", "dinner", "Dinner ", "Dinner"].map(name => {
+      team.post_function(function_body(contract, starts, Plan { name, veg: 100 }))
+    })
+
+    expect replies[..3].all(reply => reply.status() == 201) and is_duplicate(replies[3])
+    expect team.planner.delete("{team.path}/functions/{replies[0].text_at("id")}").status() == 204
   })
 }
 
@@ -221,6 +236,17 @@ test "a function is shown with its outlook, and a new outlook replaces all of it
       expect reply.body == made.body.replace(`"kind":"lunch","estimate":75,`, shown)
       expect team.door.get("{team.path}/functions").json_at("functions.0") == reply.body
     }
+  })
+}
+
+test "a null in an outlook is the same as leaving that field out" {
+  with_server(() => {
+    team = new_team()
+    plan = Plan { veg: 100, kind: "lunch", estimate: 80 }
+    lunch = team.add_function(team.add_contract(plain_terms), in_hours(100), plan)
+    reply = team.set_outlook(lunch, `{"kind":null,"estimate":60}`)
+    expect reply.status() == 200 and reply.int_at("estimate") == 60
+    expect not reply.body.contains("kind")
   })
 }
 

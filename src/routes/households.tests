@@ -40,6 +40,15 @@ test "plans that make no sense are refused" {
   })
 }
 
+test "a null in a change to a household is refused with its field" {
+  with_server(() => {
+    team = new_team()
+    path = "{team.path}/households/{team.add_household([anything])}"
+    refused = team.coordinator.patch(path, `{"name":null}`)
+    expect refused.status() == 400 and refused.text_at("field") == "name"
+  })
+}
+
 test "a household that skipped a canceled function can still skip another" {
   with_server(() => {
     team = new_team()

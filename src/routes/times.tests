@@ -3,8 +3,8 @@ import json
 import tasks
 import server/scenarios { kill, move_clock, start }
 import ../scenes {
-  anything, Deadline, id_in, in_hours, moves, new_team, outcome, plain_terms, Plan, restore_clock,
-  strict_terms, Team, Terms, times_body, with_server,
+  anything, Deadline, id_in, in_hours, moves, needs_jain, new_team, outcome, outcomes, plain_terms,
+  Plan, restore_clock, strict_terms, Team, Terms, times_body, with_server,
 }
 
 with scenarios
@@ -56,20 +56,12 @@ test "a function that's brought forward opens its door, and can be settled, at i
   })
 }
 
-fn add_visitors(team: Team, guests: Size, from_day: Int, to_day: Int) {
-  card = team.add_household(List.filled(guests, anything))
-  stay = json.object()
-    .put("arrives", "{in_hours(24 * from_day)}")
-    .put("leaves", "{in_hours(24 * to_day)}")
-  expect team.coordinator.patch("{team.path}/households/{card}", stay.finish()).status() == 200
-}
-
 test "the guests who are expected follow the new times, and those who skip it still do" {
   with_server(() => {
     team = new_team()
     dinner = team.add_function(team.add_contract(plain_terms), in_hours(48), short_meal)
-    add_visitors(team, guests: 4, from_day: 0, to_day: 3)
-    add_visitors(team, guests: 3, from_day: 4, to_day: 6)
+    _ = team.add_household(List.filled(4, anything), stay: (0, 72))
+    _ = team.add_household(List.filled(3, anything), stay: (96, 144))
     _ = team.add_household([anything, anything], skips: [id_in(dinner)])
     expect team.planner.get("{dinner}/recommendations").int_at("menus.0.expected") == 4
 
@@ -126,6 +118,18 @@ test "no change of times gets a revision or a cancellation past a deadline" {
     // Its old start no longer stops a revision.
     move_clock(100h)
     expect team.revise(lunch, `{"veg":22}`).status() == 200
+  })
+}
+
+test "a function that's moved inside a deadline by mistake stays held to it" {
+  with_server(() => {
+    team = new_team()
+    planned = in_hours(24 * 30)
+    dinner = team.add_function(team.add_contract(strict_terms), planned, Plan { veg: 500 })
+    for starts in [in_hours(1), planned] { move_to(team, dinner, starts) }
+    expect veg_range(team, dinner) == (450, 550) and next_deadline(team, dinner) == planned
+    refused = team.planner.delete(dinner)
+    expect refused.status() == 409 and refused.text_at("error") == "out_of_range"
   })
 }
 
@@ -227,6 +231,20 @@ test "new times have to start in the future, and end within 24 hours" {
   })
 }
 
+test "bad times are refused before a canceled function is looked for" {
+  with_server(() => {
+    team = new_team()
+    dinner = team.add_function(team.add_contract(plain_terms), in_hours(100), Plan { veg: 100 })
+    expect team.planner.delete(dinner).status() == 204
+    for (hours, lasts, field) in [(-1, 3h, "starts"), (5, 25h, "ends")] {
+      reply = team.set_times(dinner, in_hours(hours), lasts)
+      expect reply.status() == 400 and reply.text_at("field") == field
+    }
+
+    expect team.set_times(dinner, in_hours(5)).status() == 404
+  })
+}
+
 test "only the planner changes a function's times" {
   with_server(() => {
     (team, rival) = (new_team(), new_team("rival"))
@@ -266,6 +284,20 @@ test "a function that has started keeps its times, even if it's served and the c
     move_clock(-2h)
     expect_to_keep_its_times(team, served, "started")
     expect_to_keep_its_times(team, settled, "settled")
+  })
+}
+
+test "a late meal can't be put off, and holds no plate for a guest who comes after its end" {
+  with_server(() => {
+    team = new_team()
+    contract = team.add_contract(plain_terms)
+    dinner = team.add_function(contract, in_hours(0), Plan { veg: 5, jain: 1 })
+    move_clock(4h)
+    card = team.add_household([needs_jain])
+    expect_to_keep_its_times(team, dinner, "started")
+    expect team.set_times(dinner, in_hours(1)).text_at("error") == "started"
+    expect outcome(team.walk_in(dinner, "1", "jain")) == "served jain"
+    expect outcomes(team.scan(dinner, card)) == "sold_out jain"
   })
 }
 
