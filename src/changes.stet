@@ -3,9 +3,9 @@
 part of state
 
 // Door staff can raise the counts of meals, and change nothing else.
-fn only_serves(was: Function, now: Function) -> Bool {
+fn only_serves(was: Function, new: Function) -> Bool {
   // A new field won't compile until it's listed here, or below.
-  Function { name, contract_id, starts, ends, guarantees, moves, kind, estimate, attendance } = now
+  Function { name, contract_id, starts, ends, guarantees, moves, kind, estimate, attendance } = new
   name == was.name
     and contract_id == was.contract_id
     and starts == was.starts
@@ -18,7 +18,7 @@ fn only_serves(was: Function, now: Function) -> Bool {
     and every at, guarantee in guarantees { only_counts_meals(was.guarantees[at], guarantee) }
 }
 
-fn only_counts_meals(was: Guarantee, now: Guarantee) -> Bool {
+fn only_counts_meals(was: Guarantee, new: Guarantee) -> Bool {
   Guarantee {
     menu,
     price,
@@ -30,7 +30,7 @@ fn only_counts_meals(was: Guarantee, now: Guarantee) -> Bool {
     served,
     second_helpings,
     settlement,
-  } = now
+  } = new
 
   menu == was.menu
     and price == was.price
@@ -63,8 +63,8 @@ fn is_made_from(contract: Contract, function: Function) -> Bool {
   }
 }
 
-fn has_same_times(was: Function, now: Function) -> Bool {
-  now.starts == was.starts and now.ends == was.ends
+fn has_same_times(was: Function, new: Function) -> Bool {
+  new.starts == was.starts and new.ends == was.ends
 }
 
 // Whether each of the wedding's other functions has another name, contract or times.
@@ -77,37 +77,37 @@ fn State.is_only_one_like(self, key: (Text, Text), function: Function) -> Bool {
   })
 }
 
-fn has_same_terms(was: Function, now: Function) -> Bool {
-  now.contract_id == was.contract_id
-    and has_same_times(was, now)
-    and now.guarantees.size == was.guarantees.size
-    and every at, guarantee in now.guarantees { keeps_terms(was.guarantees[at], guarantee) }
+fn has_same_terms(was: Function, new: Function) -> Bool {
+  new.contract_id == was.contract_id
+    and has_same_times(was, new)
+    and new.guarantees.size == was.guarantees.size
+    and every at, guarantee in new.guarantees { keeps_terms(was.guarantees[at], guarantee) }
 }
 
-fn keeps_terms(was: Guarantee, now: Guarantee) -> Bool {
-  keeps_menu_terms(was, now)
-    and now.limits.size == was.limits.size
-    and every i, limit in now.limits { limit == Limit { ..was.limits[i], base: limit.base } }
+fn keeps_terms(was: Guarantee, new: Guarantee) -> Bool {
+  keeps_menu_terms(was, new)
+    and new.limits.size == was.limits.size
+    and every i, limit in new.limits { limit == Limit { ..was.limits[i], base: limit.base } }
 }
 
-fn keeps_menu_terms(was: Guarantee, now: Guarantee) -> Bool {
-  now.menu == was.menu
-    and now.price == was.price
-    and now.margin_percent == was.margin_percent
-    and now.move_percent == was.move_percent
+fn keeps_menu_terms(was: Guarantee, new: Guarantee) -> Bool {
+  new.menu == was.menu
+    and new.price == was.price
+    and new.margin_percent == was.margin_percent
+    and new.move_percent == was.move_percent
 }
 
 // Whether it keeps its terms, but that the deadlines that were still ahead follow its new start as
 // far as they may, and hold the guarantees as they stand.
-fn has_rescheduled_terms(contract: Contract, was: Function, moved: Function, now: Moment) -> Bool {
-  moved.contract_id == was.contract_id
-    and moved.guarantees.size == was.guarantees.size
+fn has_rescheduled_terms(contract: Contract, was: Function, new: Function, now: Moment) -> Bool {
+  new.contract_id == was.contract_id
+    and new.guarantees.size == was.guarantees.size
     and every at, had in was.guarantees {
-      keeps_menu_terms(had, moved.guarantees[at])
-        and moved.guarantees[at].limits.size == had.limits.size
+      keeps_menu_terms(had, new.guarantees[at])
+        and new.guarantees[at].limits.size == had.limits.size
         and every i, limit in had.limits {
-          agreed = agreed_limit(contract, i, moved.starts, base: moved.guarantees[at].plates)
-          moved.guarantees[at].limits[i]
+          agreed = agreed_limit(contract, i, new.starts, base: new.guarantees[at].plates)
+          new.guarantees[at].limits[i]
             == if now >= limit.at {
               limit
             } else if i < contract.deadlines.size and limit.at <= min(now + 168h, agreed.at) {
@@ -128,12 +128,12 @@ fn agreed_limit(contract: Contract, place: Size, starts: Moment, base: Plates) -
 
 // Whether no deadline that had passed, or was within a week, is any later. A guarantee's last limit
 // is the start, which isn't one of those.
-fn holds_near_deadlines(was: Function, changed: Function, now: Moment) -> Bool {
-  changed.guarantees.size == was.guarantees.size and every at, had in was.guarantees {
-    changed.guarantees[at].limits.size == had.limits.size and every i, limit in had.limits {
+fn holds_near_deadlines(was: Function, new: Function, now: Moment) -> Bool {
+  new.guarantees.size == was.guarantees.size and every at, had in was.guarantees {
+    new.guarantees[at].limits.size == had.limits.size and every i, limit in had.limits {
       i == had.limits.size - 1
         or limit.at > now + 168h
-        or changed.guarantees[at].limits[i].at <= limit.at
+        or new.guarantees[at].limits[i].at <= limit.at
     }
   }
 }
@@ -142,15 +142,15 @@ fn is_still_to_come(function: Function, now: Moment) -> Bool {
   now < function.starts and function.guarantees.all(it => it.served == 0 and it.settlement is none)
 }
 
-fn has_same_plates(was: Function, now: Function) -> Bool {
-  now.guarantees.size == was.guarantees.size and every at, guarantee in now.guarantees {
+fn has_same_plates(was: Function, new: Function) -> Bool {
+  new.guarantees.size == was.guarantees.size and every at, guarantee in new.guarantees {
     guarantee.plates == was.guarantees[at].plates
       and guarantee.moved_in == was.guarantees[at].moved_in
   }
 }
 
-fn counts_only_rise(was: Function, now: Function) -> Bool {
-  now.guarantees.size == was.guarantees.size and every at, guarantee in now.guarantees {
+fn counts_only_rise(was: Function, new: Function) -> Bool {
+  new.guarantees.size == was.guarantees.size and every at, guarantee in new.guarantees {
     guarantee.served >= was.guarantees[at].served
       and guarantee.moved_in >= was.guarantees[at].moved_in
   }
@@ -171,35 +171,35 @@ fn plates_served(function: Function, menu: MenuName) -> Int {
 }
 
 // Whether every menu has counted just a household's new diners.
-fn counts_guests(was: Function, now: Function, had_eaten: Eaten, eaten: Eaten) -> Bool {
-  every _, menu in eaten { counts_diners(was, now, had_eaten, eaten, menu) }
-    and now.guarantees.all(guarantee => {
-      counts_diners(was, now, had_eaten, eaten, guarantee.menu)
+fn counts_guests(was: Function, new: Function, had_eaten: Eaten, eaten: Eaten) -> Bool {
+  every _, menu in eaten { counts_diners(was, new, had_eaten, eaten, menu) }
+    and new.guarantees.all(guarantee => {
+      counts_diners(was, new, had_eaten, eaten, guarantee.menu)
     })
 }
 
 fn counts_diners(
   was: Function,
-  now: Function,
+  new: Function,
   had_eaten: Eaten,
   eaten: Eaten,
   menu: MenuName,
 ) -> Bool {
-  plates_served(now, menu) - plates_served(was, menu)
+  plates_served(new, menu) - plates_served(was, menu)
     == diners(eaten, menu) - diners(had_eaten, menu)
 }
 
 // Whether this menu has counted one more plate, and the others none.
-fn counts_walk_in(was: Function, now: Function, menu: MenuName) -> Bool {
-  plates_served(now, menu) == plates_served(was, menu) + 1 and now.guarantees.all(other => {
-    other.menu == menu or plates_served(now, other.menu) == plates_served(was, other.menu)
+fn counts_walk_in(was: Function, new: Function, menu: MenuName) -> Bool {
+  plates_served(new, menu) == plates_served(was, menu) + 1 and new.guarantees.all(other => {
+    other.menu == menu or plates_served(new, other.menu) == plates_served(was, other.menu)
   })
 }
 
 // Whether no count of plates served has moved. A new function's start at 0.
-fn serves_nobody(was: Function?, now: Function) -> Bool {
-  first = was else return now.guarantees.all(guarantee => guarantee.served == 0)
-  every at, guarantee in now.guarantees { first.guarantees.get(at)?.served == guarantee.served }
+fn serves_nobody(old_row: Function?, new: Function) -> Bool {
+  was = old_row else return new.guarantees.all(guarantee => guarantee.served == 0)
+  every at, guarantee in new.guarantees { was.guarantees.get(at)?.served == guarantee.served }
 }
 
 // Whether at most one household's or walk-in's record has changed.
@@ -252,29 +252,29 @@ fn State.follows_bill(self, before: State, wedding: Text, sender: Function) -> B
 
   sender.moves.all(move => {
     before.functions.get((wedding, move.to)) is some(was)
-      and @functions.get((wedding, move.to)) is some(now)
-      and receives(was, now, sender, move.menu, move.to)
+      and @functions.get((wedding, move.to)) is some(new)
+      and receives(was, new, sender, move.menu, move.to)
   })
 }
 
 // Whether the function `id` may have the sender's plates of a menu, and gains as many as are
 // billed.
-fn receives(was: Function, now: Function, sender: Function, menu: MenuName, id: Text) -> Bool {
-  claim if now.has_received(was, id, sender) and sender.guarantees.any(it => it.menu == menu) {
+fn receives(was: Function, new: Function, sender: Function, menu: MenuName, id: Text) -> Bool {
+  claim if new.has_received(was, id, sender) and sender.guarantees.any(it => it.menu == menu) {
     result
   }
 
-  now.contract_id == sender.contract_id
-    and now.starts >= sender.ends
-    and any at, guarantee in now.guarantees {
+  new.contract_id == sender.contract_id
+    and new.starts >= sender.ends
+    and any at, guarantee in new.guarantees {
       guarantee.menu == menu
         and was.guarantees.get(at)?.moved_in == guarantee.moved_in - billed_to(sender, menu, id)
     }
 }
 
 fn State.settles_one_function(self, before: State) -> Bool {
-  @functions.all_changes(before.functions, (key, _, now) => {
-    now?.is_settled() != true
+  @functions.all_changes(before.functions, (key, _, new_row) => {
+    new_row?.is_settled() != true
       or @functions.all_changes(
         before.functions,
         (other, _, it) => other == key or it?.is_settled() != true,
@@ -288,9 +288,9 @@ fn net_moved_out(function: Function) -> Int {
   )
 }
 
-fn is_permitted_revision(was: Function, revised: Function, now: Moment) -> Bool {
-  was.guarantees.size == revised.guarantees.size and every at, guarantee in was.guarantees {
-    guarantee.range(now).has(revised.guarantees[at].plates)
-      and guarantee.limits.all(limit => now < limit.at or revised.guarantees[at].limits.has(limit))
+fn is_permitted_revision(was: Function, new: Function, now: Moment) -> Bool {
+  was.guarantees.size == new.guarantees.size and every at, guarantee in was.guarantees {
+    guarantee.range(now).has(new.guarantees[at].plates)
+      and guarantee.limits.all(limit => now < limit.at or new.guarantees[at].limits.has(limit))
   }
 }

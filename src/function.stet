@@ -203,11 +203,11 @@ pub spec fn Function.is_credit_to(self, was: Function) -> Bool {
     and every at, guarantee in @guarantees { guarantee.is_credit_to(was.guarantees[at]) }
 }
 
-// Whether no plates have moved in since `was`, which is none if the function is new.
-pub spec fn Function.gains_nothing(self, was: Function?) -> Bool {
+// Whether no plates have moved in since `old_row`, which is none if the function is new.
+pub spec fn Function.gains_nothing(self, old_row: Function?) -> Bool {
   every at, guarantee in @guarantees {
-    match was {
-      some(first) => first.guarantees.get(at)?.moved_in == guarantee.moved_in
+    match old_row {
+      some(was) => was.guarantees.get(at)?.moved_in == guarantee.moved_in
       none => guarantee.moved_in == 0
     }
   }

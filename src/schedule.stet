@@ -223,10 +223,10 @@ spec fn names_only(moves: [Move], guarantees: [Guarantee], functions: [Entry]) -
   }
 }
 
-spec fn differs_only_at(now: Function, was: Function, menu: Int) -> Bool {
-  identical(now, Function { ..was, guarantees: now.guarantees })
-    and now.guarantees.size == was.guarantees.size
-    and every at, guarantee in now.guarantees {
+spec fn differs_only_at(new: Function, was: Function, menu: Int) -> Bool {
+  identical(new, Function { ..was, guarantees: new.guarantees })
+    and new.guarantees.size == was.guarantees.size
+    and every at, guarantee in new.guarantees {
       at == menu or identical(guarantee, was.guarantees[at])
     }
 }

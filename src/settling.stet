@@ -31,10 +31,10 @@ pub fn State.settle(edit self, viewer: Viewer, id: Str, now: Moment) -> Function
   // This follows from those, and saves the rules' proofs a long search.
   claim if succeeds {
     every key: (Text, Text) {
-      if (old self).functions.row(key) is some(first) and @functions.row(key) is some(second) {
-        has_same_terms(first, second)
-          and holds_near_deadlines(first, second, now)
-          and counts_only_rise(first, second)
+      if (old self).functions.row(key) is some(was) and @functions.row(key) is some(new) {
+        has_same_terms(was, new)
+          and holds_near_deadlines(was, new, now)
+          and counts_only_rise(was, new)
       }
     }
   }
@@ -121,8 +121,8 @@ spec fn State.has_delivered(self, before: State, wedding: Text, sender: Function
 
 spec fn State.has_received(self, before: State, key: (Text, Text), sender: Function) -> Bool {
   before.functions.row(key) is some(was)
-    and @functions.row(key) is some(now)
-    and now.has_received(was, key.1, sender)
+    and @functions.row(key) is some(new)
+    and new.has_received(was, key.1, sender)
 }
 
 fn State.put_functions(edit self, viewer: Viewer, entries: [(Text, Function)]) {

@@ -291,10 +291,10 @@ pub State is saved_state.Stored {
 // and have no plate left. So it wasn't a set-aside plate, or it went to one of those guests.
 spec fn State.keeps_set_aside(self, before: State) -> Bool {
   every key: (Text, Text) {
-    if before.functions.row(key) is some(was) and @functions.row(key) is some(now) {
-      every at, guarantee in now.guarantees {
+    if before.functions.row(key) is some(was) and @functions.row(key) is some(new) {
+      every at, guarantee in new.guarantees {
         if was.guarantees.get(at) is some(had) and guarantee.served > had.served {
-          guarantee.short_of(@all_awaited(key.0, key.1, now, :needs(guarantee.menu), none))
+          guarantee.short_of(@all_awaited(key.0, key.1, new, :needs(guarantee.menu), none))
             <= had.short_of(before.all_awaited(key.0, key.1, was, :needs(had.menu), none))
         }
       }
@@ -306,8 +306,8 @@ spec fn State.keeps_set_aside(self, before: State) -> Bool {
 // just those that a new bill of its wedding lists for it.
 spec fn State.gains_only_by_bills(self, before: State) -> Bool {
   every key: (Text, Text) {
-    if @functions.row(key) is some(now) {
-      now.gains_nothing(before.functions.row(key))
+    if @functions.row(key) is some(new) {
+      new.gains_nothing(before.functions.row(key))
         or any id: Text { @has_billed(before, (key.0, id), key) }
     }
   }

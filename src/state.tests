@@ -209,11 +209,11 @@ fn rescheduled(take function: Function, wait: Duration, contract: Contract = ter
   function
 }
 
-// The first rule that the planner breaks by changing the sample's dinner from `was` to `now`.
-fn broken_by_change(was: Function, now: Function) -> Text? {
+// The first rule that the planner breaks by changing the sample's dinner from `was` to `new`.
+fn broken_by_change(was: Function, new: Function) -> Text? {
   var before = sample()
   before.functions.put(("w", "f"), was)
-  broken_rule("meera", state => state.functions.put(("w", "f"), now), before)
+  broken_rule("meera", state => state.functions.put(("w", "f"), new), before)
 }
 
 test "new times keep a function's terms and passed deadlines, and the rest follow them" {
