@@ -1,6 +1,20 @@
-// What `State.rules` asks about a change. These don't call the code that makes the changes, so a
-// slip in that isn't repeated here.
+// What rules.stet asks about a change, under the same headings and names. These don't call the code
+// that makes the changes, so a slip in that isn't repeated here.
 part of state
+
+// ## Functions
+
+// Whether this holds of each function that changed, but for those that were added or removed.
+fn all_edited_functions(
+  before: State,
+  after: State,
+  holds: fn(Function, Function) -> Bool,
+) -> Bool {
+  after.functions.all_changes(before.functions, (_, old_row, new_row) => match (old_row, new_row) {
+    (some(was), some(new)) => holds(was, new)
+    else => true
+  })
+}
 
 // Door staff can raise the counts of meals, and change nothing else.
 fn only_serves(was: Function, new: Function) -> Bool {
@@ -63,20 +77,6 @@ fn is_made_from(contract: Contract, function: Function) -> Bool {
   }
 }
 
-fn has_same_times(was: Function, new: Function) -> Bool {
-  new.starts == was.starts and new.ends == was.ends
-}
-
-// Whether each of the wedding's other functions has another name, contract or times.
-fn State.is_only_one_like(self, key: (Text, Text), function: Function) -> Bool {
-  @functions.all().under(key.0).to_list().all(((other_key, other)) => {
-    other_key == key
-      or other.name != function.name
-      or other.contract_id != function.contract_id
-      or not has_same_times(other, function)
-  })
-}
-
 fn has_same_terms(was: Function, new: Function) -> Bool {
   new.contract_id == was.contract_id
     and has_same_times(was, new)
@@ -126,6 +126,22 @@ fn agreed_limit(contract: Contract, place: Size, starts: Moment, base: Plates) -
   Limit { at: starts - 1h * hours_before, percent, plates, base }
 }
 
+// Whether each of the wedding's other functions has another name, contract or times.
+fn State.is_only_one_like(self, key: (Text, Text), function: Function) -> Bool {
+  @functions.all().under(key.0).to_list().all(((other_key, other)) => {
+    other_key == key
+      or other.name != function.name
+      or other.contract_id != function.contract_id
+      or not has_same_times(other, function)
+  })
+}
+
+// ## A function's times
+
+fn has_same_times(was: Function, new: Function) -> Bool {
+  new.starts == was.starts and new.ends == was.ends
+}
+
 // Whether no deadline that had passed, or was within a week, is any later. A guarantee's last limit
 // is the start, which isn't one of those.
 fn holds_near_deadlines(was: Function, new: Function, now: Moment) -> Bool {
@@ -149,6 +165,15 @@ fn has_same_plates(was: Function, new: Function) -> Bool {
   }
 }
 
+// ## A function's plates
+
+fn is_permitted_revision(was: Function, new: Function, now: Moment) -> Bool {
+  was.guarantees.size == new.guarantees.size and every at, guarantee in was.guarantees {
+    guarantee.range(now).has(new.guarantees[at].plates)
+      and guarantee.limits.all(limit => now < limit.at or new.guarantees[at].limits.has(limit))
+  }
+}
+
 fn counts_only_rise(was: Function, new: Function) -> Bool {
   new.guarantees.size == was.guarantees.size and every at, guarantee in new.guarantees {
     guarantee.served >= was.guarantees[at].served
@@ -156,76 +181,12 @@ fn counts_only_rise(was: Function, new: Function) -> Bool {
   }
 }
 
-fn all_plates_served(function: Function) -> Int {
-  function.guarantees.sum(guarantee => Int(guarantee.served))
-}
+// ## Settling a function
 
-fn plates_served(function: Function, menu: MenuName) -> Int {
-  claim result == function.served_from(menu)
-
-  function.guarantees.sum(guarantee => if guarantee.menu == menu {
-    Int(guarantee.served)
-  } else {
-    0
-  })
-}
-
-// Whether every menu has counted just a household's new diners.
-fn counts_guests(was: Function, new: Function, had_eaten: Eaten, eaten: Eaten) -> Bool {
-  every _, menu in eaten { counts_diners(was, new, had_eaten, eaten, menu) }
-    and new.guarantees.all(guarantee => {
-      counts_diners(was, new, had_eaten, eaten, guarantee.menu)
-    })
-}
-
-fn counts_diners(
-  was: Function,
-  new: Function,
-  had_eaten: Eaten,
-  eaten: Eaten,
-  menu: MenuName,
-) -> Bool {
-  plates_served(new, menu) - plates_served(was, menu)
-    == diners(eaten, menu) - diners(had_eaten, menu)
-}
-
-// Whether this menu has counted one more plate, and the others none.
-fn counts_walk_in(was: Function, new: Function, menu: MenuName) -> Bool {
-  plates_served(new, menu) == plates_served(was, menu) + 1 and new.guarantees.all(other => {
-    other.menu == menu or plates_served(new, other.menu) == plates_served(was, other.menu)
-  })
-}
-
-// Whether no count of plates served has moved. A new function's start at 0.
-fn serves_nobody(old_row: Function?, new: Function) -> Bool {
-  was = old_row else return new.guarantees.all(guarantee => guarantee.served == 0)
-  every at, guarantee in new.guarantees { was.guarantees.get(at)?.served == guarantee.served }
-}
-
-// Whether at most one household's or walk-in's record has changed.
-fn State.records_one_party(self, before: State) -> Bool {
-  @eaten.all_changes(before.eaten, (key, _, _) => {
-    @eaten.all_changes(before.eaten, (other, _, _) => other == key)
-      and @walk_ins.all_changes(before.walk_ins, (_, _, _) => false)
-  })
-    and @walk_ins.all_changes(before.walk_ins, (key, _, _) => {
-      @walk_ins.all_changes(before.walk_ins, (other, _, _) => other == key)
-    })
-}
-
-// Whether any record of meals at this function has changed.
-fn State.records_meal_at(self, before: State, function: (Text, Text)) -> Bool {
-  not (@eaten.all_changes(before.eaten, (key, _, _) => key.0 != function.0 or key.1 != function.1)
-    and @walk_ins.all_changes(
-      before.walk_ins,
-      (key, _, _) => key.0 != function.0 or key.1 != function.1,
-    ))
-}
-
-fn diners(eaten: Eaten, menu: MenuName) -> Int {
-  claim result == eaten.values().count(had => had == menu)
-
-  eaten.count((_, had) => had == menu)
+fn net_moved_out(function: Function) -> Int {
+  function.guarantees.sum(
+    guarantee => Int(guarantee.settlement?.moved_out else 0) - guarantee.moved_in
+  )
 }
 
 fn billed(function: Function, menu: MenuName) -> Int {
@@ -282,15 +243,76 @@ fn State.settles_one_function(self, before: State) -> Bool {
   })
 }
 
-fn net_moved_out(function: Function) -> Int {
-  function.guarantees.sum(
-    guarantee => Int(guarantee.settlement?.moved_out else 0) - guarantee.moved_in
-  )
+// ## Meals
+
+fn all_plates_served(function: Function) -> Int {
+  function.guarantees.sum(guarantee => Int(guarantee.served))
 }
 
-fn is_permitted_revision(was: Function, new: Function, now: Moment) -> Bool {
-  was.guarantees.size == new.guarantees.size and every at, guarantee in was.guarantees {
-    guarantee.range(now).has(new.guarantees[at].plates)
-      and guarantee.limits.all(limit => now < limit.at or new.guarantees[at].limits.has(limit))
-  }
+fn plates_served(function: Function, menu: MenuName) -> Int {
+  claim result == function.served_from(menu)
+
+  function.guarantees.sum(guarantee => if guarantee.menu == menu {
+    Int(guarantee.served)
+  } else {
+    0
+  })
+}
+
+fn diners(eaten: Eaten, menu: MenuName) -> Int {
+  claim result == eaten.values().count(had => had == menu)
+
+  eaten.count((_, had) => had == menu)
+}
+
+// Whether every menu has counted just a household's new diners.
+fn counts_guests(was: Function, new: Function, had_eaten: Eaten, eaten: Eaten) -> Bool {
+  every _, menu in eaten { counts_diners(was, new, had_eaten, eaten, menu) }
+    and new.guarantees.all(guarantee => {
+      counts_diners(was, new, had_eaten, eaten, guarantee.menu)
+    })
+}
+
+fn counts_diners(
+  was: Function,
+  new: Function,
+  had_eaten: Eaten,
+  eaten: Eaten,
+  menu: MenuName,
+) -> Bool {
+  plates_served(new, menu) - plates_served(was, menu)
+    == diners(eaten, menu) - diners(had_eaten, menu)
+}
+
+// Whether this menu has counted one more plate, and the others none.
+fn counts_walk_in(was: Function, new: Function, menu: MenuName) -> Bool {
+  plates_served(new, menu) == plates_served(was, menu) + 1 and new.guarantees.all(other => {
+    other.menu == menu or plates_served(new, other.menu) == plates_served(was, other.menu)
+  })
+}
+
+// Whether at most one household's or walk-in's record has changed.
+fn State.records_one_party(self, before: State) -> Bool {
+  @eaten.all_changes(before.eaten, (key, _, _) => {
+    @eaten.all_changes(before.eaten, (other, _, _) => other == key)
+      and @walk_ins.all_changes(before.walk_ins, (_, _, _) => false)
+  })
+    and @walk_ins.all_changes(before.walk_ins, (key, _, _) => {
+      @walk_ins.all_changes(before.walk_ins, (other, _, _) => other == key)
+    })
+}
+
+// Whether no count of plates served has moved. A new function's start at 0.
+fn serves_nobody(old_row: Function?, new: Function) -> Bool {
+  was = old_row else return new.guarantees.all(guarantee => guarantee.served == 0)
+  every at, guarantee in new.guarantees { was.guarantees.get(at)?.served == guarantee.served }
+}
+
+// Whether any record of meals at this function has changed.
+fn State.records_meal_at(self, before: State, function: (Text, Text)) -> Bool {
+  not (@eaten.all_changes(before.eaten, (key, _, _) => key.0 != function.0 or key.1 != function.1)
+    and @walk_ins.all_changes(
+      before.walk_ins,
+      (key, _, _) => key.0 != function.0 or key.1 != function.1,
+    ))
 }
