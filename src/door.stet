@@ -1,20 +1,21 @@
 // Decides who gets a plate.
+import json { Json }
 import ./function { Function }
-import ./guarantee { Outcome }
+import ./guarantee { Guarantee }
 import ./headcount { awaited_diets, feeding_one, Headcount, is_awaited, Party }
 import ./household { Diet }
 import ./names { MenuName }
 
+pub type Outcome =
+  | served
+  | second_helping
+  | set_aside  // the plates that are left are all held for others
+  | sold_out
+  | no_menu  // the caterer offers nothing that meets the guest's need
+
+pub Outcome is Json
+
 pub data Serving { outcome: Outcome, menu: MenuName? }
-
-// How many of a menu's plates this says were handed out.
-pub spec fn Serving.plates_of(self, menu: MenuName) -> Int {
-  if @outcome == :served and @menu == menu { 1 } else { 0 }
-}
-
-spec fn menu_at(function: Function, at: Size?) -> MenuName? {
-  function.guarantees.get(try at)?.menu
-}
 
 // Serves some of a household's guests in turn, as `serve_guest` does. `choice` may be a slip at the
 // door, so it doesn't apply to a guest whose need can be met.
@@ -124,80 +125,6 @@ fn can_meet_need(function: Function, party: Party, guest: Size, others: Headcoun
   function.guarantees[at].left() > held
 }
 
-// Whether the menu at `wanted` has no plate left, if it still owes this guest one.
-spec fn owes_no_plate(function: Function, party: Party, guest: Int, wanted: Size?) -> Bool {
-  if wanted is some(at) and function.guarantees.get(at) is some(it) {
-    it.left() == 0 or not is_owed(party, guest, it.menu)
-  }
-}
-
-// Whether this guest, if they have a need and hadn't eaten, has had that menu or can't have it.
-spec fn meets_need(
-  function: Function,
-  party: Party,
-  waiting: Party,
-  others: Headcount,
-  guest: Int,
-) -> Bool {
-  waiting.eaten.has(guest) or every it in function.guarantees {
-    if party.household.guests.get(guest)?.diet == :needs(it.menu) {
-      party.eaten.get(guest) == it.menu
-        or it.left() == 0
-        or (not is_owed(waiting, guest, it.menu)
-          and it.left() <= plates_owed(party, others, it.menu))
-    }
-  }
-}
-
-// Whether each menu has no more plates than before that aren't set aside.
-spec fn frees_no_plate(
-  function: Function,
-  party: Party,
-  was: Function,
-  waiting: Party,
-  others: Headcount,
-) -> Bool {
-  function.guarantees.size == was.guarantees.size and every at, it in function.guarantees {
-    it.left() - plates_owed(party, others, it.menu)
-      <= max(was.guarantees[at].left() - plates_owed(waiting, others, it.menu), 0)
-  }
-}
-
-spec fn is_flexible(party: Party, guest: Int, choice: Size?) -> Bool {
-  choice is none and party.household.guests.get(guest) is some(it) and it.diet is not :needs(_)
-}
-
-spec fn has_no_spare_plate(function: Function, party: Party, others: Headcount) -> Bool {
-  every it in function.guarantees { it.left() <= plates_owed(party, others, it.menu) }
-}
-
-// Whether the function, and each of its menus, has counted just the party's new diners.
-spec fn counts_new_diners(function: Function, party: Party, was: Function, waiting: Party) -> Bool {
-  function.served() - party.eaten.size == was.served() - waiting.eaten.size
-    and party.eaten.size >= waiting.eaten.size
-    and (party.eaten.size > waiting.eaten.size or every at, guarantee in function.guarantees {
-      was.guarantees.get(at)?.served == guarantee.served
-    })
-    and every menu: MenuName {
-      function.served_from(menu) - party.count_fed(menu)
-        == was.served_from(menu) - waiting.count_fed(menu)
-    }
-}
-
-// Whether each menu has no more guests than before who need it, and for whom it has no plate.
-pub spec fn keeps_set_aside(
-  function: Function,
-  party: Party,
-  was: Function,
-  waiting: Party,
-  others: Headcount,
-) -> Bool {
-  function.guarantees.size == was.guarantees.size and every at, guarantee in function.guarantees {
-    guarantee.short_of(plates_owed(party, others, guarantee.menu))
-      <= was.guarantees[at].short_of(plates_owed(waiting, others, guarantee.menu))
-  }
-}
-
 // Serves one guest of a household whose card was scanned. `others` are the guests awaited from
 // every other household, and `choice` is a menu that the guest asked for in place of their usual
 // one.
@@ -297,7 +224,7 @@ fn serve_guest(
     guests_needing(menu, others, family)
   }
 
-  outcome = function.guarantees[at].serve(held)
+  outcome = hand_out(edit function.guarantees[at], held)
   if outcome == :served {
     party.eaten[guest] = menu
     proof feeding_one(party, old party, guest)
@@ -323,39 +250,6 @@ fn menu_with_spare_plate(
   if own.left() > guests_needing(own.menu, others, family) { return usual }
   function.guarantees.find_where(it => it.left() > guests_needing(it.menu, others, family))
     else usual
-}
-
-// Whether this guest may fall back, and their own menu has no plate for them though another has.
-spec fn guest_falls_back(
-  function: Function,
-  party: Party,
-  others: Headcount,
-  guest: Int,
-  choice: Size?,
-) -> Bool {
-  is_flexible(party, guest, choice)
-    and not party.eaten.has(guest)
-    and menu_wanted(function, party, guest, choice) is some(at)
-    and function.guarantees.get(at) is some(own)
-    and own.left() <= plates_owed(party, others, own.menu)
-    and not has_no_spare_plate(function, party, others)
-}
-
-spec fn is_owed(party: Party, guest: Int, menu: MenuName) -> Bool {
-  party.awaits(guest, :needs(menu))
-}
-
-spec fn plates_owed(party: Party, others: Headcount, menu: MenuName) -> Int {
-  others.of(:needs(menu)) + party.count_awaited(:needs(menu))
-}
-
-// How many of a menu's plates this guest may not have.
-spec fn plates_held(party: Party, others: Headcount, guest: Int, menu: MenuName) -> Int {
-  if is_owed(party, guest, menu) { 0 } else { plates_owed(party, others, menu) }
-}
-
-spec fn menu_wanted(function: Function, party: Party, guest: Int, choice: Size?) -> Size? {
-  choice else function.menu_for((try party.household.guests.get(guest)).diet)
 }
 
 // Serves someone who has no card. `had` is the menu that they've already eaten from, if any, and
@@ -412,8 +306,15 @@ pub fn serve_walk_in(
 
   at = choice else menu_with_spare_plate(function, function.main_menu(), awaited, family: [])
   edit guarantee = function.guarantees[at]
-  outcome = guarantee.serve(held: awaited.of(:needs(guarantee.menu)))
+  outcome = hand_out(edit guarantee, held: awaited.of(:needs(guarantee.menu)))
   Serving { outcome, menu: guarantee.menu }
+}
+
+fn hand_out(edit guarantee: Guarantee, held: Int) -> Outcome {
+  claim result is :served | :set_aside | :sold_out
+
+  if guarantee.serve(held) { return :served }
+  if guarantee.left() == 0 { :sold_out } else { :set_aside }
 }
 
 // It's from the same menu as the first, so that nobody can use one to reach a set-aside plate.
@@ -421,4 +322,122 @@ fn second_helping(edit function: Function, menu: MenuName) -> Serving {
   at = function.find_menu(menu) else panic("a function's menus never change")
   function.guarantees[at].count_second_helping()
   Serving { outcome: :second_helping, menu }
+}
+
+// ## The terms of those claims
+
+// How many of a menu's plates this says were handed out.
+pub spec fn Serving.plates_of(self, menu: MenuName) -> Int {
+  if @outcome == :served and @menu == menu { 1 } else { 0 }
+}
+
+// Whether the function, and each of its menus, has counted just the party's new diners.
+spec fn counts_new_diners(function: Function, party: Party, was: Function, waiting: Party) -> Bool {
+  function.served() - party.eaten.size == was.served() - waiting.eaten.size
+    and party.eaten.size >= waiting.eaten.size
+    and (party.eaten.size > waiting.eaten.size or every at, guarantee in function.guarantees {
+      was.guarantees.get(at)?.served == guarantee.served
+    })
+    and every menu: MenuName {
+      function.served_from(menu) - party.count_fed(menu)
+        == was.served_from(menu) - waiting.count_fed(menu)
+    }
+}
+
+spec fn is_owed(party: Party, guest: Int, menu: MenuName) -> Bool {
+  party.awaits(guest, :needs(menu))
+}
+
+spec fn plates_owed(party: Party, others: Headcount, menu: MenuName) -> Int {
+  others.of(:needs(menu)) + party.count_awaited(:needs(menu))
+}
+
+// How many of a menu's plates this guest may not have.
+spec fn plates_held(party: Party, others: Headcount, guest: Int, menu: MenuName) -> Int {
+  if is_owed(party, guest, menu) { 0 } else { plates_owed(party, others, menu) }
+}
+
+spec fn has_no_spare_plate(function: Function, party: Party, others: Headcount) -> Bool {
+  every it in function.guarantees { it.left() <= plates_owed(party, others, it.menu) }
+}
+
+// Whether each menu has no more guests than before who need it, and for whom it has no plate.
+pub spec fn keeps_set_aside(
+  function: Function,
+  party: Party,
+  was: Function,
+  waiting: Party,
+  others: Headcount,
+) -> Bool {
+  function.guarantees.size == was.guarantees.size and every at, guarantee in function.guarantees {
+    guarantee.short_of(plates_owed(party, others, guarantee.menu))
+      <= was.guarantees[at].short_of(plates_owed(waiting, others, guarantee.menu))
+  }
+}
+
+// Whether each menu has no more plates than before that aren't set aside.
+spec fn frees_no_plate(
+  function: Function,
+  party: Party,
+  was: Function,
+  waiting: Party,
+  others: Headcount,
+) -> Bool {
+  function.guarantees.size == was.guarantees.size and every at, it in function.guarantees {
+    it.left() - plates_owed(party, others, it.menu)
+      <= max(was.guarantees[at].left() - plates_owed(waiting, others, it.menu), 0)
+  }
+}
+
+// Whether the menu at `wanted` has no plate left, if it still owes this guest one.
+spec fn owes_no_plate(function: Function, party: Party, guest: Int, wanted: Size?) -> Bool {
+  if wanted is some(at) and function.guarantees.get(at) is some(it) {
+    it.left() == 0 or not is_owed(party, guest, it.menu)
+  }
+}
+
+// Whether this guest, if they have a need and hadn't eaten, has had that menu or can't have it.
+spec fn meets_need(
+  function: Function,
+  party: Party,
+  waiting: Party,
+  others: Headcount,
+  guest: Int,
+) -> Bool {
+  waiting.eaten.has(guest) or every it in function.guarantees {
+    if party.household.guests.get(guest)?.diet == :needs(it.menu) {
+      party.eaten.get(guest) == it.menu
+        or it.left() == 0
+        or (not is_owed(waiting, guest, it.menu)
+          and it.left() <= plates_owed(party, others, it.menu))
+    }
+  }
+}
+
+spec fn menu_at(function: Function, at: Size?) -> MenuName? {
+  function.guarantees.get(try at)?.menu
+}
+
+spec fn menu_wanted(function: Function, party: Party, guest: Int, choice: Size?) -> Size? {
+  choice else function.menu_for((try party.household.guests.get(guest)).diet)
+}
+
+spec fn is_flexible(party: Party, guest: Int, choice: Size?) -> Bool {
+  choice is none and party.household.guests.get(guest) is some(it) and it.diet is not :needs(_)
+}
+
+// Whether this guest may fall back, and their own menu has no plate for them though another has.
+spec fn guest_falls_back(
+  function: Function,
+  party: Party,
+  others: Headcount,
+  guest: Int,
+  choice: Size?,
+) -> Bool {
+  is_flexible(party, guest, choice)
+    and not party.eaten.has(guest)
+    and menu_wanted(function, party, guest, choice) is some(at)
+    and function.guarantees.get(at) is some(own)
+    and own.left() <= plates_owed(party, others, own.menu)
+    and not has_no_spare_plate(function, party, others)
 }

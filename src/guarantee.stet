@@ -1,5 +1,4 @@
 // The plates guaranteed for one menu at one function. Only this module can change the counts.
-import json { Json }
 import server/store
 import ./contract { Contract, max_plates, Menu, Percent, Plates, Price, Rupees }
 import ./names { MenuName }
@@ -257,15 +256,6 @@ pub fn Guarantee.left(self) -> Cooked {
 // How many of these guests it has no plate left for.
 pub spec fn Guarantee.short_of(self, guests: Int) -> Int { max(guests - @left(), 0) }
 
-pub type Outcome =
-  | served
-  | second_helping
-  | set_aside  // the plates that are left are all held for others
-  | sold_out
-  | no_menu  // the caterer offers nothing that meets the guest's need
-
-pub Outcome is Json
-
 // Whether this is `was`, with no change but that more meals may have been counted.
 pub spec fn Guarantee.is_serving_of(self, was: Guarantee) -> Bool {
   @served >= was.served
@@ -273,18 +263,16 @@ pub spec fn Guarantee.is_serving_of(self, was: Guarantee) -> Bool {
     and identical(self, Guarantee { ..was, served: @served, second_helpings: @second_helpings })
 }
 
-// Hands out a plate, unless that would leave fewer than `held` for others.
-pub fn Guarantee.serve(edit self, held: Int) -> Outcome {
+// Hands out a plate, unless that would leave fewer than `held` for others. Returns whether it did.
+pub fn Guarantee.serve(edit self, held: Int) -> Bool {
   require held >= 0, not @is_settled()
-  claim (result == :served) == ((old self).left() > held)
-  claim result is :served | :set_aside | :sold_out
+  claim result == ((old self).left() > held)
   claim identical(self, Guarantee { ..old self, served: @served })
-  claim @served == old @served + if result == :served { 1 } else { 0 }
+  claim @served == old @served + if result { 1 } else { 0 }
 
-  if @left() == 0 { return :sold_out }
-  if @left() <= held { return :set_aside }
+  if @left() <= held { return false }
   @served += 1
-  :served
+  true
 }
 
 pub fn Guarantee.count_second_helping(edit self) { @second_helpings += 1 }

@@ -97,7 +97,7 @@ test "once it's put off, a passed deadline keeps its base, and a near one keeps 
 
 fn after_serving(plates: Plates, guests: Int) -> Guarantee {
   var guarantee = veg(plates)
-  for _ in 0..guests { expect guarantee.serve(held: 0) == :served }
+  for _ in 0..guests { expect guarantee.serve(held: 0) }
   guarantee
 }
 

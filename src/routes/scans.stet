@@ -3,8 +3,8 @@ import error
 import json { Json }
 import server/http { Request, Response, SignedIn }
 import server/verbs { Verbs }
+import ../door { Outcome }
 import ../function { Function }
-import ../guarantee { Outcome }
 import ../headcount { awaited_diets }
 import ../household { Household, max_guests }
 import ../names { MenuName, Name }
