@@ -26,6 +26,8 @@ pub fn serve_party(
   choice: Size?,
   others: Headcount,
 ) -> List<Serving> {
+  require function.has_distinct_menus()
+
   claim result.size == guests.size
   claim function.is_serving_of(old function) and party.is_serving_of(old party)
   claim counts_new_diners(function, party, old function, old party)
@@ -51,18 +53,13 @@ pub fn serve_party(
 
   // Whatever menu is named, nobody with a need gets another, or goes without, while theirs has a
   // plate that they may have. Nor does a scan ever free a set-aside plate for someone else.
-  claim if function.has_distinct_menus() {
-    every guest in guests { meets_need(function, party, old party, others, guest) }
-  }
+  claim every guest in guests { meets_need(function, party, old party, others, guest) }
 
-  claim if function.has_distinct_menus() {
-    frees_no_plate(function, party, old function, old party, others)
-  }
+  claim frees_no_plate(function, party, old function, old party, others)
 
-  // Nobody who has no need, and asks for no menu, goes without while any plate isn't set aside. A
-  // contract's menus always have different names.
+  // Nobody who has no need, and asks for no menu, goes without while any plate isn't set aside.
   claim every guest in guests {
-    if is_flexible(party, guest, choice) and function.has_distinct_menus() {
+    if is_flexible(party, guest, choice) {
       party.eaten.has(guest) or has_no_spare_plate(function, party, others)
     }
   }
@@ -74,18 +71,16 @@ pub fn serve_party(
     }
 
     invariant every earlier in guests[..done] {
-      if is_flexible(party, earlier, choice) and function.has_distinct_menus() {
+      if is_flexible(party, earlier, choice) {
         party.eaten.has(earlier) or has_no_spare_plate(function, party, others)
       }
     }
 
-    invariant if function.has_distinct_menus() {
-      every earlier in guests[..done] { meets_need(function, party, old party, others, earlier) }
+    invariant every earlier in guests[..done] {
+      meets_need(function, party, old party, others, earlier)
     }
 
-    invariant if function.has_distinct_menus() {
-      frees_no_plate(function, party, old function, old party, others)
-    }
+    invariant frees_no_plate(function, party, old function, old party, others)
 
     // A scan may list a guest twice, and their need was then met at their first turn.
     invariant every fed, _ in party.eaten {
@@ -107,11 +102,10 @@ pub fn serve_party(
 
 // Whether this guest needs a menu that has a plate that they may have.
 fn can_meet_need(function: Function, party: Party, guest: Size, others: Headcount) -> Bool {
-  claim if function.has_distinct_menus() {
-    result == any it in function.guarantees {
-      party.household.guests[guest].diet == :needs(it.menu)
-        and it.left() > plates_held(party, others, guest, it.menu)
-    }
+  proved require function.has_distinct_menus()
+  claim result == any it in function.guarantees {
+    party.household.guests[guest].diet == :needs(it.menu)
+      and it.left() > plates_held(party, others, guest, it.menu)
   }
 
   :needs(menu) = party.household.guests[guest].diet else return false
@@ -135,6 +129,7 @@ fn serve_guest(
   choice: Size?,
   others: Headcount,
 ) -> Serving {
+  proved require function.has_distinct_menus()
   require guest < party.household.guests.size
   require if choice is some(chosen) { chosen < function.guarantees.size }
 
@@ -195,15 +190,12 @@ fn serve_guest(
   }
 
   // Once that's so, serving the rest of their family doesn't free a plate.
-  claim if choice is none
-      and (old function).has_distinct_menus()
-      and has_no_spare_plate(old function, old party, others) {
+  claim if choice is none and has_no_spare_plate(old function, old party, others) {
     has_no_spare_plate(function, party, others)
   }
 
   // A need goes unmet, or a plate is freed, only if `choice` overrides a need that could be met.
-  spec heeds_need = (old function).has_distinct_menus()
-    and (choice is none or not can_meet_need(old function, old party, guest, others))
+  spec heeds_need = choice is none or not can_meet_need(old function, old party, guest, others)
   claim if heeds_need { meets_need(function, party, old party, others, guest) }
   claim if heeds_need {
     frees_no_plate(function, party, old function, old party, others)

@@ -69,7 +69,9 @@ pub spec fn Function.has_menus_of(self, other: Function) -> Bool {
     and every at, guarantee in @guarantees { guarantee.menu == other.guarantees[at].menu }
 }
 
-pub spec fn Function.has_distinct_menus(self) -> Bool {
+// This is always so, since a contract's menus are distinct. The code that relies on it requires it,
+// because a `where` on Function would narrow a stored type.
+pub fn Function.has_distinct_menus(self) -> Bool {
   every at, guarantee in @guarantees {
     every earlier in 0..at { @guarantees[earlier].menu != guarantee.menu }
   }

@@ -29,16 +29,10 @@ fn has_same_menus(function: Function, other: Function) -> Bool {
     and every at, guarantee in function.guarantees { other.guarantees[at].menu == guarantee.menu }
 }
 
-fn has_distinct_menus(function: Function) -> Bool {
-  every at, guarantee in function.guarantees {
-    every before in 0..at { function.guarantees[before].menu != guarantee.menu }
-  }
-}
-
 // Settles a function, and returns the later ones with the plates that have moved into them.
 // `schedule` is the wedding's functions in order, so plates go to the nearest that has room.
 pub fn settle(edit function: Function, schedule: [Entry], now: Moment) -> List<Entry> {
-  require not function.is_settled(), function.moves.is_empty(), has_distinct_menus(function)
+  require not function.is_settled(), function.moves.is_empty(), function.has_distinct_menus()
   require every (_, other) in schedule {
     other.contract_id != function.contract_id or has_same_menus(function, other)
   }
