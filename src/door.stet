@@ -17,8 +17,47 @@ pub Outcome is Json
 
 pub data Serving { outcome: Outcome, menu: MenuName? }
 
-// Serves some of a household's guests in turn, as `serve_guest` does. `choice` may be a slip at the
-// door, so it doesn't apply to a guest whose need can be met.
+// ## Choosing a menu
+
+// Someone who has come for their first plate.
+data Diner {
+  diet: Diet,
+  is_awaited: Bool,
+  family: List<Diet>,  // the diets awaited from their household, including their own
+}
+
+// The menu that a diner is served from, or that their refusal names. `choice` is one that the door
+// named for them, and `others` are the guests awaited from every other household.
+fn choose_menu(function: Function, diner: Diner, choice: Size?, others: Headcount) -> Size? {
+  // Only a need that the caterer can't meet has no usual menu.
+  usual = function.menu_for(diner.diet) else return choice
+  has_need = diner.diet is :needs(_)
+
+  // A named menu may be a slip at the door, so a need that can be met comes first.
+  if choice is some(named) {
+    can_meet_need = has_need and diner.may_have(function.guarantees[usual], others)
+    return if can_meet_need { usual } else { named }
+  }
+
+  // Only someone with no need falls back, to the first menu that has a plate for them.
+  if has_need or diner.may_have(function.guarantees[usual], others) { return usual }
+  function.guarantees.find_where(it => diner.may_have(it, others)) else usual
+}
+
+fn Diner.may_have(self, guarantee: Guarantee, others: Headcount) -> Bool {
+  guarantee.left() > @held_back(guarantee.menu, others)
+}
+
+// How many of a menu's plates are kept from this diner, for the awaited guests who need it.
+fn Diner.held_back(self, menu: MenuName, others: Headcount) -> Int {
+  need = Diet.needs(menu)
+  if @is_awaited and @diet == need { return 0 }
+  others.of(need) + @family.count(it => it == need)
+}
+
+// ## Serving
+
+// Serves some of a household's guests in turn, as `serve_guest` does.
 pub fn serve_party(
   edit function: Function,
   edit party: Party,
@@ -54,7 +93,6 @@ pub fn serve_party(
   // Whatever menu is named, nobody with a need gets another, or goes without, while theirs has a
   // plate that they may have. Nor does a scan ever free a set-aside plate for someone else.
   claim every guest in guests { meets_need(function, party, old party, others, guest) }
-
   claim frees_no_plate(function, party, old function, old party, others)
 
   // Nobody who has no need, and asks for no menu, goes without while any plate isn't set aside.
@@ -93,35 +131,13 @@ pub fn serve_party(
       }
     }
 
-    asked = if can_meet_need(function, party, guest, others) { none } else { choice }
-    servings.push(serve_guest(edit function, edit party, guest, asked, others))
+    servings.push(serve_guest(edit function, edit party, guest, choice, others))
   }
 
   servings
 }
 
-// Whether this guest needs a menu that has a plate that they may have.
-fn can_meet_need(function: Function, party: Party, guest: Size, others: Headcount) -> Bool {
-  proved require function.has_distinct_menus()
-  claim result == any it in function.guarantees {
-    party.household.guests[guest].diet == :needs(it.menu)
-      and it.left() > plates_held(party, others, guest, it.menu)
-  }
-
-  :needs(menu) = party.household.guests[guest].diet else return false
-  at = function.find_menu(menu) else return false
-  held = if is_awaited(party, guest) {
-    0
-  } else {
-    guests_needing(menu, others, awaited_diets(party))
-  }
-
-  function.guarantees[at].left() > held
-}
-
-// Serves one guest of a household whose card was scanned. `others` are the guests awaited from
-// every other household, and `choice` is a menu that the guest asked for in place of their usual
-// one.
+// Serves one guest of a household whose card was scanned.
 fn serve_guest(
   edit function: Function,
   edit party: Party,
@@ -152,13 +168,13 @@ fn serve_guest(
     function.served_from(menu) == (old function).served_from(menu) + result.plates_of(menu)
   }
 
-  // Unless they fall back, that's the menu that they had before, or else the one that they ask for,
-  // or else their own.
+  // Unless they fall back, that's the menu that they had before, or else the one that they're due.
+  spec due = menu_due(old function, old party, others, guest, choice)
   spec falls_back = guest_falls_back(old function, old party, others, guest, choice)
   claim falls_back
     or result.menu == match (old party).eaten.get(guest) {
       some(had) => had
-      none => menu_at(old function, menu_wanted(old function, old party, guest, choice))
+      none => menu_at(old function, due)
     }
 
   // One who falls back is served from the first menu with a plate that isn't set aside.
@@ -179,7 +195,7 @@ fn serve_guest(
   // That guest gets one if any is left, and anyone else gets any plate that isn't set aside.
   claim if not (old party).eaten.has(guest)
       and not falls_back
-      and menu_wanted(old function, old party, guest, choice) is some(at)
+      and due is some(at)
       and (old function).guarantees.get(at) is some(was) {
     (result.outcome == :served) == (was.left() > plates_held(old party, others, guest, was.menu))
   }
@@ -194,54 +210,28 @@ fn serve_guest(
     has_no_spare_plate(function, party, others)
   }
 
-  // A need goes unmet, or a plate is freed, only if `choice` overrides a need that could be met.
-  spec heeds_need = choice is none or not can_meet_need(old function, old party, guest, others)
-  claim if heeds_need { meets_need(function, party, old party, others, guest) }
-  claim if heeds_need {
-    frees_no_plate(function, party, old function, old party, others)
-  }
+  // Whatever menu is named, a need is met if it can be, and no set-aside plate is freed.
+  claim meets_need(function, party, old party, others, guest)
+  claim frees_no_plate(function, party, old function, old party, others)
 
   if party.eaten.get(guest) is some(menu) { return second_helping(edit function, menu) }
 
-  diet = party.household.guests[guest].diet
-  wanted = (choice else function.menu_for(diet))
-    else return Serving { outcome: :no_menu, menu: none }
-  family = awaited_diets(party)
-  may_fall_back = choice is none and diet is not :needs(_)
-  at = if may_fall_back { menu_with_spare_plate(function, wanted, others, family) } else { wanted }
-  menu = copy function.guarantees[at].menu
-  held = if is_awaited(party, guest) and diet == :needs(menu) {
-    0
-  } else {
-    guests_needing(menu, others, family)
+  diner = Diner {
+    diet: party.household.guests[guest].diet,
+    is_awaited: is_awaited(party, guest),
+    family: awaited_diets(party),
   }
 
-  outcome = hand_out(edit function.guarantees[at], held)
+  at = choose_menu(function, diner, choice, others)
+    else return Serving { outcome: :no_menu, menu: none }
+  menu = copy function.guarantees[at].menu
+  outcome = hand_out(edit function.guarantees[at], diner.held_back(menu, others))
   if outcome == :served {
     party.eaten[guest] = menu
     proof feeding_one(party, old party, guest)
   }
 
   Serving { outcome, menu }
-}
-
-// `family` are the diets awaited from the household at the door, and `others` has all the rest.
-fn guests_needing(menu: MenuName, others: Headcount, family: [Diet]) -> Int {
-  others.of(:needs(menu)) + family.count(it => it == :needs(menu))
-}
-
-// The `usual` menu if it has a plate that isn't set aside, or else the first that has. If none has,
-// it's the usual one, so that the refusal names that.
-fn menu_with_spare_plate(
-  function: Function,
-  usual: Size,
-  others: Headcount,
-  family: [Diet],
-) -> Size {
-  own = function.guarantees[usual]
-  if own.left() > guests_needing(own.menu, others, family) { return usual }
-  function.guarantees.find_where(it => it.left() > guests_needing(it.menu, others, family))
-    else usual
 }
 
 // Serves someone who has no card. `had` is the menu that they've already eaten from, if any, and
@@ -296,9 +286,10 @@ pub fn serve_walk_in(
 
   if had is some(menu) { return second_helping(edit function, menu) }
 
-  at = choice else menu_with_spare_plate(function, function.main_menu(), awaited, family: [])
+  diner = Diner { diet: :anything, is_awaited: false, family: [] }
+  at = choose_menu(function, diner, choice, awaited) else panic("a walk-in has no need to go unmet")
   edit guarantee = function.guarantees[at]
-  outcome = hand_out(edit guarantee, held: awaited.of(:needs(guarantee.menu)))
+  outcome = hand_out(edit guarantee, diner.held_back(guarantee.menu, awaited))
   Serving { outcome, menu: guarantee.menu }
 }
 
@@ -410,8 +401,23 @@ spec fn menu_at(function: Function, at: Size?) -> MenuName? {
   function.guarantees.get(try at)?.menu
 }
 
+// The menu that a guest asks for, or else their own.
 spec fn menu_wanted(function: Function, party: Party, guest: Int, choice: Size?) -> Size? {
   choice else function.menu_for((try party.household.guests.get(guest)).diet)
+}
+
+// The menu that a guest needs, if it has a plate that they may have, or else `menu_wanted`.
+spec fn menu_due(
+  function: Function,
+  party: Party,
+  others: Headcount,
+  guest: Int,
+  choice: Size?,
+) -> Size? {
+  function.guarantees.find_where(it => {
+    party.household.guests.get(guest)?.diet == :needs(it.menu)
+      and it.left() > plates_held(party, others, guest, it.menu)
+  }) else menu_wanted(function, party, guest, choice)
 }
 
 spec fn is_flexible(party: Party, guest: Int, choice: Size?) -> Bool {
