@@ -6,7 +6,7 @@ limits src/main.stet
   may read $BACKUP_SENT
   // `including` lets an operator link a subfolder to another disk, which they name in MORE_DATA.
   may edit ($DATA or data) including $MORE_DATA
-  // The rules in src/state.stet are proved for every change, and none may opt out.
+  // The rules in src/rules.stet are proved for every change, and none may opt out.
   nobody may use saved_state.Tx.skip_proof
   // Accounts are made only by signing up, which src/main.stet's claim holds to the join code.
   nobody may use members.add_account, members.add_admin_from_env, members.add_admin_from_env_with

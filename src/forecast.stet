@@ -5,7 +5,7 @@ import ./function { Function, max_turnout, Turnout }
 import ./headcount { Headcount }
 import ./names { MenuName }
 import ./recommendation { Recommendation, recommendations }
-import ./schedule { Entry }
+import ./settling
 
 // This is added to a turnout from history.
 const safety = 5
@@ -31,7 +31,7 @@ pub Forecast is Json
 pub fn forecast(
   id: Str,
   function: Function,
-  schedule: [Entry],
+  schedule: [function.Entry],
   awaited: Headcount,
   now: Moment,
 ) -> Forecast {
@@ -68,7 +68,7 @@ pub fn forecast(
   }
 }
 
-fn likely_turnout(function: Function, schedule: [Entry]) -> (Turnout, Basis) {
+fn likely_turnout(function: Function, schedule: [function.Entry]) -> (Turnout, Basis) {
   claim (result.1 == :history) == schedule.any(entry => is_history(entry.1, function))
   claim match result.1 {
     :history => (any entry in schedule {

@@ -246,3 +246,6 @@ pub spec fn Function.has_received(self, was: Function, id: Text, sender: Functio
           == was.guarantees[at].moved_in + plates_moved_to(sender.moves, guarantee.menu, id)
     }
 }
+
+// A function and its id.
+pub type Entry = (Text, Function)

@@ -1,6 +1,6 @@
 // A service that counts a wedding's meals against the plates guaranteed to its caterers. routes/
-// has the HTTP API, state.stet has the data, and access.stet says who may do what. NOTES.md lists
-// the rules that must always hold.
+// has the HTTP API, state.stet has the data, and state/access.stet says who may do what. NOTES.md
+// lists the rules that must always hold.
 
 import cores
 import settings

@@ -1,6 +1,6 @@
-// The stored data. The tables are private, so routes reach them only through access.stet, and every
-// change to them has to follow rules.stet.
-part access, changes, meals, rules, settling, proofs/state
+// The stored data. The tables are private, so routes reach them only through the parts in state/,
+// and every change to them has to follow rules.stet.
+part rules, changes, state/access, state/meals, state/settling, proofs/state
 
 import error
 import json { Json }
@@ -13,7 +13,7 @@ import ./guarantee { Guarantee, Limit }
 import ./headcount { attends, awaited_diets, Eaten, Headcount, listed_and_came, Party }
 import ./household { Diet, Household }
 import ./names { MenuName, Name }
-import ./schedule
+import ./settling
 import ./stock { running_out, Stock }
 
 pub data Wedding { name: Name, planner_id: Text }

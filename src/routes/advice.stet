@@ -51,7 +51,7 @@ fn list_forecasts(caller: SignedIn<Text>, request: Request, wedding: Str) -> For
   now = Clock.now()
   database.read(request, state => {
     viewer = state.viewer(caller.id, wedding, :plan)
-    schedule = state.schedule(viewer)
+    schedule = state.functions_in_order(viewer)
     var forecasts = List<Forecast>()
     for (id, function) in schedule {
       if function.has_started(now) { continue }

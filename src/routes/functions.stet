@@ -105,7 +105,7 @@ data FunctionList is Json { functions: List<FunctionView> }
 
 fn list(caller: SignedIn<Text>, request: Request, wedding: Str) -> FunctionList {
   database.read(request, state => {
-    functions = state.schedule(state.viewer(caller.id, wedding, :look))
+    functions = state.functions_in_order(state.viewer(caller.id, wedding, :look))
     FunctionList { functions: functions.map(((id, function)) => view(id, function)) }
   })
 }

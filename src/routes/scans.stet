@@ -5,11 +5,10 @@ import server/http { Request, Response, SignedIn }
 import server/verbs { Verbs }
 import ../door { Outcome }
 import ../function { Function }
-import ../headcount { awaited_diets }
 import ../household { Household, max_guests }
 import ../names { MenuName, Name }
 import ../state { database, Served }
-import ../stock { running_out, Stock }
+import ../stock { Stock }
 import ./inputs { invalid }
 import ./writes { as_door_staff }
 

@@ -6,7 +6,7 @@ import server/verbs { Verbs }
 import ../contract { Rupees }
 import ../function { Function, Move }
 import ../guarantee { Guarantee }
-import ../schedule { NotReady }
+import ../settling { NotReady }
 import ../state { database }
 import ./writes { as_planner }
 
@@ -95,7 +95,7 @@ data Statement is Json { bills: List<Bill>, due: Rupees, unsettled: List<Text> }
 fn show_statement(caller: SignedIn<Text>, request: Request, wedding: Str) -> Statement {
   database.read(request, state => {
     var bills = List<Bill>(), unsettled = List<Text>()
-    for (id, function) in state.schedule(state.viewer(caller.id, wedding, :plan)) {
+    for (id, function) in state.functions_in_order(state.viewer(caller.id, wedding, :plan)) {
       if function.is_settled() { bills.push(bill(id, function)) } else { unsettled.push(id) }
     }
 

@@ -1,4 +1,4 @@
-// Who may do what, and the only ways to the stored rows.
+// Who may do what, and the plain reads and writes of the stored rows.
 part of state
 
 // Quotas, which are far above what a real wedding needs.
@@ -170,7 +170,7 @@ pub fn State.add_function(edit self, viewer: Viewer, edit tx: Tx, take function:
 }
 
 // The wedding's functions, in the order that they start.
-pub fn State.schedule(self, viewer: Viewer) -> List<(Text, Function)> {
+pub fn State.functions_in_order(self, viewer: Viewer) -> List<(Text, Function)> {
   // It has each of them once, and no other wedding's.
   claim result.all_distinct(entry => entry.0)
   claim every (id, function) in result {
@@ -186,7 +186,7 @@ pub fn State.schedule(self, viewer: Viewer) -> List<(Text, Function)> {
   with_ids(@functions.all().under(viewer.wedding).to_list()).sorted_by(((_, it)) => it.starts)
 }
 
-// All that's left to do with a settled function is to read its bill, which `schedule` allows.
+// All that's left to do with a settled function is to read its bill, by `functions_in_order`.
 pub fn State.open_function(self, viewer: Viewer, id: Str) -> Function {
   function = error.found(@functions.get((viewer.wedding, id)))
   if function.is_settled() {
