@@ -4,44 +4,6 @@ import ./guarantee { Guarantee }
 import ./household { Diet }
 import ./names { Kind, MenuName, Name }
 
-// A number of plates for each of some menus.
-pub type Order = Map<MenuName, Plates>
-
-// Plates that a settlement moved to the function whose id is `to`.
-pub data Move { menu: MenuName, to: Text, plates: Plates }
-
-// How many plates of a menu some moves add up to.
-pub spec fn plates_moved(moves: [Move], menu: MenuName) -> Int {
-  moves.sum(move => if move.menu == menu { Int(move.plates) } else { 0 })
-}
-
-// The same, of just those that went to one function.
-pub spec fn plates_moved_to(moves: [Move], menu: MenuName, to: Str) -> Int {
-  moves.sum(move => if move.menu == menu and move.to == to { Int(move.plates) } else { 0 })
-}
-
-pub const max_turnout = 200
-
-// How many people are likely to come, as a percentage of the expected guests who have no need.
-pub type Turnout = Int where 1 <= it <= max_turnout
-
-// Who came to a function, going by the guest list when it was settled. Expected guests with a need
-// are in neither count, since a forecast always has their plates.
-pub data Attendance {
-  listed: Size,   // the expected guests, whether or not they ate
-  came: Size,     // those who were served, including walk-ins and guests who weren't expected
-  ran_out: Bool,  // whether every plate that was left was set aside
-}
-
-// `came` as a percentage of `listed`, rounded up. It may be more than `max_turnout`.
-pub fn Attendance.turnout(self) -> Int? {
-  claim (result is none) == (@listed == 0 or @came == 0)
-  claim if result is some(percent) { (percent - 1) * @listed < @came * 100 <= percent * @listed }
-
-  if @listed == 0 or @came == 0 { return none }
-  (@came * 100).ceil_div(@listed)
-}
-
 pub data Function {
   name: Name,
   contract_id: Text,
@@ -54,19 +16,22 @@ pub data Function {
   attendance: Attendance? = none,  // set by settling, though earlier builds didn't
 } where starts < ends and not guarantees.is_empty()
 
+// A function and its id.
+pub type Entry = (Text, Function)
+
+// A number of plates for each of some menus.
+pub type Order = Map<MenuName, Plates>
+
 // One guarantee for each of the contract's menus. One that the order leaves out starts at 0, so
 // that it can still be revised if a guest turns out to need it.
 pub fn guarantees_for(contract: Contract, starts: Moment, order: Order) -> List<Guarantee> {
   contract.menus.map(menu => Guarantee(contract, menu, starts, order.get(menu.name) else 0))
 }
 
+// ## Menus
+
 pub fn Function.find_menu(self, menu: Str) -> Size? {
   @guarantees.find_where(guarantee => guarantee.menu == menu)
-}
-
-pub spec fn Function.has_menus_of(self, other: Function) -> Bool {
-  @guarantees.size == other.guarantees.size
-    and every at, guarantee in @guarantees { guarantee.menu == other.guarantees[at].menu }
 }
 
 // This is always so, since a contract's menus are distinct. The code that relies on it requires it,
@@ -108,6 +73,13 @@ pub fn Function.menu_for(self, diet: Diet) -> Size? {
   }
 }
 
+pub spec fn Function.has_menus_of(self, other: Function) -> Bool {
+  @guarantees.size == other.guarantees.size
+    and every at, guarantee in @guarantees { guarantee.menu == other.guarantees[at].menu }
+}
+
+// ## Revisions
+
 // When the room to revise next shrinks. All of a function's menus have the same deadlines.
 pub fn Function.next_deadline(self, now: Moment) -> Moment? {
   @guarantees[0].limits.map(limit => limit.at).filter(at => now < at).min()
@@ -135,6 +107,20 @@ pub fn Function.revise(edit self, order: Order, now: Moment) {
   for edit guarantee in @guarantees {
     if order.get(guarantee.menu) is some(plates) { guarantee.revise(plates, now) }
   }
+}
+
+// To cancel is to revise every menu to nothing, so the same deadlines apply.
+pub fn Function.can_cancel(self, now: Moment) -> Bool {
+  claim result == every guarantee in @guarantees { guarantee.permits(0, now) }
+
+  @guarantees.all(guarantee => guarantee.range(now).has(0))
+}
+
+// ## New times
+
+// One that has been served or settled has started, even if the clock has been set back since.
+pub fn Function.has_started(self, now: Moment) -> Bool {
+  now >= @starts or @is_settled() or @guarantees.any(guarantee => guarantee.served > 0)
 }
 
 pub data AlreadyStarted {}
@@ -169,12 +155,7 @@ pub fn Function.reschedule(
   self = Function { ..self, starts, ends }
 }
 
-// To cancel is to revise every menu to nothing, so the same deadlines apply.
-pub fn Function.can_cancel(self, now: Moment) -> Bool {
-  claim result == every guarantee in @guarantees { guarantee.permits(0, now) }
-
-  @guarantees.all(guarantee => guarantee.range(now).has(0))
-}
+// ## Serving
 
 // How many people have eaten.
 pub spec fn Function.served(self) -> Int { @guarantees.sum(guarantee => Int(guarantee.served)) }
@@ -184,18 +165,44 @@ pub spec fn Function.served_from(self, menu: MenuName) -> Int {
   @guarantees.sum(guarantee => if guarantee.menu == menu { Int(guarantee.served) } else { 0 })
 }
 
-pub fn Function.is_settled(self) -> Bool { @guarantees.any(guarantee => guarantee.is_settled()) }
-
-// One that has been served or settled has started, even if the clock has been set back since.
-pub fn Function.has_started(self, now: Moment) -> Bool {
-  now >= @starts or @is_settled() or @guarantees.any(guarantee => guarantee.served > 0)
-}
-
 // Whether this is `was`, with no change but that more meals may have been counted.
 pub spec fn Function.is_serving_of(self, was: Function) -> Bool {
   identical(self, Function { ..was, guarantees: @guarantees })
     and @guarantees.size == was.guarantees.size
     and every at, guarantee in @guarantees { guarantee.is_serving_of(was.guarantees[at]) }
+}
+
+// ## Settling, and the plates that it moves
+
+// Plates that a settlement moved to the function whose id is `to`.
+pub data Move { menu: MenuName, to: Text, plates: Plates }
+
+pub fn Function.is_settled(self) -> Bool { @guarantees.any(guarantee => guarantee.is_settled()) }
+
+// How many plates of a menu some moves add up to.
+pub spec fn plates_moved(moves: [Move], menu: MenuName) -> Int {
+  moves.sum(move => if move.menu == menu { Int(move.plates) } else { 0 })
+}
+
+// The same, of just those that went to one function.
+pub spec fn plates_moved_to(moves: [Move], menu: MenuName, to: Str) -> Int {
+  moves.sum(move => if move.menu == menu and move.to == to { Int(move.plates) } else { 0 })
+}
+
+// Whether this is `was` with every menu settled, and with moves that add up to what left each. It
+// may have gained an attendance too.
+pub spec fn Function.is_settlement_of(self, was: Function) -> Bool {
+  identical(self, Function {
+    ..was,
+    guarantees: @guarantees,
+    moves: @moves,
+    attendance: @attendance,
+  })
+    and @guarantees.size == was.guarantees.size
+    and every at, guarantee in @guarantees {
+      guarantee.is_settlement_of(was.guarantees[at])
+        and plates_moved(@moves, guarantee.menu) == guarantee.moved_out()
+    }
 }
 
 // Whether this is `was`, with no change but that some plates may have moved in.
@@ -215,22 +222,6 @@ pub spec fn Function.gains_nothing(self, old_row: Function?) -> Bool {
   }
 }
 
-// Whether this is `was` with every menu settled, and with moves that add up to what left each. It
-// may have gained an attendance too.
-pub spec fn Function.is_settlement_of(self, was: Function) -> Bool {
-  identical(self, Function {
-    ..was,
-    guarantees: @guarantees,
-    moves: @moves,
-    attendance: @attendance,
-  })
-    and @guarantees.size == was.guarantees.size
-    and every at, guarantee in @guarantees {
-      guarantee.is_settlement_of(was.guarantees[at])
-        and plates_moved(@moves, guarantee.menu) == guarantee.moved_out()
-    }
-}
-
 // Whether this function, whose id is `id`, may have the sender's plates, and has gained just those
 // that the sender's bill says.
 pub spec fn Function.has_received(self, was: Function, id: Text, sender: Function) -> Bool {
@@ -247,5 +238,26 @@ pub spec fn Function.has_received(self, was: Function, id: Text, sender: Functio
     }
 }
 
-// A function and its id.
-pub type Entry = (Text, Function)
+// ## Attendance and turnout
+
+pub const max_turnout = 200
+
+// How many people are likely to come, as a percentage of the expected guests who have no need.
+pub type Turnout = Int where 1 <= it <= max_turnout
+
+// Who came to a function, going by the guest list when it was settled. Expected guests with a need
+// are in neither count, since a forecast always has their plates.
+pub data Attendance {
+  listed: Size,   // the expected guests, whether or not they ate
+  came: Size,     // those who were served, including walk-ins and guests who weren't expected
+  ran_out: Bool,  // whether every plate that was left was set aside
+}
+
+// `came` as a percentage of `listed`, rounded up. It may be more than `max_turnout`.
+pub fn Attendance.turnout(self) -> Int? {
+  claim (result is none) == (@listed == 0 or @came == 0)
+  claim if result is some(percent) { (percent - 1) * @listed < @came * 100 <= percent * @listed }
+
+  if @listed == 0 or @came == 0 { return none }
+  (@came * 100).ceil_div(@listed)
+}

@@ -1,6 +1,6 @@
 // The stored data. The tables are private, so routes reach them only through the parts in state/,
 // and every change to them has to follow rules.stet.
-part rules, changes, state/access, state/meals, state/settling, proofs/state
+part rules, changes, state/access, state/headcount, state/meals, state/settling, proofs/state
 
 import error
 import json { Json }

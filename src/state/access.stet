@@ -239,82 +239,3 @@ pub fn State.page_of_households(
 ) -> store.Page<(Text, Household)> {
   @households.all().under(viewer.wedding).page(from, limit, ((_, card), it) => (copy card, copy it))
 }
-
-// ## Meals
-
-fn State.party(self, viewer: Viewer, card: Str, function_id: Str, function: Function) -> Party {
-  household = @household(viewer, card)
-  eaten = @eaten.get((viewer.wedding, function_id, card)) else Map()
-  Party { household, attends: attends(household, function_id, function), eaten }
-}
-
-// The guests who are awaited, from every household but the one whose card is `except`. They're
-// counted afresh each time, so the count can't fall behind a coordinator's change.
-pub fn State.headcount(
-  self,
-  viewer: Viewer,
-  function_id: Str,
-  function: Function,
-  except: Str? = none,
-) -> Headcount {
-  claim if succeeds {
-    every diet: Diet {
-      result.of(diet) == @all_awaited(viewer.wedding, function_id, function, diet, except)
-    }
-  }
-
-  var headcount = Headcount()
-  keys = @households.keys_in(:under(viewer.wedding))
-  proof same_members_sorted(keys, @household_keys(viewer.wedding), (a, b) => a < b)
-  for done, (_, card) in keys {
-    invariant every diet: Diet {
-      headcount.of(diet) == keys[..done].sum(key => {
-        if key.1 == except { 0 } else { @count_awaited(key, function_id, function, diet) }
-      })
-    }
-
-    if card != except {
-      headcount.add(awaited_diets(@party(viewer, card, function_id, function)))
-    }
-  }
-
-  headcount
-}
-
-// Each of a wedding's households, once.
-spec fn State.household_keys(self, wedding: Str) -> [(Text, Text)] {
-  opaque
-
-  claim result.strictly_sorted((a, b) => a < b)
-  claim every key in result { key.0 == wedding and @households.row(key) is not none }
-  claim every key: (Text, Text) {
-    if key.0 == wedding and @households.row(key) is not none { result.has(key) }
-  }
-
-  @households.entries().map(entry => entry.0).filter(key => key.0 == wedding)
-}
-
-spec fn State.all_awaited(
-  self,
-  wedding: Str,
-  function_id: Str,
-  function: Function,
-  diet: Diet,
-  except: Str?,
-) -> Int {
-  @household_keys(wedding).sum(key => {
-    if key.1 == except { 0 } else { @count_awaited(key, function_id, function, diet) }
-  })
-}
-
-spec fn State.count_awaited(
-  self,
-  key: (Text, Text),
-  function_id: Str,
-  function: Function,
-  diet: Diet,
-) -> Int {
-  household = @households.row(key) else return 0
-  eaten = @eaten.row((key.0, function_id, key.1)) else Map()
-  Party { household, attends: attends(household, function_id, function), eaten }.count_awaited(diet)
-}

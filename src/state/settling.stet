@@ -58,59 +58,6 @@ pub fn State.settle(edit self, viewer: Viewer, id: Str, now: Moment) -> Function
   function
 }
 
-fn State.attendance(self, viewer: Viewer, id: Str, function: Function) -> Attendance {
-  claim if succeeds { @is_attendance_at(viewer.wedding, id, function, result) }
-
-  var listed: Size = 0, came: Size = @walk_ins.count_under((viewer.wedding, id))
-  keys = @households.keys_in(:under(viewer.wedding))
-  proof same_members_sorted(keys, @household_keys(viewer.wedding), (a, b) => a < b)
-  for done, (_, card) in keys {
-    invariant listed == @all_listed(keys[..done], id, function)
-    invariant came
-      == @walk_ins.count_in(:under((viewer.wedding, id))) + @all_came(keys[..done], id, function)
-
-    (party_listed, party_came) = listed_and_came(@party(viewer, card, id, function))
-    listed += party_listed
-    came += party_came
-  }
-
-  awaited = @headcount(viewer, id, function)
-  ran_out = function.guarantees.all(it => it.left() <= awaited.of(:needs(it.menu)))
-  Attendance { listed, came, ran_out }
-}
-
-// Whether it counts each of the wedding's households and each of the function's walk-ins once.
-spec fn State.is_attendance_at(
-  self,
-  wedding: Str,
-  id: Str,
-  function: Function,
-  attendance: Attendance,
-) -> Bool {
-  opaque
-
-  keys = @household_keys(wedding)
-  attendance.listed == @all_listed(keys, id, function)
-    and attendance.came == @walk_ins.count_in(:under((wedding, id))) + @all_came(keys, id, function)
-    and attendance.ran_out == every it in function.guarantees {
-      it.left() <= @all_awaited(wedding, id, function, :needs(it.menu), none)
-    }
-}
-
-spec fn State.all_listed(self, keys: [(Text, Text)], id: Str, function: Function) -> Int {
-  keys.sum(key => @party_at(key, id, function)?.count_listed() else 0)
-}
-
-spec fn State.all_came(self, keys: [(Text, Text)], id: Str, function: Function) -> Int {
-  keys.sum(key => @party_at(key, id, function)?.count_came() else 0)
-}
-
-spec fn State.party_at(self, key: (Text, Text), id: Str, function: Function) -> Party? {
-  household = try @households.row(key)
-  eaten = @eaten.row((key.0, id, key.1)) else Map()
-  Party { household, attends: attends(household, id, function), eaten }
-}
-
 // Whether each of the sender's moves is of one of its menus, and has reached the function it names.
 spec fn State.has_delivered(self, before: State, wedding: Text, sender: Function) -> Bool {
   every move in sender.moves {
