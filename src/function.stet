@@ -80,7 +80,8 @@ pub spec fn Function.has_menus_of(self, other: Function) -> Bool {
 
 // ## Revisions
 
-// When the room to revise next shrinks. All of a function's menus have the same deadlines.
+// When the room to revise next shrinks. All of a function's menus have the same limits, which may
+// be out of order.
 pub fn Function.next_deadline(self, now: Moment) -> Moment? {
   @guarantees[0].limits.map(limit => limit.at).filter(at => now < at).min()
 }

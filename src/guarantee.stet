@@ -1,13 +1,14 @@
 // The plates guaranteed for one menu at one function. Only this module can change the counts.
 import server/store
-import ./contract { Contract, max_plates, Menu, Percent, Plates, Price, Rupees }
+import ./contract { Contract, Deadline, max_plates, Menu, Percent, Plates, Price, Rupees }
 import ./names { MenuName }
 
 // A number of plates that may include the caterer's margin.
 pub type Cooked = Int where 0 <= it <= 2 * max_plates
 
-// One of the contract's deadlines, as it applies to a guarantee. Until it passes `at`, `base`
-// follows the guarantee. From then on it's fixed, so small revisions can't add up to a large one.
+// A time from which revisions are limited. It's either one of the contract's deadlines, or the
+// function's start, which allows no revision at all. Until `at`, `base` follows the guarantee. From
+// then on it's fixed, so small revisions can't add up to a large one.
 pub data Limit { at: Moment, percent: Percent, plates: Plates, base: Plates }
 
 // How far a guarantee may move from the base, in either direction.
@@ -28,7 +29,13 @@ pub type Guarantee {
   pub readonly move_percent: Percent,
   pub readonly plates: Plates,
   pub readonly moved_in: Plates = 0,  // how many of `plates` were paid for at an earlier function
+
+  // One for each of the contract's deadlines, in its order, and then one for the start. Only its
+  // place tells the start from a deadline of 0 hours, and it can't have a field of its own because
+  // saved guarantees have it here. New times hold some limits and move others, so their times may
+  // be out of order.
   pub readonly limits: List<Limit>,
+
   pub readonly served: Cooked = 0,  // first plates, so one for each person
   pub readonly second_helpings: Size = 0,
   pub readonly settlement: Settlement? = none,
@@ -56,19 +63,14 @@ pub type Guarantee {
 
 pub Guarantee is store.Row
 
-// A limit for each of the contract's deadlines, counted back from `starts`, and then one for the
-// start.
-fn limits_for(contract: Contract, starts: Moment, base: Plates) -> List<Limit> {
-  var limits = contract.deadlines.map(deadline => Limit {
-    at: starts - 1h * deadline.hours_before,
-    percent: deadline.percent,
-    plates: deadline.plates,
-    base,
-  })
+fn limit_for_deadline(deadline: Deadline, starts: Moment, base: Plates) -> Limit {
+  Deadline { hours_before, percent, plates } = deadline
+  Limit { at: starts - 1h * hours_before, percent, plates, base }
+}
 
-  // Whatever the contract says, nothing is revised once the function starts.
-  limits.push(Limit { at: starts, percent: 0, plates: 0, base })
-  limits
+// Whatever the contract says, nothing is revised once the function starts.
+fn limit_for_start(starts: Moment, base: Plates) -> Limit {
+  Limit { at: starts, percent: 0, plates: 0, base }
 }
 
 pub fn Guarantee.new(contract: Contract, menu: Menu, starts: Moment, plates: Plates) -> Guarantee {
@@ -84,13 +86,15 @@ pub fn Guarantee.new(contract: Contract, menu: Menu, starts: Moment, plates: Pla
 
   claim result.limits.has(Limit { at: starts, percent: 0, plates: 0, base: plates })
 
+  var limits = contract.deadlines.map(deadline => limit_for_deadline(deadline, starts, plates))
+  limits.push(limit_for_start(starts, plates))
   Guarantee {
     menu: menu.name,
     price: menu.price,
     margin_percent: contract.margin_percent,
     move_percent: contract.move_percent,
     plates,
-    limits: limits_for(contract, starts, plates),
+    limits,
   }
 }
 
@@ -181,6 +185,20 @@ pub fn Guarantee.revise(edit self, plates: Plates, now: Moment) {
   }
 }
 
+// The permitted guarantee that's nearest to the number of guests. That leaves the caterer's margin
+// for walk-ins.
+pub fn Guarantee.recommend(self, guests: Int, now: Moment) -> Plates {
+  claim @permits(result, now)
+  claim every other: Plates {
+    if @permits(other, now) { (result - guests).abs() <= (other - guests).abs() }
+  }
+
+  range = @range(now)
+  guests.clamp(range.lowest, range.highest)
+}
+
+// ## New times
+
 // Whether this is `was`, but that each limit that was still ahead counts back from `starts`, and
 // holds the guarantee as it stands. A deadline that was within a week is no later than it was.
 pub spec fn Guarantee.is_rescheduling_of(
@@ -224,25 +242,17 @@ pub fn Guarantee.reschedule(edit self, contract: Contract, starts: Moment, now: 
     if @permits(wanted, now) { (old self).permits(wanted, now) }
   }
 
-  counted_back = limits_for(contract, starts, @plates)
-  for i, edit limit in @limits {
+  for i, deadline in contract.deadlines {
+    edit limit = @limits[i]
     if now >= limit.at { continue }
-    moved = counted_back[i]
-    is_near_deadline = i < contract.deadlines.size and limit.at <= now + notice
-    limit = if is_near_deadline { Limit { ..moved, at: min(moved.at, limit.at) } } else { moved }
-  }
-}
-
-// The permitted guarantee that's nearest to the number of guests. That leaves the caterer's margin
-// for walk-ins.
-pub fn Guarantee.recommend(self, guests: Int, now: Moment) -> Plates {
-  claim @permits(result, now)
-  claim every other: Plates {
-    if @permits(other, now) { (result - guests).abs() <= (other - guests).abs() }
+    var counted_back = limit_for_deadline(deadline, starts, @plates)
+    if limit.at <= now + notice { counted_back.at = min(counted_back.at, limit.at) }
+    limit = counted_back
   }
 
-  range = @range(now)
-  guests.clamp(range.lowest, range.highest)
+  // The start isn't a deadline, so it follows the new times however near it is.
+  edit start = @limits[@limits.size - 1]
+  if now < start.at { start = limit_for_start(starts, @plates) }
 }
 
 // ## Serving
