@@ -1,11 +1,10 @@
 // Plans a function's plates from the turnout at earlier ones.
 import json { Json }
 import ./contract { Plates }
-import ./function { Function, max_turnout, Turnout }
+import ./function { Entry, Function, max_turnout, Turnout }
 import ./headcount { Headcount }
 import ./names { MenuName }
 import ./recommendation { Recommendation, recommendations }
-import ./settling
 
 // This is added to a turnout from history.
 const safety = 5
@@ -31,7 +30,7 @@ pub Forecast is Json
 pub fn forecast(
   id: Str,
   function: Function,
-  schedule: [function.Entry],
+  schedule: [Entry],
   awaited: Headcount,
   now: Moment,
 ) -> Forecast {
@@ -68,7 +67,7 @@ pub fn forecast(
   }
 }
 
-fn likely_turnout(function: Function, schedule: [function.Entry]) -> (Turnout, Basis) {
+fn likely_turnout(function: Function, schedule: [Entry]) -> (Turnout, Basis) {
   claim (result.1 == :history) == schedule.any(entry => is_history(entry.1, function))
   claim match result.1 {
     :history => (any entry in schedule {

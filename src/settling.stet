@@ -1,7 +1,7 @@
 // Settles a function, which involves the others that are under the same contract.
 part proofs/settling
 
-import ./function { Function, Move, plates_moved, plates_moved_to }
+import ./function { Entry, Function, Move, plates_moved, plates_moved_to }
 import ./guarantee { Guarantee }
 
 pub type NotReady = not_over | earlier_unsettled
@@ -12,7 +12,7 @@ fn leads_to(earlier: Function, later: Function) -> Bool {
 }
 
 // Earlier functions have to go first, or their plates would find this one already closed.
-fn refusal(function: Function, schedule: [function.Entry], now: Moment) -> NotReady? {
+fn refusal(function: Function, schedule: [Entry], now: Moment) -> NotReady? {
   if now < function.ends { return :not_over }
   if schedule.any(((_, other)) => leads_to(other, function) and not other.is_settled()) {
     return :earlier_unsettled
@@ -28,11 +28,7 @@ fn has_same_menus(function: Function, other: Function) -> Bool {
 
 // Settles a function, and returns the later ones with the plates that have moved into them.
 // `schedule` is the wedding's functions in order, so plates go to the nearest that has room.
-pub fn settle(
-  edit function: Function,
-  schedule: [function.Entry],
-  now: Moment,
-) -> List<function.Entry> {
+pub fn settle(edit function: Function, schedule: [Entry], now: Moment) -> List<Entry> {
   require not function.is_settled(), function.moves.is_empty(), function.has_distinct_menus()
   require every (_, other) in schedule {
     other.contract_id != function.contract_id or has_same_menus(function, other)
@@ -115,11 +111,7 @@ pub fn settle(
 }
 
 // Settles one guarantee into those at the place `menu` in the later functions.
-fn settle_menu(
-  edit guarantee: Guarantee,
-  menu: Size,
-  edit later: List<function.Entry>,
-) -> List<Move> {
+fn settle_menu(edit guarantee: Guarantee, menu: Size, edit later: List<Entry>) -> List<Move> {
   proved require later.all_distinct(entry => entry.0)
   proved require every (_, other) in later { other.guarantees.get(menu)?.menu == guarantee.menu }
   claim guarantee.is_settlement_of(old guarantee)
@@ -161,7 +153,7 @@ fn settle_menu(
 
 // ## The terms of those claims
 
-spec fn followers(function: Function, schedule: [function.Entry]) -> [function.Entry] {
+spec fn followers(function: Function, schedule: [Entry]) -> [Entry] {
   schedule.filter(((_, other)) => {
     other.contract_id == function.contract_id
       and other.starts >= function.ends
@@ -173,8 +165,8 @@ spec fn followers(function: Function, schedule: [function.Entry]) -> [function.E
 spec fn changes_only_guarantees(
   function: Function,
   was: Function,
-  later: [function.Entry],
-  open: [function.Entry],
+  later: [Entry],
+  open: [Entry],
 ) -> Bool {
   identical(function, Function { ..was, guarantees: function.guarantees, moves: function.moves })
     and function.guarantees.size == was.guarantees.size
@@ -195,8 +187,8 @@ spec fn is_shared_out(
   settled: Guarantee,
   moves: [Move],
   menu: Int,
-  later: [function.Entry],
-  open: [function.Entry],
+  later: [Entry],
+  open: [Entry],
 ) -> Bool {
   plates_moved(moves, settled.menu) == settled.moved_out()
     and later.size == open.size
@@ -214,7 +206,7 @@ spec fn is_shared_out(
     }
 }
 
-spec fn names_only(moves: [Move], guarantees: [Guarantee], functions: [function.Entry]) -> Bool {
+spec fn names_only(moves: [Move], guarantees: [Guarantee], functions: [Entry]) -> Bool {
   every move in moves {
     move.plates > 0
       and guarantees.any(guarantee => guarantee.menu == move.menu)
