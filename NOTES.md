@@ -29,61 +29,59 @@ None.
 14. While a join code is set, no account is made without it. The code is never in a reply or a log.
 
 ## Other rules
+### Accounts and staff
 - Whoever creates a wedding is its only planner, for good.
-- Accounts and weddings can't be deleted.
-- An account that already exists is trusted. A join code, or a new one, only stops new accounts, and
-  there's no way to disable one, or a quota on all that it stores.
+- Accounts and weddings can't be deleted. An account can't be disabled, and has no quota on all that it
+  stores.
 - A `join-code` header that's sent twice, or isn't text, is a wrong code. Wrong codes aren't counted
   or slowed down. If no code is set, the header is ignored.
 - Staff don't have to accept an appointment, and can't resign. So any account can add weddings to
   another's list, though that shows it nothing but the other's name and id.
-- A contract never changes. Prices are part of it, so a plate that moves keeps its value. Meals at
-  different prices take different contracts, and plates don't move between those.
-- A function keeps its contract. To change that, cancel it and add it again. It then has a new id,
-  so households that skipped it have to say so again. The old id stays in their `skips`.
-- If both of a function's new times are bad, the refusal names `starts`. Bad times get 400 even if
-  the function doesn't exist.
+
+### Planning
+- A wedding isn't held to five days.
+- Prices are part of a contract, so a plate that moves keeps its value. Meals at different prices take
+  different contracts.
+- To change a function's contract, cancel it and add it again. It then has a new id, so households that
+  skipped it have to say so again. The old id stays in their `skips`.
 - A function may be added after its deadlines have passed, until it ends, as a new promise. That
   holds even if it's beside another at the same time, or takes the place of one that was canceled.
 - A duplicate goes by the times that a function has now, so once it's moved, its first request would
-  add another. Names that differ at all, even in case or spaces, are different.
-- A function of over 24 hours that an earlier build stored is settled once it ends. New times for it
-  have to be within 24 hours, like any other's.
-- A wedding isn't held to five days or twelve functions.
-- A later deadline gives no fresh room to revise. Each allows a percentage of the guarantee as it
-  stood at that deadline, and goes on binding after the next one passes.
+  add another.
+- A later deadline gives no fresh room to revise. Each goes on binding after the next one passes.
+- A revision at the very moment of a deadline is held to it. Percentages round down to whole plates.
+- The advice never opens a menu just for guests who prefer it, or who don't fit another.
 - A contract's deadline of 0 hours before is a deadline like any other, and isn't the start. So
   within a week, it stays where it is when its function is put off.
-- If the server's clock is set back, a deadline that had passed reopens, until a menu is served. It
-  keeps the time at which it passed, even if its function was brought forward afterward.
-- A revision at the very moment of a deadline is held to it. Percentages round down to whole plates.
-- Any coordinator may change any household. All staff can read them, so that the door can find a
-  guest who has left their card behind.
-- A guest with a card who isn't expected at a function has no plate set aside, even for a need.
+- If both of a function's new times are bad, the refusal names `starts`. Bad times get 400 even if
+  the function doesn't exist.
+- All staff see a function's `kind` and `estimate`. In a request, a null for either is the same as
+  leaving it out.
+
+### Guests
+- Any coordinator may change any household.
+- In a `PATCH`, a null gets 400 with its field.
+
+### The door
 - If a menu has fewer plates than guests who need it, they get them in the order that they come.
 - Set-aside plates aren't released by the clock, but only when their guest has eaten, or a
   coordinator says that the guest isn't expected or no longer has that need.
-- A second helping uses up no plate. It goes on the same plate, from the same menu, so it's allowed
-  even when that menu has none to spare.
-- If a need is recorded after its guest has eaten, their second helping is still from the first
-  menu, and no plate is set aside for them.
+- A walk-in, or a guest who falls back, may take a plate that an expected guest with no dietary need
+  would have had.
+- A second helping uses up no plate, so it's allowed even when its menu has none to spare.
+- If a need is recorded after its guest has eaten, no plate is set aside for them.
 - Only U+0020 counts as a space at the end of a band's label, so a tab makes another band.
 - A band that an earlier build saved with capitals or end spaces is known only by that exact label.
-  Typed another way, it's a new band. Bands that such a build counted apart stay apart.
-- A scan can't be undone.
-- A walk-in, or a guest who falls back, may take a plate that an expected guest with no dietary need
-  would have had. The advice and the stock still await each guest at their usual menu.
-- A plate that's moved forward is a credit. It's paid for where it was first guaranteed, and fills a
-  place in a later function's guarantee, where it isn't charged again. It doesn't raise that
-  guarantee.
-- A moved plate never moves again. Moved plates are eaten first, and any that are left are forfeited.
-- Plates move only to functions that start once theirs has ended, the nearest first. Of two that
-  start together, the one that was added first is the nearer.
-- The advice never opens a menu just for guests who prefer it, or who don't fit another.
-- The door stays open after a function's planned end, until it's settled.
-- All staff see a function's `kind` and `estimate`. In a request, a null is the same as leaving one out.
-- An attendance goes by the guest list at the settlement, so a change made after the meal, but before
-  it's settled, counts. Its `turnout` has no upper limit, though a forecast's has.
+  Typed another way, it's a new band.
+
+### Settling
+- A plate that's moved forward fills a place in a later function's guarantee, and doesn't raise it.
+- Moved plates are eaten first, and any that are left are forfeited.
+- An attendance's `turnout` has no upper limit, though a forecast's has.
 - A function that ran out, but has no turnout, is no history for another.
-- If the server's clock is set back, a function that has served anyone, or is settled, still counts
-  as started, so it has no forecast and keeps its times. Any other goes by the clock.
+
+### If the server's clock is set back
+- A deadline that reopens keeps the time at which it passed, even if its function was brought forward
+  afterward.
+- A function that has served anyone, or is settled, still counts as started, so it has no forecast and
+  keeps its times. Any other goes by the clock.
