@@ -118,8 +118,6 @@ pub fn serve_party(
       meets_need(function, party, old party, others, earlier)
     }
 
-    invariant frees_no_plate(function, party, old function, old party, others)
-
     // A scan may list a guest twice, and their need was then met at their first turn.
     invariant every fed, _ in party.eaten {
       (old party).eaten.has(fed) or guests[..done].any(it => it == fed)

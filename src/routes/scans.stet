@@ -7,7 +7,7 @@ import ../door { Outcome }
 import ../function { Function }
 import ../household { Household, max_guests }
 import ../names { MenuName, Name }
-import ../state { database, Served }
+import ../state { Served }
 import ../stock { Stock }
 import ./inputs { invalid }
 import ./writes { as_door_staff }
